@@ -1,0 +1,16 @@
+# Notes
+
+## Open questions about the spec
+- **What are the nearest totals to a target that can be made?** Here both are the target itself. For
+  its neighbors, ask about `target - 1` and `target + 1`.
+- **When are two ways different?** Here, when they take a different number of some kind of piece.
+  Order doesn't matter, and pieces of one kind are alike. Two entries of one size are two kinds.
+- **How large is too large?** The spec gives no figure, so the caller sets limits on memory and work.
+
+## Rules that must always hold
+1. A selection adds up exactly to the total that it states.
+2. A selection never takes more of a piece than I have.
+3. If a total can be made, I'm never told that it can't, and no selection makes it with fewer pieces.
+4. No total that can be made lies between my target and a nearest one that I'm given.
+5. The number of ways is exact, however large it is.
+6. A problem that's too large is refused before the work starts.
