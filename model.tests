@@ -1,0 +1,55 @@
+// A slow, plain version for the tests to compare with. It tries every selection, and calls none of
+// the package's code.
+
+import ./supply { Piece, Selection }
+
+// What one selection comes to. An i128 holds the totals that an Int can't.
+pub data Outcome { total: i128, piece_count: Int }
+
+pub fn every_outcome(pieces: [Piece]) -> List<Outcome> {
+  var outcomes: List<Outcome> = [Outcome { total: 0, piece_count: 0 }]
+  for piece in pieces {
+    outcomes = outcomes.flat_map(before => List.filled_by(piece.stock + 1, count => Outcome {
+      total: before.total + i128(piece.size) * i128(count),
+      piece_count: before.piece_count + count,
+    }))
+  }
+
+  outcomes
+}
+
+// The outcome with this total that has the fewest pieces.
+pub fn best_at(outcomes: [Outcome], total: i128) -> Outcome? {
+  copy try outcomes.filter(outcome => outcome.total == total).min_by(outcome => outcome.piece_count)
+}
+
+// Expects a selection to be within the stock and to state its sums truly, and returns those.
+pub fn audit(pieces: [Piece], answer: Selection?) -> Outcome? {
+  selection = try answer
+  expect selection.counts.size == pieces.size
+  var total: i128 = 0
+  for at, count in selection.counts {
+    expect 0 <= count <= pieces[at].stock
+    total += i128(pieces[at].size) * i128(count)
+  }
+
+  expect selection.total == total and selection.piece_count == selection.counts.sum()
+  Outcome { total, piece_count: selection.piece_count }
+}
+
+// Sizes this small make many selections share a total.
+pub data SmallPiece { size: Int, stock: Int } where 1 <= size <= 14 and 0 <= stock <= 5
+pub type SmallSupply = List<SmallPiece> where it.size <= 4
+
+pub fn scaled(supply: [SmallPiece], unit: Int) -> List<Piece> {
+  supply.map(piece => Piece { size: piece.size * unit, stock: piece.stock })
+}
+
+// Every target from just below 0 to just past the whole stock.
+pub fn every_target(pieces: [Piece]) -> List<Int> {
+  List.filled_by(pieces.sum(piece => piece.size * piece.stock) + 5, at => at - 2)
+}
+
+pub fn pieces_of(sizes_and_stocks: [(Int, Int)]) -> List<Piece> {
+  sizes_and_stocks.map(((size, stock)) => Piece { size, stock })
+}

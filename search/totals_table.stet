@@ -1,0 +1,75 @@
+// The table method: one cell for each total, which holds the fewest pieces that make it. Its cost
+// depends on how large the totals are, and hardly on how many selections there are.
+
+import ./bundles { Bundle, common_unit, highest_total }
+
+// Marks a total that can't be made. A count is at most its cell's position, so in a table of at
+// most this many cells every count is smaller, and adding one to this mark still fits a u32.
+const unreachable: u32 = 1 << 31
+
+// `cells[i]` is for the total `i * unit`. The totals in between can't be made.
+pub type Table { unit: Int, cells: List<u32> } where unit >= 1
+
+// Covers the totals from 0 to `reach`.
+pub fn Table.build(bundles: [Bundle], reach: Int) -> Table {
+  unit = common_unit(bundles)
+  size = highest_total(bundles, reach) / unit + 1
+  var cells = List.filled(size, unreachable), next = List.filled(size, unreachable)
+  cells[0] = 0
+  for bundle in bundles {
+    shift = bundle.total / unit
+    if shift >= size { continue }
+    add_bundle(cells, edit next, shift, u32(bundle.count))
+    swap(edit cells, edit next)
+  }
+
+  Table { unit, cells }
+}
+
+// Nearly all of the method's time is spent here. It writes to a second row so that it vectorizes.
+simd fn add_bundle(cells: [u32], edit next: [u32], shift: Int, count: u32) {
+  require next.size == cells.size, 0 <= shift <= cells.size
+
+  next[..shift].copy_from(cells[..shift])
+  for at in shift..cells.size { next[at] = min(cells[at], cells[at - shift] +% count) }
+}
+
+// The fewest pieces that make a total, or none if nothing in the table does.
+pub fn Table.fewest(self, total: Int) -> Int? {
+  if total % @unit != 0 { return none }
+  count = try @cells.get(total / @unit)
+  if count < unreachable { Int(count) } else { none }
+}
+
+// Returns the bundles that make `total` with the fewest pieces. It has to be a total that they
+// make.
+//
+// To trace an answer back through one table would take a row for each bundle. This finds how much
+// of the total each half of the bundles makes, and then looks into each half. That's twice the
+// work of one table, in the memory of three rows.
+pub fn choose(bundles: [Bundle], total: Int) -> List<Bundle> {
+  if total == 0 { return [] }
+  if bundles.size <= 1 { return copy bundles }
+
+  middle = bundles.size / 2
+  share = best_share(bundles[..middle], bundles[middle..], total)
+  choose(bundles[..middle], share) + choose(bundles[middle..], total - share)
+}
+
+// How much of `total` comes from `left`, when it's made with the fewest pieces.
+fn best_share(left: [Bundle], right: [Bundle], total: Int) -> Int {
+  left_table = Table.build(left, total)
+  right_table = Table.build(right, total)
+  var best: Int? = none, fewest = Int.max_value()
+  for at, left_count in left_table.cells {
+    if left_count == unreachable { continue }
+    share = at * left_table.unit
+    right_count = right_table.fewest(total - share) else continue
+    if right_count + left_count < fewest {
+      fewest = right_count + left_count
+      best = share
+    }
+  }
+
+  best else panic("the bundles don't make a total that the table said they did")
+}

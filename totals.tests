@@ -1,0 +1,32 @@
+import ./model { SmallSupply, audit, best_at, every_outcome, every_target, pieces_of, scaled }
+
+test "the fewest pieces aren't always the largest ones" {
+  pieces = pieces_of([(1, 9), (3, 9), (4, 9)])
+  expect fewest(pieces, 6) == Selection { total: 6, piece_count: 2, counts: [0, 2, 0] }
+}
+
+test "a piece that has run out is made up with others" {
+  expect fewest(pieces_of([(50, 1), (20, 3), (10, 0)]), 110)?.counts == [1, 3, 0]
+  expect fewest(pieces_of([(50, 1), (20, 2), (10, 0)]), 110) is none
+}
+
+test "taking nothing makes 0, and nothing makes less" {
+  expect fewest([], 0) == Selection { total: 0, piece_count: 0, counts: [] }
+  expect fewest([], 1) is none
+  expect fewest(pieces_of([(1, 1)]), Int.min_value()) is none
+}
+
+test "a bad piece is named" {
+  expect fewest(pieces_of([(1, 1), (0, 1)]), 1) fails BadPiece.size(1)
+  expect fewest(pieces_of([(1, -1)]), -1) fails BadPiece.stock(0)
+  expect "{BadPiece.size(1)}" == "the size of pieces[1] is less than 1"
+  expect "{BadPiece.stock(0)}" == "the stock of pieces[0] is negative"
+}
+
+test "fewest agrees with trying every selection" (small: SmallSupply) {
+  pieces = scaled(small, each(1, 3))
+  outcomes = every_outcome(pieces)
+  for target in every_target(pieces) {
+    expect audit(pieces, fewest(pieces, target)) == best_at(outcomes, target)
+  }
+}
