@@ -30,3 +30,34 @@ test "fewest agrees with trying every selection" (small: SmallSupply) {
     expect audit(pieces, fewest(pieces, target)) == best_at(outcomes, target)
   }
 }
+
+test "a problem is accepted at its cost, and refused just below it" {
+  pieces = pieces_of([(1, 40), (7, 40), (12, 40)])
+  _ = fewest(pieces, 100, Limits { max_bytes: 0 }) catch TooLarge(refusal) {
+    cost = refusal.by_table
+    enough = Limits { max_bytes: cost.bytes, max_steps: cost.steps }
+    expect fewest(pieces, 100, enough)?.piece_count == 10
+    expect fewest(pieces, 100, Limits { ..enough, max_bytes: cost.bytes - 1 }) fails TooLarge { .. }
+    expect fewest(pieces, 100, Limits { ..enough, max_steps: cost.steps - 1 }) fails TooLarge { .. }
+    return
+  }
+
+  panic("it wasn't refused")
+}
+
+// Two hundred huge sizes that have no common factor.
+fn hopeless() -> List<Piece> {
+  List.filled_by(200, at => Piece { size: (1 << 50) + at, stock: 1 })
+}
+
+test "a hopeless problem is refused, even with the highest limits" {
+  highest = Limits { max_bytes: Int.max_value(), max_steps: Int.max_value() }
+  expect fewest(hopeless(), 100 << 50, each(Limits {}, highest)) fails TooLarge { .. }
+}
+
+test "a common factor doesn't make the table any larger" {
+  billion = 1_000_000_000
+  pieces = List.filled_by(100, at => Piece { size: (at + 1) * billion, stock: 1 })
+  expect fewest(pieces, 297 * billion)?.piece_count == 3
+  expect fewest(pieces, 297 * billion + 1) is none
+}

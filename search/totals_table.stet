@@ -1,6 +1,7 @@
 // The table method: one cell for each total, which holds the fewest pieces that make it. Its cost
 // depends on how large the totals are, and hardly on how many selections there are.
 
+import ../budget { Cost }
 import ./bundles { Bundle, common_unit, highest_total }
 
 // Marks a total that can't be made. A count is at most its cell's position, so in a table of at
@@ -9,6 +10,16 @@ const unreachable: u32 = 1 << 31
 
 // `cells[i]` is for the total `i * unit`. The totals in between can't be made.
 pub type Table { unit: Int, cells: List<u32> } where unit >= 1
+
+// What it costs to build a table, and then to `choose` that many selections.
+pub fn cost(bundles: [Bundle], reach: Int, selections: Int) -> Cost {
+  last = highest_total(bundles, reach) / common_unit(bundles)
+  if last >= unreachable { return budget.impossible }
+
+  // There's a pass for each bundle, and a few more to fill the rows and to read them.
+  passes = (bundles.size + 8) * (1 + 2 * selections)
+  Cost { bytes: (last + 1) * 3 * 4, steps: (last + 1).saturating_mul(passes) }
+}
 
 // Covers the totals from 0 to `reach`.
 pub fn Table.build(bundles: [Bundle], reach: Int) -> Table {
