@@ -1,17 +1,15 @@
 // Decides whether a problem may be started, from what it would cost.
 
-// How much one call may use. A step is roughly a nanosecond of work.
-pub data Limits { max_bytes: Int = 1 << 30, max_steps: Int = 10_000_000_000 }
+pub type Method = by_table | by_halves
+
+// What one call may use. A step is roughly a nanosecond of work. `only` rules out the other method.
+pub data Limits { max_bytes: Int = 1 << 30, max_steps: Int = 10_000_000_000, only: Method? = none }
 
 // What a method would use at worst, worked out from the sizes and the stock alone. The estimates
 // saturate, so `Int.max_value()` stands for an amount that no limit allows.
 pub data Cost { bytes: Int, steps: Int }
 
 pub const impossible = Cost { bytes: Int.max_value(), steps: Int.max_value() }
-
-pub fn Cost.fits(self, limits: Limits) -> Bool {
-  @bytes <= limits.max_bytes and @steps <= limits.max_steps and not @is_impossible()
-}
 
 fn Cost.is_impossible(self) -> Bool { max(@bytes, @steps) == Int.max_value() }
 
@@ -22,12 +20,29 @@ pub Cost is Shown {
   }
 }
 
-// A refusal, with what the work would have cost.
-pub data TooLarge { by_table: Cost, limits: Limits }
+// A refusal, with what each method would have cost.
+pub data TooLarge { by_table: Cost, by_halves: Cost, limits: Limits }
 
 pub TooLarge is Shown {
   fn text(self) -> Text {
-    "the problem is too large: a table needs {@by_table}, but max_bytes is "
-      + "{@limits.max_bytes.with_commas()} and max_steps is {@limits.max_steps.with_commas()}"
+    "the problem is too large: a table needs {@by_table}, and halves need {@by_halves}, but "
+      + "max_bytes is {@limits.max_bytes.with_commas()} and "
+      + "max_steps is {@limits.max_steps.with_commas()}"
+      + if @limits.only is some(method) { ", with only {method.name} allowed" } else { "" }
   }
+}
+
+// Returns the method that takes fewer steps, of those that the limits allow.
+pub fn Limits.cheaper(self, by_table: Cost, by_halves: Cost) -> Method fails TooLarge {
+  match (@allows(:by_table, by_table), @allows(:by_halves, by_halves)) {
+    (true, true) => if by_table.steps <= by_halves.steps { :by_table } else { :by_halves }
+    (true, false) => :by_table
+    (false, true) => :by_halves
+    (false, false) => fail TooLarge { by_table, by_halves, limits: self }
+  }
+}
+
+fn Limits.allows(self, method: Method, cost: Cost) -> Bool {
+  if cost.is_impossible() or (@only is some(only) and only != method) { return false }
+  cost.bytes <= @max_bytes and cost.steps <= @max_steps
 }

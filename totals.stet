@@ -3,14 +3,15 @@
 pub module
 
 import ./budget
-import ./search/bundles { Bundle, pack }
-import ./search/totals_table { Table }
+import ./search/bundles { Choice, pack }
+import ./search/search { Search }
 import ./supply
 
 pub type Piece = supply.Piece
 pub type Selection = supply.Selection
 pub type BadPiece = supply.BadPiece
 pub type Limits = budget.Limits
+pub type Method = budget.Method
 pub type Cost = budget.Cost
 pub type TooLarge = budget.TooLarge
 
@@ -21,15 +22,24 @@ pub fn fewest(pieces: [Piece], target: Int, limits: Limits = Limits {}) -> Selec
   if target < 0 { return none }
 
   bundles = pack(pieces, target)
-  by_table = totals_table.cost(bundles, target, selections: 1)
-  if not by_table.fits(limits) { fail TooLarge { by_table, limits } }
-
-  _ = try Table.build(bundles, target).fewest(target)
-  unpack(pieces, totals_table.choose(bundles, target))
+  search = Search.build(bundles, target, selections: 1, limits: limits)
+  unpack(pieces, try search.exactly(bundles, target))
 }
 
-fn unpack(pieces: [Piece], chosen: [Bundle]) -> Selection {
-  var counts = List.filled(pieces.size, 0)
-  for bundle in chosen { counts[bundle.kind] += bundle.count }
-  Selection { total: chosen.sum(bundle => bundle.total), piece_count: counts.sum(), counts }
+// Turns a search's choice into a count for each piece. The searches are clever and this isn't, so
+// it checks them: a bug there ends in a panic, and not in a wrong selection.
+fn unpack(pieces: [Piece], choice: Choice) -> Selection {
+  var counts = List.filled(pieces.size, 0), total = 0, piece_count = 0
+  for bundle in choice.bundles { counts[bundle.kind] += bundle.count }
+  for at, count in counts {
+    if not (0 <= count <= pieces[at].stock) { panic("a search took more than the stock") }
+    total += count * pieces[at].size
+    piece_count += count
+  }
+
+  if total != choice.total or piece_count != choice.count {
+    panic("a search's bundles don't add up to what it found")
+  }
+
+  Selection { total, piece_count, counts }
 }

@@ -1,5 +1,7 @@
 import ./model { SmallSupply, audit, best_at, every_outcome, every_target, pieces_of, scaled }
 
+fn each_method() -> Limits { Limits { only: each(Method.all) } }
+
 test "the fewest pieces aren't always the largest ones" {
   pieces = pieces_of([(1, 9), (3, 9), (4, 9)])
   expect fewest(pieces, 6) == Selection { total: 6, piece_count: 2, counts: [0, 2, 0] }
@@ -26,16 +28,18 @@ test "a bad piece is named" {
 test "fewest agrees with trying every selection" (small: SmallSupply) {
   pieces = scaled(small, each(1, 3))
   outcomes = every_outcome(pieces)
+  limits = each_method()
   for target in every_target(pieces) {
-    expect audit(pieces, fewest(pieces, target)) == best_at(outcomes, target)
+    expect audit(pieces, fewest(pieces, target, limits)) == best_at(outcomes, target)
   }
 }
 
 test "a problem is accepted at its cost, and refused just below it" {
   pieces = pieces_of([(1, 40), (7, 40), (12, 40)])
+  method = each(Method.all)
   _ = fewest(pieces, 100, Limits { max_bytes: 0 }) catch TooLarge(refusal) {
-    cost = refusal.by_table
-    enough = Limits { max_bytes: cost.bytes, max_steps: cost.steps }
+    cost = if method == :by_table { refusal.by_table } else { refusal.by_halves }
+    enough = Limits { max_bytes: cost.bytes, max_steps: cost.steps, only: method }
     expect fewest(pieces, 100, enough)?.piece_count == 10
     expect fewest(pieces, 100, Limits { ..enough, max_bytes: cost.bytes - 1 }) fails TooLarge { .. }
     expect fewest(pieces, 100, Limits { ..enough, max_steps: cost.steps - 1 }) fails TooLarge { .. }
@@ -60,4 +64,15 @@ test "a common factor doesn't make the table any larger" {
   pieces = List.filled_by(100, at => Piece { size: (at + 1) * billion, stock: 1 })
   expect fewest(pieces, 297 * billion)?.piece_count == 3
   expect fewest(pieces, 297 * billion + 1) is none
+}
+
+test "a few huge sizes are matched in halves" {
+  pieces = List.filled_by(24, at => Piece { size: (1 << 50) + (1 << at), stock: 1 })
+  found = fewest(pieces, (3 << 50) + 0b1000_0000_0000_0000_0000_0101) else panic("none was found")
+  expect found.piece_count == 3 and found.counts[0] + found.counts[2] + found.counts[23] == 3
+}
+
+test "one huge stock is shared between the halves" {
+  pieces = pieces_of([(1_000_003, Int.max_value()), (1, 2)])
+  expect fewest(pieces, 1_000_003 * 10_000_000 + 2)?.counts == [10_000_000, 2]
 }

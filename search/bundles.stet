@@ -7,6 +7,9 @@ import ../supply { Piece }
 // `count` of the piece at position `kind`, which add up to `total`.
 pub data Bundle { kind: Size, count: Int, total: Int } where 1 <= count <= total
 
+// What a search found: a total, the fewest pieces that make it, and the bundles that hold those.
+pub data Choice { total: Int, count: Int, bundles: List<Bundle> }
+
 // Leaves out the stock that couldn't be part of a total of at most `reach`. Each kind's bundles are
 // next to each other.
 pub fn pack(pieces: [Piece], reach: Int) -> List<Bundle> {

@@ -2,7 +2,7 @@
 // depends on how large the totals are, and hardly on how many selections there are.
 
 import ../budget { Cost }
-import ./bundles { Bundle, common_unit, highest_total }
+import ./bundles { Bundle, Choice, common_unit, highest_total }
 
 // Marks a total that can't be made. A count is at most its cell's position, so in a table of at
 // most this many cells every count is smaller, and adding one to this mark still fits a u32.
@@ -46,10 +46,15 @@ simd fn add_bundle(cells: [u32], edit next: [u32], shift: Int, count: u32) {
 }
 
 // The fewest pieces that make a total, or none if nothing in the table does.
-pub fn Table.fewest(self, total: Int) -> Int? {
+fn Table.fewest(self, total: Int) -> Int? {
   if total % @unit != 0 { return none }
   count = try @cells.get(total / @unit)
   if count < unreachable { Int(count) } else { none }
+}
+
+// Chooses the bundles that make `target` with the fewest pieces, if any do.
+pub fn Table.exactly(self, bundles: [Bundle], target: Int) -> Choice? {
+  Choice { total: target, count: try @fewest(target), bundles: choose(bundles, target) }
 }
 
 // Returns the bundles that make `total` with the fewest pieces. It has to be a total that they
@@ -58,7 +63,7 @@ pub fn Table.fewest(self, total: Int) -> Int? {
 // To trace an answer back through one table would take a row for each bundle. This finds how much
 // of the total each half of the bundles makes, and then looks into each half. That's twice the
 // work of one table, in the memory of three rows.
-pub fn choose(bundles: [Bundle], total: Int) -> List<Bundle> {
+fn choose(bundles: [Bundle], total: Int) -> List<Bundle> {
   if total == 0 { return [] }
   if bundles.size <= 1 { return copy bundles }
 

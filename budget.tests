@@ -1,0 +1,17 @@
+const quick = Cost { bytes: 900, steps: 10 }
+const small = Cost { bytes: 10, steps: 900 }
+
+test "the quicker method is used, unless it's over a limit" {
+  expect Limits {}.cheaper(quick, small) == :by_table
+  expect Limits {}.cheaper(small, quick) == :by_halves
+  expect Limits { max_bytes: 899 }.cheaper(quick, small) == :by_halves
+  expect Limits { only: :by_table }.cheaper(small, quick) == :by_table
+  expect Limits { max_bytes: 899, max_steps: 899 }.cheaper(quick, small) fails TooLarge { .. }
+}
+
+test "a refusal says what's needed and names the limits" {
+  limits = Limits { max_bytes: 5, max_steps: 1000, only: :by_halves }
+  expect "{TooLarge { by_table: impossible, by_halves: small, limits }}"
+    == "the problem is too large: a table needs more than any limit allows, and halves need 10 bytes "
+      + "and 900 steps, but max_bytes is 5 and max_steps is 1,000, with only by_halves allowed"
+}

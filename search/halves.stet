@@ -1,0 +1,138 @@
+// The halves method: list the totals that each half of the bundles makes, in order, and then walk
+// up one list and down the other. Its cost is about the square root of the number of selections,
+// however large the totals are.
+
+import ../budget { Cost }
+import ./bundles { Bundle, Choice }
+
+// An entry has one bit for each bundle in its half.
+const max_bundles = 64
+const entry_bytes = 24
+const steps_per_entry = 40
+
+// A total, and the fewest pieces that make it. Bit `i` of `taken` says whether they include bundle
+// `i`.
+data Entry { total: Int, count: Int, taken: u64 } where 0 <= count <= total
+
+// `left` is for the bundles before `cut`, and `right` is for the rest.
+pub type Halves { cut: Size, left: List<Entry>, right: List<Entry> }
+
+// What it costs to build the halves and to match them.
+pub fn cost(bundles: [Bundle]) -> Cost {
+  cut = best_cut(bundles)
+  if max(cut.at, bundles.size - cut.at) > max_bundles { return budget.impossible }
+
+  // A list that's being built is held twice, before and after its next bundle.
+  entries = cut.left.saturating_add(cut.right)
+  Cost {
+    bytes: entries.saturating_add(max(cut.left, cut.right)).saturating_mul(entry_bytes),
+    steps: entries.saturating_mul(steps_per_entry),
+  }
+}
+
+// A position in the bundles, and the most totals that those on each side of it could make.
+data Cut { at: Size, left: Int, right: Int }
+
+// The cut that leaves the fewest totals to list. It may fall inside one piece's stock.
+fn best_cut(bundles: [Bundle]) -> Cut {
+  left = most_totals(bundles)
+  right = most_totals(bundles.reversed()).reversed()
+  var best = 0
+  for at in 1..=bundles.size {
+    if left[at].saturating_add(right[at]) < left[best].saturating_add(right[best]) { best = at }
+  }
+
+  Cut { at: best, left: left[best], right: right[best] }
+}
+
+// Item `n` is the most totals that the first `n` bundles could make.
+fn most_totals(bundles: [Bundle]) -> List<Int> {
+  var most: List<Int> = [1]
+  for one_kind in bundles.chunks_by(bundle => bundle.kind) {
+    of_earlier_kinds = most[most.size - 1]
+    var amounts = 1, stock = 0
+    for bundle in one_kind {
+      // A bundle at most doubles the amounts that can be taken, and they all lie within the stock.
+      stock += bundle.count
+      amounts = min(amounts.saturating_mul(2), stock.saturating_add(1))
+      most.push(of_earlier_kinds.saturating_mul(amounts))
+    }
+  }
+
+  most
+}
+
+// Covers the totals from 0 to `reach`.
+pub fn Halves.build(bundles: [Bundle], reach: Int) -> Halves {
+  cut = best_cut(bundles).at
+  Halves {
+    cut,
+    left: list_totals(bundles[..cut], reach),
+    right: list_totals(bundles[cut..], reach),
+  }
+}
+
+// Returns an entry for each total up to `reach` that the bundles make, in rising order.
+fn list_totals(bundles: [Bundle], reach: Int) -> List<Entry> {
+  var entries: List<Entry> = [Entry { total: 0, count: 0, taken: 0 }]
+  for at, bundle in bundles { entries = add_bundle(entries, bundle, u64(1) << at, reach) }
+  entries
+}
+
+// Merges the entries as they are with the same entries once they've taken the bundle.
+fn add_bundle(entries: [Entry], bundle: Bundle, bit: u64, reach: Int) -> List<Entry> {
+  var merged = List<Entry>(), copied = 0
+  merged.reserve(2 * entries.size)
+  for entry in entries {
+    if entry.total > reach - bundle.total { break }
+    grown = Entry {
+      total: entry.total + bundle.total,
+      count: entry.count + bundle.count,
+      taken: entry.taken | bit,
+    }
+
+    while copied < entries.size and entries[copied].total < grown.total {
+      merged.push(entries[copied])
+      copied += 1
+    }
+
+    if copied < entries.size and entries[copied].total == grown.total {
+      merged.push(if entries[copied].count <= grown.count { entries[copied] } else { grown })
+      copied += 1
+    } else {
+      merged.push(grown)
+    }
+  }
+
+  merged.extend(entries[copied..])
+  merged
+}
+
+// Chooses the bundles that make `target` with the fewest pieces, if any do.
+pub fn Halves.exactly(self, bundles: [Bundle], target: Int) -> Choice? {
+  var best: (Entry, Entry)? = none, edge = @right.size
+  for left in @left {
+    wanted = target - left.total
+    while edge > 0 and @right[edge - 1].total >= wanted { edge -= 1 }
+    right = @right.get(edge) else continue
+    if right.total != wanted { continue }
+    if best is some((a, b)) and a.count + b.count <= left.count + right.count { continue }
+    best = (left, right)
+  }
+
+  (left, right) = try best
+  Choice {
+    total: target,
+    count: left.count + right.count,
+    bundles: left.taken_from(bundles[..@cut]) + right.taken_from(bundles[@cut..]),
+  }
+}
+
+fn Entry.taken_from(self, half: [Bundle]) -> List<Bundle> {
+  var taken = List<Bundle>()
+  for at, bundle in half {
+    if (@taken >> at) & 1 == 1 { taken.push(bundle) }
+  }
+
+  taken
+}
