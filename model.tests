@@ -23,6 +23,20 @@ pub fn best_at(outcomes: [Outcome], total: i128) -> Outcome? {
   copy try outcomes.filter(outcome => outcome.total == total).min_by(outcome => outcome.piece_count)
 }
 
+pub fn best_below(outcomes: [Outcome], target: i128) -> Outcome? {
+  best_at(
+    outcomes,
+    try outcomes.map(outcome => outcome.total).filter(total => total <= target).max(),
+  )
+}
+
+pub fn best_above(outcomes: [Outcome], target: i128) -> Outcome? {
+  best_at(
+    outcomes,
+    try outcomes.map(outcome => outcome.total).filter(total => total >= target).min(),
+  )
+}
+
 // Expects a selection to be within the stock and to state its sums truly, and returns those.
 pub fn audit(pieces: [Piece], answer: Selection?) -> Outcome? {
   selection = try answer
@@ -53,3 +67,7 @@ pub fn every_target(pieces: [Piece]) -> List<Int> {
 pub fn pieces_of(sizes_and_stocks: [(Int, Int)]) -> List<Piece> {
   sizes_and_stocks.map(((size, stock)) => Piece { size, stock })
 }
+
+// Any size at all, so that sums overflow.
+pub data WildPiece { size: Int, stock: Int } where size >= 1 and 0 <= stock <= 3
+pub type WildSupply = List<WildPiece> where it.size <= 4

@@ -3,8 +3,8 @@
 pub module
 
 import ./budget
-import ./search/bundles { Choice, pack }
-import ./search/search { Search }
+import ./search/bundles { pack }
+import ./search/search { Choice, Search }
 import ./supply
 
 pub type Piece = supply.Piece
@@ -15,6 +15,17 @@ pub type Method = budget.Method
 pub type Cost = budget.Cost
 pub type TooLarge = budget.TooLarge
 
+// The nearest totals on either side of a target, each made with the fewest pieces. `below` is none
+// for a negative target, and `above` is none if the whole stock falls short.
+pub data Nearest { below: Selection?, above: Selection? }
+
+// The nearest total above a target exists, but is more than an Int holds.
+pub data TotalOverflow {}
+
+pub TotalOverflow is Shown {
+  fn text(self) -> Text { "the nearest total above the target doesn't fit in an Int" }
+}
+
 // Returns a selection that makes exactly `target` with the fewest pieces, or none if nothing does.
 pub fn fewest(pieces: [Piece], target: Int, limits: Limits = Limits {}) -> Selection?
     fails BadPiece | TooLarge {
@@ -23,7 +34,65 @@ pub fn fewest(pieces: [Piece], target: Int, limits: Limits = Limits {}) -> Selec
 
   bundles = pack(pieces, target)
   search = Search.build(bundles, target, selections: 1, limits: limits)
-  unpack(pieces, try search.exactly(bundles, target))
+
+  // The search reaches no further than the target, so that's the only total on this side.
+  unpack(pieces, try search.nearest(bundles, target, :above))
+}
+
+// Returns the largest total that's at most `target`, and the smallest that's at least `target`. If
+// the target can be made, it's both.
+pub fn nearest(pieces: [Piece], target: Int, limits: Limits = Limits {}) -> Nearest
+    fails BadPiece | TooLarge | TotalOverflow {
+  supply.validate(pieces)
+  if target <= 0 {
+    nothing = Selection { total: 0, piece_count: 0, counts: List.filled(pieces.size, 0) }
+    return Nearest { below: if target == 0 { nothing } else { none }, above: nothing }
+  }
+
+  overshoot = worst_overshoot(pieces, target)
+  reach = target.saturating_add(overshoot else 0)
+  bundles = pack(pieces, reach)
+  search = Search.build(bundles, reach, selections: 2, limits: limits)
+  below = unpack(pieces, search.nearest(bundles, target, :below) else panic("0 wasn't found"))
+  if below.total == target { return Nearest { below, above: below } }
+  if overshoot is none {
+    return Nearest { below, above: smallest_to_reach(pieces, target) }
+  }
+
+  above = search.nearest(bundles, target, :above) else {
+    if reach == Int.max_value() { fail TotalOverflow {} }
+    panic("no total was found within one piece of the target")
+  }
+
+  Nearest { below, above: unpack(pieces, above) }
+}
+
+// Adding the pieces that are smaller than `target`, one at a time, passes it by at most this much,
+// so a search needn't look further. Returns none if all of those together fall short.
+fn worst_overshoot(pieces: [Piece], target: Int) -> Int? {
+  var missing = target, largest = 1
+  for piece in pieces {
+    if piece.size >= target or piece.stock == 0 { continue }
+    missing -= min(piece.size.saturating_mul(piece.stock), missing)
+    largest = max(largest, piece.size)
+  }
+
+  if missing == 0 { largest - 1 } else { none }
+}
+
+// The smallest piece that reaches `target` by itself. It may be far too large for a table to cover.
+fn smallest_to_reach(pieces: [Piece], target: Int) -> Selection? {
+  var smallest: Size? = none
+  for at, piece in pieces {
+    if piece.size < target or piece.stock == 0 { continue }
+    if smallest is some(other) and pieces[other].size <= piece.size { continue }
+    smallest = at
+  }
+
+  kind = try smallest
+  var counts = List.filled(pieces.size, 0)
+  counts[kind] = 1
+  Selection { total: pieces[kind].size, piece_count: 1, counts }
 }
 
 // Turns a search's choice into a count for each piece. The searches are clever and this isn't, so
@@ -37,7 +106,7 @@ fn unpack(pieces: [Piece], choice: Choice) -> Selection {
     piece_count += count
   }
 
-  if total != choice.total or piece_count != choice.count {
+  if total != choice.best.total or piece_count != choice.best.count {
     panic("a search's bundles don't add up to what it found")
   }
 

@@ -1,3 +1,4 @@
+import ./model
 import ./model { SmallSupply, audit, best_at, every_outcome, every_target, pieces_of, scaled }
 
 fn each_method() -> Limits { Limits { only: each(Method.all) } }
@@ -75,4 +76,59 @@ test "a few huge sizes are matched in halves" {
 test "one huge stock is shared between the halves" {
   pieces = pieces_of([(1_000_003, Int.max_value()), (1, 2)])
   expect fewest(pieces, 1_000_003 * 10_000_000 + 2)?.counts == [10_000_000, 2]
+}
+
+test "the nearest totals are on either side of a target that can't be made" {
+  found = nearest(pieces_of([(6, 9), (9, 9), (20, 9)]), 43, each_method())
+  expect found.below == Selection { total: 42, piece_count: 5, counts: [1, 4, 0] }
+  expect found.above == Selection { total: 44, piece_count: 4, counts: [1, 2, 1] }
+}
+
+test "a huge piece above a small target doesn't need a huge table" {
+  pieces = pieces_of([(1 << 60, 1), (3, 2), (1 << 55, 2), (1 << 50, 0)])
+  found = nearest(pieces, 10, Limits { only: :by_table })
+  expect found.below?.total == 6 and found.above?.counts == [0, 0, 1, 0]
+}
+
+test "a total that an Int can't hold is reported, and not wrapped" {
+  expect nearest(pieces_of([(1 << 62, 2)]), (1 << 62) + 1, each_method()) fails TotalOverflow {}
+  expect "{TotalOverflow {}}" == "the nearest total above the target doesn't fit in an Int"
+}
+
+fn expect_nearest(pieces: [Piece], outcomes: [model.Outcome], target: Int, limits: Limits) {
+  above = model.best_above(outcomes, target)
+  if above is some(outcome) and outcome.total > Int.max_value() {
+    expect nearest(pieces, target, limits) fails TotalOverflow {}
+    return
+  }
+
+  found = nearest(pieces, target, limits)
+  expect audit(pieces, found.below) == model.best_below(outcomes, target)
+  expect audit(pieces, found.above) == above
+}
+
+test "nearest agrees with trying every selection" (small: SmallSupply) {
+  pieces = scaled(small, each(1, 3))
+  outcomes = every_outcome(pieces)
+  limits = each_method()
+  for target in every_target(pieces) { expect_nearest(pieces, outcomes, target, limits) }
+}
+
+test "sizes and targets of any size agree with trying every selection" (
+  wild: model.WildSupply,
+  anywhere: Int,
+) {
+  pieces = wild.map(piece => Piece { size: piece.size, stock: piece.stock })
+  outcomes = every_outcome(pieces)
+  var targets: List<Int> = [anywhere, Int.min_value(), Int.max_value()]
+  for outcome in outcomes.last_items(30) + outcomes.first_items(30) {
+    for offset in [-1, 0, 1] {
+      if Int.of(outcome.total + offset) is some(target) { targets.push(target) }
+    }
+  }
+
+  for target in targets {
+    expect audit(pieces, fewest(pieces, target)) == best_at(outcomes, target)
+    expect_nearest(pieces, outcomes, target, Limits {})
+  }
 }

@@ -7,8 +7,11 @@ import ../supply { Piece }
 // `count` of the piece at position `kind`, which add up to `total`.
 pub data Bundle { kind: Size, count: Int, total: Int } where 1 <= count <= total
 
-// What a search found: a total, the fewest pieces that make it, and the bundles that hold those.
-pub data Choice { total: Int, count: Int, bundles: List<Bundle> }
+// What a search found: a total, and the fewest pieces that make it.
+pub data Best { total: Int, count: Int }
+
+// Which way to look from a target. The target itself is on both sides.
+pub type Side = below | above
 
 // Leaves out the stock that couldn't be part of a total of at most `reach`. Each kind's bundles are
 // next to each other.

@@ -3,7 +3,7 @@
 // however large the totals are.
 
 import ../budget { Cost }
-import ./bundles { Bundle, Choice }
+import ./bundles { Best, Bundle, Side }
 
 // An entry has one bit for each bundle in its half.
 const max_bundles = 64
@@ -15,7 +15,10 @@ const steps_per_entry = 40
 data Entry { total: Int, count: Int, taken: u64 } where 0 <= count <= total
 
 // `left` is for the bundles before `cut`, and `right` is for the rest.
-pub type Halves { cut: Size, left: List<Entry>, right: List<Entry> }
+pub type Halves { reach: Int, cut: Size, left: List<Entry>, right: List<Entry> }
+
+// An entry from each half.
+pub type Pair { pub best: Best, left_taken: u64, right_taken: u64 }
 
 // What it costs to build the halves and to match them.
 pub fn cost(bundles: [Bundle]) -> Cost {
@@ -66,6 +69,7 @@ fn most_totals(bundles: [Bundle]) -> List<Int> {
 pub fn Halves.build(bundles: [Bundle], reach: Int) -> Halves {
   cut = best_cut(bundles).at
   Halves {
+    reach,
     cut,
     left: list_totals(bundles[..cut], reach),
     right: list_totals(bundles[cut..], reach),
@@ -108,30 +112,42 @@ fn add_bundle(entries: [Entry], bundle: Bundle, bit: u64, reach: Int) -> List<En
   merged
 }
 
-// Chooses the bundles that make `target` with the fewest pieces, if any do.
-pub fn Halves.exactly(self, bundles: [Bundle], target: Int) -> Choice? {
-  var best: (Entry, Entry)? = none, edge = @right.size
+// The pair whose total is nearest to `target` on one side, with the fewest pieces.
+pub fn Halves.nearest(self, target: Int, side: Side) -> Pair? {
+  var nearest: Pair? = none, edge = @right.size
   for left in @left {
+    // The right entries from `edge` on take this one past the target, or up to it if we look above.
     wanted = target - left.total
-    while edge > 0 and @right[edge - 1].total >= wanted { edge -= 1 }
-    right = @right.get(edge) else continue
-    if right.total != wanted { continue }
-    if best is some((a, b)) and a.count + b.count <= left.count + right.count { continue }
-    best = (left, right)
+    while edge > 0 and is_past(@right[edge - 1].total, wanted, side) { edge -= 1 }
+    right = @right.get(if side == :above { edge } else { edge - 1 }) else continue
+    if right.total > @reach - left.total { continue }
+
+    best = Best { total: left.total + right.total, count: left.count + right.count }
+    if nearest is some(pair) and not is_better(best, pair.best, side) { continue }
+    nearest = Pair { best, left_taken: left.taken, right_taken: right.taken }
   }
 
-  (left, right) = try best
-  Choice {
-    total: target,
-    count: left.count + right.count,
-    bundles: left.taken_from(bundles[..@cut]) + right.taken_from(bundles[@cut..]),
-  }
+  nearest
 }
 
-fn Entry.taken_from(self, half: [Bundle]) -> List<Bundle> {
+fn is_past(total: Int, wanted: Int, side: Side) -> Bool {
+  if side == :above { total >= wanted } else { total > wanted }
+}
+
+fn is_better(a: Best, b: Best, side: Side) -> Bool {
+  if a.total == b.total { return a.count < b.count }
+  if side == :above { a.total < b.total } else { a.total > b.total }
+}
+
+// The bundles that a pair stands for.
+pub fn Halves.choose(self, bundles: [Bundle], pair: Pair) -> List<Bundle> {
+  taken_from(bundles[..@cut], pair.left_taken) + taken_from(bundles[@cut..], pair.right_taken)
+}
+
+fn taken_from(half: [Bundle], bits: u64) -> List<Bundle> {
   var taken = List<Bundle>()
   for at, bundle in half {
-    if (@taken >> at) & 1 == 1 { taken.push(bundle) }
+    if (bits >> at) & 1 == 1 { taken.push(bundle) }
   }
 
   taken

@@ -1,7 +1,7 @@
 // Picks the cheaper method, and gives the two one interface.
 
 import ../budget { Limits }
-import ./bundles { Bundle, Choice }
+import ./bundles { Best, Bundle, Side }
 import ./halves { Halves }
 import ./totals_table { Table }
 
@@ -16,10 +16,20 @@ pub fn Search.build(bundles: [Bundle], reach: Int, selections: Int, limits: Limi
   }
 }
 
-// Chooses the bundles that make `target` with the fewest pieces, if any do.
-pub fn Search.exactly(self, bundles: [Bundle], target: Int) -> Choice? {
+// What a search found, and the bundles that make it.
+pub data Choice { best: Best, bundles: List<Bundle> }
+
+// Chooses the total that's nearest to `target` on one side, with the fewest pieces. `bundles` are
+// those that the search was built from.
+pub fn Search.nearest(self, bundles: [Bundle], target: Int, side: Side) -> Choice? {
   match self {
-    :by_table(built) => built.exactly(bundles, target)
-    :by_halves(built) => built.exactly(bundles, target)
+    :by_table(built) => {
+      best = try built.nearest(target, side)
+      Choice { best, bundles: totals_table.choose(bundles, best.total) }
+    }
+    :by_halves(built) => {
+      pair = try built.nearest(target, side)
+      Choice { best: pair.best, bundles: built.choose(bundles, pair) }
+    }
   }
 }

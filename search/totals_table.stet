@@ -2,7 +2,7 @@
 // depends on how large the totals are, and hardly on how many selections there are.
 
 import ../budget { Cost }
-import ./bundles { Bundle, Choice, common_unit, highest_total }
+import ./bundles { Best, Bundle, Side, common_unit, highest_total }
 
 // Marks a total that can't be made. A count is at most its cell's position, so in a table of at
 // most this many cells every count is smaller, and adding one to this mark still fits a u32.
@@ -52,9 +52,19 @@ fn Table.fewest(self, total: Int) -> Int? {
   if count < unreachable { Int(count) } else { none }
 }
 
-// Chooses the bundles that make `target` with the fewest pieces, if any do.
-pub fn Table.exactly(self, bundles: [Bundle], target: Int) -> Choice? {
-  Choice { total: target, count: try @fewest(target), bundles: choose(bundles, target) }
+// The nearest total to `target` on one side that the table has, and the fewest pieces that make it.
+pub fn Table.nearest(self, target: Int, side: Side) -> Best? {
+  at = match side {
+    :below => try @cells[..min(target / @unit, @cells.size - 1) + 1].find_last_where(
+      count => count < unreachable
+    )
+    :above => {
+      first = min(target.ceil_div(@unit), @cells.size)
+      first + try @cells[first..].find_where(count => count < unreachable)
+    }
+  }
+
+  Best { total: at * @unit, count: @cells[at] }
 }
 
 // Returns the bundles that make `total` with the fewest pieces. It has to be a total that they
@@ -63,7 +73,7 @@ pub fn Table.exactly(self, bundles: [Bundle], target: Int) -> Choice? {
 // To trace an answer back through one table would take a row for each bundle. This finds how much
 // of the total each half of the bundles makes, and then looks into each half. That's twice the
 // work of one table, in the memory of three rows.
-fn choose(bundles: [Bundle], total: Int) -> List<Bundle> {
+pub fn choose(bundles: [Bundle], total: Int) -> List<Bundle> {
   if total == 0 { return [] }
   if bundles.size <= 1 { return copy bundles }
 
