@@ -26,6 +26,15 @@ pub TotalOverflow is Shown {
   fn text(self) -> Text { "the nearest total above the target doesn't fit in an Int" }
 }
 
+// Returns every total from 0 to `up_to` that can be made, in rising order.
+pub fn reachable(pieces: [Piece], up_to: Int, limits: Limits = Limits {}) -> List<Int>
+    fails BadPiece | TooLarge {
+  supply.validate(pieces)
+  if up_to < 0 { return [] }
+
+  search.every_total(pack(pieces, up_to), up_to, limits)
+}
+
 // Returns a selection that makes exactly `target` with the fewest pieces, or none if nothing does.
 pub fn fewest(pieces: [Piece], target: Int, limits: Limits = Limits {}) -> Selection?
     fails BadPiece | TooLarge {
@@ -33,10 +42,10 @@ pub fn fewest(pieces: [Piece], target: Int, limits: Limits = Limits {}) -> Selec
   if target < 0 { return none }
 
   bundles = pack(pieces, target)
-  search = Search.build(bundles, target, selections: 1, limits: limits)
+  built = Search.build(bundles, target, selections: 1, limits: limits)
 
   // The search reaches no further than the target, so that's the only total on this side.
-  unpack(pieces, try search.nearest(bundles, target, :above))
+  unpack(pieces, try built.nearest(bundles, target, :above))
 }
 
 // Returns the largest total that's at most `target`, and the smallest that's at least `target`. If
@@ -52,14 +61,14 @@ pub fn nearest(pieces: [Piece], target: Int, limits: Limits = Limits {}) -> Near
   overshoot = worst_overshoot(pieces, target)
   reach = target.saturating_add(overshoot else 0)
   bundles = pack(pieces, reach)
-  search = Search.build(bundles, reach, selections: 2, limits: limits)
-  below = unpack(pieces, search.nearest(bundles, target, :below) else panic("0 wasn't found"))
+  built = Search.build(bundles, reach, selections: 2, limits: limits)
+  below = unpack(pieces, built.nearest(bundles, target, :below) else panic("0 wasn't found"))
   if below.total == target { return Nearest { below, above: below } }
   if overshoot is none {
     return Nearest { below, above: smallest_to_reach(pieces, target) }
   }
 
-  above = search.nearest(bundles, target, :above) else {
+  above = built.nearest(bundles, target, :above) else {
     if reach == Int.max_value() { fail TotalOverflow {} }
     panic("no total was found within one piece of the target")
   }

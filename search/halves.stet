@@ -65,6 +65,22 @@ fn most_totals(bundles: [Bundle]) -> List<Int> {
   most
 }
 
+// What `totals` costs.
+pub fn totals_cost(bundles: [Bundle]) -> Cost {
+  if bundles.size > max_bundles { return budget.impossible }
+  entries = most_totals(bundles)[bundles.size]
+  Cost {
+    bytes: entries.saturating_mul(2 * entry_bytes),
+    steps: entries.saturating_mul(steps_per_entry),
+  }
+}
+
+// Every total up to `reach` that the bundles make, in rising order. Matching two halves would save
+// nothing when all the totals are wanted, so this lists the bundles as one.
+pub fn totals(bundles: [Bundle], reach: Int) -> List<Int> {
+  list_totals(bundles, reach).map(entry => entry.total)
+}
+
 // Covers the totals from 0 to `reach`.
 pub fn Halves.build(bundles: [Bundle], reach: Int) -> Halves {
   cut = best_cut(bundles).at

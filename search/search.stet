@@ -16,6 +16,17 @@ pub fn Search.build(bundles: [Bundle], reach: Int, selections: Int, limits: Limi
   }
 }
 
+// Every total from 0 to `reach` that the bundles make, in rising order, unless it's refused.
+pub fn every_total(bundles: [Bundle], reach: Int, limits: Limits) -> List<Int> {
+  match limits.cheaper(
+    totals_table.cost(bundles, reach, selections: 0),
+    halves.totals_cost(bundles),
+  ) {
+    :by_table => Table.build(bundles, reach).totals()
+    :by_halves => halves.totals(bundles, reach)
+  }
+}
+
 // What a search found, and the bundles that make it.
 pub data Choice { best: Best, bundles: List<Bundle> }
 

@@ -11,7 +11,8 @@ const unreachable: u32 = 1 << 31
 // `cells[i]` is for the total `i * unit`. The totals in between can't be made.
 pub type Table { unit: Int, cells: List<u32> } where unit >= 1
 
-// What it costs to build a table, and then to `choose` that many selections.
+// What it costs to build a table, and then to `choose` that many selections. The memory is for
+// three rows, which is also enough for one row and its `totals`.
 pub fn cost(bundles: [Bundle], reach: Int, selections: Int) -> Cost {
   last = highest_total(bundles, reach) / common_unit(bundles)
   if last >= unreachable { return budget.impossible }
@@ -50,6 +51,17 @@ fn Table.fewest(self, total: Int) -> Int? {
   if total % @unit != 0 { return none }
   count = try @cells.get(total / @unit)
   if count < unreachable { Int(count) } else { none }
+}
+
+// Every total in the table that can be made, in rising order.
+pub fn Table.totals(self) -> List<Int> {
+  var totals = List<Int>()
+  totals.reserve(@cells.count(count => count < unreachable))
+  for at, count in @cells {
+    if count < unreachable { totals.push(at * @unit) }
+  }
+
+  totals
 }
 
 // The nearest total to `target` on one side that the table has, and the fewest pieces that make it.
