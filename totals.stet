@@ -2,10 +2,12 @@
 
 pub module
 
+import big { Nat }
 import ./budget
 import ./search/bundles { pack }
 import ./search/search { Choice, Search }
 import ./supply
+import ./ways/ways
 
 pub type Piece = supply.Piece
 pub type Selection = supply.Selection
@@ -46,6 +48,16 @@ pub fn fewest(pieces: [Piece], target: Int, limits: Limits = Limits {}) -> Selec
 
   // The search reaches no further than the target, so that's the only total on this side.
   unpack(pieces, try built.nearest(bundles, target, :above))
+}
+
+// Returns how many selections make exactly `target`. Two are different if they take a different
+// number of some kind of piece.
+pub fn count_ways(pieces: [Piece], target: Int, limits: Limits = Limits {}) -> Nat
+    fails BadPiece | TooLarge {
+  supply.validate(pieces)
+  if target < 0 { return Nat.zero() }
+
+  ways.count(pieces, target, limits)
 }
 
 // Returns the largest total that's at most `target`, and the smallest that's at least `target`. If

@@ -151,3 +151,38 @@ test "reachable agrees with trying every selection" (small: SmallSupply) {
     expect reachable(pieces, up_to, limits) == totals.filter(total => total <= up_to)
   }
 }
+
+fn ways_text(pieces: [Piece], target: Int, limits: Limits = Limits {}) -> Text {
+  count_ways(pieces, target, limits).decimal()
+}
+
+test "there are 292 ways to change a dollar" {
+  coins = [1, 5, 10, 25, 50].map(size => Piece { size, stock: Int.max_value() })
+  expect ways_text(coins, 100) == "292"
+}
+
+test "two entries of one size are two kinds" {
+  expect ways_text(pieces_of([(5, 2), (5, 2)]), 10) == "3"
+  expect ways_text(pieces_of([(5, 4)]), 10) == "1"
+}
+
+// These are 200 choose 100, and the partitions of 500.
+test "a count past 64 bits is exact" {
+  expect ways_text(List.filled(200, Piece { size: 7, stock: 1 }), 700)
+    == "90548514656103281165404177077484163874504589675413336841320"
+  expect ways_text(List.filled_by(500, at => Piece { size: at + 1, stock: 500 }), 500)
+    == "2300165032574323995027"
+}
+
+test "counting refuses bad pieces and hopeless problems" {
+  expect count_ways(pieces_of([(-1, 1)]), 5) fails BadPiece.size(0)
+  expect count_ways(hopeless(), 100 << 50) fails TooLarge { .. }
+}
+
+test "count_ways agrees with trying every selection" (small: SmallSupply) {
+  pieces = scaled(small, each(1, 3))
+  outcomes = every_outcome(pieces)
+  for target in every_target(pieces) {
+    expect ways_text(pieces, target) == "{outcomes.count(outcome => outcome.total == target)}"
+  }
+}

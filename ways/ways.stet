@@ -1,0 +1,28 @@
+// Counts the selections that make a total. Bundles would count some of them twice, so this works on
+// whole pieces.
+
+import big { Nat }
+import ../budget { Limits }
+import ../supply { Piece }
+import ./ways_table
+
+pub fn count(pieces: [Piece], target: Int, limits: Limits) -> Nat {
+  usable = pieces
+    .map(piece => Piece { ..piece, stock: piece.usable_stock(target) })
+    .filter(piece => piece.stock > 0)
+  if usable.is_empty() {
+    return Nat.from_u64(if target == 0 { 1 } else { 0 })
+  }
+
+  var unit = 0, missing = target
+  for piece in usable {
+    unit = unit.gcd(piece.size)
+    missing -= min(piece.size * piece.stock, missing)
+  }
+
+  if missing > 0 or target % unit != 0 { return Nat.zero() }
+
+  by_table = ways_table.Plan.new(usable, target, unit)
+  _ = limits.cheaper(by_table.cost(), budget.impossible)
+  by_table.count()
+}
