@@ -130,6 +130,7 @@ test "sizes and targets of any size agree with trying every selection" (
   for target in targets {
     expect audit(pieces, fewest(pieces, target)) == best_at(outcomes, target)
     expect_nearest(pieces, outcomes, target, Limits {})
+    expect ways_text(pieces, target) == "{outcomes.count(outcome => outcome.total == target)}"
   }
 }
 
@@ -158,7 +159,7 @@ fn ways_text(pieces: [Piece], target: Int, limits: Limits = Limits {}) -> Text {
 
 test "there are 292 ways to change a dollar" {
   coins = [1, 5, 10, 25, 50].map(size => Piece { size, stock: Int.max_value() })
-  expect ways_text(coins, 100) == "292"
+  expect ways_text(coins, 100, each_method()) == "292"
 }
 
 test "two entries of one size are two kinds" {
@@ -182,7 +183,24 @@ test "counting refuses bad pieces and hopeless problems" {
 test "count_ways agrees with trying every selection" (small: SmallSupply) {
   pieces = scaled(small, each(1, 3))
   outcomes = every_outcome(pieces)
+  limits = each_method()
   for target in every_target(pieces) {
-    expect ways_text(pieces, target) == "{outcomes.count(outcome => outcome.total == target)}"
+    expect ways_text(pieces, target, limits)
+      == "{outcomes.count(outcome => outcome.total == target)}"
   }
+}
+
+test "one huge stock is counted in halves" {
+  expect ways_text(pieces_of([(1, Int.max_value()), (1_000_000, 4)]), 100_000_000) == "5"
+}
+
+data Stocked { size: Int, stock: Int } where 1 <= size <= 9 and 0 <= stock <= 60
+
+test "the methods agree on stocks too large to try in full" (kinds: [Stocked; 4], target: u8) {
+  pieces = kinds.map(piece => Piece { size: piece.size, stock: piece.stock })
+  by_table = Limits { only: :by_table }
+  by_halves = Limits { only: :by_halves }
+  expect count_ways(pieces, target, by_table) == count_ways(pieces, target, by_halves)
+  expect audit(pieces, fewest(pieces, target, by_table))
+    == audit(pieces, fewest(pieces, target, by_halves))
 }

@@ -4,6 +4,7 @@
 import big { Nat }
 import ../budget { Limits }
 import ../supply { Piece }
+import ./ways_halves
 import ./ways_table
 
 pub fn count(pieces: [Piece], target: Int, limits: Limits) -> Nat {
@@ -23,6 +24,9 @@ pub fn count(pieces: [Piece], target: Int, limits: Limits) -> Nat {
   if missing > 0 or target % unit != 0 { return Nat.zero() }
 
   by_table = ways_table.Plan.new(usable, target, unit)
-  _ = limits.cheaper(by_table.cost(), budget.impossible)
-  by_table.count()
+  by_halves = ways_halves.Plan.new(usable, target)
+  match limits.cheaper(by_table.cost(), by_halves.cost()) {
+    :by_table => by_table.count()
+    :by_halves => by_halves.count()
+  }
 }
