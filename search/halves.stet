@@ -22,6 +22,7 @@ pub type Pair { pub best: Best, left_taken: u64, right_taken: u64 }
 
 // What it costs to build the halves and to match them.
 pub fn cost(bundles: [Bundle]) -> Cost {
+  if bundles.size > 2 * max_bundles { return budget.impossible }
   cut = best_cut(bundles)
   if max(cut.at, bundles.size - cut.at) > max_bundles { return budget.impossible }
 

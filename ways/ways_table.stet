@@ -26,11 +26,12 @@ pub fn Plan.new(pieces: [Piece], target: Int, unit: Int) -> Plan {
 // weighs at least e^(-r * target), and all of them together weigh a product with a factor for each
 // piece. The ratio bounds how many there are, and at the best rate it's close.
 fn most_bits(pieces: [Piece], target: Int) -> Int {
-  var least = F64.infinity(), rate_times_target = 1.0
-  while rate_times_target < least {
+  var least = F64.infinity()
+  for doublings in 0..64 {
+    rate_times_target = 1.0.ldexp(doublings)
+    if rate_times_target >= least { break }  // No higher rate can do better.
     rate = rate_times_target / F64(max(target, 1))
     least = min(least, rate_times_target + pieces.sum(piece => log_of_factor(piece, rate)))
-    rate_times_target *= 2.0
   }
 
   // The margin covers rounding.

@@ -1,0 +1,62 @@
+// Runs each call, by each method, on a problem near the default limits whose answer is known.
+
+import totals { Piece, TooLarge }
+
+// Sizes of 2^55 plus a different power of two each. A total's low bits say which pieces make it.
+fn huge_sizes(count: Int) -> List<Piece> {
+  List.filled_by(count, at => Piece { size: (1 << 55) + (1 << at), stock: 1 })
+}
+
+// Two of each size from 1 to `count`.
+fn small_sizes(count: Int) -> List<Piece> {
+  List.filled_by(count, at => Piece { size: at + 1, stock: 2 })
+}
+
+fn check(
+  what: Str,
+  is_right: fn() -> Bool fails totals.BadPiece | TooLarge | totals.TotalOverflow,
+) {
+  start = Clock.monotonic()
+  if not is_right() { panic("wrong answer: {what}") }
+  Console.print("{what}: {Clock.monotonic() - start}")
+}
+
+fn main() {
+  // It takes the 809 largest pieces to reach this target.
+  check("fewest by a table", () => totals.fewest(small_sizes(1500), 1_050_000)?.piece_count == 809)
+  check("nearest by a table", () => {
+    found = totals.nearest(
+      small_sizes(1000).map(piece => Piece { ..piece, size: piece.size * 3 }),
+      2_251_501,
+    )
+    found.below?.piece_count == 1000 and found.above?.total == 2_251_503
+  })
+
+  check(
+    "reachable by a table",
+    () => totals.reachable(small_sizes(2100), 2_300_000).size == 2_300_001,
+  )
+  check("ways by a table", () => {
+    coins = [1, 2].map(size => Piece { size, stock: Int.max_value() })
+    totals.count_ways(coins, 60_000_000).to_u64() == 30_000_001
+  })
+
+  every_other = (23 << 55) + 0x1555_5555_5555
+  check("fewest by halves", () => totals.fewest(huge_sizes(47), every_other)?.piece_count == 23)
+  check("nearest by halves", () => {
+    found = totals.nearest(huge_sizes(47), 40 << 55)
+    found.below?.total == (39 << 55) + (1 << 47) - (1 << 8)
+      and found.above?.total == (40 << 55) + (1 << 40) - 1
+  })
+
+  check(
+    "reachable by halves",
+    () => totals.reachable(huge_sizes(24), Int.max_value()).size == 1 << 24,
+  )
+  check("ways by halves", () => totals.count_ways(huge_sizes(52), every_other).to_u64() == 1)
+
+  check("one more piece is refused", () => {
+    _ = totals.fewest(huge_sizes(48), every_other) catch TooLarge(_) { return true }
+    false
+  })
+}
