@@ -34,6 +34,12 @@ pub TooLarge is Shown {
 
 // Returns the method that takes fewer steps, of those that the limits allow.
 pub fn Limits.cheaper(self, by_table: Cost, by_halves: Cost) -> Method fails TooLarge {
+  claim fails == not (@allows(:by_table, by_table) or @allows(:by_halves, by_halves))
+  claim if succeeds {
+    cost = if result == :by_table { by_table } else { by_halves }
+    cost.bytes <= @max_bytes and cost.steps <= @max_steps
+  }
+
   match (@allows(:by_table, by_table), @allows(:by_halves, by_halves)) {
     (true, true) => if by_table.steps <= by_halves.steps { :by_table } else { :by_halves }
     (true, false) => :by_table

@@ -19,6 +19,8 @@ pub BadPiece is Shown {
 }
 
 pub fn validate(pieces: [Piece]) fails BadPiece {
+  claim succeeds == are_valid(pieces)
+
   for at, piece in pieces {
     if piece.size < 1 { fail :size(at) }
     if piece.stock < 0 { fail :stock(at) }
@@ -27,3 +29,41 @@ pub fn validate(pieces: [Piece]) fails BadPiece {
 
 // How many of a piece could be part of a total of at most `reach`.
 pub fn Piece.usable_stock(self, reach: Int) -> Int { min(@stock, reach / @size) }
+
+// The package's claims are written in these terms.
+
+pub spec fn are_valid(pieces: [Piece]) -> Bool {
+  every piece in pieces { piece.size >= 1 and piece.stock >= 0 }
+}
+
+pub spec fn is_in_stock(pieces: [Piece], counts: [Int]) -> Bool {
+  counts.size == pieces.size and every at in 0..pieces.size { 0 <= counts[at] <= pieces[at].stock }
+}
+
+pub spec fn total_of(pieces: [Piece], counts: [Int]) -> Int {
+  if pieces.size == 0 or counts.size == 0 { return 0 }
+  total_of(pieces[..pieces.size - 1], counts[..counts.size - 1])
+    + counts[counts.size - 1] * pieces[pieces.size - 1].size
+}
+
+// The selection is within the stock, and its total and piece count are what its counts add up to.
+pub spec fn Selection.is_honest(self, pieces: [Piece]) -> Bool {
+  is_in_stock(pieces, @counts)
+    and @total == total_of(pieces, @counts)
+    and @piece_count == @counts.sum()
+}
+
+// These counts take nothing, or else just one of `pieces[kind]`.
+pub proof fn total_of_one(pieces: [Piece], counts: [Int], kind: Int) {
+  require counts.size == pieces.size
+  require every at in 0..counts.size {
+    counts[at] == if at == kind { 1 } else { 0 }
+  }
+
+  claim total_of(pieces, counts) == if 0 <= kind < pieces.size { pieces[kind].size } else { 0 }
+  claim counts.sum() == if 0 <= kind < pieces.size { 1 } else { 0 }
+
+  if pieces.size > 0 {
+    total_of_one(pieces[..pieces.size - 1], counts[..counts.size - 1], kind)
+  }
+}

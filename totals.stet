@@ -6,7 +6,7 @@ import big { Nat }
 import ./budget
 import ./search/bundles { pack }
 import ./search/search { Choice, Search }
-import ./supply
+import ./supply { are_valid, is_in_stock, total_of }
 import ./ways/ways
 
 pub type Piece = supply.Piece
@@ -40,6 +40,8 @@ pub fn reachable(pieces: [Piece], up_to: Int, limits: Limits = Limits {}) -> Lis
 // Returns a selection that makes exactly `target` with the fewest pieces, or none if nothing does.
 pub fn fewest(pieces: [Piece], target: Int, limits: Limits = Limits {}) -> Selection?
     fails BadPiece | TooLarge {
+  claim if succeeds and result is some(found) { found.is_honest(pieces) }
+
   supply.validate(pieces)
   if target < 0 { return none }
 
@@ -64,9 +66,13 @@ pub fn count_ways(pieces: [Piece], target: Int, limits: Limits = Limits {}) -> N
 // the target can be made, it's both.
 pub fn nearest(pieces: [Piece], target: Int, limits: Limits = Limits {}) -> Nearest
     fails BadPiece | TooLarge | TotalOverflow {
+  claim if succeeds and result.below is some(found) { found.is_honest(pieces) }
+  claim if succeeds and result.above is some(found) { found.is_honest(pieces) }
+
   supply.validate(pieces)
   if target <= 0 {
     nothing = Selection { total: 0, piece_count: 0, counts: List.filled(pieces.size, 0) }
+    proof supply.total_of_one(pieces, nothing.counts, -1)
     return Nearest { below: if target == 0 { nothing } else { none }, above: nothing }
   }
 
@@ -103,8 +109,13 @@ fn worst_overshoot(pieces: [Piece], target: Int) -> Int? {
 
 // The smallest piece that reaches `target` by itself. It may be far too large for a table to cover.
 fn smallest_to_reach(pieces: [Piece], target: Int) -> Selection? {
+  proved require are_valid(pieces)
+  claim if result is some(found) { found.is_honest(pieces) }
+
   var smallest: Size? = none
   for at, piece in pieces {
+    invariant if smallest is some(other) { other < at and pieces[other].stock > 0 }
+
     if piece.size < target or piece.stock == 0 { continue }
     if smallest is some(other) and pieces[other].size <= piece.size { continue }
     smallest = at
@@ -113,15 +124,22 @@ fn smallest_to_reach(pieces: [Piece], target: Int) -> Selection? {
   kind = try smallest
   var counts = List.filled(pieces.size, 0)
   counts[kind] = 1
+  proof supply.total_of_one(pieces, counts, kind)
   Selection { total: pieces[kind].size, piece_count: 1, counts }
 }
 
 // Turns a search's choice into a count for each piece. The searches are clever and this isn't, so
 // it checks them: a bug there ends in a panic, and not in a wrong selection.
 fn unpack(pieces: [Piece], choice: Choice) -> Selection {
+  claim result.is_honest(pieces)
+  claim result.total == choice.best.total and result.piece_count == choice.best.count
+
   var counts = List.filled(pieces.size, 0), total = 0, piece_count = 0
   for bundle in choice.bundles { counts[bundle.kind] += bundle.count }
   for at, count in counts {
+    invariant total == total_of(pieces[..at], counts[..at]) and piece_count == counts[..at].sum()
+    invariant is_in_stock(pieces[..at], counts[..at])
+
     if not (0 <= count <= pieces[at].stock) { panic("a search took more than the stock") }
     total += count * pieces[at].size
     piece_count += count

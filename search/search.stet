@@ -10,6 +10,8 @@ pub type Search = by_table(Table) | by_halves(Halves)
 // Does the work for the totals from 0 to `reach`, unless it's refused. `selections` is how many
 // choices the caller will ask for.
 pub fn Search.build(bundles: [Bundle], reach: Int, selections: Int, limits: Limits) -> Search {
+  claim if fails { Table.build never called and Halves.build never called }
+
   match limits.cheaper(totals_table.cost(bundles, reach, selections), halves.cost(bundles)) {
     :by_table => :by_table(Table.build(bundles, reach))
     :by_halves => :by_halves(Halves.build(bundles, reach))
@@ -18,6 +20,8 @@ pub fn Search.build(bundles: [Bundle], reach: Int, selections: Int, limits: Limi
 
 // Every total from 0 to `reach` that the bundles make, in rising order, unless it's refused.
 pub fn every_total(bundles: [Bundle], reach: Int, limits: Limits) -> List<Int> {
+  claim if fails { Table.build never called and halves.totals never called }
+
   match limits.cheaper(
     totals_table.cost(bundles, reach, selections: 0),
     halves.totals_cost(bundles),

@@ -86,6 +86,8 @@ pub fn Table.nearest(self, target: Int, side: Side) -> Best? {
 // of the total each half of the bundles makes, and then looks into each half. That's twice the
 // work of one table, in the memory of three rows.
 pub fn choose(bundles: [Bundle], total: Int) -> List<Bundle> {
+  decreases bundles.size
+
   if total == 0 { return [] }
   if bundles.size <= 1 { return copy bundles }
 

@@ -8,6 +8,10 @@ import ./ways_halves
 import ./ways_table
 
 pub fn count(pieces: [Piece], target: Int, limits: Limits) -> Nat {
+  claim if fails {
+    ways_table.Plan.count never called and ways_halves.Plan.count never called
+  }
+
   usable = pieces
     .map(piece => Piece { ..piece, stock: piece.usable_stock(target) })
     .filter(piece => piece.stock > 0)
