@@ -67,3 +67,23 @@ pub proof fn total_of_one(pieces: [Piece], counts: [Int], kind: Int) {
     total_of_one(pieces[..pieces.size - 1], counts[..counts.size - 1], kind)
   }
 }
+
+// Whether some selection has this total and this many pieces. The searches are proved in these
+// terms.
+pub spec fn can_take(pieces: [Piece], total: Int, count: Int) -> Bool {
+  claim if result and are_valid(pieces) { 0 <= count <= total }
+
+  last = pieces.last() else return total == 0 and count == 0
+  any taken in 0..=last.stock {
+    can_take(pieces[..pieces.size - 1], total - taken * last.size, count - taken)
+  }
+}
+
+pub proof fn can_take_what_is_in_stock(pieces: [Piece], counts: [Int]) {
+  require is_in_stock(pieces, counts)
+  claim can_take(pieces, total_of(pieces, counts), counts.sum())
+
+  if pieces.size > 0 {
+    can_take_what_is_in_stock(pieces[..pieces.size - 1], counts[..counts.size - 1])
+  }
+}

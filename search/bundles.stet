@@ -2,10 +2,11 @@
 // up to the stock is the sum of some of those, so a search only has to take or leave each bundle,
 // and a stock of a million costs it 20 choices.
 
-import ../supply { Piece }
+import ../supply { Piece, are_valid, can_take }
 
 // `count` of the piece at position `kind`, which add up to `total`.
-pub data Bundle { kind: Size, count: Int, total: Int } where 1 <= count <= total
+pub data Bundle { kind: Size, size: Int, count: Int, total: Int }
+  where size >= 1 and 1 <= count <= total and total == count * size
 
 // What a search found: a total, and the fewest pieces that make it.
 pub data Best { total: Int, count: Int }
@@ -16,30 +17,159 @@ pub type Side = below | above
 // Leaves out the stock that couldn't be part of a total of at most `reach`. Each kind's bundles are
 // next to each other.
 pub fn pack(pieces: [Piece], reach: Int) -> List<Bundle> {
+  proved require are_valid(pieces) and reach >= 0
+  claim loses_nothing(result, pieces, reach)
+
   var bundles = List<Bundle>()
   for kind, piece in pieces {
+    invariant loses_nothing(bundles, pieces[..kind], reach)
+
+    spec earlier = bundles
     stock = piece.usable_stock(reach)
     var packed = 0
     while packed < stock {
+      invariant 0 <= packed <= stock
+      invariant offers(bundles, earlier, piece.size, packed)
+
       count = min(packed + 1, stock - packed)
-      bundles.push(Bundle { kind, count, total: count * piece.size })
+      bundle = Bundle { kind, size: piece.size, count, total: count * piece.size }
+      proof offers_more(bundles, earlier, piece.size, packed, bundle)
+      bundles.push(bundle)
       packed += count
     }
+
+    proof kind_is_packed(bundles, earlier, pieces[..kind + 1], reach, stock)
   }
 
   bundles
 }
 
-// The largest number that divides every total that the bundles make, or 1 if there are no bundles.
+// The largest number that divides the size of every piece in the bundles, or 1 if there are no
+// bundles.
 pub fn common_unit(bundles: [Bundle]) -> Int {
+  claim result >= 1 and every bundle in bundles { bundle.size % result == 0 }
+
   var unit = 0
-  for bundle in bundles { unit = unit.gcd(bundle.total) }
+  for at, bundle in bundles {
+    invariant unit >= 0 and (at == 0) == (unit == 0)
+    invariant every earlier in bundles[..at] { earlier.size % unit == 0 }
+
+    unit = unit.gcd(bundle.size)
+  }
+
   max(unit, 1)
 }
 
 // What all the bundles add up to, or `reach` if that's less.
 pub fn highest_total(bundles: [Bundle], reach: Int) -> Int {
+  require reach >= 0
+  claim result == min(bundles.sum(bundle => bundle.total), reach)
+
   var highest = 0
   for bundle in bundles { highest += min(bundle.total, reach - highest) }
   highest
+}
+
+// Whether some of the bundles add up to this total, with this many pieces.
+pub spec fn makes(bundles: [Bundle], total: Int, count: Int) -> Bool {
+  claim if result { 0 <= count <= total <= bundles.sum(bundle => bundle.total) }
+
+  last = bundles.last() else return total == 0 and count == 0
+  rest = bundles[..bundles.size - 1]
+  makes(rest, total, count) or makes(rest, total - last.total, count - last.count)
+}
+
+// The bundles can stand for any selection whose total is within reach.
+pub spec fn loses_nothing(bundles: [Bundle], pieces: [Piece], reach: Int) -> Bool {
+  every total in 0..=reach {
+    every count in 0..=total {
+      if can_take(pieces, total, count) { makes(bundles, total, count) }
+    }
+  }
+}
+
+// The target itself is on both sides.
+pub spec fn Side.has(self, total: Int, target: Int) -> Bool {
+  if self == :above { total >= target } else { total <= target }
+}
+
+// Looking to one side, `self` is nearer than the total, or is that total in no more pieces.
+pub spec fn Best.beats(self, total: Int, count: Int, side: Side) -> Bool {
+  if @total == total { @count <= count } else { side.has(total, @total) }
+}
+
+// What a search owes: nothing that the bundles make within reach is a better answer than `found`.
+pub spec fn is_nearest(
+  found: Best?,
+  bundles: [Bundle],
+  reach: Int,
+  target: Int,
+  side: Side,
+) -> Bool {
+  (if found is some(best) { side.has(best.total, target) and 0 <= best.total <= reach })
+    and every total in 0..=reach {
+      every count in 0..=total {
+        if makes(bundles, total, count) and side.has(total, target) {
+          found is some(best) and best.beats(total, count, side)
+        }
+      }
+    }
+}
+
+// To whatever the `earlier` bundles make, `bundles` can add any number of one piece up to `packed`.
+spec fn offers(bundles: [Bundle], earlier: [Bundle], size: Int, packed: Int) -> Bool {
+  every total: Int {
+    every count: Int {
+      every taken in 0..=packed {
+        if makes(earlier, total, count) { makes(bundles, total + taken * size, count + taken) }
+      }
+    }
+  }
+}
+
+proof fn offers_more(bundles: [Bundle], earlier: [Bundle], size: Int, packed: Int, bundle: Bundle) {
+  require offers(bundles, earlier, size, packed)
+  require bundle.count <= packed + 1, bundle.total == bundle.count * size
+  claim offers(bundles + [bundle], earlier, size, packed + bundle.count)
+
+  prove every total: Int {
+    every count: Int {
+      every taken in 0..=packed + bundle.count {
+        if makes(earlier, total, count) {
+          makes(bundles + [bundle], total + taken * size, count + taken)
+        }
+      }
+    }
+  } by {
+    rest = if taken <= packed { taken } else { taken - bundle.count }
+    prove makes(bundles, total + rest * size, count + rest)
+  }
+}
+
+proof fn kind_is_packed(
+  bundles: [Bundle],
+  earlier: [Bundle],
+  pieces: [Piece],
+  reach: Int,
+  stock: Int,
+) {
+  require pieces.size > 0, are_valid(pieces), 0 <= reach <= Int.max_value()
+  require loses_nothing(earlier, pieces[..pieces.size - 1], reach)
+  require stock == min(pieces[pieces.size - 1].stock, reach / pieces[pieces.size - 1].size)
+  require offers(bundles, earlier, pieces[pieces.size - 1].size, stock)
+  claim loses_nothing(bundles, pieces, reach)
+
+  last = pieces[pieces.size - 1]
+  rest = pieces[..pieces.size - 1]
+  prove every total in 0..=reach {
+    every count in 0..=total {
+      every taken in 0..=last.stock {
+        if can_take(rest, total - taken * last.size, count - taken) { makes(bundles, total, count) }
+      }
+    }
+  } by {
+    prove are_valid(rest)
+    prove taken <= stock
+    prove makes(earlier, total - taken * last.size, count - taken)
+  }
 }

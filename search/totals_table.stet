@@ -2,7 +2,7 @@
 // depends on how large the totals are, and hardly on how many selections there are.
 
 import ../budget { Cost }
-import ./bundles { Best, Bundle, Side, common_unit, highest_total }
+import ./bundles { Best, Bundle, Side, common_unit, highest_total, is_nearest, makes }
 
 // Marks a total that can't be made. A count is at most its cell's position, so in a table of at
 // most this many cells every count is smaller, and adding one to this mark still fits a u32.
@@ -24,26 +24,46 @@ pub fn cost(bundles: [Bundle], reach: Int, selections: Int) -> Cost {
 
 // Covers the totals from 0 to `reach`.
 pub fn Table.build(bundles: [Bundle], reach: Int) -> Table {
+  require reach >= 0
+  claim result.covers(bundles, reach)
+
   unit = common_unit(bundles)
   size = highest_total(bundles, reach) / unit + 1
+  if size > unreachable { panic("a table was started that should have been refused") }
+
   var cells = List.filled(size, unreachable), next = List.filled(size, unreachable)
   cells[0] = 0
-  for bundle in bundles {
+  for done, bundle in bundles {
+    invariant cells.size == size and next.size == size
+    invariant bounds_counts(cells, unit, bundles[..done])
+
     shift = bundle.total / unit
-    if shift >= size { continue }
+    proof total_is_whole_cells(bundle, unit)
+    if shift >= size {
+      proof bundle_is_added(cells, cells, unit, bundles[..done + 1], shift)
+      continue
+    }
+
     add_bundle(cells, edit next, shift, u32(bundle.count))
+    proof bundle_is_added(cells, next, unit, bundles[..done + 1], shift)
     swap(edit cells, edit next)
   }
 
+  proof every_total_has_a_cell(Table { unit, cells }, bundles, reach)
   Table { unit, cells }
 }
 
 // Nearly all of the method's time is spent here. It writes to a second row so that it vectorizes.
 simd fn add_bundle(cells: [u32], edit next: [u32], shift: Int, count: u32) {
   require next.size == cells.size, 0 <= shift <= cells.size
+  claim every at in 0..cells.size { is_no_worse(cells, next, at, shift, count) }
 
   next[..shift].copy_from(cells[..shift])
-  for at in shift..cells.size { next[at] = min(cells[at], cells[at - shift] +% count) }
+  for at in shift..cells.size {
+    invariant every done in 0..at { is_no_worse(cells, next, done, shift, count) }
+
+    next[at] = min(cells[at], cells[at - shift] +% count)
+  }
 }
 
 // The fewest pieces that make a total, or none if nothing in the table does.
@@ -66,6 +86,9 @@ pub fn Table.totals(self) -> List<Int> {
 
 // The nearest total to `target` on one side that the table has, and the fewest pieces that make it.
 pub fn Table.nearest(self, target: Int, side: Side) -> Best? {
+  require target >= 0
+  claim @is_nearest_cell(result, target, side)
+
   at = match side {
     :below => try @cells[..min(target / @unit, @cells.size - 1) + 1].find_last_where(
       count => count < unreachable
@@ -112,4 +135,116 @@ fn best_share(left: [Bundle], right: [Bundle], total: Int) -> Int {
   }
 
   best else panic("the bundles don't make a total that the table said they did")
+}
+
+// No cell is above the count of any way to make its total.
+spec fn bounds_counts(cells: [u32], unit: Int, bundles: [Bundle]) -> Bool {
+  every at in 0..cells.size {
+    every count: Int {
+      if makes(bundles, at * unit, count) { cells[at] <= count }
+    }
+  }
+}
+
+spec fn is_no_worse(cells: [u32], next: [u32], at: Int, shift: Int, count: Int) -> Bool {
+  next[at] <= cells[at] and if at >= shift { next[at] <= cells[at - shift] + count }
+}
+
+// The table ends within reach, and misses nothing that the bundles make up to there.
+pub spec fn Table.covers(self, bundles: [Bundle], reach: Int) -> Bool {
+  (@cells.size - 1) * @unit <= reach and every total in 0..=reach {
+    every count in 0..=total {
+      if makes(bundles, total, count) {
+        at = total / @unit
+        at * @unit == total and at < @cells.size and @cells[at] <= count < unreachable
+      }
+    }
+  }
+}
+
+pub spec fn Table.is_nearest_cell(self, found: Best?, target: Int, side: Side) -> Bool {
+  (if found is some(best) {
+    side.has(best.total, target) and 0 <= best.total <= (@cells.size - 1) * @unit
+  })
+    and every at in 0..@cells.size {
+      if @cells[at] < unreachable and side.has(at * @unit, target) {
+        found is some(best) and best.beats(at * @unit, @cells[at], side)
+      }
+    }
+}
+
+pub proof fn nearest_cell_is_nearest(
+  built: Table,
+  found: Best?,
+  bundles: [Bundle],
+  reach: Int,
+  target: Int,
+  side: Side,
+) {
+  require built.covers(bundles, reach), built.is_nearest_cell(found, target, side)
+  claim is_nearest(found, bundles, reach, target, side)
+}
+
+proof fn total_is_whole_cells(bundle: Bundle, unit: Int) {
+  require unit >= 1, bundle.size % unit == 0
+  claim bundle.total / unit * unit == bundle.total and bundle.count <= bundle.total / unit
+
+  division_is_unique(bundle.total, unit, bundle.count * (bundle.size / unit), 0)
+}
+
+proof fn bundle_is_added(cells: [u32], next: [u32], unit: Int, bundles: [Bundle], shift: Int) {
+  require unit >= 1, bundles.size > 0, next.size == cells.size
+  require shift * unit == bundles[bundles.size - 1].total, shift >= 0
+  require bounds_counts(cells, unit, bundles[..bundles.size - 1])
+  require every at in 0..cells.size {
+    is_no_worse(cells, next, at, shift, bundles[bundles.size - 1].count)
+  }
+
+  claim bounds_counts(next, unit, bundles)
+
+  last = bundles[bundles.size - 1]
+  prove every at in 0..cells.size {
+    every count: Int {
+      if makes(bundles, at * unit, count) { next[at] <= count }
+    }
+  } by {
+    prove at * unit - last.total == (at - shift) * unit
+    prove is_no_worse(cells, next, at, shift, last.count)
+  }
+}
+
+proof fn made_total_is_whole_cells(bundles: [Bundle], unit: Int, total: Int, count: Int) {
+  require unit >= 1, every bundle in bundles { bundle.size % unit == 0 }
+  require makes(bundles, total, count)
+  claim total / unit * unit == total and count <= total / unit
+
+  last = bundles.last() else return
+  rest = bundles[..bundles.size - 1]
+  if makes(rest, total, count) {
+    made_total_is_whole_cells(rest, unit, total, count)
+  } else {
+    made_total_is_whole_cells(rest, unit, total - last.total, count - last.count)
+    total_is_whole_cells(last, unit)
+    division_is_unique(total, unit, (total - last.total) / unit + last.total / unit, 0)
+  }
+}
+
+proof fn every_total_has_a_cell(built: Table, bundles: [Bundle], reach: Int) {
+  require 0 <= reach <= Int.max_value(), every bundle in bundles { bundle.size % built.unit == 0 }
+  require built.cells.size == min(bundles.sum(bundle => bundle.total), reach) / built.unit + 1
+  require built.cells.size <= unreachable, bounds_counts(built.cells, built.unit, bundles)
+  claim built.covers(bundles, reach)
+
+  prove every total in 0..=reach {
+    every count in 0..=total {
+      if makes(bundles, total, count) {
+        at = total / built.unit
+        at * built.unit == total
+          and at < built.cells.size
+          and built.cells[at] <= count < unreachable
+      }
+    }
+  } by {
+    made_total_is_whole_cells(bundles, built.unit, total, count)
+  }
 }
