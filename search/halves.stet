@@ -3,7 +3,7 @@
 // however large the totals are.
 
 import ../budget { Cost }
-import ./bundles { Best, Bundle, Side }
+import ./bundles { Best, Bundle, Side, is_nearest, makes }
 
 // An entry has one bit for each bundle in its half.
 const max_bundles = 64
@@ -16,6 +16,7 @@ data Entry { total: Int, count: Int, taken: u64 } where 0 <= count <= total
 
 // `left` is for the bundles before `cut`, and `right` is for the rest.
 pub type Halves { reach: Int, cut: Size, left: List<Entry>, right: List<Entry> }
+  claim is_rising(@left, @reach) and is_rising(@right, @reach)
 
 // An entry from each half.
 pub type Pair { pub best: Best, left_taken: u64, right_taken: u64 }
@@ -79,11 +80,16 @@ pub fn totals_cost(bundles: [Bundle]) -> Cost {
 // Every total up to `reach` that the bundles make, in rising order. Matching two halves would save
 // nothing when all the totals are wanted, so this lists the bundles as one.
 pub fn totals(bundles: [Bundle], reach: Int) -> List<Int> {
+  require reach >= 0
+
   list_totals(bundles, reach).map(entry => entry.total)
 }
 
 // Covers the totals from 0 to `reach`.
 pub fn Halves.build(bundles: [Bundle], reach: Int) -> Halves {
+  require reach >= 0
+  claim result.covers(bundles, reach)
+
   cut = best_cut(bundles).at
   Halves {
     reach,
@@ -95,16 +101,36 @@ pub fn Halves.build(bundles: [Bundle], reach: Int) -> Halves {
 
 // Returns an entry for each total up to `reach` that the bundles make, in rising order.
 fn list_totals(bundles: [Bundle], reach: Int) -> List<Entry> {
+  require reach >= 0
+  claim is_rising(result, reach) and misses_nothing(result, bundles, reach)
+
   var entries: List<Entry> = [Entry { total: 0, count: 0, taken: 0 }]
-  for at, bundle in bundles { entries = add_bundle(entries, bundle, u64(1) << at, reach) }
+  for at, bundle in bundles {
+    invariant is_rising(entries, reach) and misses_nothing(entries, bundles[..at], reach)
+
+    merged = add_bundle(entries, bundle, u64(1) << at, reach)
+    proof bundle_is_added(entries, merged, bundles[..at + 1], reach)
+    entries = merged
+  }
+
   entries
 }
 
 // Merges the entries as they are with the same entries once they've taken the bundle.
 fn add_bundle(entries: [Entry], bundle: Bundle, bit: u64, reach: Int) -> List<Entry> {
+  proved require is_rising(entries, reach)
+  claim is_rising(result, reach)
+  claim lists_all(result, entries) and lists_all_grown(result, entries, bundle, reach)
+
   var merged = List<Entry>(), copied = 0
   merged.reserve(2 * entries.size)
-  for entry in entries {
+  for at, entry in entries {
+    invariant 0 <= copied <= entries.size and is_rising(merged, reach)
+    invariant comes_before(merged, entries[copied..], 0)
+      and comes_before(merged, entries[at..], bundle.total)
+    invariant lists_all(merged, entries[..copied])
+      and lists_all_grown(merged, entries[..at], bundle, reach)
+
     if entry.total > reach - bundle.total { break }
     grown = Entry {
       total: entry.total + bundle.total,
@@ -113,6 +139,12 @@ fn add_bundle(entries: [Entry], bundle: Bundle, bit: u64, reach: Int) -> List<En
     }
 
     while copied < entries.size and entries[copied].total < grown.total {
+      invariant 0 <= copied <= entries.size and is_rising(merged, reach)
+      invariant comes_before(merged, entries[copied..], 0)
+        and comes_before(merged, entries[at..], bundle.total)
+      invariant lists_all(merged, entries[..copied])
+        and lists_all_grown(merged, entries[..at], bundle, reach)
+
       merged.push(entries[copied])
       copied += 1
     }
@@ -131,11 +163,27 @@ fn add_bundle(entries: [Entry], bundle: Bundle, bit: u64, reach: Int) -> List<En
 
 // The pair whose total is nearest to `target` on one side, with the fewest pieces.
 pub fn Halves.nearest(self, target: Int, side: Side) -> Pair? {
+  require 0 <= target <= @reach
+  claim is_nearest_pair(result?.best, @left, @right, @reach, target, side)
+
   var nearest: Pair? = none, edge = @right.size
-  for left in @left {
+  for at, left in @left {
+    invariant 0 <= edge <= @right.size
+    invariant at == @left.size or every past in edge..@right.size {
+      is_past(@right[past].total, target - @left[at].total, side)
+    }
+
+    invariant is_nearest_pair(nearest?.best, @left[..at], @right, @reach, target, side)
+
     // The right entries from `edge` on take this one past the target, or up to it if we look above.
     wanted = target - left.total
-    while edge > 0 and is_past(@right[edge - 1].total, wanted, side) { edge -= 1 }
+    while edge > 0 and is_past(@right[edge - 1].total, wanted, side) {
+      invariant 0 <= edge <= @right.size
+      invariant every past in edge..@right.size { is_past(@right[past].total, wanted, side) }
+
+      edge -= 1
+    }
+
     right = @right.get(if side == :above { edge } else { edge - 1 }) else continue
     if right.total > @reach - left.total { continue }
 
@@ -168,4 +216,121 @@ fn taken_from(half: [Bundle], bits: u64) -> List<Bundle> {
   }
 
   taken
+}
+
+spec fn is_rising(entries: [Entry], reach: Int) -> Bool {
+  every at in 0..entries.size {
+    entries[at].total <= reach
+      and every earlier in 0..at { entries[earlier].total < entries[at].total }
+  }
+}
+
+spec fn comes_before(merged: [Entry], waiting: [Entry], offset: Int) -> Bool {
+  merged.size == 0 or waiting.size == 0 or merged[merged.size - 1].total < waiting[0].total + offset
+}
+
+// There's an entry for the total, with no more pieces than this.
+spec fn lists(entries: [Entry], total: Int, count: Int) -> Bool {
+  any entry in entries { entry.total == total and entry.count <= count }
+}
+
+spec fn lists_all(merged: [Entry], entries: [Entry]) -> Bool {
+  every entry in entries { lists(merged, entry.total, entry.count) }
+}
+
+spec fn lists_all_grown(merged: [Entry], entries: [Entry], bundle: Bundle, reach: Int) -> Bool {
+  every entry in entries {
+    total = entry.total + bundle.total
+    total > reach or lists(merged, total, entry.count + bundle.count)
+  }
+}
+
+spec fn misses_nothing(entries: [Entry], bundles: [Bundle], reach: Int) -> Bool {
+  every total in 0..=reach {
+    every count in 0..=total {
+      if makes(bundles, total, count) { lists(entries, total, count) }
+    }
+  }
+}
+
+pub spec fn Halves.covers(self, bundles: [Bundle], reach: Int) -> Bool {
+  @reach == reach
+    and @cut <= bundles.size
+    and misses_nothing(@left, bundles[..@cut], reach)
+    and misses_nothing(@right, bundles[@cut..], reach)
+}
+
+spec fn is_nearest_pair(
+  found: Best?,
+  lefts: [Entry],
+  rights: [Entry],
+  reach: Int,
+  target: Int,
+  side: Side,
+) -> Bool {
+  (if found is some(best) { side.has(best.total, target) and 0 <= best.total <= reach })
+    and every left in lefts {
+      every right in rights {
+        total = left.total + right.total
+        if total <= reach and side.has(total, target) {
+          found is some(best) and best.beats(total, left.count + right.count, side)
+        }
+      }
+    }
+}
+
+proof fn bundle_is_added(entries: [Entry], merged: [Entry], bundles: [Bundle], reach: Int) {
+  require bundles.size > 0, misses_nothing(entries, bundles[..bundles.size - 1], reach)
+  require lists_all(merged, entries),
+    lists_all_grown(merged, entries, bundles[bundles.size - 1], reach)
+  claim misses_nothing(merged, bundles, reach)
+}
+
+// Whatever the bundles make is something from before the cut, plus something from after it.
+proof fn splits_at_cut(bundles: [Bundle], cut: Int, total: Int, count: Int) {
+  require 0 <= cut <= bundles.size, makes(bundles, total, count)
+  claim any left_total in 0..=total {
+    any left_count in 0..=count {
+      makes(bundles[..cut], left_total, left_count)
+        and makes(bundles[cut..], total - left_total, count - left_count)
+    }
+  }
+
+  if cut == bundles.size {
+    prove makes(bundles[..cut], total, count)
+      and makes(bundles[cut..], total - total, count - count)
+    return
+  }
+
+  last = bundles[bundles.size - 1]
+  rest = bundles[..bundles.size - 1]
+  prove rest[..cut] == bundles[..cut] and bundles[cut..] == rest[cut..] + [last]
+  if makes(rest, total, count) {
+    splits_at_cut(rest, cut, total, count)
+  } else {
+    splits_at_cut(rest, cut, total - last.total, count - last.count)
+  }
+}
+
+pub proof fn nearest_pair_is_nearest(
+  built: Halves,
+  found: Best?,
+  bundles: [Bundle],
+  reach: Int,
+  target: Int,
+  side: Side,
+) {
+  require built.covers(bundles, reach)
+  require is_nearest_pair(found, built.left, built.right, reach, target, side)
+  claim is_nearest(found, bundles, reach, target, side)
+
+  prove every total in 0..=reach {
+    every count in 0..=total {
+      if makes(bundles, total, count) and side.has(total, target) {
+        found is some(best) and best.beats(total, count, side)
+      }
+    }
+  } by {
+    splits_at_cut(bundles, built.cut, total, count)
+  }
 }
