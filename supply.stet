@@ -79,7 +79,15 @@ pub spec fn can_take(pieces: [Piece], total: Int, count: Int) -> Bool {
   }
 }
 
-pub proof fn can_take_what_is_in_stock(pieces: [Piece], counts: [Int]) {
+pub proof fn can_take_any_selection(pieces: [Piece]) {
+  claim every counts: List<Int> {
+    if is_in_stock(pieces, counts) { can_take(pieces, total_of(pieces, counts), counts.sum()) }
+  } by {
+    can_take_what_is_in_stock(pieces, counts)
+  }
+}
+
+proof fn can_take_what_is_in_stock(pieces: [Piece], counts: [Int]) {
   require is_in_stock(pieces, counts)
   claim can_take(pieces, total_of(pieces, counts), counts.sum())
 

@@ -5,6 +5,7 @@ pub module
 import big { Nat }
 import ./budget
 import ./search/bundles { pack }
+import ./search/overshoot
 import ./search/search { Choice, Search }
 import ./supply { are_valid, is_in_stock, total_of }
 import ./ways/ways
@@ -40,16 +41,20 @@ pub fn reachable(pieces: [Piece], up_to: Int, limits: Limits = Limits {}) -> Lis
 // Returns a selection that makes exactly `target` with the fewest pieces, or none if nothing does.
 pub fn fewest(pieces: [Piece], target: Int, limits: Limits = Limits {}) -> Selection?
     fails BadPiece | TooLarge {
-  claim if succeeds and result is some(found) { found.is_honest(pieces) }
+  claim if succeeds and result is some(found) { found.is_honest(pieces) and found.total == target }
+  claim every counts: List<Int> {
+    if succeeds and is_in_stock(pieces, counts) and total_of(pieces, counts) == target {
+      result is some(found) and found.piece_count <= counts.sum()
+    }
+  }
 
   supply.validate(pieces)
+  proof supply.can_take_any_selection(pieces)
   if target < 0 { return none }
 
-  bundles = pack(pieces, target)
-  built = Search.build(bundles, target, selections: 1, limits: limits)
-
   // The search reaches no further than the target, so that's the only total on this side.
-  unpack(pieces, try built.nearest(bundles, target, :above))
+  built = Search.build(pack(pieces, target), target, selections: 1, limits: limits)
+  unpack(pieces, try built.nearest(target, :above))
 }
 
 // Returns how many selections make exactly `target`. Two are different if they take a different
@@ -66,66 +71,54 @@ pub fn count_ways(pieces: [Piece], target: Int, limits: Limits = Limits {}) -> N
 // the target can be made, it's both.
 pub fn nearest(pieces: [Piece], target: Int, limits: Limits = Limits {}) -> Nearest
     fails BadPiece | TooLarge | TotalOverflow {
-  claim if succeeds and result.below is some(found) { found.is_honest(pieces) }
-  claim if succeeds and result.above is some(found) { found.is_honest(pieces) }
+  claim if succeeds and result.below is some(found) {
+    found.is_honest(pieces) and found.total <= target
+  }
+
+  claim if succeeds and result.above is some(found) {
+    found.is_honest(pieces) and found.total >= target
+  }
+
+  // Every other selection on that side is further away, or has the same total and no fewer pieces.
+  claim every counts: List<Int> {
+    total = total_of(pieces, counts)
+    if succeeds and is_in_stock(pieces, counts) and total <= target {
+      result.below is some(found)
+        and (total < found.total or (total == found.total and found.piece_count <= counts.sum()))
+    }
+  }
+
+  claim every counts: List<Int> {
+    total = total_of(pieces, counts)
+    if succeeds and is_in_stock(pieces, counts) and total >= target {
+      result.above is some(found)
+        and (total > found.total or (total == found.total and found.piece_count <= counts.sum()))
+    }
+  }
 
   supply.validate(pieces)
+  proof supply.can_take_any_selection(pieces)
   if target <= 0 {
     nothing = Selection { total: 0, piece_count: 0, counts: List.filled(pieces.size, 0) }
     proof supply.total_of_one(pieces, nothing.counts, -1)
     return Nearest { below: if target == 0 { nothing } else { none }, above: nothing }
   }
 
-  overshoot = worst_overshoot(pieces, target)
-  reach = target.saturating_add(overshoot else 0)
-  bundles = pack(pieces, reach)
-  built = Search.build(bundles, reach, selections: 2, limits: limits)
-  below = unpack(pieces, built.nearest(bundles, target, :below) else panic("0 wasn't found"))
+  margin = overshoot.worst(pieces, target)
+  reach = target.saturating_add(margin else 0)
+  built = Search.build(pack(pieces, reach), reach, selections: 2, limits: limits)
+  below = unpack(pieces, built.nearest(target, :below) else panic("0 wasn't found"))
   if below.total == target { return Nearest { below, above: below } }
-  if overshoot is none {
-    return Nearest { below, above: smallest_to_reach(pieces, target) }
+  if margin is none {
+    return Nearest { below, above: overshoot.smallest_large_piece(pieces, target) }
   }
 
-  above = built.nearest(bundles, target, :above) else {
+  above = built.nearest(target, :above) else {
     if reach == Int.max_value() { fail TotalOverflow {} }
     panic("no total was found within one piece of the target")
   }
 
   Nearest { below, above: unpack(pieces, above) }
-}
-
-// Adding the pieces that are smaller than `target`, one at a time, passes it by at most this much,
-// so a search needn't look further. Returns none if all of those together fall short.
-fn worst_overshoot(pieces: [Piece], target: Int) -> Int? {
-  var missing = target, largest = 1
-  for piece in pieces {
-    if piece.size >= target or piece.stock == 0 { continue }
-    missing -= min(piece.size.saturating_mul(piece.stock), missing)
-    largest = max(largest, piece.size)
-  }
-
-  if missing == 0 { largest - 1 } else { none }
-}
-
-// The smallest piece that reaches `target` by itself. It may be far too large for a table to cover.
-fn smallest_to_reach(pieces: [Piece], target: Int) -> Selection? {
-  proved require are_valid(pieces)
-  claim if result is some(found) { found.is_honest(pieces) }
-
-  var smallest: Size? = none
-  for at, piece in pieces {
-    invariant if smallest is some(other) { other < at and pieces[other].stock > 0 }
-
-    if piece.size < target or piece.stock == 0 { continue }
-    if smallest is some(other) and pieces[other].size <= piece.size { continue }
-    smallest = at
-  }
-
-  kind = try smallest
-  var counts = List.filled(pieces.size, 0)
-  counts[kind] = 1
-  proof supply.total_of_one(pieces, counts, kind)
-  Selection { total: pieces[kind].size, piece_count: 1, counts }
 }
 
 // Turns a search's choice into a count for each piece. The searches are clever and this isn't, so

@@ -1,20 +1,60 @@
 // Picks the cheaper method, and gives the two one interface.
 
 import ../budget { Limits }
-import ./bundles { Best, Bundle, Side }
+import ./bundles { Best, Bundle, Side, is_nearest, makes }
 import ./halves { Halves }
 import ./totals_table { Table }
 
-pub type Search = by_table(Table) | by_halves(Halves)
+type Built = by_table(Table) | by_halves(Halves)
 
-// Does the work for the totals from 0 to `reach`, unless it's refused. `selections` is how many
-// choices the caller will ask for.
-pub fn Search.build(bundles: [Bundle], reach: Int, selections: Int, limits: Limits) -> Search {
+// Knows the totals from 0 to `reach` that the bundles make.
+pub type Search { pub readonly bundles: List<Bundle>, pub readonly reach: Int, built: Built }
+  claim match @built {
+    :by_table(built) => built.covers(@bundles, @reach)
+    :by_halves(built) => built.covers(@bundles, @reach)
+  }
+
+// Does the work, unless it's refused. `selections` is how many choices the caller will ask for.
+pub fn Search.build(
+  take bundles: List<Bundle>,
+  reach: Int,
+  selections: Int,
+  limits: Limits,
+) -> Search {
+  require reach >= 0
+  claim if succeeds { result.bundles == old bundles and result.reach == reach }
   claim if fails { Table.build never called and Halves.build never called }
 
-  match limits.cheaper(totals_table.cost(bundles, reach, selections), halves.cost(bundles)) {
+  method = limits.cheaper(totals_table.cost(bundles, reach, selections), halves.cost(bundles))
+  built: Built = match method {
     :by_table => :by_table(Table.build(bundles, reach))
     :by_halves => :by_halves(Halves.build(bundles, reach))
+  }
+
+  Search { bundles, reach, built }
+}
+
+// What a search found, and the bundles that make it.
+pub data Choice { best: Best, bundles: List<Bundle> }
+
+// Chooses the total that's nearest to `target` on one side, with the fewest pieces.
+pub fn Search.nearest(self, target: Int, side: Side) -> Choice? {
+  require 0 <= target <= @reach
+  claim is_nearest(result?.best, @bundles, @reach, target, side)
+
+  match @built {
+    :by_table(built) => {
+      found = built.nearest(target, side)
+      proof totals_table.nearest_cell_is_nearest(built, found, @bundles, @reach, target, side)
+      best = try found
+      Choice { best, bundles: totals_table.choose(@bundles, best.total) }
+    }
+    :by_halves(built) => {
+      found = built.nearest(target, side)
+      proof halves.nearest_pair_is_nearest(built, found?.best, @bundles, @reach, target, side)
+      pair = try found
+      Choice { best: pair.best, bundles: built.choose(@bundles, pair) }
+    }
   }
 }
 
@@ -22,29 +62,9 @@ pub fn Search.build(bundles: [Bundle], reach: Int, selections: Int, limits: Limi
 pub fn every_total(bundles: [Bundle], reach: Int, limits: Limits) -> List<Int> {
   claim if fails { Table.build never called and halves.totals never called }
 
-  match limits.cheaper(
-    totals_table.cost(bundles, reach, selections: 0),
-    halves.totals_cost(bundles),
-  ) {
+  by_table = totals_table.cost(bundles, reach, selections: 0)
+  match limits.cheaper(by_table, halves.totals_cost(bundles)) {
     :by_table => Table.build(bundles, reach).totals()
     :by_halves => halves.totals(bundles, reach)
-  }
-}
-
-// What a search found, and the bundles that make it.
-pub data Choice { best: Best, bundles: List<Bundle> }
-
-// Chooses the total that's nearest to `target` on one side, with the fewest pieces. `bundles` are
-// those that the search was built from.
-pub fn Search.nearest(self, bundles: [Bundle], target: Int, side: Side) -> Choice? {
-  match self {
-    :by_table(built) => {
-      best = try built.nearest(target, side)
-      Choice { best, bundles: totals_table.choose(bundles, best.total) }
-    }
-    :by_halves(built) => {
-      pair = try built.nearest(target, side)
-      Choice { best: pair.best, bundles: built.choose(bundles, pair) }
-    }
   }
 }

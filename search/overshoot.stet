@@ -1,0 +1,102 @@
+// How far past a target the next total can be, which decides how far a search has to reach.
+
+import ../supply { Piece, Selection, are_valid, is_in_stock, total_of }
+
+// Adding the pieces that are smaller than `target`, one at a time, passes it by at most this much.
+// Returns none if all of those together fall short.
+pub fn worst(pieces: [Piece], target: Int) -> Int? {
+  proved require are_valid(pieces) and target >= 1
+  claim if result is some(overshoot) { overshoot >= 0 } else { needs_a_large_piece(pieces, target) }
+
+  var missing = target, largest = 1
+  for at, piece in pieces {
+    invariant largest >= 1 and missing == max(target - small_total(pieces[..at], target), 0)
+
+    if piece.size >= target or piece.stock == 0 { continue }
+    missing -= min(piece.size.saturating_mul(piece.stock), missing)
+    largest = max(largest, piece.size)
+  }
+
+  if missing == 0 { return largest - 1 }
+  proof small_pieces_fall_short(pieces, target)
+  none
+}
+
+// The smallest piece that reaches `target` by itself. It may be far too large for a table to cover.
+pub fn smallest_large_piece(pieces: [Piece], target: Int) -> Selection? {
+  claim if result is some(found) {
+    found.is_honest(pieces) and found.total >= target and found.piece_count == 1
+  }
+
+  claim every piece in pieces {
+    if is_large(piece, target) { result is some(found) and found.total <= piece.size }
+  }
+
+  proved require are_valid(pieces)
+
+  var smallest: Size? = none
+  for at, piece in pieces {
+    invariant if smallest is some(kind) { kind < at and is_large(pieces[kind], target) }
+    invariant every seen in pieces[..at] {
+      if is_large(seen, target) { smallest is some(kind) and pieces[kind].size <= seen.size }
+    }
+
+    if piece.size < target or piece.stock == 0 { continue }
+    if smallest is some(other) and pieces[other].size <= piece.size { continue }
+    smallest = at
+  }
+
+  kind = try smallest
+  var counts = List.filled(pieces.size, 0)
+  counts[kind] = 1
+  proof supply.total_of_one(pieces, counts, kind)
+  Selection { total: pieces[kind].size, piece_count: 1, counts }
+}
+
+pub spec fn is_large(piece: Piece, target: Int) -> Bool { piece.stock > 0 and piece.size >= target }
+
+// Every selection that reaches the target is at least as large as some piece that does so alone.
+pub spec fn needs_a_large_piece(pieces: [Piece], target: Int) -> Bool {
+  every counts: List<Int> {
+    if is_in_stock(pieces, counts) and total_of(pieces, counts) >= target {
+      holds_a_large_piece(pieces, counts, target)
+    }
+  }
+}
+
+pub spec fn holds_a_large_piece(pieces: [Piece], counts: [Int], target: Int) -> Bool {
+  counts.sum() >= 1 and any piece in pieces {
+    is_large(piece, target) and piece.size <= total_of(pieces, counts)
+  }
+}
+
+// What the whole stock of the pieces that are smaller than `target` adds up to.
+spec fn small_total(pieces: [Piece], target: Int) -> Int {
+  last = pieces.last() else return 0
+  small_total(pieces[..pieces.size - 1], target)
+    + if last.size < target { last.size * last.stock } else { 0 }
+}
+
+proof fn small_or_large(pieces: [Piece], counts: [Int], target: Int) {
+  require are_valid(pieces), is_in_stock(pieces, counts)
+  claim total_of(pieces, counts) >= 0 and counts.sum() >= 0
+  claim total_of(pieces, counts) <= small_total(pieces, target)
+    or holds_a_large_piece(pieces, counts, target)
+
+  if pieces.size > 0 {
+    small_or_large(pieces[..pieces.size - 1], counts[..counts.size - 1], target)
+  }
+}
+
+proof fn small_pieces_fall_short(pieces: [Piece], target: Int) {
+  require are_valid(pieces), small_total(pieces, target) < target
+  claim needs_a_large_piece(pieces, target)
+
+  prove every counts: List<Int> {
+    if is_in_stock(pieces, counts) and total_of(pieces, counts) >= target {
+      holds_a_large_piece(pieces, counts, target)
+    }
+  } by {
+    small_or_large(pieces, counts, target)
+  }
+}
