@@ -53,6 +53,12 @@ pub spec fn Selection.is_honest(self, pieces: [Piece]) -> Bool {
     and @piece_count == @counts.sum()
 }
 
+pub spec fn rises_within(totals: [Int], highest: Int) -> Bool {
+  every at in 0..totals.size {
+    0 <= totals[at] <= highest and every earlier in 0..at { totals[earlier] < totals[at] }
+  }
+}
+
 // These counts take nothing, or else just one of `pieces[kind]`.
 pub proof fn total_of_one(pieces: [Piece], counts: [Int], kind: Int) {
   require counts.size == pieces.size

@@ -32,7 +32,17 @@ pub TotalOverflow is Shown {
 // Returns every total from 0 to `up_to` that can be made, in rising order.
 pub fn reachable(pieces: [Piece], up_to: Int, limits: Limits = Limits {}) -> List<Int>
     fails BadPiece | TooLarge {
+  claim (fails BadPiece) == not are_valid(pieces)
+  claim if succeeds { supply.rises_within(result, up_to) }
+  claim every counts: List<Int> {
+    total = total_of(pieces, counts)
+    if succeeds and is_in_stock(pieces, counts) and total <= up_to {
+      result.any(listed => listed == total)
+    }
+  }
+
   supply.validate(pieces)
+  proof supply.can_take_any_selection(pieces)
   if up_to < 0 { return [] }
 
   search.every_total(pack(pieces, up_to), up_to, limits)
@@ -41,6 +51,7 @@ pub fn reachable(pieces: [Piece], up_to: Int, limits: Limits = Limits {}) -> Lis
 // Returns a selection that makes exactly `target` with the fewest pieces, or none if nothing does.
 pub fn fewest(pieces: [Piece], target: Int, limits: Limits = Limits {}) -> Selection?
     fails BadPiece | TooLarge {
+  claim (fails BadPiece) == not are_valid(pieces)
   claim if succeeds and result is some(found) { found.is_honest(pieces) and found.total == target }
   claim every counts: List<Int> {
     if succeeds and is_in_stock(pieces, counts) and total_of(pieces, counts) == target {
@@ -61,6 +72,8 @@ pub fn fewest(pieces: [Piece], target: Int, limits: Limits = Limits {}) -> Selec
 // number of some kind of piece.
 pub fn count_ways(pieces: [Piece], target: Int, limits: Limits = Limits {}) -> Nat
     fails BadPiece | TooLarge {
+  claim (fails BadPiece) == not are_valid(pieces)
+
   supply.validate(pieces)
   if target < 0 { return Nat.zero() }
 
@@ -71,6 +84,7 @@ pub fn count_ways(pieces: [Piece], target: Int, limits: Limits = Limits {}) -> N
 // the target can be made, it's both.
 pub fn nearest(pieces: [Piece], target: Int, limits: Limits = Limits {}) -> Nearest
     fails BadPiece | TooLarge | TotalOverflow {
+  claim (fails BadPiece) == not are_valid(pieces)
   claim if succeeds and result.below is some(found) {
     found.is_honest(pieces) and found.total <= target
   }

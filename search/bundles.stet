@@ -2,7 +2,7 @@
 // up to the stock is the sum of some of those, so a search only has to take or leave each bundle,
 // and a stock of a million costs it 20 choices.
 
-import ../supply { Piece, are_valid, can_take }
+import ../supply { Piece, are_valid, can_take, rises_within }
 
 // `count` of the piece at position `kind`, which add up to `total`.
 pub data Bundle { kind: Size, size: Int, count: Int, total: Int }
@@ -114,6 +114,15 @@ pub spec fn is_nearest(
         }
       }
     }
+}
+
+// The totals are in rising order and within reach, and include all that the bundles make there.
+pub spec fn has_every_total(totals: [Int], bundles: [Bundle], reach: Int) -> Bool {
+  rises_within(totals, reach) and every total in 0..=reach {
+    every count in 0..=total {
+      if makes(bundles, total, count) { totals.has(total) }
+    }
+  }
 }
 
 // To whatever the `earlier` bundles make, `bundles` can add any number of one piece up to `packed`.

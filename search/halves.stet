@@ -3,7 +3,7 @@
 // however large the totals are.
 
 import ../budget { Cost }
-import ./bundles { Best, Bundle, Side, is_nearest, makes }
+import ./bundles { Best, Bundle, Side, has_every_total, is_nearest, makes }
 
 // An entry has one bit for each bundle in its half.
 const max_bundles = 64
@@ -81,6 +81,7 @@ pub fn totals_cost(bundles: [Bundle]) -> Cost {
 // nothing when all the totals are wanted, so this lists the bundles as one.
 pub fn totals(bundles: [Bundle], reach: Int) -> List<Int> {
   require reach >= 0
+  claim has_every_total(result, bundles, reach)
 
   list_totals(bundles, reach).map(entry => entry.total)
 }

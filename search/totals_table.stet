@@ -2,6 +2,7 @@
 // depends on how large the totals are, and hardly on how many selections there are.
 
 import ../budget { Cost }
+import ../supply { rises_within }
 import ./bundles { Best, Bundle, Side, common_unit, highest_total, is_nearest, makes }
 
 // Marks a total that can't be made. A count is at most its cell's position, so in a table of at
@@ -75,9 +76,19 @@ fn Table.fewest(self, total: Int) -> Int? {
 
 // Every total in the table that can be made, in rising order.
 pub fn Table.totals(self) -> List<Int> {
+  claim rises_within(result, (@cells.size - 1) * @unit)
+  claim every at, count in @cells {
+    if count < unreachable { result.has(at * @unit) }
+  }
+
   var totals = List<Int>()
   totals.reserve(@cells.count(count => count < unreachable))
   for at, count in @cells {
+    invariant rises_within(totals, (at - 1) * @unit)
+    invariant every done in 0..at {
+      if @cells[done] < unreachable { totals.has(done * @unit) }
+    }
+
     if count < unreachable { totals.push(at * @unit) }
   }
 
