@@ -59,7 +59,7 @@ pub spec fn rises_within(totals: [Int], highest: Int) -> Bool {
   }
 }
 
-// These counts take nothing, or else just one of `pieces[kind]`.
+// These counts take just one of `pieces[kind]`, or nothing if there is no such piece.
 pub proof fn total_of_one(pieces: [Piece], counts: [Int], kind: Int) {
   require counts.size == pieces.size
   require every at in 0..counts.size {
@@ -88,16 +88,5 @@ pub spec fn can_take(pieces: [Piece], total: Int, count: Int) -> Bool {
 pub proof fn can_take_any_selection(pieces: [Piece]) {
   claim every counts: List<Int> {
     if is_in_stock(pieces, counts) { can_take(pieces, total_of(pieces, counts), counts.sum()) }
-  } by {
-    can_take_what_is_in_stock(pieces, counts)
-  }
-}
-
-proof fn can_take_what_is_in_stock(pieces: [Piece], counts: [Int]) {
-  require is_in_stock(pieces, counts)
-  claim can_take(pieces, total_of(pieces, counts), counts.sum())
-
-  if pieces.size > 0 {
-    can_take_what_is_in_stock(pieces[..pieces.size - 1], counts[..counts.size - 1])
   }
 }

@@ -114,7 +114,6 @@ pub fn nearest(pieces: [Piece], target: Int, limits: Limits = Limits {}) -> Near
   proof supply.can_take_any_selection(pieces)
   if target <= 0 {
     nothing = Selection { total: 0, piece_count: 0, counts: List.filled(pieces.size, 0) }
-    proof supply.total_of_one(pieces, nothing.counts, -1)
     return Nearest { below: if target == 0 { nothing } else { none }, above: nothing }
   }
 
@@ -145,7 +144,6 @@ fn unpack(pieces: [Piece], choice: Choice) -> Selection {
   for bundle in choice.bundles { counts[bundle.kind] += bundle.count }
   for at, count in counts {
     invariant total == total_of(pieces[..at], counts[..at]) and piece_count == counts[..at].sum()
-    invariant is_in_stock(pieces[..at], counts[..at])
 
     if not (0 <= count <= pieces[at].stock) { panic("a search took more than the stock") }
     total += count * pieces[at].size

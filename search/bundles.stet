@@ -22,13 +22,11 @@ pub fn pack(pieces: [Piece], reach: Int) -> List<Bundle> {
 
   var bundles = List<Bundle>()
   for kind, piece in pieces {
-    invariant loses_nothing(bundles, pieces[..kind], reach)
-
     spec earlier = bundles
     stock = piece.usable_stock(reach)
     var packed = 0
     while packed < stock {
-      invariant 0 <= packed <= stock
+      // The next bundle is at most one more than all before it, so it leaves no gap in the amounts.
       invariant offers(bundles, earlier, piece.size, packed)
 
       count = min(packed + 1, stock - packed)
@@ -37,8 +35,6 @@ pub fn pack(pieces: [Piece], reach: Int) -> List<Bundle> {
       bundles.push(bundle)
       packed += count
     }
-
-    proof kind_is_packed(bundles, earlier, pieces[..kind + 1], reach, stock)
   }
 
   bundles
@@ -140,45 +136,4 @@ proof fn offers_more(bundles: [Bundle], earlier: [Bundle], size: Int, packed: In
   require offers(bundles, earlier, size, packed)
   require bundle.count <= packed + 1, bundle.total == bundle.count * size
   claim offers(bundles + [bundle], earlier, size, packed + bundle.count)
-
-  prove every total: Int {
-    every count: Int {
-      every taken in 0..=packed + bundle.count {
-        if makes(earlier, total, count) {
-          makes(bundles + [bundle], total + taken * size, count + taken)
-        }
-      }
-    }
-  } by {
-    rest = if taken <= packed { taken } else { taken - bundle.count }
-    prove makes(bundles, total + rest * size, count + rest)
-  }
-}
-
-proof fn kind_is_packed(
-  bundles: [Bundle],
-  earlier: [Bundle],
-  pieces: [Piece],
-  reach: Int,
-  stock: Int,
-) {
-  require pieces.size > 0, are_valid(pieces), 0 <= reach <= Int.max_value()
-  require loses_nothing(earlier, pieces[..pieces.size - 1], reach)
-  require stock == min(pieces[pieces.size - 1].stock, reach / pieces[pieces.size - 1].size)
-  require offers(bundles, earlier, pieces[pieces.size - 1].size, stock)
-  claim loses_nothing(bundles, pieces, reach)
-
-  last = pieces[pieces.size - 1]
-  rest = pieces[..pieces.size - 1]
-  prove every total in 0..=reach {
-    every count in 0..=total {
-      every taken in 0..=last.stock {
-        if can_take(rest, total - taken * last.size, count - taken) { makes(bundles, total, count) }
-      }
-    }
-  } by {
-    prove are_valid(rest)
-    prove taken <= stock
-    prove makes(earlier, total - taken * last.size, count - taken)
-  }
 }

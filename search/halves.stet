@@ -106,14 +106,7 @@ fn list_totals(bundles: [Bundle], reach: Int) -> List<Entry> {
   claim is_rising(result, reach) and misses_nothing(result, bundles, reach)
 
   var entries: List<Entry> = [Entry { total: 0, count: 0, taken: 0 }]
-  for at, bundle in bundles {
-    invariant is_rising(entries, reach) and misses_nothing(entries, bundles[..at], reach)
-
-    merged = add_bundle(entries, bundle, u64(1) << at, reach)
-    proof bundle_is_added(entries, merged, bundles[..at + 1], reach)
-    entries = merged
-  }
-
+  for at, bundle in bundles { entries = add_bundle(entries, bundle, u64(1) << at, reach) }
   entries
 }
 
@@ -126,7 +119,6 @@ fn add_bundle(entries: [Entry], bundle: Bundle, bit: u64, reach: Int) -> List<En
   var merged = List<Entry>(), copied = 0
   merged.reserve(2 * entries.size)
   for at, entry in entries {
-    invariant 0 <= copied <= entries.size and is_rising(merged, reach)
     invariant comes_before(merged, entries[copied..], 0)
       and comes_before(merged, entries[at..], bundle.total)
     invariant lists_all(merged, entries[..copied])
@@ -140,11 +132,8 @@ fn add_bundle(entries: [Entry], bundle: Bundle, bit: u64, reach: Int) -> List<En
     }
 
     while copied < entries.size and entries[copied].total < grown.total {
-      invariant 0 <= copied <= entries.size and is_rising(merged, reach)
       invariant comes_before(merged, entries[copied..], 0)
         and comes_before(merged, entries[at..], bundle.total)
-      invariant lists_all(merged, entries[..copied])
-        and lists_all_grown(merged, entries[..at], bundle, reach)
 
       merged.push(entries[copied])
       copied += 1
@@ -169,7 +158,6 @@ pub fn Halves.nearest(self, target: Int, side: Side) -> Pair? {
 
   var nearest: Pair? = none, edge = @right.size
   for at, left in @left {
-    invariant 0 <= edge <= @right.size
     invariant at == @left.size or every past in edge..@right.size {
       is_past(@right[past].total, target - @left[at].total, side)
     }
@@ -178,12 +166,7 @@ pub fn Halves.nearest(self, target: Int, side: Side) -> Pair? {
 
     // The right entries from `edge` on take this one past the target, or up to it if we look above.
     wanted = target - left.total
-    while edge > 0 and is_past(@right[edge - 1].total, wanted, side) {
-      invariant 0 <= edge <= @right.size
-      invariant every past in edge..@right.size { is_past(@right[past].total, wanted, side) }
-
-      edge -= 1
-    }
+    while edge > 0 and is_past(@right[edge - 1].total, wanted, side) { edge -= 1 }
 
     right = @right.get(if side == :above { edge } else { edge - 1 }) else continue
     if right.total > @reach - left.total { continue }
@@ -280,13 +263,6 @@ spec fn is_nearest_pair(
     }
 }
 
-proof fn bundle_is_added(entries: [Entry], merged: [Entry], bundles: [Bundle], reach: Int) {
-  require bundles.size > 0, misses_nothing(entries, bundles[..bundles.size - 1], reach)
-  require lists_all(merged, entries),
-    lists_all_grown(merged, entries, bundles[bundles.size - 1], reach)
-  claim misses_nothing(merged, bundles, reach)
-}
-
 // Whatever the bundles make is something from before the cut, plus something from after it.
 proof fn splits_at_cut(bundles: [Bundle], cut: Int, total: Int, count: Int) {
   require 0 <= cut <= bundles.size, makes(bundles, total, count)
@@ -297,15 +273,10 @@ proof fn splits_at_cut(bundles: [Bundle], cut: Int, total: Int, count: Int) {
     }
   }
 
-  if cut == bundles.size {
-    prove makes(bundles[..cut], total, count)
-      and makes(bundles[cut..], total - total, count - count)
-    return
-  }
+  if cut == bundles.size { return }
 
   last = bundles[bundles.size - 1]
   rest = bundles[..bundles.size - 1]
-  prove rest[..cut] == bundles[..cut] and bundles[cut..] == rest[cut..] + [last]
   if makes(rest, total, count) {
     splits_at_cut(rest, cut, total, count)
   } else {

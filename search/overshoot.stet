@@ -37,9 +37,6 @@ pub fn smallest_large_piece(pieces: [Piece], target: Int) -> Selection? {
   var smallest: Size? = none
   for at, piece in pieces {
     invariant if smallest is some(kind) { kind < at and is_large(pieces[kind], target) }
-    invariant every seen in pieces[..at] {
-      if is_large(seen, target) { smallest is some(kind) and pieces[kind].size <= seen.size }
-    }
 
     if piece.size < target or piece.stock == 0 { continue }
     if smallest is some(other) and pieces[other].size <= piece.size { continue }

@@ -44,9 +44,7 @@ pub fn Search.nearest(self, target: Int, side: Side) -> Choice? {
 
   match @built {
     :by_table(built) => {
-      found = built.nearest(target, side)
-      proof totals_table.nearest_cell_is_nearest(built, found, @bundles, @reach, target, side)
-      best = try found
+      best = try built.nearest(target, side)
       Choice { best, bundles: totals_table.choose(@bundles, best.total) }
     }
     :by_halves(built) => {

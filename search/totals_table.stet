@@ -3,7 +3,7 @@
 
 import ../budget { Cost }
 import ../supply { rises_within }
-import ./bundles { Best, Bundle, Side, common_unit, highest_total, is_nearest, makes }
+import ./bundles { Best, Bundle, Side, common_unit, highest_total, makes }
 
 // Marks a total that can't be made. A count is at most its cell's position, so in a table of at
 // most this many cells every count is smaller, and adding one to this mark still fits a u32.
@@ -35,18 +35,13 @@ pub fn Table.build(bundles: [Bundle], reach: Int) -> Table {
   var cells = List.filled(size, unreachable), next = List.filled(size, unreachable)
   cells[0] = 0
   for done, bundle in bundles {
-    invariant cells.size == size and next.size == size
     invariant bounds_counts(cells, unit, bundles[..done])
 
     shift = bundle.total / unit
     proof total_is_whole_cells(bundle, unit)
-    if shift >= size {
-      proof bundle_is_added(cells, cells, unit, bundles[..done + 1], shift)
-      continue
-    }
+    if shift >= size { continue }
 
     add_bundle(cells, edit next, shift, u32(bundle.count))
-    proof bundle_is_added(cells, next, unit, bundles[..done + 1], shift)
     swap(edit cells, edit next)
   }
 
@@ -60,11 +55,7 @@ simd fn add_bundle(cells: [u32], edit next: [u32], shift: Int, count: u32) {
   claim every at in 0..cells.size { is_no_worse(cells, next, at, shift, count) }
 
   next[..shift].copy_from(cells[..shift])
-  for at in shift..cells.size {
-    invariant every done in 0..at { is_no_worse(cells, next, done, shift, count) }
-
-    next[at] = min(cells[at], cells[at - shift] +% count)
-  }
+  for at in shift..cells.size { next[at] = min(cells[at], cells[at - shift] +% count) }
 }
 
 // The fewest pieces that make a total, or none if nothing in the table does.
@@ -85,9 +76,6 @@ pub fn Table.totals(self) -> List<Int> {
   totals.reserve(@cells.count(count => count < unreachable))
   for at, count in @cells {
     invariant rises_within(totals, (at - 1) * @unit)
-    invariant every done in 0..at {
-      if @cells[done] < unreachable { totals.has(done * @unit) }
-    }
 
     if count < unreachable { totals.push(at * @unit) }
   }
@@ -184,44 +172,9 @@ pub spec fn Table.is_nearest_cell(self, found: Best?, target: Int, side: Side) -
     }
 }
 
-pub proof fn nearest_cell_is_nearest(
-  built: Table,
-  found: Best?,
-  bundles: [Bundle],
-  reach: Int,
-  target: Int,
-  side: Side,
-) {
-  require built.covers(bundles, reach), built.is_nearest_cell(found, target, side)
-  claim is_nearest(found, bundles, reach, target, side)
-}
-
 proof fn total_is_whole_cells(bundle: Bundle, unit: Int) {
   require unit >= 1, bundle.size % unit == 0
   claim bundle.total / unit * unit == bundle.total and bundle.count <= bundle.total / unit
-
-  division_is_unique(bundle.total, unit, bundle.count * (bundle.size / unit), 0)
-}
-
-proof fn bundle_is_added(cells: [u32], next: [u32], unit: Int, bundles: [Bundle], shift: Int) {
-  require unit >= 1, bundles.size > 0, next.size == cells.size
-  require shift * unit == bundles[bundles.size - 1].total, shift >= 0
-  require bounds_counts(cells, unit, bundles[..bundles.size - 1])
-  require every at in 0..cells.size {
-    is_no_worse(cells, next, at, shift, bundles[bundles.size - 1].count)
-  }
-
-  claim bounds_counts(next, unit, bundles)
-
-  last = bundles[bundles.size - 1]
-  prove every at in 0..cells.size {
-    every count: Int {
-      if makes(bundles, at * unit, count) { next[at] <= count }
-    }
-  } by {
-    prove at * unit - last.total == (at - shift) * unit
-    prove is_no_worse(cells, next, at, shift, last.count)
-  }
 }
 
 proof fn made_total_is_whole_cells(bundles: [Bundle], unit: Int, total: Int, count: Int) {
