@@ -1,5 +1,7 @@
 // How far past a target the next total can be, which decides how far a search has to reach.
 
+part lemmas/overshoot
+
 import ../supply { Piece, Selection, are_valid, is_in_stock, total_of }
 
 // Adding the pieces that are smaller than `target`, one at a time, passes it by at most this much.
@@ -72,28 +74,4 @@ spec fn small_total(pieces: [Piece], target: Int) -> Int {
   last = pieces.last() else return 0
   small_total(pieces[..pieces.size - 1], target)
     + if last.size < target { last.size * last.stock } else { 0 }
-}
-
-proof fn small_or_large(pieces: [Piece], counts: [Int], target: Int) {
-  require are_valid(pieces), is_in_stock(pieces, counts)
-  claim total_of(pieces, counts) >= 0 and counts.sum() >= 0
-  claim total_of(pieces, counts) <= small_total(pieces, target)
-    or holds_a_large_piece(pieces, counts, target)
-
-  if pieces.size > 0 {
-    small_or_large(pieces[..pieces.size - 1], counts[..counts.size - 1], target)
-  }
-}
-
-proof fn small_pieces_fall_short(pieces: [Piece], target: Int) {
-  require are_valid(pieces), small_total(pieces, target) < target
-  claim needs_a_large_piece(pieces, target)
-
-  prove every counts: List<Int> {
-    if is_in_stock(pieces, counts) and total_of(pieces, counts) >= target {
-      holds_a_large_piece(pieces, counts, target)
-    }
-  } by {
-    small_or_large(pieces, counts, target)
-  }
 }

@@ -1,6 +1,8 @@
 // The table method: one cell for each total, which holds the fewest pieces that make it. Its cost
 // depends on how large the totals are, and hardly on how many selections there are.
 
+part lemmas/totals_table
+
 import ../budget { Cost }
 import ../supply { rises_within }
 import ./bundles { Best, Bundle, Side, common_unit, highest_total, makes }
@@ -89,9 +91,10 @@ pub fn Table.nearest(self, target: Int, side: Side) -> Best? {
   claim @is_nearest_cell(result, target, side)
 
   at = match side {
-    :below => try @cells[..min(target / @unit, @cells.size - 1) + 1].find_last_where(
-      count => count < unreachable
-    )
+    :below => {
+      last = min(target / @unit, @cells.size - 1)
+      try @cells[..last + 1].find_last_where(count => count < unreachable)
+    }
     :above => {
       first = min(target.ceil_div(@unit), @cells.size)
       first + try @cells[first..].find_where(count => count < unreachable)
@@ -170,45 +173,4 @@ pub spec fn Table.is_nearest_cell(self, found: Best?, target: Int, side: Side) -
         found is some(best) and best.beats(at * @unit, @cells[at], side)
       }
     }
-}
-
-proof fn total_is_whole_cells(bundle: Bundle, unit: Int) {
-  require unit >= 1, bundle.size % unit == 0
-  claim bundle.total / unit * unit == bundle.total and bundle.count <= bundle.total / unit
-}
-
-proof fn made_total_is_whole_cells(bundles: [Bundle], unit: Int, total: Int, count: Int) {
-  require unit >= 1, every bundle in bundles { bundle.size % unit == 0 }
-  require makes(bundles, total, count)
-  claim total / unit * unit == total and count <= total / unit
-
-  last = bundles.last() else return
-  rest = bundles[..bundles.size - 1]
-  if makes(rest, total, count) {
-    made_total_is_whole_cells(rest, unit, total, count)
-  } else {
-    made_total_is_whole_cells(rest, unit, total - last.total, count - last.count)
-    total_is_whole_cells(last, unit)
-    division_is_unique(total, unit, (total - last.total) / unit + last.total / unit, 0)
-  }
-}
-
-proof fn every_total_has_a_cell(built: Table, bundles: [Bundle], reach: Int) {
-  require 0 <= reach <= Int.max_value(), every bundle in bundles { bundle.size % built.unit == 0 }
-  require built.cells.size == min(bundles.sum(bundle => bundle.total), reach) / built.unit + 1
-  require built.cells.size <= unreachable, bounds_counts(built.cells, built.unit, bundles)
-  claim built.covers(bundles, reach)
-
-  prove every total in 0..=reach {
-    every count in 0..=total {
-      if makes(bundles, total, count) {
-        at = total / built.unit
-        at * built.unit == total
-          and at < built.cells.size
-          and built.cells[at] <= count < unreachable
-      }
-    }
-  } by {
-    made_total_is_whole_cells(bundles, built.unit, total, count)
-  }
 }

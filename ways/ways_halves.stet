@@ -1,7 +1,6 @@
 // Counts ways by listing the total of every selection from each half of the pieces, and counting
 // the pairs that add up to the target.
 
-import arrays
 import big { Integer, Nat }
 import sorted/numbers { sort_ints }
 import ../budget { Cost }
@@ -56,14 +55,17 @@ pub fn Plan.new(pieces: [Piece], target: Int) -> Plan {
 }
 
 pub fn Plan.cost(self) -> Cost {
-  [first, second] = arrays.map(
-    @matches,
-    one => selection_count(one.left).saturating_add(selection_count(one.right)),
-  )
+  first = @matches[0].listed_count()
+  second = @matches[1].listed_count()
   Cost {
     bytes: max(first, second).saturating_mul(8),
     steps: first.saturating_add(second).saturating_mul(steps_per_total),
   }
+}
+
+// The most totals that its two lists hold.
+fn Match.listed_count(self) -> Int {
+  selection_count(@left).saturating_add(selection_count(@right))
 }
 
 fn selection_count(pieces: [Piece]) -> Int {
