@@ -57,7 +57,9 @@ fn hopeless() -> List<Piece> {
 
 test "a hopeless problem is refused, even with the highest limits" {
   highest = Limits { max_bytes: Int.max_value(), max_steps: Int.max_value() }
-  expect fewest(hopeless(), 100 << 50, each(Limits {}, highest)) fails TooLarge { .. }
+  limits = each(Limits {}, highest)
+  expect fewest(hopeless(), 100 << 50, limits) fails TooLarge { .. }
+  expect nearest(hopeless(), 100 << 50, limits) fails TooLarge { .. }
 }
 
 test "a common factor doesn't make the table any larger" {
@@ -203,4 +205,21 @@ test "the methods agree on stocks too large to try in full" (kinds: [Stocked; 4]
   expect count_ways(pieces, target, by_table) == count_ways(pieces, target, by_halves)
   expect audit(pieces, fewest(pieces, target, by_table))
     == audit(pieces, fewest(pieces, target, by_halves))
+}
+
+test "both methods agree with trying every selection at the top of Int's range" (
+  small: SmallSupply,
+) {
+  unit = Int.max_value() / 14
+  pieces = scaled(small, unit)
+  outcomes = every_outcome(pieces)
+  limits = each_method()
+  for units in 0..=14 {
+    for target in [units * unit - 1, units * unit, units * unit + Int.max_value() % unit] {
+      expect audit(pieces, fewest(pieces, target, limits)) == best_at(outcomes, target)
+      expect_nearest(pieces, outcomes, target, limits)
+      expect ways_text(pieces, target, limits)
+        == "{outcomes.count(outcome => outcome.total == target)}"
+    }
+  }
 }
