@@ -14,3 +14,14 @@
 4. No total that can be made lies between my target and a nearest one that I'm given.
 5. The number of ways is exact, however large it is.
 6. A problem that's too large is refused before the work starts.
+
+## Other rules
+- Taking nothing is a selection, so 0 can always be made, in one way. A negative target isn't an
+  error: it can't be made, and the nearest total above it is 0.
+- When several selections tie for the fewest pieces, any one is returned. The same call gives the same
+  one, but the two methods may differ.
+- A refusal goes by the worst case for the sizes and the stock, so a refused problem might have turned
+  out easy. Each call has its own cost, so one may accept pieces that another refuses.
+- `max_bytes` covers the table or the lists. It leaves out what a call keeps for each entry in `pieces`,
+  which is a few dozen bytes for each doubling of the stock that could be used.
+- Whatever the limits, the table for `fewest`, `nearest` and `reachable` has at most 2^31 cells.

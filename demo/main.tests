@@ -1,0 +1,15 @@
+import system { FakeLog, FakeStdout }
+
+test "the demo gives change and fills a gap" {
+  var stdout = FakeStdout.new()
+  code = with Console = edit stdout, Log = FakeLog.new() { main() }
+  expect code == 0
+  expect stdout.out.utf8_lossy() == """
+    Give 60 = 3 x 20. Ways to give it: 2.
+    The till can't give 35.
+    For a gap of 1000000000:
+      at most   998538073 = 28 x 25400013 + 30 x 9525007 + 1 x 1587499
+      at least  1000125498 = 38 x 25400013 + 2 x 9525007 + 10 x 1587499
+
+    """
+}
