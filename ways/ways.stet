@@ -3,11 +3,12 @@
 
 import big { Nat }
 import ../budget { Limits }
-import ../supply { Piece }
+import ../supply { Piece, are_valid }
 import ./ways_halves
 import ./ways_table
 
 pub fn count(pieces: [Piece], target: Int, limits: Limits) -> Nat {
+  proved require are_valid(pieces) and target >= 0
   claim if fails {
     ways_table.Plan.count never called and ways_halves.Plan.count never called
   }
