@@ -50,6 +50,23 @@ test "a problem is accepted at its cost, and refused just below it" {
   panic("it wasn't refused")
 }
 
+fn expect_refusal_below_estimate<R>(
+  call: fn(Limits) -> R fails BadPiece | TooLarge | TotalOverflow,
+) {
+  method = each(Method.all)
+  cost = run_at_estimate(method, call)
+  enough = Limits { max_bytes: cost.bytes, max_steps: cost.steps, only: method }
+  expect call(Limits { ..enough, max_bytes: cost.bytes - 1 }) fails TooLarge { .. }
+  expect call(Limits { ..enough, max_steps: cost.steps - 1 }) fails TooLarge { .. }
+}
+
+test "the other calls are also accepted at their cost, and refused just below it" {
+  pieces = pieces_of([(1, 40), (7, 40), (12, 40)])
+  expect_refusal_below_estimate(limits => nearest(pieces, 100, limits))
+  expect_refusal_below_estimate(limits => reachable(pieces, 100, limits))
+  expect_refusal_below_estimate(limits => count_ways(pieces, 100, limits))
+}
+
 // Two hundred huge sizes that have no common factor.
 fn hopeless() -> List<Piece> {
   List.filled_by(200, at => Piece { size: (1 << 50) + at, stock: 1 })
@@ -222,4 +239,42 @@ test "both methods agree with trying every selection at the top of Int's range" 
         == "{outcomes.count(outcome => outcome.total == target)}"
     }
   }
+}
+
+// The rest of this file is for test/costs.sh, which compares estimates with what calls really use.
+
+// Sizes from 1 up that never run out, so every table is full.
+fn coins(kinds: Int) -> List<Piece> {
+  List.filled_by(kinds, at => Piece { size: at + 1, stock: Int.max_value() })
+}
+
+// One each of some huge sizes. No two selections have the same total, so every list is full.
+fn singles(kinds: Int) -> List<Piece> {
+  List.filled_by(kinds, at => Piece { size: (1 << 55) + (1 << at), stock: 1 })
+}
+
+// Each size is more than all the stock before it, so no two selections have the same total.
+fn stocked(stocks: [Int]) -> List<Piece> {
+  List.filled_by(stocks.size, at => Piece { size: 1 << (9 * at), stock: stocks[at] })
+}
+
+// What a refusal says that the method would cost.
+fn estimate<R>(
+  method: Method,
+  call: fn(Limits) -> R fails BadPiece | TooLarge | TotalOverflow,
+) -> Cost {
+  _ = call(Limits { max_bytes: 0 }) catch TooLarge(refusal) {
+    return if method == :by_table { refusal.by_table } else { refusal.by_halves }
+  }
+
+  panic("it wasn't refused")
+}
+
+fn run_at_estimate<R>(
+  method: Method,
+  call: fn(Limits) -> R fails BadPiece | TooLarge | TotalOverflow,
+) -> Cost {
+  cost = estimate(method, call)
+  _ = call(Limits { max_bytes: cost.bytes, max_steps: cost.steps, only: method })
+  cost
 }

@@ -1,0 +1,51 @@
+#!/bin/sh
+# Compares each method's estimate with what a run really uses. `stet eval --cost` counts a run's
+# work and the most heap that it held, so the figures don't depend on how busy the machine is.
+
+set -eu
+
+failed=0
+
+# Takes a method and a call, whose pieces come from the helpers in totals.tests. The call is made
+# twice: once to be refused, and once with limits that are exactly the refusal's estimate.
+check() {
+  printf '%s\n' "estimate(:$1, limits => $2)" "run_at_estimate(:$1, limits => $2)" |
+    stet eval totals.stet --cost |
+    awk -v name="$1 $2" '
+      function expect(is_true, problem) { if (!is_true) { print "  FAILED: " problem; failed = 1 } }
+
+      / => Cost [{]/ { bytes = $(NF - 3) + 0; steps = $(NF - 1) + 0; estimates++; next }
+      /^ +cost: [0-9]+ units of work, and [0-9]+ bytes/ { runs++; work[runs] = $2; heap[runs] = $7; next }
+      { print }
+
+      END {
+        print name ": " heap[2] " bytes of " bytes ", and " work[2] " units for " steps " steps"
+        expect(estimates == 2 && runs == 2, "the call or its report was not as expected")
+
+        # This is for what max_bytes leaves out, which NOTES.md lists.
+        bookkeeping = 32 * 1024
+        expect(bytes >= 30 * bookkeeping, "the problem is too small to show anything")
+        expect(heap[1] <= bookkeeping && work[1] <= steps / 20, "the refusal came after some work")
+        expect(heap[2] <= bytes + bookkeeping, "it used more memory than its estimate")
+        expect(heap[2] >= bytes / 2, "the estimate of memory is needlessly high")
+
+        # Work is counted as if nothing were optimized, so a vectorized step is several units.
+        expect(work[2] <= steps * 8, "it did more work than its estimate")
+        expect(work[2] >= steps / 2, "the estimate of work is needlessly high")
+        exit failed
+      }' || failed=1
+}
+
+check by_table 'nearest(coins(4) + [Piece { size: 99_999, stock: 1 }], 100_000, limits)'
+check by_table 'reachable(coins(1), 300_000, limits)'
+check by_table 'reachable(coins(12), 100_000, limits)'
+check by_table 'count_ways(coins(1), 200_000, limits)'
+check by_table 'count_ways(coins(30), 20_000, limits)'
+
+check by_halves 'fewest(singles(32), 16 << 55, limits)'
+check by_halves 'fewest(singles(33), 33 << 55, limits)'
+check by_halves 'fewest(stocked([1 << 30]), 1 << 60, limits)'
+check by_halves 'reachable(singles(16), Int.max_value(), limits)'
+check by_halves 'count_ways(stocked([1 << 34]), 1 << 34, limits)'
+
+exit $failed
