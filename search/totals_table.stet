@@ -14,15 +14,17 @@ const unreachable: u32 = 1 << 31
 // `cells[i]` is for the total `i * unit`. The totals in between can't be made.
 pub type Table { unit: Int, cells: List<u32> } where unit >= 1
 
-// What it costs to build a table, and then to `choose` that many selections. The memory is for
-// three rows, which is also enough for one row and its `totals`.
+// What it costs to build a table, and then to `choose` that many selections.
 pub fn cost(bundles: [Bundle], reach: Int, selections: Int) -> Cost {
   last = highest_total(bundles, reach) / common_unit(bundles)
   if last >= unreachable { return budget.impossible }
 
   // There's a pass for each bundle, and a few more to fill the rows and to read them.
   passes = (bundles.size + 8) * (1 + 2 * selections)
-  Cost { bytes: (last + 1) * 3 * 4, steps: (last + 1).saturating_mul(passes) }
+
+  // `choose` holds three rows beside the table's own. A list of `totals` takes as much as two.
+  rows = if selections > 0 { 4 } else { 3 }
+  Cost { bytes: (last + 1) * rows * 4, steps: (last + 1).saturating_mul(passes) }
 }
 
 // Covers the totals from 0 to `reach`.

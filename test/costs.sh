@@ -36,6 +36,8 @@ check() {
       }' || failed=1
 }
 
+check by_table 'fewest(coins(4), 200_000, limits)'
+check by_table 'nearest(coins(4), 200_000, limits)'
 check by_table 'nearest(coins(4) + [Piece { size: 99_999, stock: 1 }], 100_000, limits)'
 check by_table 'reachable(coins(1), 300_000, limits)'
 check by_table 'reachable(coins(12), 100_000, limits)'
