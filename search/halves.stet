@@ -85,7 +85,7 @@ pub fn totals(bundles: [Bundle], reach: Int) -> List<Int> {
   require reach >= 0
   claim has_every_total(result, bundles, reach)
 
-  list_totals(bundles, reach).map(entry => entry.total)
+  list_totals(bundles, reach, most_totals(bundles)[bundles.size]).map(entry => entry.total)
 }
 
 // Covers the totals from 0 to `reach`.
@@ -93,33 +93,37 @@ pub fn Halves.build(bundles: [Bundle], reach: Int) -> Halves {
   require reach >= 0
   claim result.covers(bundles, reach)
 
-  cut = best_cut(bundles).at
+  cut = best_cut(bundles)
   Halves {
     reach,
-    cut,
-    left: list_totals(bundles[..cut], reach),
-    right: list_totals(bundles[cut..], reach),
+    cut: cut.at,
+    left: list_totals(bundles[..cut.at], reach, cut.left),
+    right: list_totals(bundles[cut.at..], reach, cut.right),
   }
 }
 
-// Returns an entry for each total up to `reach` that the bundles make, in rising order.
-fn list_totals(bundles: [Bundle], reach: Int) -> List<Entry> {
+// Returns an entry for each total up to `reach` that the bundles make, in rising order. No list is
+// given room for more than `most` entries, which is what the estimate allowed for.
+fn list_totals(bundles: [Bundle], reach: Int, most: Int) -> List<Entry> {
   require reach >= 0
   claim is_rising(result, reach) and misses_nothing(result, bundles, reach)
 
   var entries: List<Entry> = [Entry { total: 0, count: 0, taken: 0 }]
-  for at, bundle in bundles { entries = add_bundle(entries, bundle, u64(1) << at, reach) }
+  for at, bundle in bundles {
+    entries = add_bundle(entries, bundle, u64(1) << at, reach, most)
+  }
+
   entries
 }
 
 // Merges the entries as they are with the same entries once they've taken the bundle.
-fn add_bundle(entries: [Entry], bundle: Bundle, bit: u64, reach: Int) -> List<Entry> {
+fn add_bundle(entries: [Entry], bundle: Bundle, bit: u64, reach: Int, most: Int) -> List<Entry> {
   proved require is_rising(entries, reach)
   claim is_rising(result, reach)
   claim lists_all(result, entries) and lists_all_grown(result, entries, bundle, reach)
 
   var merged = List<Entry>(), copied = 0
-  merged.reserve(2 * entries.size)
+  merged.reserve(min(2 * entries.size, most))
   for at, entry in entries {
     invariant comes_before(merged, entries[copied..], 0)
       and comes_before(merged, entries[at..], bundle.total)
