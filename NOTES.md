@@ -23,5 +23,6 @@
 - A refusal goes by the worst case for the sizes and the stock, so a refused problem might have turned
   out easy. Each call has its own cost, so one may accept pieces that another refuses.
 - `max_bytes` covers the table or the lists. It leaves out what a call keeps for each entry in `pieces`,
-  which is a few dozen bytes for each doubling of the stock that could be used.
+  which is a few dozen bytes for each doubling of the stock that could be used, and up to 32 KB
+  besides.
 - Whatever the limits, the table for `fewest`, `nearest` and `reachable` has at most 2^31 cells.

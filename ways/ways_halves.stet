@@ -55,12 +55,18 @@ pub fn Plan.new(pieces: [Piece], target: Int) -> Plan {
 }
 
 pub fn Plan.cost(self) -> Cost {
-  first = @matches[0].listed_count()
-  second = @matches[1].listed_count()
+  listed = @matches[0].listed_count().saturating_add(@matches[1].listed_count())
   Cost {
-    bytes: max(first, second).saturating_mul(8),
-    steps: first.saturating_add(second).saturating_mul(steps_per_total),
+    bytes: max(@matches[0].held_count(), @matches[1].held_count()).saturating_mul(8),
+    steps: listed.saturating_mul(steps_per_total),
   }
+}
+
+// The most totals that it holds at once. A sort may need a second copy of its list, and the left
+// list is sorted before the right one is made.
+fn Match.held_count(self) -> Int {
+  left = selection_count(@left)
+  left.saturating_add(max(left, selection_count(@right).saturating_mul(2)))
 }
 
 // The most totals that its two lists hold.
