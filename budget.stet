@@ -34,11 +34,12 @@ pub TooLarge is Shown {
 
 // Returns the method that takes fewer steps, of those that the limits allow.
 pub fn Limits.cheaper(self, by_table: Cost, by_halves: Cost) -> Method fails TooLarge {
-  claim fails == not (@allows(:by_table, by_table) or @allows(:by_halves, by_halves))
+  claim fails == not (@covers(:by_table, by_table) or @covers(:by_halves, by_halves))
   claim if succeeds {
-    cost = if result == :by_table { by_table } else { by_halves }
-    cost.bytes <= @max_bytes and cost.steps <= @max_steps
+    @covers(result, if result == :by_table { by_table } else { by_halves })
   }
+
+  claim if fails TooLarge(refusal) { refusal.is_owed(self) }
 
   match (@allows(:by_table, by_table), @allows(:by_halves, by_halves)) {
     (true, true) => if by_table.steps <= by_halves.steps { :by_table } else { :by_halves }
@@ -51,4 +52,18 @@ pub fn Limits.cheaper(self, by_table: Cost, by_halves: Cost) -> Method fails Too
 fn Limits.allows(self, method: Method, cost: Cost) -> Bool {
   if cost.is_impossible() or (@only is some(only) and only != method) { return false }
   cost.bytes <= @max_bytes and cost.steps <= @max_steps
+}
+
+// The method isn't ruled out, and its cost is a real amount that's within both limits.
+pub spec fn Limits.covers(self, method: Method, cost: Cost) -> Bool {
+  (@only is none or @only == method)
+    and cost.bytes <= min(@max_bytes, Int.max_value() - 1)
+    and cost.steps <= min(@max_steps, Int.max_value() - 1)
+}
+
+// The refusal names the caller's limits, and those cover neither of the costs that it states.
+pub spec fn TooLarge.is_owed(self, limits: Limits) -> Bool {
+  @limits == limits
+    and not limits.covers(:by_table, @by_table)
+    and not limits.covers(:by_halves, @by_halves)
 }

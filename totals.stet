@@ -5,10 +5,14 @@ pub module
 import big { Nat }
 import ./budget
 import ./search/bundles { pack }
+import ./search/halves
 import ./search/overshoot
 import ./search/search { Choice, Search }
+import ./search/totals_table { Table }
 import ./supply { are_valid, is_in_stock, total_of }
 import ./ways/ways
+import ./ways/ways_halves
+import ./ways/ways_table
 
 pub type Piece = supply.Piece
 pub type Selection = supply.Selection
@@ -33,6 +37,9 @@ pub TotalOverflow is Shown {
 pub fn reachable(pieces: [Piece], up_to: Int, limits: Limits = Limits {}) -> List<Int>
     fails BadPiece | TooLarge {
   claim (fails BadPiece) == not are_valid(pieces)
+  claim if fails TooLarge(refusal) { refusal.is_owed(limits) and not has_started_work() }
+  claim before Table.build(_, _) { is_allowed(limits, :by_table) }
+  claim before halves.list_totals(_, _, _) { is_allowed(limits, :by_halves) }
   claim if succeeds { supply.rises_within(result, up_to) }
   claim every counts: List<Int> {
     total = total_of(pieces, counts)
@@ -52,6 +59,9 @@ pub fn reachable(pieces: [Piece], up_to: Int, limits: Limits = Limits {}) -> Lis
 pub fn fewest(pieces: [Piece], target: Int, limits: Limits = Limits {}) -> Selection?
     fails BadPiece | TooLarge {
   claim (fails BadPiece) == not are_valid(pieces)
+  claim if fails TooLarge(refusal) { refusal.is_owed(limits) and not has_started_work() }
+  claim before Table.build(_, _) { is_allowed(limits, :by_table) }
+  claim before halves.list_totals(_, _, _) { is_allowed(limits, :by_halves) }
   claim if succeeds and result is some(found) { found.is_honest(pieces) and found.total == target }
   claim every counts: List<Int> {
     if succeeds and is_in_stock(pieces, counts) and total_of(pieces, counts) == target {
@@ -73,6 +83,9 @@ pub fn fewest(pieces: [Piece], target: Int, limits: Limits = Limits {}) -> Selec
 pub fn count_ways(pieces: [Piece], target: Int, limits: Limits = Limits {}) -> Nat
     fails BadPiece | TooLarge {
   claim (fails BadPiece) == not are_valid(pieces)
+  claim if fails TooLarge(refusal) { refusal.is_owed(limits) and not has_started_work() }
+  claim before ways_table.Plan.count(_) { is_allowed(limits, :by_table) }
+  claim before ways_halves.list_totals(_, _) { is_allowed(limits, :by_halves) }
 
   supply.validate(pieces)
   if target < 0 { return Nat.zero() }
@@ -85,6 +98,9 @@ pub fn count_ways(pieces: [Piece], target: Int, limits: Limits = Limits {}) -> N
 pub fn nearest(pieces: [Piece], target: Int, limits: Limits = Limits {}) -> Nearest
     fails BadPiece | TooLarge | TotalOverflow {
   claim (fails BadPiece) == not are_valid(pieces)
+  claim if fails TooLarge(refusal) { refusal.is_owed(limits) and not has_started_work() }
+  claim before Table.build(_, _) { is_allowed(limits, :by_table) }
+  claim before halves.list_totals(_, _, _) { is_allowed(limits, :by_halves) }
   claim if succeeds and result.below is some(found) {
     found.is_honest(pieces) and found.total <= target
   }
@@ -155,4 +171,17 @@ fn unpack(pieces: [Piece], choice: Choice) -> Selection {
   }
 
   Selection { total, piece_count, counts }
+}
+
+// The work is filling a table or listing totals, and only these four functions do either.
+spec fn has_started_work() -> Bool {
+  Table.build called
+    or halves.list_totals called
+    or ways_table.Plan.count called
+    or ways_halves.list_totals called
+}
+
+// The costs have been set against the caller's limits, and this method was picked.
+spec fn is_allowed(limits: Limits, method: Method) -> Bool {
+  last Limits.cheaper(limits) returned method
 }
