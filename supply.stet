@@ -46,6 +46,13 @@ pub spec fn total_of(pieces: [Piece], counts: [Int]) -> Int {
     + counts[counts.size - 1] * pieces[pieces.size - 1].size
 }
 
+// Some selection adds up to exactly this total.
+pub spec fn can_make(pieces: [Piece], total: Int) -> Bool {
+  any counts: List<Int> {
+    is_in_stock(pieces, counts) and total_of(pieces, counts) == total
+  }
+}
+
 // The selection is within the stock, and its total and piece count are what its counts add up to.
 pub spec fn Selection.is_honest(self, pieces: [Piece]) -> Bool {
   is_in_stock(pieces, @counts)
@@ -74,6 +81,16 @@ pub proof fn total_of_one(pieces: [Piece], counts: [Int], kind: Int) {
   }
 }
 
+pub proof fn total_of_more(pieces: [Piece], counts: [Int], kind: Int, more: Int) {
+  require counts.size == pieces.size, 0 <= kind < pieces.size
+  claim total_of(pieces, counts.with_item_at(kind, counts[kind] + more))
+    == total_of(pieces, counts) + more * pieces[kind].size
+
+  if kind < pieces.size - 1 {
+    total_of_more(pieces[..pieces.size - 1], counts[..counts.size - 1], kind, more)
+  }
+}
+
 // Whether some selection has this total and this many pieces. The searches are proved in these
 // terms.
 pub spec fn can_take(pieces: [Piece], total: Int, count: Int) -> Bool {
@@ -89,4 +106,9 @@ pub proof fn can_take_any_selection(pieces: [Piece]) {
   claim every counts: List<Int> {
     if is_in_stock(pieces, counts) { can_take(pieces, total_of(pieces, counts), counts.sum()) }
   }
+}
+
+pub proof fn selection_makes_its_total(pieces: [Piece], counts: [Int]) {
+  require pieces.size <= Size.max_items(), is_in_stock(pieces, counts)
+  claim can_make(pieces, total_of(pieces, counts))
 }

@@ -9,7 +9,7 @@ import ./search/halves
 import ./search/overshoot
 import ./search/search { Choice, Search }
 import ./search/totals_table { Table }
-import ./supply { are_valid, is_in_stock, total_of }
+import ./supply { are_valid, can_make, is_in_stock, total_of }
 import ./ways/ways
 import ./ways/ways_halves
 import ./ways/ways_table
@@ -41,6 +41,10 @@ pub fn reachable(pieces: [Piece], up_to: Int, limits: Limits = Limits {}) -> Lis
   claim before Table.build(_, _) { is_allowed(limits, :by_table) }
   claim before halves.list_totals(_, _, _) { is_allowed(limits, :by_halves) }
   claim if succeeds { supply.rises_within(result, up_to) }
+  claim if succeeds {
+    every total in result { can_make(pieces, total) }
+  }
+
   claim every counts: List<Int> {
     total = total_of(pieces, counts)
     if succeeds and is_in_stock(pieces, counts) and total <= up_to {
@@ -52,7 +56,10 @@ pub fn reachable(pieces: [Piece], up_to: Int, limits: Limits = Limits {}) -> Lis
   proof supply.can_take_any_selection(pieces)
   if up_to < 0 { return [] }
 
-  search.every_total(pack(pieces, up_to), up_to, limits)
+  packed = pack(pieces, up_to)
+  listed = search.every_total(packed, up_to, limits)
+  proof bundles.made_totals_can_be_made(pieces, packed, listed)
+  listed
 }
 
 // Returns a selection that makes exactly `target` with the fewest pieces, or none if nothing does.

@@ -2,7 +2,9 @@
 // up to the stock is the sum of some of those, so a search only has to take or leave each bundle,
 // and a stock of a million costs it 20 choices.
 
-import ../supply { Piece, are_valid, can_take, rises_within }
+part lemmas/bundles
+
+import ../supply { Piece, are_valid, can_make, can_take, is_in_stock, rises_within, total_of }
 
 // `count` of the piece at position `kind`, which add up to `total`.
 pub data Bundle { kind: Size, size: Int, count: Int, total: Int }
@@ -19,15 +21,23 @@ pub type Side = below | above
 pub fn pack(pieces: [Piece], reach: Int) -> List<Bundle> {
   proved require are_valid(pieces) and reach >= 0
   claim loses_nothing(result, pieces, reach)
+  claim come_from(result, pieces)
 
   var bundles = List<Bundle>()
   for kind, piece in pieces {
+    invariant come_from(bundles, pieces)
+    invariant every later in kind..pieces.size { amount(bundles, later) == 0 }
+
     spec earlier = bundles
     stock = piece.usable_stock(reach)
     var packed = 0
     while packed < stock {
       // The next bundle is at most one more than all before it, so it leaves no gap in the amounts.
       invariant offers(bundles, earlier, piece.size, packed)
+      invariant packed <= stock and every bundle in bundles { bundle.is_of(pieces) }
+      invariant every other in 0..pieces.size {
+        amount(bundles, other) == if other == kind { packed } else { amount(earlier, other) }
+      }
 
       count = min(packed + 1, stock - packed)
       bundle = Bundle { kind, size: piece.size, count, total: count * piece.size }
@@ -81,6 +91,30 @@ pub spec fn loses_nothing(bundles: [Bundle], pieces: [Piece], reach: Int) -> Boo
     every count in 0..=total {
       if can_take(pieces, total, count) { makes(bundles, total, count) }
     }
+  }
+}
+
+// How many of one kind of piece the bundles hold.
+pub spec fn amount(bundles: [Bundle], kind: Int) -> Int {
+  claim result >= 0
+
+  bundles.sum(bundle => if bundle.kind == kind { bundle.count } else { 0 })
+}
+
+pub spec fn Bundle.is_of(self, pieces: [Piece]) -> Bool {
+  @kind < pieces.size and @size == pieces[@kind].size
+}
+
+// The bundles hold only these pieces, and no more of any than its stock.
+pub spec fn come_from(bundles: [Bundle], pieces: [Piece]) -> Bool {
+  (every bundle in bundles { bundle.is_of(pieces) })
+    and every kind in 0..pieces.size { amount(bundles, kind) <= pieces[kind].stock }
+}
+
+// The bundles make each of these totals, with some number of pieces.
+pub spec fn makes_each(bundles: [Bundle], totals: [Int]) -> Bool {
+  every total in totals {
+    any count in 0..=total { makes(bundles, total, count) }
   }
 }
 

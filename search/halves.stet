@@ -5,7 +5,7 @@
 part lemmas/halves
 
 import ../budget { Cost }
-import ./bundles { Best, Bundle, Side, has_every_total, is_nearest, makes }
+import ./bundles { Best, Bundle, Side, has_every_total, is_nearest, makes, makes_each }
 
 // An entry has one bit for each bundle in its half.
 const max_bundles = 64
@@ -83,7 +83,7 @@ pub fn totals_cost(bundles: [Bundle]) -> Cost {
 // nothing when all the totals are wanted, so this lists the bundles as one.
 pub fn totals(bundles: [Bundle], reach: Int) -> List<Int> {
   require reach >= 0
-  claim has_every_total(result, bundles, reach)
+  claim has_every_total(result, bundles, reach) and makes_each(bundles, result)
 
   list_totals(bundles, reach, most_totals(bundles)[bundles.size]).map(entry => entry.total)
 }
@@ -107,9 +107,13 @@ pub fn Halves.build(bundles: [Bundle], reach: Int) -> Halves {
 fn list_totals(bundles: [Bundle], reach: Int, most: Int) -> List<Entry> {
   require reach >= 0
   claim is_rising(result, reach) and misses_nothing(result, bundles, reach)
+  claim every entry in result { entry.is_from(bundles) }
 
   var entries: List<Entry> = [Entry { total: 0, count: 0, taken: 0 }]
   for at, bundle in bundles {
+    invariant every entry in entries { entry.is_from(bundles[..at]) }
+
+    proof entries_stay_true(entries, bundles[..at], bundle)
     entries = add_bundle(entries, bundle, u64(1) << at, reach, most)
   }
 
@@ -121,6 +125,7 @@ fn add_bundle(entries: [Entry], bundle: Bundle, bit: u64, reach: Int, most: Int)
   proved require is_rising(entries, reach)
   claim is_rising(result, reach)
   claim lists_all(result, entries) and lists_all_grown(result, entries, bundle, reach)
+  claim lists_no_others(result, entries, bundle, bit)
 
   var merged = List<Entry>(), copied = 0
   merged.reserve(min(2 * entries.size, most))
@@ -129,6 +134,7 @@ fn add_bundle(entries: [Entry], bundle: Bundle, bit: u64, reach: Int, most: Int)
       and comes_before(merged, entries[at..], bundle.total)
     invariant lists_all(merged, entries[..copied])
       and lists_all_grown(merged, entries[..at], bundle, reach)
+    invariant lists_no_others(merged, entries, bundle, bit)
 
     if entry.total > reach - bundle.total { break }
     grown = Entry {
@@ -140,6 +146,7 @@ fn add_bundle(entries: [Entry], bundle: Bundle, bit: u64, reach: Int, most: Int)
     while copied < entries.size and entries[copied].total < grown.total {
       invariant comes_before(merged, entries[copied..], 0)
         and comes_before(merged, entries[at..], bundle.total)
+      invariant lists_no_others(merged, entries, bundle, bit)
 
       merged.push(entries[copied])
       copied += 1
@@ -233,6 +240,38 @@ spec fn lists_all_grown(merged: [Entry], entries: [Entry], bundle: Bundle, reach
     total = entry.total + bundle.total
     total > reach or lists(merged, total, entry.count + bundle.count)
   }
+}
+
+spec fn Entry.is_grown_from(self, entry: Entry, bundle: Bundle, bit: u64) -> Bool {
+  @total == entry.total + bundle.total
+    and @count == entry.count + bundle.count
+    and @taken == entry.taken | bit
+}
+
+spec fn lists_no_others(merged: [Entry], entries: [Entry], bundle: Bundle, bit: u64) -> Bool {
+  every listed in merged {
+    any entry in entries { listed == entry or listed.is_grown_from(entry, bundle, bit) }
+  }
+}
+
+spec fn has_bit(bits: u64, at: Int) -> Bool { 0 <= at < 64 and (bits >> at) & 1 == 1 }
+
+// The bundles whose bits are set add up to this total, with this many pieces.
+spec fn bits_make(half: [Bundle], bits: u64, total: Int, count: Int) -> Bool {
+  claim if result { makes(half, total, count) }
+
+  last = half.last() else return total == 0 and count == 0
+  rest = half[..half.size - 1]
+  if has_bit(bits, rest.size) {
+    bits_make(rest, bits, total - last.total, count - last.count)
+  } else {
+    bits_make(rest, bits, total, count)
+  }
+}
+
+// The entry's bits say truly which of these bundles make it.
+spec fn Entry.is_from(self, half: [Bundle]) -> Bool {
+  bits_make(half, @taken, @total, @count) and every at in half.size..64 { not has_bit(@taken, at) }
 }
 
 spec fn misses_nothing(entries: [Entry], bundles: [Bundle], reach: Int) -> Bool {

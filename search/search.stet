@@ -1,7 +1,7 @@
 // Picks the cheaper method, and gives the two one interface.
 
 import ../budget { Limits }
-import ./bundles { Best, Bundle, Side, has_every_total, is_nearest }
+import ./bundles { Best, Bundle, Side, has_every_total, is_nearest, makes_each }
 import ./halves { Halves }
 import ./totals_table { Table }
 
@@ -59,7 +59,10 @@ pub fn Search.nearest(self, target: Int, side: Side) -> Choice? {
 // Every total from 0 to `reach` that the bundles make, in rising order, unless it's refused.
 pub fn every_total(bundles: [Bundle], reach: Int, limits: Limits) -> List<Int> {
   require reach >= 0
-  claim if succeeds { has_every_total(result, bundles, reach) }
+  claim if succeeds {
+    has_every_total(result, bundles, reach) and makes_each(bundles, result)
+  }
+
   claim if fails { Table.build never called and halves.totals never called }
 
   by_table = totals_table.cost(bundles, reach, selections: 0)

@@ -30,7 +30,7 @@ pub fn cost(bundles: [Bundle], reach: Int, selections: Int) -> Cost {
 // Covers the totals from 0 to `reach`.
 pub fn Table.build(bundles: [Bundle], reach: Int) -> Table {
   require reach >= 0
-  claim result.covers(bundles, reach)
+  claim result.covers(bundles, reach) and result.is_made_by(bundles)
 
   unit = common_unit(bundles)
   size = highest_total(bundles, reach) / unit + 1
@@ -40,6 +40,7 @@ pub fn Table.build(bundles: [Bundle], reach: Int) -> Table {
   cells[0] = 0
   for done, bundle in bundles {
     invariant bounds_counts(cells, unit, bundles[..done])
+    invariant holds_real_counts(cells, unit, bundles[..done])
 
     shift = bundle.total / unit
     proof total_is_whole_cells(bundle, unit)
@@ -57,6 +58,9 @@ pub fn Table.build(bundles: [Bundle], reach: Int) -> Table {
 simd fn add_bundle(cells: [u32], edit next: [u32], shift: Int, count: u32) {
   require next.size == cells.size, 0 <= shift <= cells.size
   claim every at in 0..cells.size { is_no_worse(cells, next, at, shift, count) }
+  claim every at in 0..cells.size {
+    next[at] == cells[at] or (at >= shift and next[at] == cells[at - shift] +% count)
+  }
 
   next[..shift].copy_from(cells[..shift])
   for at in shift..cells.size { next[at] = min(cells[at], cells[at - shift] +% count) }
@@ -76,10 +80,13 @@ pub fn Table.totals(self) -> List<Int> {
     if count < unreachable { result.has(at * @unit) }
   }
 
+  claim every total in result { @has_cell_for(total) }
+
   var totals = List<Int>()
   totals.reserve(@cells.count(count => count < unreachable))
   for at, count in @cells {
     invariant rises_within(totals, (at - 1) * @unit)
+    invariant every total in totals { @has_cell_for(total) }
 
     if count < unreachable { totals.push(at * @unit) }
   }
@@ -148,6 +155,21 @@ spec fn bounds_counts(cells: [u32], unit: Int, bundles: [Bundle]) -> Bool {
       if makes(bundles, at * unit, count) { cells[at] <= count }
     }
   }
+}
+
+// Each cell is either unreachable or the count of some way to make its total.
+spec fn holds_real_counts(cells: [u32], unit: Int, bundles: [Bundle]) -> Bool {
+  every at in 0..cells.size {
+    cells[at] == unreachable or (cells[at] < unreachable and makes(bundles, at * unit, cells[at]))
+  }
+}
+
+pub spec fn Table.is_made_by(self, bundles: [Bundle]) -> Bool {
+  holds_real_counts(@cells, @unit, bundles)
+}
+
+pub spec fn Table.has_cell_for(self, total: Int) -> Bool {
+  any at, count in @cells { at * @unit == total and count < unreachable }
 }
 
 spec fn is_no_worse(cells: [u32], next: [u32], at: Int, shift: Int, count: Int) -> Bool {

@@ -1,4 +1,4 @@
-// Why the halves miss nothing.
+// Why the halves miss nothing, and make nothing up.
 
 part of halves
 
@@ -43,5 +43,37 @@ pub proof fn nearest_pair_is_nearest(
     }
   } by {
     splits_at_cut(bundles, built.cut, total, count)
+  }
+}
+
+proof fn sets_one_bit(bits: u64, at: Int) {
+  require 0 <= at < 64
+  claim every other in 0..64 {
+    has_bit(bits | (u64(1) << at), other) == (other == at or has_bit(bits, other))
+  }
+}
+
+proof fn later_bits_are_ignored(half: [Bundle], a: u64, b: u64, total: Int, count: Int) {
+  require every at in 0..half.size { has_bit(a, at) == has_bit(b, at) }
+  claim bits_make(half, a, total, count) == bits_make(half, b, total, count)
+
+  last = half.last() else return
+  later_bits_are_ignored(half[..half.size - 1], a, b, total, count)
+  later_bits_are_ignored(half[..half.size - 1], a, b, total - last.total, count - last.count)
+}
+
+// An entry is still true once there's another bundle, whether it takes that or not.
+proof fn entries_stay_true(entries: [Entry], half: [Bundle], bundle: Bundle) {
+  require every entry in entries { entry.is_from(half) }
+  claim every entry in entries { entry.is_from(half + [bundle]) }
+  claim every entry in entries {
+    every grown: Entry {
+      if half.size < 64 and grown.is_grown_from(entry, bundle, u64(1) << half.size) {
+        grown.is_from(half + [bundle])
+      }
+    }
+  } by {
+    sets_one_bit(entry.taken, half.size)
+    later_bits_are_ignored(half, entry.taken, grown.taken, entry.total, entry.count)
   }
 }
