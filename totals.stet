@@ -4,7 +4,7 @@ pub module
 
 import big { Nat }
 import ./budget
-import ./search/bundles { pack }
+import ./search/bundles { add_up_to, amount, come_from, pack }
 import ./search/halves
 import ./search/overshoot
 import ./search/search { Choice, Search }
@@ -157,27 +157,29 @@ pub fn nearest(pieces: [Piece], target: Int, limits: Limits = Limits {}) -> Near
   Nearest { below, above: unpack(pieces, above) }
 }
 
-// Turns a search's choice into a count for each piece. The searches are clever and this isn't, so
-// it checks them: a bug there ends in a panic, and not in a wrong selection.
+// Turns a search's choice into a count for each piece.
 fn unpack(pieces: [Piece], choice: Choice) -> Selection {
+  proved require are_valid(pieces) and come_from(choice.bundles, pieces)
+  proved require add_up_to(choice.bundles, choice.best)
   claim result.is_honest(pieces)
-  claim result.total == choice.best.total and result.piece_count == choice.best.count
+  claim result.total == choice.best.total and result.piece_count <= choice.best.count
 
-  var counts = List.filled(pieces.size, 0), total = 0, piece_count = 0
-  for bundle in choice.bundles { counts[bundle.kind] += bundle.count }
-  for at, count in counts {
-    invariant total == total_of(pieces[..at], counts[..at]) and piece_count == counts[..at].sum()
+  var counts = List.filled(pieces.size, 0), piece_count = 0
+  proof supply.total_of_one(pieces, counts, -1)
+  for at, bundle in choice.bundles {
+    spec done = choice.bundles[..at]
 
-    if not (0 <= count <= pieces[at].stock) { panic("a search took more than the stock") }
-    total += count * pieces[at].size
-    piece_count += count
+    invariant counts.size == pieces.size
+    invariant every kind in 0..pieces.size { counts[kind] == amount(done, kind) }
+    invariant total_of(pieces, counts) == done.sum(earlier => earlier.total)
+    invariant piece_count == counts.sum() and piece_count == done.sum(earlier => earlier.count)
+
+    proof supply.total_of_more(pieces, counts, bundle.kind, bundle.count)
+    counts[bundle.kind] += bundle.count
+    piece_count += bundle.count
   }
 
-  if total != choice.best.total or piece_count != choice.best.count {
-    panic("a search's bundles don't add up to what it found")
-  }
-
-  Selection { total, piece_count, counts }
+  Selection { total: choice.best.total, piece_count, counts }
 }
 
 // The work is filling a table or listing totals, and only these four functions do either.

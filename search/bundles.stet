@@ -111,6 +111,18 @@ pub spec fn come_from(bundles: [Bundle], pieces: [Piece]) -> Bool {
     and every kind in 0..pieces.size { amount(bundles, kind) <= pieces[kind].stock }
 }
 
+// The chosen bundles are some of these, and hold no more of any kind than these do.
+pub spec fn are_among(chosen: [Bundle], bundles: [Bundle]) -> Bool {
+  (every bundle in chosen { bundles.has(bundle) })
+    and every kind: Size { amount(chosen, kind) <= amount(bundles, kind) }
+}
+
+// The chosen bundles make exactly that total, with no more pieces.
+pub spec fn add_up_to(chosen: [Bundle], best: Best) -> Bool {
+  chosen.sum(bundle => bundle.total) == best.total
+    and chosen.sum(bundle => bundle.count) <= best.count
+}
+
 // The bundles make each of these totals, with some number of pieces.
 pub spec fn makes_each(bundles: [Bundle], totals: [Int]) -> Bool {
   every total in totals {

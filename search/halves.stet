@@ -5,7 +5,10 @@
 part lemmas/halves
 
 import ../budget { Cost }
-import ./bundles { Best, Bundle, Side, has_every_total, is_nearest, makes, makes_each }
+import ./bundles {
+  Best, Bundle, Side, add_up_to, are_among, has_every_total, is_nearest, makes, makes_each,
+  splits_at_cut,
+}
 
 // An entry has one bit for each bundle in its half.
 const max_bundles = 64
@@ -91,7 +94,7 @@ pub fn totals(bundles: [Bundle], reach: Int) -> List<Int> {
 // Covers the totals from 0 to `reach`.
 pub fn Halves.build(bundles: [Bundle], reach: Int) -> Halves {
   require reach >= 0
-  claim result.covers(bundles, reach)
+  claim result.covers(bundles, reach) and result.is_made_by(bundles)
 
   cut = best_cut(bundles)
   Halves {
@@ -168,6 +171,7 @@ fn add_bundle(entries: [Entry], bundle: Bundle, bit: u64, reach: Int, most: Int)
 pub fn Halves.nearest(self, target: Int, side: Side) -> Pair? {
   require 0 <= target <= @reach
   claim is_nearest_pair(result?.best, @left, @right, @reach, target, side)
+  claim if result is some(pair) { @holds(pair) }
 
   var nearest: Pair? = none, edge = @right.size
   for at, left in @left {
@@ -176,6 +180,7 @@ pub fn Halves.nearest(self, target: Int, side: Side) -> Pair? {
     }
 
     invariant is_nearest_pair(nearest?.best, @left[..at], @right, @reach, target, side)
+    invariant if nearest is some(pair) { @holds(pair) }
 
     // The right entries from `edge` on take this one past the target, or up to it if we look above.
     wanted = target - left.total
@@ -203,12 +208,21 @@ fn is_better(a: Best, b: Best, side: Side) -> Bool {
 
 // The bundles that a pair stands for.
 pub fn Halves.choose(self, bundles: [Bundle], pair: Pair) -> List<Bundle> {
+  proved require @is_made_by(bundles) and @holds(pair)
+  claim are_among(result, bundles) and add_up_to(result, pair.best)
+
   taken_from(bundles[..@cut], pair.left_taken) + taken_from(bundles[@cut..], pair.right_taken)
 }
 
 fn taken_from(half: [Bundle], bits: u64) -> List<Bundle> {
+  claim are_among(result, half)
+  claim are_what_bits_make(result, half, bits)
+
   var taken = List<Bundle>()
   for at, bundle in half {
+    invariant are_among(taken, half[..at])
+    invariant are_what_bits_make(taken, half[..at], bits)
+
     if (bits >> at) & 1 == 1 { taken.push(bundle) }
   }
 
@@ -272,6 +286,33 @@ spec fn bits_make(half: [Bundle], bits: u64, total: Int, count: Int) -> Bool {
 // The entry's bits say truly which of these bundles make it.
 spec fn Entry.is_from(self, half: [Bundle]) -> Bool {
   bits_make(half, @taken, @total, @count) and every at in half.size..64 { not has_bit(@taken, at) }
+}
+
+spec fn are_what_bits_make(taken: [Bundle], half: [Bundle], bits: u64) -> Bool {
+  every total: Int {
+    every count: Int {
+      if bits_make(half, bits, total, count) {
+        taken.sum(bundle => bundle.total) == total and taken.sum(bundle => bundle.count) == count
+      }
+    }
+  }
+}
+
+pub spec fn Halves.is_made_by(self, bundles: [Bundle]) -> Bool {
+  @cut <= bundles.size
+    and (every entry in @left { entry.is_from(bundles[..@cut]) })
+    and (every entry in @right { entry.is_from(bundles[@cut..]) })
+}
+
+pub spec fn Halves.holds(self, pair: Pair) -> Bool {
+  any left in @left {
+    any right in @right {
+      pair.left_taken == left.taken
+        and pair.right_taken == right.taken
+        and pair.best.total == left.total + right.total
+        and pair.best.count == left.count + right.count
+    }
+  }
 }
 
 spec fn misses_nothing(entries: [Entry], bundles: [Bundle], reach: Int) -> Bool {

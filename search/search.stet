@@ -1,7 +1,9 @@
 // Picks the cheaper method, and gives the two one interface.
 
 import ../budget { Limits }
-import ./bundles { Best, Bundle, Side, has_every_total, is_nearest, makes_each }
+import ./bundles {
+  Best, Bundle, Side, add_up_to, are_among, has_every_total, is_nearest, makes_each,
+}
 import ./halves { Halves }
 import ./totals_table { Table }
 
@@ -10,8 +12,8 @@ type Built = by_table(Table) | by_halves(Halves)
 // Knows the totals from 0 to `reach` that the bundles make.
 pub type Search { pub readonly bundles: List<Bundle>, pub readonly reach: Int, built: Built }
   claim match @built {
-    :by_table(built) => built.covers(@bundles, @reach)
-    :by_halves(built) => built.covers(@bundles, @reach)
+    :by_table(built) => built.covers(@bundles, @reach) and built.is_made_by(@bundles)
+    :by_halves(built) => built.covers(@bundles, @reach) and built.is_made_by(@bundles)
   }
 
 // Does the work, unless it's refused. `selections` is how many choices the caller will ask for.
@@ -41,11 +43,14 @@ pub data Choice { best: Best, bundles: List<Bundle> }
 pub fn Search.nearest(self, target: Int, side: Side) -> Choice? {
   require 0 <= target <= @reach
   claim is_nearest(result?.best, @bundles, @reach, target, side)
+  claim if result is some(choice) {
+    are_among(choice.bundles, @bundles) and add_up_to(choice.bundles, choice.best)
+  }
 
   match @built {
     :by_table(built) => {
       best = try built.nearest(target, side)
-      Choice { best, bundles: totals_table.choose(@bundles, best.total) }
+      Choice { best, bundles: totals_table.choose(@bundles, best) }
     }
     :by_halves(built) => {
       found = built.nearest(target, side)

@@ -5,7 +5,9 @@ part lemmas/totals_table
 
 import ../budget { Cost }
 import ../supply { rises_within }
-import ./bundles { Best, Bundle, Side, common_unit, highest_total, makes }
+import ./bundles {
+  Best, Bundle, Side, add_up_to, are_among, common_unit, highest_total, makes, splits_at_cut,
+}
 
 // Marks a total that can't be made. A count is at most its cell's position, so in a table of at
 // most this many cells every count is smaller, and adding one to this mark still fits a u32.
@@ -68,6 +70,11 @@ simd fn add_bundle(cells: [u32], edit next: [u32], shift: Int, count: u32) {
 
 // The fewest pieces that make a total, or none if nothing in the table does.
 fn Table.fewest(self, total: Int) -> Int? {
+  claim if result is some(count) { @holds(Best { total, count }) }
+  claim every at, count in @cells {
+    if at * @unit == total and count < unreachable { result == Int(count) }
+  }
+
   if total % @unit != 0 { return none }
   count = try @cells.get(total / @unit)
   if count < unreachable { Int(count) } else { none }
@@ -98,6 +105,7 @@ pub fn Table.totals(self) -> List<Int> {
 pub fn Table.nearest(self, target: Int, side: Side) -> Best? {
   require target >= 0
   claim @is_nearest_cell(result, target, side)
+  claim if result is some(best) { @holds(best) }
 
   at = match side {
     :below => {
@@ -113,39 +121,80 @@ pub fn Table.nearest(self, target: Int, side: Side) -> Best? {
   Best { total: at * @unit, count: @cells[at] }
 }
 
-// Returns the bundles that make `total` with the fewest pieces. It has to be a total that they
-// make.
+// Returns the bundles that make what a table found.
 //
 // To trace an answer back through one table would take a row for each bundle. This finds how much
 // of the total each half of the bundles makes, and then looks into each half. That's twice the
 // work of one table, in the memory of three rows.
-pub fn choose(bundles: [Bundle], total: Int) -> List<Bundle> {
+pub fn choose(bundles: [Bundle], best: Best) -> List<Bundle> {
+  proved require makes(bundles, best.total, best.count)
   decreases bundles.size
+  claim are_among(result, bundles)
+  claim add_up_to(result, best)
 
-  if total == 0 { return [] }
+  if best.total == 0 { return [] }
   if bundles.size <= 1 { return copy bundles }
 
   middle = bundles.size / 2
-  share = best_share(bundles[..middle], bundles[middle..], total)
-  choose(bundles[..middle], share) + choose(bundles[middle..], total - share)
+  shares = best_shares(bundles, middle, best)
+  choose(bundles[..middle], shares.left) + choose(bundles[middle..], shares.right)
 }
 
-// How much of `total` comes from `left`, when it's made with the fewest pieces.
-fn best_share(left: [Bundle], right: [Bundle], total: Int) -> Int {
-  left_table = Table.build(left, total)
-  right_table = Table.build(right, total)
-  var best: Int? = none, fewest = Int.max_value()
+// What the bundles on each side of a cut make.
+data Shares { left: Best, right: Best }
+
+// Shares a total between the two sides, so that it takes the fewest pieces.
+fn best_shares(bundles: [Bundle], cut: Size, whole: Best) -> Shares {
+  proved require cut <= bundles.size and makes(bundles, whole.total, whole.count)
+  claim result.make(bundles, cut, whole.total) and result.count() <= whole.count
+
+  left_table = Table.build(bundles[..cut], whole.total)
+  right_table = Table.build(bundles[cut..], whole.total)
+  var best: Shares? = none, fewest = Int.max_value()
   for at, left_count in left_table.cells {
+    invariant if best is some(shares) {
+      shares.make(bundles, cut, whole.total) and shares.count() == fewest
+    } else {
+      fewest == Int.max_value()
+    }
+
+    invariant none_takes_fewer(left_table, right_table, at, whole.total, fewest)
+
     if left_count == unreachable { continue }
     share = at * left_table.unit
-    right_count = right_table.fewest(total - share) else continue
+    right_count = right_table.fewest(whole.total - share) else continue
     if right_count + left_count < fewest {
       fewest = right_count + left_count
-      best = share
+      best = Shares {
+        left: Best { total: share, count: left_count },
+        right: Best { total: whole.total - share, count: right_count },
+      }
     }
   }
 
+  proof some_share_is_found(left_table, right_table, bundles, cut, whole, fewest)
   best else panic("the bundles don't make a total that the table said they did")
+}
+
+spec fn Shares.count(self) -> Int { @left.count + @right.count }
+
+spec fn Shares.make(self, bundles: [Bundle], cut: Int, total: Int) -> Bool {
+  0 <= cut <= bundles.size
+    and makes(bundles[..cut], @left.total, @left.count)
+    and makes(bundles[cut..], @right.total, @right.count)
+    and @left.total + @right.total == total
+}
+
+// None of the first `done` cells on the left makes the total with a cell on the right in fewer
+// pieces than this.
+spec fn none_takes_fewer(left: Table, right: Table, done: Int, total: Int, fewest: Int) -> Bool {
+  every at in 0..min(done, left.cells.size) {
+    every other, count in right.cells {
+      if at * left.unit + other * right.unit == total and max(left.cells[at], count) < unreachable {
+        fewest <= left.cells[at] + count
+      }
+    }
+  }
 }
 
 // No cell is above the count of any way to make its total.
@@ -170,6 +219,12 @@ pub spec fn Table.is_made_by(self, bundles: [Bundle]) -> Bool {
 
 pub spec fn Table.has_cell_for(self, total: Int) -> Bool {
   any at, count in @cells { at * @unit == total and count < unreachable }
+}
+
+pub spec fn Table.holds(self, best: Best) -> Bool {
+  any at, count in @cells {
+    at * @unit == best.total and count == best.count and count < unreachable
+  }
 }
 
 spec fn is_no_worse(cells: [u32], next: [u32], at: Int, shift: Int, count: Int) -> Bool {

@@ -1,4 +1,4 @@
-// Why whatever the bundles make is a selection of the pieces.
+// Why whatever the bundles make is a selection of the pieces, and how it divides between them.
 
 part of bundles
 
@@ -54,5 +54,26 @@ pub proof fn made_totals_can_be_made(pieces: [Piece], bundles: [Bundle], totals:
     }
   } by {
     made_total_can_be_made(pieces, bundles, total, count)
+  }
+}
+
+// Whatever the bundles make is something from before the cut, plus something from after it.
+pub proof fn splits_at_cut(bundles: [Bundle], cut: Int, total: Int, count: Int) {
+  require 0 <= cut <= bundles.size, makes(bundles, total, count)
+  claim any left_total in 0..=total {
+    any left_count in 0..=count {
+      makes(bundles[..cut], left_total, left_count)
+        and makes(bundles[cut..], total - left_total, count - left_count)
+    }
+  }
+
+  if cut == bundles.size { return }
+
+  last = bundles[bundles.size - 1]
+  rest = bundles[..bundles.size - 1]
+  if makes(rest, total, count) {
+    splits_at_cut(rest, cut, total, count)
+  } else {
+    splits_at_cut(rest, cut, total - last.total, count - last.count)
   }
 }

@@ -42,3 +42,19 @@ proof fn every_total_has_a_cell(built: Table, bundles: [Bundle], reach: Int) {
     made_total_is_whole_cells(bundles, built.unit, total, count)
   }
 }
+
+proof fn some_share_is_found(
+  left: Table,
+  right: Table,
+  bundles: [Bundle],
+  cut: Int,
+  whole: Best,
+  fewest: Int,
+) {
+  require 0 <= cut <= bundles.size, makes(bundles, whole.total, whole.count)
+  require left.covers(bundles[..cut], whole.total), right.covers(bundles[cut..], whole.total)
+  require none_takes_fewer(left, right, left.cells.size, whole.total, fewest)
+  claim fewest <= whole.count and fewest < 2 * unreachable
+
+  splits_at_cut(bundles, cut, whole.total, whole.count)
+}
