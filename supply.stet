@@ -53,6 +53,13 @@ pub spec fn can_make(pieces: [Piece], total: Int) -> Bool {
   }
 }
 
+// The same for some total in a range, which may go past what an Int holds.
+pub spec fn can_make_between(pieces: [Piece], low: Int, high: Int) -> Bool {
+  any counts: List<Int> {
+    is_in_stock(pieces, counts) and low <= total_of(pieces, counts) <= high
+  }
+}
+
 // The selection is within the stock, and its total and piece count are what its counts add up to.
 pub spec fn Selection.is_honest(self, pieces: [Piece]) -> Bool {
   is_in_stock(pieces, @counts)

@@ -9,7 +9,7 @@ import ./search/halves
 import ./search/overshoot
 import ./search/search { Choice, Search }
 import ./search/totals_table { Table }
-import ./supply { are_valid, can_make, is_in_stock, total_of }
+import ./supply { are_valid, can_make, can_make_between, is_in_stock, total_of }
 import ./ways/ways
 import ./ways/ways_halves
 import ./ways/ways_table
@@ -114,6 +114,12 @@ pub fn nearest(pieces: [Piece], target: Int, limits: Limits = Limits {}) -> Near
 
   claim if succeeds and result.above is some(found) {
     found.is_honest(pieces) and found.total >= target
+  }
+
+  // Some selection is above the target, and none is near enough for an Int.
+  claim if fails TotalOverflow(_) {
+    can_make_between(pieces, target, 2 * target)
+      and not can_make_between(pieces, target, Int.max_value())
   }
 
   // Every other selection on that side is further away, or has the same total and no fewer pieces.

@@ -2,24 +2,35 @@
 
 part lemmas/overshoot
 
-import ../supply { Piece, Selection, are_valid, is_in_stock, total_of }
+import ../supply { Piece, Selection, are_valid, can_make_between, is_in_stock, total_of }
 
 // Adding the pieces that are smaller than `target`, one at a time, passes it by at most this much.
 // Returns none if all of those together fall short.
 pub fn worst(pieces: [Piece], target: Int) -> Int? {
   proved require are_valid(pieces) and target >= 1
-  claim if result is some(overshoot) { overshoot >= 0 } else { needs_a_large_piece(pieces, target) }
+  claim if result is some(overshoot) {
+    overshoot >= 0 and can_make_between(pieces, target, target + overshoot)
+  } else {
+    needs_a_large_piece(pieces, target)
+  }
+
+  claim if result is some(overshoot) { overshoot < target }
 
   var missing = target, largest = 1
   for at, piece in pieces {
     invariant largest >= 1 and missing == max(target - small_total(pieces[..at], target), 0)
+    invariant largest <= target and bounds_small_pieces(pieces[..at], target, largest)
 
     if piece.size >= target or piece.stock == 0 { continue }
     missing -= min(piece.size.saturating_mul(piece.stock), missing)
     largest = max(largest, piece.size)
   }
 
-  if missing == 0 { return largest - 1 }
+  if missing == 0 {
+    proof small_pieces_come_close(pieces, target, largest)
+    return largest - 1
+  }
+
   proof small_pieces_fall_short(pieces, target)
   none
 }
@@ -74,4 +85,10 @@ spec fn small_total(pieces: [Piece], target: Int) -> Int {
   last = pieces.last() else return 0
   small_total(pieces[..pieces.size - 1], target)
     + if last.size < target { last.size * last.stock } else { 0 }
+}
+
+spec fn bounds_small_pieces(pieces: [Piece], target: Int, largest: Int) -> Bool {
+  every piece in pieces {
+    piece.size >= target or piece.stock == 0 or piece.size <= largest
+  }
 }

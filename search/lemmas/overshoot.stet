@@ -1,4 +1,5 @@
-// Why it takes a large piece to reach a target that the small ones fall short of.
+// Why it takes a large piece to reach a target that the small ones fall short of, and why they come
+// close to any other.
 
 part of overshoot
 
@@ -24,4 +25,36 @@ proof fn small_pieces_fall_short(pieces: [Piece], target: Int) {
   } by {
     small_or_large(pieces, counts, target)
   }
+}
+
+// Takes small pieces, from the first on, until they reach `goal` or run out.
+spec fn greedy(pieces: [Piece], target: Int, goal: Int) -> [Int] {
+  require are_valid(pieces)
+  claim is_in_stock(pieces, result)
+
+  last = pieces.last() else return []
+  rest = pieces[..pieces.size - 1]
+  counts = greedy(rest, target, goal)
+  missing = goal - total_of(rest, counts)
+  if last.size >= target or missing <= 0 { return counts + [0] }
+  counts + [min(last.stock, (missing + last.size - 1) / last.size)]
+}
+
+proof fn greedy_comes_close(pieces: [Piece], target: Int, largest: Int) {
+  require are_valid(pieces), target >= 1, largest >= 1, bounds_small_pieces(pieces, target, largest)
+
+  spec total = total_of(pieces, greedy(pieces, target, target))
+  claim min(small_total(pieces, target), target) <= total < target + largest
+
+  if pieces.size > 0 {
+    greedy_comes_close(pieces[..pieces.size - 1], target, largest)
+  }
+}
+
+proof fn small_pieces_come_close(pieces: [Piece], target: Int, largest: Int) {
+  require pieces.size <= Size.max_items(), are_valid(pieces), small_total(pieces, target) >= target
+  require target >= 1, largest >= 1, bounds_small_pieces(pieces, target, largest)
+  claim can_make_between(pieces, target, target + largest - 1)
+
+  greedy_comes_close(pieces, target, largest)
 }
