@@ -40,6 +40,8 @@ pub fn reachable(pieces: [Piece], up_to: Int, limits: Limits = Limits {}) -> Lis
   claim if fails TooLarge(refusal) { refusal.is_owed(limits) and not has_started_work() }
   claim before Table.build(_, _) { is_allowed(limits, :by_table) }
   claim before halves.list_totals(_, _, _) { is_allowed(limits, :by_halves) }
+  claim never panics
+  claim terminates
   claim if succeeds { supply.rises_within(result, up_to) }
   claim if succeeds {
     every total in result { can_make(pieces, total) }
@@ -69,6 +71,8 @@ pub fn fewest(pieces: [Piece], target: Int, limits: Limits = Limits {}) -> Selec
   claim if fails TooLarge(refusal) { refusal.is_owed(limits) and not has_started_work() }
   claim before Table.build(_, _) { is_allowed(limits, :by_table) }
   claim before halves.list_totals(_, _, _) { is_allowed(limits, :by_halves) }
+  claim never panics except ["deep recursion"]
+  claim terminates
   claim if succeeds and result is some(found) { found.is_honest(pieces) and found.total == target }
   claim every counts: List<Int> {
     if succeeds and is_in_stock(pieces, counts) and total_of(pieces, counts) == target {
@@ -108,6 +112,8 @@ pub fn nearest(pieces: [Piece], target: Int, limits: Limits = Limits {}) -> Near
   claim if fails TooLarge(refusal) { refusal.is_owed(limits) and not has_started_work() }
   claim before Table.build(_, _) { is_allowed(limits, :by_table) }
   claim before halves.list_totals(_, _, _) { is_allowed(limits, :by_halves) }
+  claim never panics except ["deep recursion"]
+  claim terminates
   claim if succeeds and result.below is some(found) {
     found.is_honest(pieces) and found.total <= target
   }

@@ -54,11 +54,17 @@ pub fn pack(pieces: [Piece], reach: Int) -> List<Bundle> {
 // bundles.
 pub fn common_unit(bundles: [Bundle]) -> Int {
   claim result >= 1 and every bundle in bundles { bundle.size % result == 0 }
+  claim every other: Int {
+    if bundles.size > 0 and divides_all(other, bundles) { other <= result }
+  }
 
   var unit = 0
   for at, bundle in bundles {
     invariant unit >= 0 and (at == 0) == (unit == 0)
     invariant every earlier in bundles[..at] { earlier.size % unit == 0 }
+    invariant every other: Int {
+      if divides_all(other, bundles) { unit % other == 0 }
+    }
 
     unit = unit.gcd(bundle.size)
   }
@@ -79,6 +85,7 @@ pub fn highest_total(bundles: [Bundle], reach: Int) -> Int {
 // Whether some of the bundles add up to this total, with this many pieces.
 pub spec fn makes(bundles: [Bundle], total: Int, count: Int) -> Bool {
   claim if result { 0 <= count <= total <= bundles.sum(bundle => bundle.total) }
+  claim if total == 0 and count == 0 { result }
 
   last = bundles.last() else return total == 0 and count == 0
   rest = bundles[..bundles.size - 1]
@@ -92,6 +99,10 @@ pub spec fn loses_nothing(bundles: [Bundle], pieces: [Piece], reach: Int) -> Boo
       if can_take(pieces, total, count) { makes(bundles, total, count) }
     }
   }
+}
+
+pub spec fn divides_all(unit: Int, bundles: [Bundle]) -> Bool {
+  unit >= 1 and every bundle in bundles { bundle.size % unit == 0 }
 }
 
 // How many of one kind of piece the bundles hold.

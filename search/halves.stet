@@ -28,9 +28,10 @@ pub type Pair { pub best: Best, left_taken: u64, right_taken: u64 }
 
 // What it costs to build the halves and to match them.
 pub fn cost(bundles: [Bundle]) -> Cost {
+  claim result == budget.impossible or bundles.size <= 2 * max_bundles
+
   if bundles.size > 2 * max_bundles { return budget.impossible }
   cut = best_cut(bundles)
-  if max(cut.at, bundles.size - cut.at) > max_bundles { return budget.impossible }
 
   // A list that's being built is held twice, before and after its next bundle.
   entries = cut.left.saturating_add(cut.right)
@@ -43,12 +44,18 @@ pub fn cost(bundles: [Bundle]) -> Cost {
 // A position in the bundles, and the most totals that those on each side of it could make.
 data Cut { at: Size, left: Int, right: Int }
 
-// The cut that leaves the fewest totals to list. It may fall inside one piece's stock.
+// The cut that leaves the fewest totals to list, with neither half too long for its bits. It may
+// fall inside one piece's stock.
 fn best_cut(bundles: [Bundle]) -> Cut {
+  proved require bundles.size <= 2 * max_bundles
+  claim result.at <= min(bundles.size, max_bundles) and bundles.size - result.at <= max_bundles
+  claim result.left >= 1 and result.right >= 1
+
   left = most_totals(bundles)
   right = most_totals(bundles.reversed()).reversed()
-  var best = 0
-  for at in 1..=bundles.size {
+  earliest = max(bundles.size - max_bundles, 0)
+  var best = earliest
+  for at in earliest + 1..min(bundles.size, max_bundles) + 1 {
     if left[at].saturating_add(right[at]) < left[best].saturating_add(right[best]) { best = at }
   }
 
@@ -57,16 +64,20 @@ fn best_cut(bundles: [Bundle]) -> Cut {
 
 // Item `n` is the most totals that the first `n` bundles could make.
 fn most_totals(bundles: [Bundle]) -> List<Int> {
-  var most: List<Int> = [1]
-  for one_kind in bundles.chunks_by(bundle => bundle.kind) {
-    of_earlier_kinds = most[most.size - 1]
-    var amounts = 1, stock = 0
-    for bundle in one_kind {
-      // A bundle at most doubles the amounts that can be taken, and they all lie within the stock.
-      stock += bundle.count
-      amounts = min(amounts.saturating_mul(2), stock.saturating_add(1))
-      most.push(of_earlier_kinds.saturating_mul(amounts))
+  claim result.size == bundles.size + 1 and every most in result { most >= 1 }
+
+  var most: List<Int> = [1], of_earlier_kinds = 1, amounts = 1, stock = 0
+  for at, bundle in bundles {
+    if at > 0 and bundle.kind != bundles[at - 1].kind {
+      of_earlier_kinds = most[at]
+      amounts = 1
+      stock = 0
     }
+
+    // A bundle at most doubles the amounts that can be taken, and they all lie within the stock.
+    stock = stock.saturating_add(bundle.count)
+    amounts = min(amounts.saturating_mul(2), stock.saturating_add(1))
+    most.push(of_earlier_kinds.saturating_mul(amounts))
   }
 
   most
@@ -86,6 +97,7 @@ pub fn totals_cost(bundles: [Bundle]) -> Cost {
 // nothing when all the totals are wanted, so this lists the bundles as one.
 pub fn totals(bundles: [Bundle], reach: Int) -> List<Int> {
   require reach >= 0
+  proved require bundles.size <= max_bundles
   claim has_every_total(result, bundles, reach) and makes_each(bundles, result)
 
   list_totals(bundles, reach, most_totals(bundles)[bundles.size]).map(entry => entry.total)
@@ -94,6 +106,7 @@ pub fn totals(bundles: [Bundle], reach: Int) -> List<Int> {
 // Covers the totals from 0 to `reach`.
 pub fn Halves.build(bundles: [Bundle], reach: Int) -> Halves {
   require reach >= 0
+  proved require bundles.size <= 2 * max_bundles
   claim result.covers(bundles, reach) and result.is_made_by(bundles)
 
   cut = best_cut(bundles)
@@ -109,6 +122,7 @@ pub fn Halves.build(bundles: [Bundle], reach: Int) -> Halves {
 // given room for more than `most` entries, which is what the estimate allowed for.
 fn list_totals(bundles: [Bundle], reach: Int, most: Int) -> List<Entry> {
   require reach >= 0
+  proved require bundles.size <= max_bundles
   claim is_rising(result, reach) and misses_nothing(result, bundles, reach)
   claim every entry in result { entry.is_from(bundles) }
 
@@ -215,6 +229,7 @@ pub fn Halves.choose(self, bundles: [Bundle], pair: Pair) -> List<Bundle> {
 }
 
 fn taken_from(half: [Bundle], bits: u64) -> List<Bundle> {
+  proved require half.size <= max_bundles
   claim are_among(result, half)
   claim are_what_bits_make(result, half, bits)
 
@@ -299,7 +314,8 @@ spec fn are_what_bits_make(taken: [Bundle], half: [Bundle], bits: u64) -> Bool {
 }
 
 pub spec fn Halves.is_made_by(self, bundles: [Bundle]) -> Bool {
-  @cut <= bundles.size
+  @cut <= min(bundles.size, max_bundles)
+    and bundles.size - @cut <= max_bundles
     and (every entry in @left { entry.is_from(bundles[..@cut]) })
     and (every entry in @right { entry.is_from(bundles[@cut..]) })
 }

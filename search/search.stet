@@ -12,7 +12,9 @@ type Built = by_table(Table) | by_halves(Halves)
 // Knows the totals from 0 to `reach` that the bundles make.
 pub type Search { pub readonly bundles: List<Bundle>, pub readonly reach: Int, built: Built }
   claim match @built {
-    :by_table(built) => built.covers(@bundles, @reach) and built.is_made_by(@bundles)
+    :by_table(built) => built.covers(@bundles, @reach)
+      and built.is_made_by(@bundles)
+      and totals_table.fits(@bundles, @reach)
     :by_halves(built) => built.covers(@bundles, @reach) and built.is_made_by(@bundles)
   }
 
@@ -23,7 +25,7 @@ pub fn Search.build(
   selections: Int,
   limits: Limits,
 ) -> Search {
-  require reach >= 0
+  require reach >= 0, 1 <= selections <= 2
   claim if succeeds { result.bundles == old bundles and result.reach == reach }
   claim if fails { Table.build never called and Halves.build never called }
 

@@ -6,7 +6,8 @@ part lemmas/totals_table
 import ../budget { Cost }
 import ../supply { rises_within }
 import ./bundles {
-  Best, Bundle, Side, add_up_to, are_among, common_unit, highest_total, makes, splits_at_cut,
+  Best, Bundle, Side, add_up_to, are_among, common_unit, divides_all, highest_total, makes,
+  splits_at_cut,
 }
 
 // Marks a total that can't be made. A count is at most its cell's position, so in a table of at
@@ -15,11 +16,17 @@ const unreachable: u32 = 1 << 31
 
 // `cells[i]` is for the total `i * unit`. The totals in between can't be made.
 pub type Table { unit: Int, cells: List<u32> } where unit >= 1
+  claim @cells.size >= 1 and (@cells.size - 1) * @unit <= Int.max_value()
 
 // What it costs to build a table, and then to `choose` that many selections.
 pub fn cost(bundles: [Bundle], reach: Int, selections: Int) -> Cost {
-  last = highest_total(bundles, reach) / common_unit(bundles)
+  require reach >= 0, 0 <= selections <= 2
+  claim result == budget.impossible or fits(bundles, reach)
+
+  unit = common_unit(bundles)
+  last = highest_total(bundles, reach) / unit
   if last >= unreachable { return budget.impossible }
+  proof fits_in_unit(bundles, reach, unit)
 
   // There's a pass for each bundle, and a few more to fill the rows and to read them.
   passes = (bundles.size + 8) * (1 + 2 * selections)
@@ -32,11 +39,13 @@ pub fn cost(bundles: [Bundle], reach: Int, selections: Int) -> Cost {
 // Covers the totals from 0 to `reach`.
 pub fn Table.build(bundles: [Bundle], reach: Int) -> Table {
   require reach >= 0
+  proved require fits(bundles, reach)
   claim result.covers(bundles, reach) and result.is_made_by(bundles)
 
   unit = common_unit(bundles)
   size = highest_total(bundles, reach) / unit + 1
-  if size > unreachable { panic("a table was started that should have been refused") }
+  proof has_few_enough_cells(bundles, reach, unit)
+  prove size <= unreachable
 
   var cells = List.filled(size, unreachable), next = List.filled(size, unreachable)
   cells[0] = 0
@@ -127,7 +136,7 @@ pub fn Table.nearest(self, target: Int, side: Side) -> Best? {
 // of the total each half of the bundles makes, and then looks into each half. That's twice the
 // work of one table, in the memory of three rows.
 pub fn choose(bundles: [Bundle], best: Best) -> List<Bundle> {
-  proved require makes(bundles, best.total, best.count)
+  proved require makes(bundles, best.total, best.count) and fits(bundles, best.total)
   decreases bundles.size
   claim are_among(result, bundles)
   claim add_up_to(result, best)
@@ -136,6 +145,7 @@ pub fn choose(bundles: [Bundle], best: Best) -> List<Bundle> {
   if bundles.size <= 1 { return copy bundles }
 
   middle = bundles.size / 2
+  proof parts_fit(bundles, middle, best.total)
   shares = best_shares(bundles, middle, best)
   choose(bundles[..middle], shares.left) + choose(bundles[middle..], shares.right)
 }
@@ -146,8 +156,10 @@ data Shares { left: Best, right: Best }
 // Shares a total between the two sides, so that it takes the fewest pieces.
 fn best_shares(bundles: [Bundle], cut: Size, whole: Best) -> Shares {
   proved require cut <= bundles.size and makes(bundles, whole.total, whole.count)
+  proved require fits(bundles, whole.total)
   claim result.make(bundles, cut, whole.total) and result.count() <= whole.count
 
+  proof parts_fit(bundles, cut, whole.total)
   left_table = Table.build(bundles[..cut], whole.total)
   right_table = Table.build(bundles[cut..], whole.total)
   var best: Shares? = none, fewest = Int.max_value()
@@ -194,6 +206,14 @@ spec fn none_takes_fewer(left: Table, right: Table, done: Int, total: Int, fewes
         fewest <= left.cells[at] + count
       }
     }
+  }
+}
+
+// In some unit, a table for these bundles needs no more cells than a table may have.
+pub spec fn fits(bundles: [Bundle], reach: Int) -> Bool {
+  any unit: Int {
+    divides_all(unit, bundles)
+      and min(bundles.sum(bundle => bundle.total), reach) < unit * unreachable
   }
 }
 

@@ -58,3 +58,23 @@ proof fn some_share_is_found(
 
   splits_at_cut(bundles, cut, whole.total, whole.count)
 }
+
+proof fn fits_in_unit(bundles: [Bundle], reach: Int, unit: Int) {
+  require reach >= 0, unit <= Int.max_value(), divides_all(unit, bundles)
+  require min(bundles.sum(bundle => bundle.total), reach) / unit < unreachable
+  claim fits(bundles, reach)
+}
+
+proof fn has_few_enough_cells(bundles: [Bundle], reach: Int, unit: Int) {
+  require reach >= 0, unit >= 1, fits(bundles, reach)
+  require every other: Int {
+    if bundles.size > 0 and divides_all(other, bundles) { other <= unit }
+  }
+
+  claim min(bundles.sum(bundle => bundle.total), reach) / unit < unreachable
+}
+
+proof fn parts_fit(bundles: [Bundle], cut: Int, reach: Int) {
+  require 0 <= cut <= bundles.size, fits(bundles, reach)
+  claim every less in 0..=reach { fits(bundles[..cut], less) and fits(bundles[cut..], less) }
+}
