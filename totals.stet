@@ -38,6 +38,10 @@ pub fn reachable(pieces: [Piece], up_to: Int, limits: Limits = Limits {}) -> Lis
     fails BadPiece | TooLarge {
   claim (fails BadPiece) == not are_valid(pieces)
   claim if fails TooLarge(refusal) { refusal.is_owed(limits) and not has_started_work() }
+  claim if limits == (Limits {}) and (has_few(pieces, 24) or is_small(pieces, up_to)) {
+    never fails TooLarge(_)
+  }
+
   claim before Table.build(_, _) { is_allowed(limits, :by_table) }
   claim before halves.list_totals(_, _, _) { is_allowed(limits, :by_halves) }
   claim never panics
@@ -69,6 +73,10 @@ pub fn fewest(pieces: [Piece], target: Int, limits: Limits = Limits {}) -> Selec
     fails BadPiece | TooLarge {
   claim (fails BadPiece) == not are_valid(pieces)
   claim if fails TooLarge(refusal) { refusal.is_owed(limits) and not has_started_work() }
+  claim if limits == (Limits {}) and (has_few(pieces, 46) or is_small(pieces, target)) {
+    never fails TooLarge(_)
+  }
+
   claim before Table.build(_, _) { is_allowed(limits, :by_table) }
   claim before halves.list_totals(_, _, _) { is_allowed(limits, :by_halves) }
   claim never panics except ["deep recursion"]
@@ -110,6 +118,10 @@ pub fn nearest(pieces: [Piece], target: Int, limits: Limits = Limits {}) -> Near
     fails BadPiece | TooLarge | TotalOverflow {
   claim (fails BadPiece) == not are_valid(pieces)
   claim if fails TooLarge(refusal) { refusal.is_owed(limits) and not has_started_work() }
+  claim if limits == (Limits {}) and (has_few(pieces, 46) or is_small(pieces, target)) {
+    never fails TooLarge(_)
+  }
+
   claim before Table.build(_, _) { is_allowed(limits, :by_table) }
   claim before halves.list_totals(_, _, _) { is_allowed(limits, :by_halves) }
   claim never panics except ["deep recursion"]
@@ -193,6 +205,12 @@ fn unpack(pieces: [Piece], choice: Choice) -> Selection {
 
   Selection { total: choice.best.total, piece_count, counts }
 }
+
+// The default limits always allow this few pieces in all, whatever their sizes.
+spec fn has_few(pieces: [Piece], most: Int) -> Bool { pieces.sum(piece => piece.stock) <= most }
+
+// They also allow this, whatever the stock.
+spec fn is_small(pieces: [Piece], target: Int) -> Bool { pieces.size <= 30 and target <= 1_000_000 }
 
 // The work is filling a table or listing totals, and only these four functions do either.
 spec fn has_started_work() -> Bool {

@@ -22,11 +22,15 @@ pub fn pack(pieces: [Piece], reach: Int) -> List<Bundle> {
   proved require are_valid(pieces) and reach >= 0
   claim loses_nothing(result, pieces, reach)
   claim come_from(result, pieces)
+  claim result.size <= pieces.sum(piece => piece.stock)
+  claim if reach < 1 << 31 { result.size <= 31 * pieces.size }
 
   var bundles = List<Bundle>()
   for kind, piece in pieces {
     invariant come_from(bundles, pieces)
     invariant every later in kind..pieces.size { amount(bundles, later) == 0 }
+    invariant bundles.size <= pieces[..kind].sum(before => before.stock)
+    invariant if reach < 1 << 31 { bundles.size <= 31 * kind }
 
     spec earlier = bundles
     stock = piece.usable_stock(reach)
@@ -34,6 +38,9 @@ pub fn pack(pieces: [Piece], reach: Int) -> List<Bundle> {
     while packed < stock {
       // The next bundle is at most one more than all before it, so it leaves no gap in the amounts.
       invariant offers(bundles, earlier, piece.size, packed)
+      invariant earlier.size <= bundles.size <= earlier.size + packed
+      invariant packed == stock or packed == (1 << (bundles.size - earlier.size)) - 1
+      invariant if reach < 1 << 31 { bundles.size <= earlier.size + 31 }
       invariant packed <= stock and every bundle in bundles { bundle.is_of(pieces) }
       invariant every other in 0..pieces.size {
         amount(bundles, other) == if other == kind { packed } else { amount(earlier, other) }

@@ -4,7 +4,7 @@
 
 part lemmas/halves
 
-import ../budget { Cost }
+import ../budget { Cost, Limits }
 import ./bundles {
   Best, Bundle, Side, add_up_to, are_among, has_every_total, is_nearest, makes, makes_each,
   splits_at_cut,
@@ -29,6 +29,7 @@ pub type Pair { pub best: Best, left_taken: u64, right_taken: u64 }
 // What it costs to build the halves and to match them.
 pub fn cost(bundles: [Bundle]) -> Cost {
   claim result == budget.impossible or bundles.size <= 2 * max_bundles
+  claim if bundles.size <= 46 { (Limits {}).covers(:by_halves, result) }
 
   if bundles.size > 2 * max_bundles { return budget.impossible }
   cut = best_cut(bundles)
@@ -50,24 +51,37 @@ fn best_cut(bundles: [Bundle]) -> Cut {
   proved require bundles.size <= 2 * max_bundles
   claim result.at <= min(bundles.size, max_bundles) and bundles.size - result.at <= max_bundles
   claim result.left >= 1 and result.right >= 1
+  claim if bundles.size <= 46 { result.left + result.right <= 1 << 24 }
 
   left = most_totals(bundles)
   right = most_totals(bundles.reversed()).reversed()
   earliest = max(bundles.size - max_bundles, 0)
   var best = earliest
   for at in earliest + 1..min(bundles.size, max_bundles) + 1 {
+    invariant earliest <= best < at
+    invariant every other in earliest..at {
+      min(left[best] + right[best], Int.max_value()) <= left[other] + right[other]
+    }
+
     if left[at].saturating_add(right[at]) < left[best].saturating_add(right[best]) { best = at }
   }
 
+  spec middle = bundles.size / 2
+  prove if bundles.size <= 46 { left[middle] <= 1 << 23 and right[middle] <= 1 << 23 }
   Cut { at: best, left: left[best], right: right[best] }
 }
 
 // Item `n` is the most totals that the first `n` bundles could make.
 fn most_totals(bundles: [Bundle]) -> List<Int> {
   claim result.size == bundles.size + 1 and every most in result { most >= 1 }
+  claim every at, most in result { most <= 1 << at }
 
   var most: List<Int> = [1], of_earlier_kinds = 1, amounts = 1, stock = 0
   for at, bundle in bundles {
+    invariant most.size == at + 1 and of_earlier_kinds >= 1 and amounts >= 1 and stock >= 0
+    invariant of_earlier_kinds * amounts <= 1 << at
+    invariant every earlier, totals in most { 1 <= totals <= 1 << earlier }
+
     if at > 0 and bundle.kind != bundles[at - 1].kind {
       of_earlier_kinds = most[at]
       amounts = 1
@@ -85,6 +99,9 @@ fn most_totals(bundles: [Bundle]) -> List<Int> {
 
 // What `totals` costs.
 pub fn totals_cost(bundles: [Bundle]) -> Cost {
+  claim result == budget.impossible or bundles.size <= max_bundles
+  claim if bundles.size <= 24 { (Limits {}).covers(:by_halves, result) }
+
   if bundles.size > max_bundles { return budget.impossible }
   entries = most_totals(bundles)[bundles.size]
   Cost {

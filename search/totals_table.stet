@@ -3,7 +3,7 @@
 
 part lemmas/totals_table
 
-import ../budget { Cost }
+import ../budget { Cost, Limits }
 import ../supply { rises_within }
 import ./bundles {
   Best, Bundle, Side, add_up_to, are_among, common_unit, divides_all, highest_total, makes,
@@ -22,6 +22,7 @@ pub type Table { unit: Int, cells: List<u32> } where unit >= 1
 pub fn cost(bundles: [Bundle], reach: Int, selections: Int) -> Cost {
   require reach >= 0, 0 <= selections <= 2
   claim result == budget.impossible or fits(bundles, reach)
+  claim if reach < 2_000_000 and bundles.size <= 990 { (Limits {}).covers(:by_table, result) }
 
   unit = common_unit(bundles)
   last = highest_total(bundles, reach) / unit
