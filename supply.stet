@@ -60,6 +60,27 @@ pub spec fn can_make_between(pieces: [Piece], low: Int, high: Int) -> Bool {
   }
 }
 
+// How many selections add up to this total: for each amount of the last piece, the ways that the
+// others make what's left.
+pub spec fn ways_to(pieces: [Piece], total: Int) -> Int {
+  decreases (pieces.size, 0)
+  claim result >= 0
+  claim if total < 0 and are_valid(pieces) { result == 0 }
+
+  last = pieces.last() else return if total == 0 { 1 } else { 0 }
+  ways_with(pieces[..pieces.size - 1], last.size, last.stock, total)
+}
+
+// The ways that take from 0 to `most` pieces of this size, and the rest from `others`.
+pub spec fn ways_with(others: [Piece], size: Int, most: Int, total: Int) -> Int {
+  decreases (others.size, max(most + 2, 1))
+  claim result >= 0
+  claim if total < 0 and are_valid(others) and size >= 1 { result == 0 }
+
+  if most < 0 { return 0 }
+  ways_with(others, size, most - 1, total) + ways_to(others, total - most * size)
+}
+
 // The selection is within the stock, and its total and piece count are what its counts add up to.
 pub spec fn Selection.is_honest(self, pieces: [Piece]) -> Bool {
   is_in_stock(pieces, @counts)

@@ -1,18 +1,25 @@
 // Counts ways with a table that has one cell for each total. A count can be of any size, so a cell
 // is several 64-bit limbs, lowest first, and every cell is as wide as the largest count could need.
 
-import big { Nat }
+part lemmas/ways_table
+
+import big { Nat, limbs_value, place_value }
 import ../budget { Cost }
-import ../supply { Piece }
+import ../supply { Piece, are_valid, ways_to, ways_with }
 
 const steps_per_limb = 2
 
 // The problem with the sizes' common factor divided out. `width` is the limbs in a cell.
 pub type Plan { pieces: List<Piece>, target: Int, width: Int }
+  claim are_valid(@pieces) and @target >= 0
 
-// Every size has to be a multiple of `unit`, and so does the target.
 pub fn Plan.new(pieces: [Piece], target: Int, unit: Int) -> Plan {
+  proved require are_valid(pieces) and target >= 0 and unit >= 1
+  proved require target % unit == 0 and every piece in pieces { piece.size % unit == 0 }
+  claim result.ways() == ways_to(pieces, target)
+
   reduced = pieces.map(piece => Piece { ..piece, size: piece.size / unit })
+  proof unit_divides_out(pieces, reduced, unit, target / unit)
   Plan {
     pieces: reduced,
     target: target / unit,
@@ -54,35 +61,102 @@ pub fn Plan.cost(self) -> Cost {
 }
 
 pub fn Plan.count(self) -> Nat {
+  claim result.value() == @ways()
+
   limbs = (@target + 1) * @width
   var row = List.filled(limbs, u64(0)), next = List.filled(limbs, u64(0))
   row[0] = 1
-  for piece in @pieces {
-    // A piece's stock is within the target, so these are at most twice the row's length.
-    one_piece = piece.size * @width
-    add_piece(row, edit next, @width, one_piece, (piece.stock + 1) * one_piece)
+  proof first_row_counts_nothing(row, @width, @target + 1)
+  for done, piece in @pieces {
+    invariant row.size == limbs and next.size == limbs
+    invariant counts_ways(row, @width, @target + 1, @pieces[..done])
+
+    add_piece(row, edit next, @width, @target + 1, piece)
+    proof next_row_counts_ways(row, next, @width, @target + 1, @pieces[..done], piece)
     swap(edit row, edit next)
   }
 
+  proof limbs_at_is_their_value(row, limbs - @width, @width)
   Nat.from_limbs(row[limbs - @width..])
 }
 
 // The ways to make a total with a new piece are the sum of a window of the old row: the cells that
 // are none, one, two or more of that piece back, up to its stock. So each is the sum that was found
 // one piece back, with a cell added at the front of the window and another dropped from its end.
-fn add_piece(row: [u64], edit next: [u64], width: Int, one_piece: Int, window: Int) {
-  require next.size == row.size, width >= 1, one_piece >= 0, window >= 0
+fn add_piece(row: [u64], edit next: [u64], width: Int, cells: Int, piece: Piece) {
+  require next.size == row.size, width >= 1, piece.size >= 1, piece.stock >= 0
+  proved require row.size == cells * width
+  claim slides_window(row, next, width, cells, piece)
 
-  for start in 0..row.size by width {
+  // A piece's stock is within the target, so these are at most twice the row's length.
+  one_piece = piece.size * width
+  window = (piece.stock + 1) * one_piece
+  for total in 0..cells {
+    invariant slides_window(row, next, width, total, piece)
+
+    spec before = next
+    start = total * width
     var carry: i128 = 0
     for at in start..start + width {
+      invariant next[..start] == before[..start]
+      invariant limbs_at(next, start, at - start) + carry * place_value(2 * (at - start))
+        == limbs_at(row, start, at - start)
+          + limbs_at(before, start - one_piece, at - start)
+          - limbs_at(row, start - window, at - start)
+
+      spec earlier = next
+      spec carried = carry
       carry += row[at]
       if at >= one_piece { carry += next[at - one_piece] }
       if at >= window { carry -= row[at - window] }
       next[at] = u64.wrap(carry)
       carry >>= 64
+      proof limb_is_added(
+        row,
+        before,
+        earlier,
+        next,
+        start,
+        at - start,
+        one_piece,
+        window,
+        carried,
+        carry,
+      )
     }
 
     if carry != 0 { panic("a count outgrew the bound on its bits") }
+    proof cell_is_added(row, before, next, width, total, piece)
   }
+}
+
+// The number that `count` has to return.
+pub spec fn Plan.ways(self) -> Int { ways_to(@pieces, @target) }
+
+// Anything outside the row counts as 0.
+spec fn limb_at(row: [u64], at: Int) -> Int {
+  if 0 <= at < row.size { row[at] } else { 0 }
+}
+
+// The number in `count` limbs from `start` on.
+spec fn limbs_at(row: [u64], start: Int, count: Int) -> Int {
+  if count <= 0 { return 0 }
+  limbs_at(row, start, count - 1) + limb_at(row, start + count - 1) * place_value(2 * (count - 1))
+}
+
+spec fn cell(row: [u64], width: Int, total: Int) -> Int { limbs_at(row, total * width, width) }
+
+spec fn counts_ways(row: [u64], width: Int, cells: Int, pieces: [Piece]) -> Bool {
+  every total in 0..cells { cell(row, width, total) == ways_to(pieces, total) }
+}
+
+spec fn slides_at(row: [u64], next: [u64], width: Int, total: Int, piece: Piece) -> Bool {
+  cell(next, width, total)
+    == cell(row, width, total)
+      + cell(next, width, total - piece.size)
+      - cell(row, width, total - (piece.stock + 1) * piece.size)
+}
+
+spec fn slides_window(row: [u64], next: [u64], width: Int, cells: Int, piece: Piece) -> Bool {
+  every total in 0..cells { slides_at(row, next, width, total, piece) }
 }
