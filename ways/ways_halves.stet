@@ -1,31 +1,43 @@
 // Counts ways by listing the total of every selection from each half of the pieces, and counting
 // the pairs that add up to the target.
 
+part lemmas/ways_halves
+
 import big { Integer, Nat }
 import sorted/numbers { sort_ints }
 import ../budget { Cost }
-import ../supply { Piece }
+import ../supply { Piece, are_valid, ways_to, ways_with }
+import ./lemmas/ways_to as facts
 
 const steps_per_total = 25
 
 // Counts the selections from two lists of pieces that together make `target`.
-data Match { left: List<Piece>, right: List<Piece>, target: Int }
+type Match { left: List<Piece>, right: List<Piece>, target: Int }
+  claim are_valid(@left) and are_valid(@right) and @target >= 0
 
 // Each selection is counted by exactly one of the matches.
 pub type Plan { matches: [Match; 2] }
 
-// There has to be a piece, and each one's stock has to be at least 1 and within the target.
-//
 // Whole pieces may not divide evenly, so the one with the largest stock is shared. An amount of it
 // is a number of full blocks, from the right half, and the loose pieces that are left, from the
 // left half. The amounts that take every full block have fewer loose pieces to draw on, so they're
 // matched apart.
 pub fn Plan.new(pieces: [Piece], target: Int) -> Plan {
+  proved require pieces.size >= 1 and are_valid(pieces)
+  proved require every piece in pieces { piece.stock >= 1 and piece.size * piece.stock <= target }
+  claim result.ways() == ways_to(pieces, target)
+
   shared_at = pieces.find_max_by(piece => piece.stock) else panic("there are no pieces")
   Piece { size, stock } = pieces[shared_at]
 
   var left = List<Piece>(), right = List<Piece>(), left_count = 1, right_count = 1
   for at, piece in pieces {
+    invariant are_valid(left) and are_valid(right)
+    invariant is_permutation(
+      right + left + if shared_at < at { [pieces[shared_at]] } else { [] },
+      pieces[..at],
+    )
+
     if at == shared_at { continue }
     if left_count <= right_count {
       left.push(piece)
@@ -51,6 +63,14 @@ pub fn Plan.new(pieces: [Piece], target: Int) -> Plan {
     target: target - size * block * blocks,
   }
 
+  proof matches_count_each_way_once(
+    pieces,
+    target,
+    pieces[shared_at],
+    block,
+    short_of_every_block,
+    with_every_block,
+  )
   Plan { matches: [short_of_every_block, with_every_block] }
 }
 
@@ -81,34 +101,66 @@ fn selection_count(pieces: [Piece]) -> Int {
 }
 
 pub fn Plan.count(self) -> Nat {
+  claim result.value() == @ways()
+
   Integer.from_i128(@matches[0].count() + @matches[1].count()).magnitude
 }
 
 fn Match.count(self) -> i128 {
+  claim result == @ways()
+
   left = list_totals(@left, @target)
   right = list_totals(@right, @target)
 
   // `right[start..end]` are the totals that complete the current left one.
   var ways: i128 = 0, start = right.size, end = right.size
-  for total in left {
+  for at, total in left {
+    invariant ways == completions(left[..at], @right, @target)
+    invariant 0 <= start <= right.size and 0 <= end <= right.size
+    invariant at == left.size or every past in end..right.size { right[past] > @target - left[at] }
+    invariant at == left.size
+      or every past in start..right.size { right[past] >= @target - left[at] }
+
     wanted = @target - total
     while end > 0 and right[end - 1] > wanted { end -= 1 }
     while start > 0 and right[start - 1] >= wanted { start -= 1 }
+    proof run_holds_every_repeat(right, start, end, wanted)
+    proof repeats_are_ways(right, @right, @target, wanted)
     ways += end - start
   }
 
+  proof listed_totals_complete(left, @left, @target, @right, @target)
   ways
 }
 
 // The total of each selection that's within `reach`, in rising order and with its repeats.
 fn list_totals(pieces: [Piece], reach: Int) -> List<Int> {
+  proved require are_valid(pieces) and reach >= 0
+  claim is_permutation(result, totals_of(pieces, reach))
+  claim every at, total in result {
+    total >= 0 and every earlier in 0..at { result[earlier] <= total }
+  }
+
   var totals: List<Int> = [0]
   totals.reserve(selection_count(pieces) - 1)
-  for piece in pieces {
+  for done, piece in pieces {
+    invariant totals == totals_of(pieces[..done], reach)
+
+    spec before = totals
     for at in 0..totals.size {
+      invariant totals == before + all_grown(before[..at], piece, reach)
+
+      spec earlier = totals
       var total = totals[at]
-      for _ in 0..piece.stock {
-        if total > reach - piece.size { break }
+      for taken in 0..piece.stock {
+        invariant total == before[at] + taken * piece.size
+        invariant totals == earlier + grown(before[at], piece.size, taken, reach)
+
+        if total > reach - piece.size {
+          proof no_more_fit(before[at], piece.size, taken, piece.stock, reach)
+          break
+        }
+
         total += piece.size
         totals.push(total)
       }
@@ -117,4 +169,45 @@ fn list_totals(pieces: [Piece], reach: Int) -> List<Int> {
 
   sort_ints(edit totals)
   totals
+}
+
+// The number that `count` has to return.
+pub spec fn Plan.ways(self) -> Int { @matches[0].ways() + @matches[1].ways() }
+
+spec fn Match.ways(self) -> Int { ways_to(@right + @left, @target) }
+
+// The total of each selection that's within `reach`, in the order that they're found.
+spec fn totals_of(pieces: [Piece], reach: Int) -> [Int] {
+  claim if are_valid(pieces) {
+    every total in result { total >= 0 }
+  }
+
+  last = pieces.last() else return [0]
+  before = totals_of(pieces[..pieces.size - 1], reach)
+  before + all_grown(before, last, reach)
+}
+
+spec fn all_grown(totals: [Int], piece: Piece, reach: Int) -> [Int] {
+  claim if piece.size >= 1 and every total in totals { total >= 0 } {
+    every total in result { total >= 0 }
+  }
+
+  last = totals.last() else return []
+  all_grown(totals[..totals.size - 1], piece, reach) + grown(last, piece.size, piece.stock, reach)
+}
+
+// What a total becomes with from 1 to `most` more pieces of this size, as far as `reach`.
+spec fn grown(total: Int, size: Int, most: Int, reach: Int) -> [Int] {
+  claim if size >= 1 {
+    every larger in result { larger > total }
+  }
+
+  if most <= 0 { return [] }
+  fewer = grown(total, size, most - 1, reach)
+  if total + most * size <= reach { fewer + [total + most * size] } else { fewer }
+}
+
+// The ways to get from any of these totals to the target, with the other pieces.
+spec fn completions(totals: [Int], others: [Piece], target: Int) -> Int {
+  totals.sum(total => ways_to(others, target - total))
 }
