@@ -9,7 +9,8 @@ import ./search/halves
 import ./search/overshoot
 import ./search/search { Choice, Search }
 import ./search/totals_table { Table }
-import ./supply { are_valid, can_make, can_make_between, is_in_stock, total_of }
+import ./supply { are_valid, can_make, can_make_between, is_in_stock, total_of, ways_to }
+import ./ways/lemmas/ways_to as facts
 import ./ways/ways
 import ./ways/ways_halves
 import ./ways/ways_table
@@ -105,8 +106,13 @@ pub fn count_ways(pieces: [Piece], target: Int, limits: Limits = Limits {}) -> N
   claim if fails TooLarge(refusal) { refusal.is_owed(limits) and not has_started_work() }
   claim before ways_table.Plan.count(_) { is_allowed(limits, :by_table) }
   claim before ways_halves.list_totals(_, _) { is_allowed(limits, :by_halves) }
+  claim if succeeds { result.value() == ways_to(pieces, target) }
+
+  // It's never 0 for a total that can be made, and never more for one that can't.
+  claim if succeeds { (result.value() > 0) == can_make(pieces, target) }
 
   supply.validate(pieces)
+  proof facts.has_a_way_if_it_can_be_made(pieces, target)
   if target < 0 { return Nat.zero() }
 
   ways.count(pieces, target, limits)

@@ -1,14 +1,17 @@
 // Counts the selections that make a total. Bundles would count some of them twice, so this works on
 // whole pieces.
 
+part lemmas/ways
+
 import big { Nat }
 import ../budget { Limits }
-import ../supply { Piece, are_valid }
+import ../supply { Piece, are_valid, ways_to, ways_with }
 import ./ways_halves
 import ./ways_table
 
 pub fn count(pieces: [Piece], target: Int, limits: Limits) -> Nat {
   proved require are_valid(pieces) and target >= 0
+  claim if succeeds { result.value() == ways_to(pieces, target) }
   claim if fails {
     ways_table.Plan.count never called and ways_halves.Plan.count never called
   }
@@ -16,16 +19,23 @@ pub fn count(pieces: [Piece], target: Int, limits: Limits) -> Nat {
   usable = pieces
     .map(piece => Piece { ..piece, stock: piece.usable_stock(target) })
     .filter(piece => piece.stock > 0)
+  proof unusable_stock_is_ignored(pieces, target, target)
+  prove usable == usable_part(pieces, target)
   if usable.is_empty() {
     return Nat.from_u64(if target == 0 { 1 } else { 0 })
   }
 
   var unit = 0, missing = target
-  for piece in usable {
+  for at, piece in usable {
+    invariant unit >= 0 and (at == 0) == (unit == 0)
+    invariant every earlier in usable[..at] { earlier.size % unit == 0 }
+    invariant missing == max(target - whole_stock(usable[..at]), 0)
+
     unit = unit.gcd(piece.size)
     missing -= min(piece.size * piece.stock, missing)
   }
 
+  proof has_no_ways(usable, unit, target)
   if missing > 0 or target % unit != 0 { return Nat.zero() }
 
   by_table = ways_table.Plan.new(usable, target, unit)

@@ -1,6 +1,6 @@
 // Facts about the number of ways, which hold whichever method counts them.
 
-import ../../supply { Piece, are_valid, ways_to, ways_with }
+import ../../supply { Piece, can_make, is_in_stock, total_of, ways_to, ways_with }
 
 pub proof fn order_is_ignored(a: [Piece], b: [Piece], total: Int) {
   require is_permutation(a, b)
@@ -127,4 +127,57 @@ pub proof fn amounts_split(others: [Piece], size: Int, first: Int, more: Int, to
       + ways_with(others, size, more, total - first * size)
 
   if more >= 0 { amounts_split(others, size, first, more - 1, total) }
+}
+
+pub proof fn has_a_way_if_it_can_be_made(pieces: [Piece], total: Int) {
+  require pieces.size <= Size.max_items()
+  claim (ways_to(pieces, total) > 0) == can_make(pieces, total)
+
+  if ways_to(pieces, total) > 0 {
+    supply.selection_makes_its_total(pieces, first_way(pieces, total))
+  }
+
+  prove every counts: List<Int> {
+    if is_in_stock(pieces, counts) { ways_to(pieces, total_of(pieces, counts)) > 0 }
+  } by {
+    selection_is_a_way(pieces, counts)
+  }
+}
+
+// An amount of the last piece that leaves the others a way to make the rest.
+spec fn first_amount(others: [Piece], size: Int, most: Int, total: Int) -> Int {
+  claim if ways_with(others, size, most, total) > 0 {
+    0 <= result <= most and ways_to(others, total - result * size) > 0
+  }
+
+  if most <= 0 or ways_with(others, size, most - 1, total) == 0 { return most }
+  first_amount(others, size, most - 1, total)
+}
+
+spec fn first_way(pieces: [Piece], total: Int) -> [Int] {
+  claim if ways_to(pieces, total) > 0 {
+    is_in_stock(pieces, result) and total_of(pieces, result) == total
+  }
+
+  last = pieces.last() else return []
+  rest = pieces[..pieces.size - 1]
+  taken = first_amount(rest, last.size, last.stock, total)
+  first_way(rest, total - taken * last.size) + [taken]
+}
+
+proof fn amount_is_counted(others: [Piece], size: Int, most: Int, total: Int, taken: Int) {
+  require 0 <= taken <= most
+  claim ways_with(others, size, most, total) >= ways_to(others, total - taken * size)
+
+  if taken < most { amount_is_counted(others, size, most - 1, total, taken) }
+}
+
+proof fn selection_is_a_way(pieces: [Piece], counts: [Int]) {
+  require is_in_stock(pieces, counts)
+  claim ways_to(pieces, total_of(pieces, counts)) > 0
+
+  last = pieces.last() else return
+  rest = pieces.size - 1
+  selection_is_a_way(pieces[..rest], counts[..rest])
+  amount_is_counted(pieces[..rest], last.size, last.stock, total_of(pieces, counts), counts[rest])
 }

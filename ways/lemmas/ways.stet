@@ -1,0 +1,67 @@
+// Why the stock that's out of reach can be dropped, and why some targets need no counting.
+
+part of ways
+
+spec fn usable_part(pieces: [Piece], reach: Int) -> [Piece] {
+  require are_valid(pieces), reach >= 0
+  claim are_valid(result)
+  claim result
+    == pieces
+      .map(piece => Piece { ..piece, stock: min(piece.stock, reach / piece.size) })
+      .filter(piece => piece.stock > 0)
+
+  last = pieces.last() else return []
+  rest = usable_part(pieces[..pieces.size - 1], reach)
+  stock = min(last.stock, reach / last.size)
+  if stock > 0 { rest + [Piece { ..last, stock }] } else { rest }
+}
+
+proof fn unusable_stock_is_ignored(pieces: [Piece], reach: Int, total: Int) {
+  require are_valid(pieces), reach >= 0, total <= reach
+  decreases (pieces.size, 0)
+  claim ways_to(usable_part(pieces, reach), total) == ways_to(pieces, total)
+
+  last = pieces.last() else return
+  unusable_stock_is_ignored_with(pieces[..pieces.size - 1], reach, last.size, last.stock, total)
+}
+
+proof fn unusable_stock_is_ignored_with(
+  others: [Piece],
+  reach: Int,
+  size: Int,
+  most: Int,
+  total: Int,
+) {
+  require are_valid(others), reach >= 0, total <= reach, size >= 1
+  decreases (others.size, max(most + 2, 1))
+  claim ways_with(usable_part(others, reach), size, min(most, reach / size), total)
+    == ways_with(others, size, most, total)
+
+  if most < 0 { return }
+  unusable_stock_is_ignored_with(others, reach, size, most - 1, total)
+  unusable_stock_is_ignored(others, reach, total - most * size)
+}
+
+spec fn whole_stock(pieces: [Piece]) -> Int { pieces.sum(piece => piece.size * piece.stock) }
+
+proof fn has_no_ways(pieces: [Piece], unit: Int, total: Int) {
+  require are_valid(pieces), unit >= 1, every piece in pieces { piece.size % unit == 0 }
+  decreases (pieces.size, 0)
+  claim if total > whole_stock(pieces) or total % unit != 0 { ways_to(pieces, total) == 0 }
+
+  last = pieces.last() else return
+  has_no_ways_with(pieces[..pieces.size - 1], unit, last.size, last.stock, total)
+}
+
+proof fn has_no_ways_with(others: [Piece], unit: Int, size: Int, most: Int, total: Int) {
+  require are_valid(others), unit >= 1, every piece in others { piece.size % unit == 0 }
+  require size >= 1, size % unit == 0
+  decreases (others.size, max(most + 2, 1))
+  claim if total > whole_stock(others) + most * size or total % unit != 0 {
+    ways_with(others, size, most, total) == 0
+  }
+
+  if most < 0 { return }
+  has_no_ways_with(others, unit, size, most - 1, total)
+  has_no_ways(others, unit, total - most * size)
+}
