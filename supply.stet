@@ -40,6 +40,13 @@ pub spec fn is_in_stock(pieces: [Piece], counts: [Int]) -> Bool {
   counts.size == pieces.size and every at in 0..pieces.size { 0 <= counts[at] <= pieces[at].stock }
 }
 
+// How many pieces there are in all.
+pub spec fn stock_of(pieces: [Piece]) -> Int {
+  claim if are_valid(pieces) { result >= 0 }
+
+  pieces.sum(piece => piece.stock)
+}
+
 pub spec fn total_of(pieces: [Piece], counts: [Int]) -> Int {
   if pieces.size == 0 or counts.size == 0 { return 0 }
   total_of(pieces[..pieces.size - 1], counts[..counts.size - 1])

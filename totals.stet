@@ -106,6 +106,9 @@ pub fn count_ways(pieces: [Piece], target: Int, limits: Limits = Limits {}) -> N
   claim if fails TooLarge(refusal) { refusal.is_owed(limits) and not has_started_work() }
   claim before ways_table.Plan.count(_) { is_allowed(limits, :by_table) }
   claim before ways_halves.list_totals(_, _) { is_allowed(limits, :by_halves) }
+  claim never panics except [ways_table.bound_was_wrong]
+  claim terminates
+  claim if limits == (Limits {}) and has_few(pieces, 24) { never fails TooLarge(_) }
   claim if succeeds { result.value() == ways_to(pieces, target) }
 
   // It's never 0 for a total that can be made, and never more for one that can't.
@@ -213,7 +216,7 @@ fn unpack(pieces: [Piece], choice: Choice) -> Selection {
 }
 
 // The default limits always allow this few pieces in all, whatever their sizes.
-spec fn has_few(pieces: [Piece], most: Int) -> Bool { pieces.sum(piece => piece.stock) <= most }
+spec fn has_few(pieces: [Piece], most: Int) -> Bool { supply.stock_of(pieces) <= most }
 
 // They also allow this, whatever the stock.
 spec fn is_small(pieces: [Piece], target: Int) -> Bool { pieces.size <= 30 and target <= 1_000_000 }

@@ -4,7 +4,9 @@
 
 part lemmas/bundles
 
-import ../supply { Piece, are_valid, can_make, can_take, is_in_stock, rises_within, total_of }
+import ../supply {
+  Piece, are_valid, can_make, can_take, is_in_stock, rises_within, stock_of, total_of,
+}
 
 // `count` of the piece at position `kind`, which add up to `total`.
 pub data Bundle { kind: Size, size: Int, count: Int, total: Int }
@@ -22,14 +24,14 @@ pub fn pack(pieces: [Piece], reach: Int) -> List<Bundle> {
   proved require are_valid(pieces) and reach >= 0
   claim loses_nothing(result, pieces, reach)
   claim come_from(result, pieces)
-  claim result.size <= pieces.sum(piece => piece.stock)
+  claim result.size <= stock_of(pieces)
   claim if reach < 1 << 31 { result.size <= 31 * pieces.size }
 
   var bundles = List<Bundle>()
   for kind, piece in pieces {
     invariant come_from(bundles, pieces)
     invariant every later in kind..pieces.size { amount(bundles, later) == 0 }
-    invariant bundles.size <= pieces[..kind].sum(before => before.stock)
+    invariant bundles.size <= stock_of(pieces[..kind])
     invariant if reach < 1 << 31 { bundles.size <= 31 * kind }
 
     spec earlier = bundles

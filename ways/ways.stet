@@ -5,13 +5,14 @@ part lemmas/ways
 
 import big { Nat }
 import ../budget { Limits }
-import ../supply { Piece, are_valid, ways_to, ways_with }
+import ../supply { Piece, are_valid, stock_of, ways_to, ways_with }
 import ./ways_halves
 import ./ways_table
 
 pub fn count(pieces: [Piece], target: Int, limits: Limits) -> Nat {
   proved require are_valid(pieces) and target >= 0
   claim if succeeds { result.value() == ways_to(pieces, target) }
+  claim if limits == (Limits {}) and stock_of(pieces) <= 24 { succeeds }
   claim if fails {
     ways_table.Plan.count never called and ways_halves.Plan.count never called
   }

@@ -5,8 +5,8 @@ part lemmas/ways_halves
 
 import big { Integer, Nat }
 import sorted/numbers { sort_ints }
-import ../budget { Cost }
-import ../supply { Piece, are_valid, ways_to, ways_with }
+import ../budget { Cost, Limits }
+import ../supply { Piece, are_valid, stock_of, ways_to, ways_with }
 import ./lemmas/ways_to as facts
 
 const steps_per_total = 25
@@ -26,12 +26,17 @@ pub fn Plan.new(pieces: [Piece], target: Int) -> Plan {
   proved require pieces.size >= 1 and are_valid(pieces)
   proved require every piece in pieces { piece.stock >= 1 and piece.size * piece.stock <= target }
   claim result.ways() == ways_to(pieces, target)
+  claim if stock_of(pieces) <= 24 {
+    result.matches[0].is_short() and result.matches[1].is_short()
+  }
 
   shared_at = pieces.find_max_by(piece => piece.stock) else panic("there are no pieces")
   Piece { size, stock } = pieces[shared_at]
 
   var left = List<Piece>(), right = List<Piece>(), left_count = 1, right_count = 1
   for at, piece in pieces {
+    invariant stock_of(left) + stock_of(right) + (if shared_at < at { stock } else { 0 })
+      == stock_of(pieces[..at])
     invariant are_valid(left) and are_valid(right)
     invariant is_permutation(
       right + left + if shared_at < at { [pieces[shared_at]] } else { [] },
@@ -75,6 +80,10 @@ pub fn Plan.new(pieces: [Piece], target: Int) -> Plan {
 }
 
 pub fn Plan.cost(self) -> Cost {
+  claim if @matches[0].is_short() and @matches[1].is_short() {
+    (Limits {}).covers(:by_halves, result)
+  }
+
   listed = @matches[0].listed_count().saturating_add(@matches[1].listed_count())
   Cost {
     bytes: max(@matches[0].held_count(), @matches[1].held_count()).saturating_mul(8),
@@ -95,8 +104,17 @@ fn Match.listed_count(self) -> Int {
 }
 
 fn selection_count(pieces: [Piece]) -> Int {
+  proved require are_valid(pieces)
+  claim 1 <= result <= 1 << stock_of(pieces)
+
   var count = 1
-  for piece in pieces { count = count.saturating_mul(piece.stock.saturating_add(1)) }
+  for at, piece in pieces {
+    invariant 1 <= count <= 1 << stock_of(pieces[..at])
+
+    proof each_piece_at_most_doubles(count, stock_of(pieces[..at]), piece.stock)
+    count = count.saturating_mul(piece.stock.saturating_add(1))
+  }
+
   count
 }
 
@@ -173,6 +191,8 @@ fn list_totals(pieces: [Piece], reach: Int) -> List<Int> {
 
 // The number that `count` has to return.
 pub spec fn Plan.ways(self) -> Int { @matches[0].ways() + @matches[1].ways() }
+
+spec fn Match.is_short(self) -> Bool { stock_of(@left) <= 24 and stock_of(@right) <= 24 }
 
 spec fn Match.ways(self) -> Int { ways_to(@right + @left, @target) }
 

@@ -11,11 +11,13 @@ const steps_per_limb = 2
 
 // The problem with the sizes' common factor divided out. `width` is the limbs in a cell.
 pub type Plan { pieces: List<Piece>, target: Int, width: Int }
-  claim are_valid(@pieces) and @target >= 0
+  claim are_valid(@pieces) and @target >= 0 and @width >= 1
+  claim every piece in @pieces { piece.size * max(piece.stock, 1) <= @target }
 
 pub fn Plan.new(pieces: [Piece], target: Int, unit: Int) -> Plan {
   proved require are_valid(pieces) and target >= 0 and unit >= 1
   proved require target % unit == 0 and every piece in pieces { piece.size % unit == 0 }
+  proved require every piece in pieces { piece.stock >= 1 and piece.size * piece.stock <= target }
   claim result.ways() == ways_to(pieces, target)
 
   reduced = pieces.map(piece => Piece { ..piece, size: piece.size / unit })
@@ -33,6 +35,8 @@ pub fn Plan.new(pieces: [Piece], target: Int, unit: Int) -> Plan {
 // weighs at least e^(-r * target), and all of them together weigh a product with a factor for each
 // piece. The ratio bounds how many there are, and at the best rate it's close.
 fn most_bits(pieces: [Piece], target: Int) -> Int {
+  claim result >= 1
+
   var least = F64.infinity()
   for doublings in 0..64 {
     rate_times_target = 1.0.ldexp(doublings)
@@ -42,8 +46,11 @@ fn most_bits(pieces: [Piece], target: Int) -> Int {
   }
 
   // The margin covers rounding.
-  ((least * 1.001 / 2.0.ln()).ceil().to_int() else panic("a count has over 2^63 bits")) + 1
+  ((least * 1.001 / 2.0.ln()).ceil().to_int(0, 1 << 62) else bound_was_wrong()) + 1
 }
+
+// The bound is worked out in floats, and isn't proved. So each cell is checked as it's filled.
+fn bound_was_wrong() -> never { panic("the bound on a count's bits was wrong") }
 
 // A piece's factor is 1 + x + x^2 + ..., with a term for each amount that could be taken. That's at
 // most the number of terms, and at most the endless sum, 1 / (1 - x).
@@ -61,6 +68,7 @@ pub fn Plan.cost(self) -> Cost {
 }
 
 pub fn Plan.count(self) -> Nat {
+  proved require @cost().bytes < Int.max_value()
   claim result.value() == @ways()
 
   limbs = (@target + 1) * @width
@@ -85,7 +93,7 @@ pub fn Plan.count(self) -> Nat {
 // one piece back, with a cell added at the front of the window and another dropped from its end.
 fn add_piece(row: [u64], edit next: [u64], width: Int, cells: Int, piece: Piece) {
   require next.size == row.size, width >= 1, piece.size >= 1, piece.stock >= 0
-  proved require row.size == cells * width
+  proved require row.size == cells * width and piece.size * max(piece.stock, 1) < cells
   claim slides_window(row, next, width, cells, piece)
 
   // A piece's stock is within the target, so these are at most twice the row's length.
@@ -125,7 +133,7 @@ fn add_piece(row: [u64], edit next: [u64], width: Int, cells: Int, piece: Piece)
       )
     }
 
-    if carry != 0 { panic("a count outgrew the bound on its bits") }
+    if carry != 0 { bound_was_wrong() }
     proof cell_is_added(row, before, next, width, total, piece)
   }
 }

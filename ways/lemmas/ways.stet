@@ -4,7 +4,7 @@ part of ways
 
 spec fn usable_part(pieces: [Piece], reach: Int) -> [Piece] {
   require are_valid(pieces), reach >= 0
-  claim are_valid(result)
+  claim are_valid(result) and stock_of(result) <= stock_of(pieces)
   claim result
     == pieces
       .map(piece => Piece { ..piece, stock: min(piece.stock, reach / piece.size) })
