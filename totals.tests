@@ -199,6 +199,13 @@ test "counting refuses bad pieces and hopeless problems" {
   expect count_ways(hopeless(), 100 << 50) fails TooLarge { .. }
 }
 
+// The other calls are proved to accept these. Equal sizes give the widest counts.
+test "the default limits allow counting 30 kinds up to a million" {
+  pieces = each(coins(30), List.filled(30, Piece { size: 1, stock: Int.max_value() }))
+  cost = estimate(:by_table, limits => count_ways(pieces, 1_000_000, limits))
+  expect cost.bytes <= Limits {}.max_bytes and cost.steps <= Limits {}.max_steps
+}
+
 test "count_ways agrees with trying every selection" (small: SmallSupply) {
   pieces = scaled(small, each(1, 3))
   outcomes = every_outcome(pieces)
@@ -241,7 +248,7 @@ test "both methods agree with trying every selection at the top of Int's range" 
   }
 }
 
-// The rest of this file is for test/costs.sh, which compares estimates with what calls really use.
+// test/costs.sh uses these helpers too.
 
 // Sizes from 1 up that never run out, so every table is full.
 fn coins(kinds: Int) -> List<Piece> {

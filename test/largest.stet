@@ -1,6 +1,7 @@
 // Runs each call, by each method, on a problem near the default limits whose answer is known.
 
 import totals { Piece, TooLarge }
+import unix
 
 // Sizes of 2^55 plus a different power of two each. A total's low bits say which pieces make it.
 fn huge_sizes(count: Int) -> List<Piece> {
@@ -59,4 +60,11 @@ fn main() {
     _ = totals.fewest(huge_sizes(48), every_other) catch TooLarge(_) { return true }
     false
   })
+
+  // The margin is for the program itself, and for memory that's freed but not yet given back.
+  :ok(_, _, peak) = Process.resource_usage() else panic("the peak memory couldn't be read")
+  Console.print("peak memory: {peak.with_commas()} bytes")
+  if peak > totals.Limits {}.max_bytes + (64 << 20) {
+    panic("a call went over the default limit on memory")
+  }
 }
