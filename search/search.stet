@@ -2,7 +2,7 @@
 
 import ../budget { Limits }
 import ./bundles {
-  Best, Bundle, Side, add_up_to, are_among, has_every_total, is_nearest, makes_each,
+  Best, Bundle, Side, add_up_to, are_among, has_every_total, is_nearest, makes, makes_each,
 }
 import ./halves { Halves }
 import ./totals_table { Table }
@@ -45,9 +45,13 @@ pub data Choice { best: Best, bundles: List<Bundle> }
 pub fn Search.nearest(self, target: Int, side: Side) -> Choice? {
   require 0 <= target <= @reach
   claim is_nearest(result?.best, @bundles, @reach, target, side)
+  claim if side == :below { result is not none }
   claim if result is some(choice) {
     are_among(choice.bundles, @bundles) and add_up_to(choice.bundles, choice.best)
   }
+
+  // Taking nothing is always a choice.
+  prove makes(@bundles, 0, 0)
 
   match @built {
     :by_table(built) => {
