@@ -202,7 +202,6 @@ fn unpack(pieces: [Piece], choice: Choice) -> Selection {
   for at, bundle in choice.bundles {
     spec done = choice.bundles[..at]
 
-    invariant counts.size == pieces.size
     invariant every kind in 0..pieces.size { counts[kind] == amount(done, kind) }
     invariant total_of(pieces, counts) == done.sum(earlier => earlier.total)
     invariant piece_count == counts.sum() and piece_count == done.sum(earlier => earlier.count)

@@ -29,7 +29,6 @@ pub fn pack(pieces: [Piece], reach: Int) -> List<Bundle> {
 
   var bundles = List<Bundle>()
   for kind, piece in pieces {
-    invariant come_from(bundles, pieces)
     invariant every later in kind..pieces.size { amount(bundles, later) == 0 }
     invariant bundles.size <= stock_of(pieces[..kind])
     invariant if reach < 1 << 31 { bundles.size <= 31 * kind }
@@ -42,8 +41,6 @@ pub fn pack(pieces: [Piece], reach: Int) -> List<Bundle> {
       invariant offers(bundles, earlier, piece.size, packed)
       invariant earlier.size <= bundles.size <= earlier.size + packed
       invariant packed == stock or packed == (1 << (bundles.size - earlier.size)) - 1
-      invariant if reach < 1 << 31 { bundles.size <= earlier.size + 31 }
-      invariant packed <= stock and every bundle in bundles { bundle.is_of(pieces) }
       invariant every other in 0..pieces.size {
         amount(bundles, other) == if other == kind { packed } else { amount(earlier, other) }
       }

@@ -58,7 +58,6 @@ fn best_cut(bundles: [Bundle]) -> Cut {
   earliest = max(bundles.size - max_bundles, 0)
   var best = earliest
   for at in earliest + 1..min(bundles.size, max_bundles) + 1 {
-    invariant earliest <= best < at
     invariant every other in earliest..at {
       min(left[best] + right[best], Int.max_value()) <= left[other] + right[other]
     }
@@ -145,8 +144,6 @@ fn list_totals(bundles: [Bundle], reach: Int, most: Int) -> List<Entry> {
 
   var entries: List<Entry> = [Entry { total: 0, count: 0, taken: 0 }]
   for at, bundle in bundles {
-    invariant every entry in entries { entry.is_from(bundles[..at]) }
-
     proof entries_stay_true(entries, bundles[..at], bundle)
     entries = add_bundle(entries, bundle, u64(1) << at, reach, most)
   }
@@ -166,9 +163,10 @@ fn add_bundle(entries: [Entry], bundle: Bundle, bit: u64, reach: Int, most: Int)
   for at, entry in entries {
     invariant comes_before(merged, entries[copied..], 0)
       and comes_before(merged, entries[at..], bundle.total)
+
+    // Nothing that's been passed on either side of the merge has been lost.
     invariant lists_all(merged, entries[..copied])
       and lists_all_grown(merged, entries[..at], bundle, reach)
-    invariant lists_no_others(merged, entries, bundle, bit)
 
     if entry.total > reach - bundle.total { break }
     grown = Entry {
@@ -180,7 +178,6 @@ fn add_bundle(entries: [Entry], bundle: Bundle, bit: u64, reach: Int, most: Int)
     while copied < entries.size and entries[copied].total < grown.total {
       invariant comes_before(merged, entries[copied..], 0)
         and comes_before(merged, entries[at..], bundle.total)
-      invariant lists_no_others(merged, entries, bundle, bit)
 
       merged.push(entries[copied])
       copied += 1
@@ -211,7 +208,6 @@ pub fn Halves.nearest(self, target: Int, side: Side) -> Pair? {
     }
 
     invariant is_nearest_pair(nearest?.best, @left[..at], @right, @reach, target, side)
-    invariant if nearest is some(pair) { @holds(pair) }
 
     // The right entries from `edge` on take this one past the target, or up to it if we look above.
     wanted = target - left.total

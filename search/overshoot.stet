@@ -19,7 +19,6 @@ pub fn worst(pieces: [Piece], target: Int) -> Int? {
   var missing = target, largest = 1
   for at, piece in pieces {
     invariant largest >= 1 and missing == max(target - small_total(pieces[..at], target), 0)
-    invariant largest <= target and bounds_small_pieces(pieces[..at], target, largest)
 
     if piece.size >= target or piece.stock == 0 { continue }
     missing -= min(piece.size.saturating_mul(piece.stock), missing)

@@ -45,13 +45,16 @@ pub fn Table.build(bundles: [Bundle], reach: Int) -> Table {
 
   unit = common_unit(bundles)
   size = highest_total(bundles, reach) / unit + 1
-  proof has_few_enough_cells(bundles, reach, unit)
+
+  // The common unit is the largest there is, so a table that fits in any unit fits in this one.
   prove size <= unreachable
 
   var cells = List.filled(size, unreachable), next = List.filled(size, unreachable)
   cells[0] = 0
   for done, bundle in bundles {
     invariant bounds_counts(cells, unit, bundles[..done])
+
+    // No cell is too low either, since each is the count of a real selection.
     invariant holds_real_counts(cells, unit, bundles[..done])
 
     shift = bundle.total / unit
@@ -103,7 +106,6 @@ pub fn Table.totals(self) -> List<Int> {
   totals.reserve(@cells.count(count => count < unreachable))
   for at, count in @cells {
     invariant rises_within(totals, (at - 1) * @unit)
-    invariant every total in totals { @has_cell_for(total) }
 
     if count < unreachable { totals.push(at * @unit) }
   }

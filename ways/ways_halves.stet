@@ -109,8 +109,6 @@ fn selection_count(pieces: [Piece]) -> Int {
 
   var count = 1
   for at, piece in pieces {
-    invariant 1 <= count <= 1 << stock_of(pieces[..at])
-
     proof each_piece_at_most_doubles(count, stock_of(pieces[..at]), piece.stock)
     count = count.saturating_mul(piece.stock.saturating_add(1))
   }

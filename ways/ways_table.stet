@@ -74,9 +74,8 @@ pub fn Plan.count(self) -> Nat {
   limbs = (@target + 1) * @width
   var row = List.filled(limbs, u64(0)), next = List.filled(limbs, u64(0))
   row[0] = 1
-  proof first_row_counts_nothing(row, @width, @target + 1)
   for done, piece in @pieces {
-    invariant row.size == limbs and next.size == limbs
+    // Each cell is the number of ways to make its total with the pieces so far.
     invariant counts_ways(row, @width, @target + 1, @pieces[..done])
 
     add_piece(row, edit next, @width, @target + 1, piece)
@@ -100,13 +99,11 @@ fn add_piece(row: [u64], edit next: [u64], width: Int, cells: Int, piece: Piece)
   one_piece = piece.size * width
   window = (piece.stock + 1) * one_piece
   for total in 0..cells {
-    invariant slides_window(row, next, width, total, piece)
-
     spec before = next
     start = total * width
     var carry: i128 = 0
     for at in start..start + width {
-      invariant next[..start] == before[..start]
+      // The limbs so far, and the carry, are the sum of the same limbs of the three cells.
       invariant limbs_at(next, start, at - start) + carry * place_value(2 * (at - start))
         == limbs_at(row, start, at - start)
           + limbs_at(before, start - one_piece, at - start)

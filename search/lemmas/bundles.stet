@@ -20,10 +20,7 @@ proof fn counts_add_up(pieces: [Piece], bundles: [Bundle], total: Int, count: In
   require every bundle in bundles { bundle.is_of(pieces) }, makes(bundles, total, count)
   claim total_of(pieces, counts_for(pieces, bundles, total, count)) == total
 
-  if bundles.size == 0 {
-    supply.total_of_one(pieces, counts_for(pieces, bundles, total, count), -1)
-    return
-  }
+  if bundles.size == 0 { return }
 
   last = bundles[bundles.size - 1]
   rest = bundles[..bundles.size - 1]
@@ -41,7 +38,6 @@ proof fn made_total_can_be_made(pieces: [Piece], bundles: [Bundle], total: Int, 
   claim can_make(pieces, total)
 
   counts_add_up(pieces, bundles, total, count)
-  supply.selection_makes_its_total(pieces, counts_for(pieces, bundles, total, count))
 }
 
 pub proof fn made_totals_can_be_made(pieces: [Piece], bundles: [Bundle], totals: [Int]) {

@@ -25,13 +25,6 @@ pub proof fn nearest_pair_is_nearest(
   }
 }
 
-proof fn sets_one_bit(bits: u64, at: Int) {
-  require 0 <= at < 64
-  claim every other in 0..64 {
-    has_bit(bits | (u64(1) << at), other) == (other == at or has_bit(bits, other))
-  }
-}
-
 proof fn later_bits_are_ignored(half: [Bundle], a: u64, b: u64, total: Int, count: Int) {
   require every at in 0..half.size { has_bit(a, at) == has_bit(b, at) }
   claim bits_make(half, a, total, count) == bits_make(half, b, total, count)
@@ -52,7 +45,6 @@ proof fn entries_stay_true(entries: [Entry], half: [Bundle], bundle: Bundle) {
       }
     }
   } by {
-    sets_one_bit(entry.taken, half.size)
     later_bits_are_ignored(half, entry.taken, grown.taken, entry.total, entry.count)
   }
 }

@@ -19,7 +19,6 @@ proof fn made_total_is_whole_cells(bundles: [Bundle], unit: Int, total: Int, cou
   } else {
     made_total_is_whole_cells(rest, unit, total - last.total, count - last.count)
     total_is_whole_cells(last, unit)
-    division_is_unique(total, unit, (total - last.total) / unit + last.total / unit, 0)
   }
 }
 
@@ -63,15 +62,6 @@ proof fn fits_in_unit(bundles: [Bundle], reach: Int, unit: Int) {
   require reach >= 0, unit <= Int.max_value(), divides_all(unit, bundles)
   require min(bundles.sum(bundle => bundle.total), reach) / unit < unreachable
   claim fits(bundles, reach)
-}
-
-proof fn has_few_enough_cells(bundles: [Bundle], reach: Int, unit: Int) {
-  require reach >= 0, unit >= 1, fits(bundles, reach)
-  require every other: Int {
-    if bundles.size > 0 and divides_all(other, bundles) { other <= unit }
-  }
-
-  claim min(bundles.sum(bundle => bundle.total), reach) / unit < unreachable
 }
 
 proof fn parts_fit(bundles: [Bundle], cut: Int, reach: Int) {

@@ -63,5 +63,4 @@ proof fn has_no_ways_with(others: [Piece], unit: Int, size: Int, most: Int, tota
 
   if most < 0 { return }
   has_no_ways_with(others, unit, size, most - 1, total)
-  has_no_ways(others, unit, total - most * size)
 }

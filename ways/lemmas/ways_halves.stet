@@ -49,7 +49,6 @@ proof fn totals_complete(pieces: [Piece], reach: Int, others: [Piece], target: I
   all_grown_complete(totals_of(rest, reach), last, reach, others, target)
   totals_complete(rest, reach, others + [last], target)
   facts.piece_comes_out(others, last, rest, target)
-  prove others + pieces == others + rest + [last]
 }
 
 proof fn listed_totals_complete(
@@ -64,7 +63,6 @@ proof fn listed_totals_complete(
   claim completions(listed, others, target) == ways_to(others + pieces, target)
 
   totals_complete(pieces, reach, others, target)
-  permutation_sum(listed, totals_of(pieces, reach), total => ways_to(others, target - total))
 }
 
 proof fn repeats_are_ways(listed: [Int], pieces: [Piece], reach: Int, wanted: Int) {
@@ -125,14 +123,8 @@ proof fn matches_count_each_way_once(
 
   loose = short.left[left.size]
   in_blocks = short.right[right.size]
-  prove short.right + short.left == right + [in_blocks] + (left + [loose])
   facts.piece_comes_out(right, in_blocks, left + [loose], target)
-  prove right + (left + [loose]) == right + left + [loose]
   blocks_make_each_amount(right + left, loose, blocks - 1, target)
-  prove short.ways() == ways_with(right + left, split.size, blocks * block - 1, target)
-
-  prove full.right + full.left == right + left + [full.left[left.size]]
-  prove full.ways() == ways_with(right + left, split.size, split.stock % block, full.target)
 
   facts.amounts_split(right + left, split.size, blocks * block, split.stock % block, target)
   facts.order_is_ignored(right + left + [split], pieces, target)

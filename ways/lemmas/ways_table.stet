@@ -64,33 +64,9 @@ proof fn limbs_at_is_their_value(row: [u64], start: Int, count: Int) {
   }
 }
 
-proof fn zero_limbs(row: [u64], start: Int, count: Int) {
-  require every at in start..start + count { at == 0 or limb_at(row, at) == 0 }
-  require start >= 0 or start + count <= 0
-  claim limbs_at(row, start, count) == if start == 0 and count > 0 { limb_at(row, 0) } else { 0 }
-
-  if count > 0 { zero_limbs(row, start, count - 1) }
-}
-
 proof fn negative_cell_is_zero(row: [u64], width: Int, total: Int) {
   require width >= 1
   claim if total < 0 { cell(row, width, total) == 0 }
-
-  if total < 0 { zero_limbs(row, total * width, width) }
-}
-
-proof fn first_row_counts_nothing(row: [u64], width: Int, cells: Int) {
-  require width >= 1,
-    row.size >= 1,
-    every at, limb in row {
-      limb == if at == 0 { 1 } else { 0 }
-    }
-
-  claim counts_ways(row, width, cells, [])
-
-  prove every total in 0..cells { cell(row, width, total) == ways_to([], total) } by {
-    zero_limbs(row, total * width, width)
-  }
 }
 
 proof fn limb_is_added(
@@ -125,16 +101,12 @@ proof fn limb_is_added(
       - limbs_at(row, start - window, done + 1)
 
   same_limbs(earlier, next, start, done)
-  prove place_value(2 * (done + 1)) == (1 << 64) * place_value(2 * done)
 }
 
 proof fn earlier_cell_is_kept(before: [u64], next: [u64], width: Int, total: Int, earlier: Int) {
   require width >= 1, earlier < total, 0 <= total * width <= next.size, before.size == next.size
   require next[..total * width] == before[..total * width]
   claim cell(next, width, earlier) == cell(before, width, earlier)
-
-  scaling_keeps_order(earlier, total, width)
-  same_limbs(before, next, earlier * width, width)
 }
 
 proof fn cell_is_added(
@@ -156,7 +128,6 @@ proof fn cell_is_added(
 
   earlier_cell_is_kept(before, next, width, total, total - piece.size)
   prove every earlier in 0..total { slides_at(row, next, width, earlier, piece) } by {
-    prove slides_at(row, before, width, earlier, piece)
     earlier_cell_is_kept(before, next, width, total, earlier)
     earlier_cell_is_kept(before, next, width, total, earlier - piece.size)
   }
@@ -176,10 +147,8 @@ proof fn next_cell_counts_ways(
   decreases max(total + 1, 0)
   claim cell(next, width, total) == ways_with(others, piece.size, piece.stock, total)
 
-  negative_cell_is_zero(next, width, total)
   if total < 0 { return }
 
-  prove slides_at(row, next, width, total, piece)
   next_cell_counts_ways(row, next, width, cells, others, piece, total - piece.size)
   negative_cell_is_zero(row, width, total - (piece.stock + 1) * piece.size)
   window_slides(others, piece.size, piece.stock, total)

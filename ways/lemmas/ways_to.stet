@@ -8,9 +8,7 @@ pub proof fn order_is_ignored(a: [Piece], b: [Piece], total: Int) {
   claim ways_to(a, total) == ways_to(b, total)
 
   last = a.last() else return
-  prove b.has(last)
   at = b.find(last) else return
-  prove b == b[..at] + [last] + b[at + 1..]
   piece_comes_out(b[..at], last, b[at + 1..], total)
   order_is_ignored_with(a[..a.size - 1], b[..at] + b[at + 1..], last.size, last.stock, total)
 }
@@ -34,7 +32,6 @@ pub proof fn piece_comes_out(front: [Piece], piece: Piece, back: [Piece], total:
   last = back.last() else return
   rest = back[..back.size - 1]
   piece_comes_out_with(front, piece, rest, last.size, last.stock, total)
-  prove front + back == front + rest + [last]
   pieces_swap(front + rest, piece, last, total)
 }
 
@@ -114,7 +111,6 @@ proof fn pieces_swap(others: [Piece], a: Piece, b: Piece, total: Int) {
     == ways_with(others + [b], a.size, a.stock, total)
 
   last_is_one_of_two(others, a, b.size, b.stock, total)
-  last_is_one_of_two(others, b, a.size, a.stock, total)
   sizes_swap(others, a.size, a.stock, b.size, b.stock, total)
 }
 
