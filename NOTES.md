@@ -13,7 +13,9 @@
 3. If a total can be made, I'm never told that it can't, and no selection makes it with fewer pieces.
 4. No total that can be made lies between my target and a nearest one that I'm given.
 5. The number of ways is exact, however large it is.
-6. A problem that's too large is refused before the work starts.
+6. A problem that's too large is refused before the work starts, and one that's accepted stays within my
+   limit on memory.
+7. A total that's listed as reachable can be made, and none that can is left out.
 
 ## Other rules
 - Taking nothing is a selection, so 0 can always be made, in one way. A negative target isn't an

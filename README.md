@@ -57,25 +57,41 @@ out the other method. The defaults allow, for example:
 | `reachable` | 2,100 sizes, two of each, up to 2.3 million | 24 single pieces |
 
 ## What's proved, and what isn't
-**Proved** of every answer that's returned, by either method:
+**Proved of the answers,** for every input and by either method:
+- A returned selection adds up to its stated total and piece count, and is within the stock.
 - `fewest` returns none only if no selection makes the target, and no selection makes it with fewer
   pieces than the one returned.
 - No total that can be made lies between the target and either one that `nearest` returns, and neither
   can be made with fewer pieces. A side is none only if it has no total.
-- `reachable` leaves out no total that can be made, and lists each once, in order.
+- `reachable` lists exactly the totals up to `up_to` that can be made, once each and in order.
+- A number that `count_ways` returns is exactly how many selections make the target, and it's 0 only if
+  none does. See below for the one check that this rests on.
 
-It's also proved that a call fails with `BadPiece` exactly when a piece is bad, that the method that's
-picked has an estimate within the limits, and that the function which refuses a problem has started
-neither method when it does.
+**Proved of how a call ends:**
+- Every call ends. `fewest`, `nearest` and `reachable` don't panic. That leaves out running out of
+  memory, and running out of stack in one recursion, which halves its list at each level.
+- A call fails with `BadPiece` exactly when a piece is bad, and with `TotalOverflow` only if there is a
+  total above the target and the nearest one doesn't fit in an Int.
+- A call that fails with `TooLarge` hasn't started to fill a table or list totals, and the limits allow
+  neither of the costs that it states. A method only starts once it's been picked as having an estimate
+  within the caller's limits.
+- With the default limits, no call refuses 24 pieces in all, whatever their sizes, and `fewest` and
+  `nearest` don't refuse 46. Those two and `reachable` also never refuse 30 kinds with a target of up to
+  a million, whatever the stock.
 
-**Checked on every call:** a selection that a search finds adds up to its stated total and piece count,
-and is within the stock. It's proved that no selection is returned without those being true, but a bug
-in a search would show as a panic.
+The proofs assume the claims of Stet's own libraries, which do the sorting and the big integers.
 
-**Only tested,** mostly against a model that tries every selection:
-- The number of ways.
-- That each total that `reachable` lists can be made.
-- That a problem within the limits gets an answer, and not a panic, a refusal or a false `TotalOverflow`.
+**Checked on every call** that counts by a table: that each count fits in its cell. The cells' width
+comes from a bound that's worked out in floats, and is only tested. If it were too low, `count_ways`
+would panic, and not return a wrong number. It's proved to have no other panic.
 
-The estimates of time and memory were compared with real runs by hand. test/largest.stet runs
-problems of the sizes in the table above.
+**Only tested:**
+- That an estimate is what its method really uses. test/costs.sh runs each call by each method, with
+  limits of exactly its estimate, and counts its heap and its work. The heap has to be within the
+  estimate and at least half of it, and the work within a fixed factor either way. A refusal has to use
+  next to none of either. That a step is about a nanosecond was only measured by hand.
+- That problems larger than those above are accepted. test/largest.stet runs the sizes in the table, and
+  checks the program's peak memory.
+- That `BadPiece` names the right piece, and the wording of each failure.
+
+The tests also compare all four calls with a model that tries every selection.
