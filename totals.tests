@@ -220,6 +220,18 @@ test "one huge stock is counted in halves" {
   expect ways_text(pieces_of([(1, Int.max_value()), (1_000_000, 4)]), 100_000_000) == "5"
 }
 
+// The limits allow any estimate, so the halves are always listed.
+const unlimited_halves = Limits {
+  max_bytes: Int.max_value(),
+  max_steps: Int.max_value(),
+  only: :by_halves,
+}
+
+// Pieces 0, 1 and 5 make it, as do 0, 2 and 4, and 1, 2 and 3.
+test "three of a hundred huge pieces are counted, once the limits allow it" {
+  expect ways_text(hopeless()[..100], (3 << 50) + 6, unlimited_halves) == "3"
+}
+
 data Stocked { size: Int, stock: Int } where 1 <= size <= 9 and 0 <= stock <= 60
 
 test "the methods agree on stocks too large to try in full" (kinds: [Stocked; 4], target: u8) {
