@@ -18,6 +18,23 @@ pub fn every_outcome(pieces: [Piece]) -> List<Outcome> {
   outcomes
 }
 
+// For a supply that has too many selections to try them all.
+pub fn outcomes_of_two_at_most(pieces: [Piece]) -> List<Outcome> {
+  var outcomes: List<Outcome> = [Outcome { total: 0, piece_count: 0 }]
+  for at, piece in pieces {
+    for count in 1..=min(piece.stock, 2) {
+      outcomes.push(Outcome { total: i128(piece.size) * i128(count), piece_count: count })
+    }
+
+    for other in pieces[..at] {
+      if piece.stock == 0 or other.stock == 0 { continue }
+      outcomes.push(Outcome { total: i128(piece.size) + i128(other.size), piece_count: 2 })
+    }
+  }
+
+  outcomes
+}
+
 // The outcome with this total that has the fewest pieces.
 pub fn best_at(outcomes: [Outcome], total: i128) -> Outcome? {
   copy try outcomes.filter(outcome => outcome.total == total).min_by(outcome => outcome.piece_count)

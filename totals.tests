@@ -232,6 +232,30 @@ test "three of a hundred huge pieces are counted, once the limits allow it" {
   expect ways_text(hopeless()[..100], (3 << 50) + 6, unlimited_halves) == "3"
 }
 
+data Crowded { extra: u8, stock: Int } where 1 <= stock <= 2
+
+// The estimates here are more than any machine has, but the target only has room for two pieces, so
+// there are few totals to list.
+test "the halves only take memory for the totals that are within reach" (
+  kinds: [Crowded; 70],
+  extra: u8,
+) {
+  pieces = kinds.map(kind => Piece { size: (1 << 50) + Int(kind.extra), stock: kind.stock })
+  target = (2 << 50) + Int(extra)
+  outcomes = model.outcomes_of_two_at_most(pieces)
+  expect audit(pieces, fewest(pieces, target, unlimited_halves)) == best_at(outcomes, target)
+  expect audit(pieces, nearest(pieces, target, unlimited_halves).below)
+    == model.best_below(outcomes, target)
+  expect ways_text(pieces, target, unlimited_halves)
+    == "{outcomes.count(outcome => outcome.total == target)}"
+
+  // One list can't take as many kinds as two.
+  half = pieces[..35]
+  var totals = model.outcomes_of_two_at_most(half).map(outcome => Int(outcome.total)).sorted()
+  totals.dedup()
+  expect reachable(half, target, unlimited_halves) == totals.filter(total => total <= target)
+}
+
 data Stocked { size: Int, stock: Int } where 1 <= size <= 9 and 0 <= stock <= 60
 
 test "the methods agree on stocks too large to try in full" (kinds: [Stocked; 4], target: u8) {
