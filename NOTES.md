@@ -28,3 +28,5 @@
   which is a few dozen bytes for each doubling of the stock that could be used, and up to 32 KB
   besides.
 - Whatever the limits, the table for `fewest`, `nearest` and `reachable` has at most 2^31 cells.
+  Their halves take at most 128 doublings of usable stock (64 for `reachable`), where a stock of 1 is
+  one doubling, 2 or 3 is two, and so on.

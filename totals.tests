@@ -220,7 +220,7 @@ test "one huge stock is counted in halves" {
   expect ways_text(pieces_of([(1, Int.max_value()), (1_000_000, 4)]), 100_000_000) == "5"
 }
 
-// The limits allow any estimate, so the halves are always listed.
+// The highest limits there are, with the table ruled out.
 const unlimited_halves = Limits {
   max_bytes: Int.max_value(),
   max_steps: Int.max_value(),
@@ -242,18 +242,32 @@ test "the halves only take memory for the totals that are within reach" (
 ) {
   pieces = kinds.map(kind => Piece { size: (1 << 50) + Int(kind.extra), stock: kind.stock })
   target = (2 << 50) + Int(extra)
-  outcomes = model.outcomes_of_two_at_most(pieces)
-  expect audit(pieces, fewest(pieces, target, unlimited_halves)) == best_at(outcomes, target)
-  expect audit(pieces, nearest(pieces, target, unlimited_halves).below)
+  way_count = model.outcomes_of_two_at_most(pieces).count(outcome => outcome.total == target)
+  expect ways_text(pieces, target, unlimited_halves) == "{way_count}"
+
+  // A search refuses more than 128 doublings of stock, and a kind here may have two.
+  searched = pieces[..64]
+  outcomes = model.outcomes_of_two_at_most(searched)
+  expect audit(searched, fewest(searched, target, unlimited_halves)) == best_at(outcomes, target)
+  expect audit(searched, nearest(searched, target, unlimited_halves).below)
     == model.best_below(outcomes, target)
-  expect ways_text(pieces, target, unlimited_halves)
-    == "{outcomes.count(outcome => outcome.total == target)}"
 
   // One list can't take as many kinds as two.
-  half = pieces[..35]
+  half = pieces[..32]
   var totals = model.outcomes_of_two_at_most(half).map(outcome => Int(outcome.total)).sorted()
   totals.dedup()
   expect reachable(half, target, unlimited_halves) == totals.filter(total => total <= target)
+}
+
+test "whatever the limits, halves take at most 128 doublings of stock, and one list 64" {
+  pieces = List.filled(64, Piece { size: 1, stock: 2 })
+  one_more = [Piece { size: 1, stock: 1 }]
+  expect fewest(pieces, 2, unlimited_halves)?.piece_count == 2
+  expect fewest(pieces + one_more, 2, unlimited_halves) fails TooLarge { .. }
+  expect nearest(pieces, 2, unlimited_halves).below?.piece_count == 2
+  expect nearest(pieces + one_more, 2, unlimited_halves) fails TooLarge { .. }
+  expect reachable(pieces[..32], 2, unlimited_halves) == [0, 1, 2]
+  expect reachable(pieces[..32] + one_more, 2, unlimited_halves) fails TooLarge { .. }
 }
 
 data Stocked { size: Int, stock: Int } where 1 <= size <= 9 and 0 <= stock <= 60

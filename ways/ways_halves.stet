@@ -158,10 +158,10 @@ fn list_totals(pieces: [Piece], reach: Int) -> List<Int> {
   }
 
   var totals: List<Int> = [0]
-  totals.reserve(selection_count(pieces) - 1)
   for done, piece in pieces {
     invariant totals == totals_of(pieces[..done], reach)
 
+    totals.reserve_exact(grown_count(totals, piece, reach))
     spec before = totals
     for at in 0..totals.size {
       invariant totals == before + all_grown(before[..at], piece, reach)
@@ -185,6 +185,21 @@ fn list_totals(pieces: [Piece], reach: Int) -> List<Int> {
 
   sort_ints(edit totals)
   totals
+}
+
+// How many totals a piece adds to a list. When few pieces fit within `reach`, that's far below what
+// the estimate allows for, which may be more memory than the machine has.
+fn grown_count(totals: [Int], piece: Piece, reach: Int) -> Int {
+  whole_stock = piece.size.saturating_mul(piece.stock)
+  var count = 0
+  for total in totals {
+    // Most totals have room for the whole stock, and a division for each would be slow.
+    room = reach - total
+    count =
+      count.saturating_add(if room > whole_stock { piece.stock } else { piece.usable_stock(room) })
+  }
+
+  count
 }
 
 // The number that `count` has to return.
