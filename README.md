@@ -40,21 +40,25 @@ refused. `nearest` fails with `TotalOverflow` if the total above is more than an
 ## How large a problem can be
 Each call first works out what two methods would cost, and uses the quicker one that's within the limits.
 - **A table** has a cell for each total up to the target, after the sizes' common factor is divided
-  out. It suits any number of small sizes.
+  out. It suits any number of small sizes. For `nearest` it goes on past the target, by as much as the
+  largest size that's below the target.
 - **Two halves** are listed and matched against each other. That suits a few sizes, however huge.
   `reachable` wants every total, so it makes one list in place of two.
 
 If neither fits, `TooLarge` says what each would need. Every call takes limits as its last argument,
 as in `totals.Limits { max_bytes: 1 << 32, max_steps: 60_000_000_000 }`. The defaults are 1 GiB and ten
-billion steps, which is at most about ten seconds. Add `only: :by_table` or `only: :by_halves` to rule
-out the other method. The defaults allow, for example:
+billion steps. That's usually under ten seconds, but `count_ways` by a table can take about twenty. Add
+`only: :by_table` or `only: :by_halves` to rule out the other method. The defaults allow, for example:
 
 | Call | By a table | By halves |
 |-|-|-|
 | `fewest` | 1,500 sizes, two of each, and a target of a million | 47 single pieces |
-| `nearest` | 1,000 sizes, two of each, and a target of 750,000 | 47 single pieces |
+| `nearest` | 1,000 sizes of up to 240,000, two of each, and a target of 750,000 | 47 single pieces |
 | `count_ways` | 2 sizes without end, and a target of 60 million | 52 single pieces |
 | `reachable` | 2,100 sizes, two of each, up to 2.3 million | 24 single pieces |
+
+The limits cover the table or the lists. A call also takes memory for each entry in `pieces`, even if
+it's then refused, and for a million entries that can be hundreds of megabytes.
 
 ## What's proved, and what isn't
 **Proved of the answers,** for every input and by either method:
@@ -89,7 +93,9 @@ would panic, and not return a wrong number. It's proved to have no other panic.
 - That an estimate is what its method really uses. test/costs.sh runs each call by each method, with
   limits of exactly its estimate, and counts its heap and its work. The heap has to be within the
   estimate and at least half of it, and the work within a fixed factor either way. A refusal has to use
-  next to none of either. That a step is about a nanosecond was only measured by hand.
+  next to none of either. Those runs have at most 35 entries, and may pass the estimate by 32 KB. Other
+  sizes can pass it by a little more, as NOTES.md says. That a step takes up to about two nanoseconds
+  was only measured by hand.
 - That problems larger than those above are accepted. test/largest.stet runs the sizes in the table, and
   checks the program's peak memory.
 - That `BadPiece` names the right piece, and the wording of each failure.
