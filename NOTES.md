@@ -6,6 +6,17 @@
 - **When are two ways different?** Here, when they take a different number of some kind of piece.
   Order doesn't matter, and pieces of one kind are alike. Two entries of one size are two kinds.
 - **How large is too large?** The spec gives no figure, so the caller sets limits on memory and work.
+- **Should `max_bytes` cover all of a call's memory?** Here it covers the table or the lists. With a
+  limit of 1 MiB, `fewest` on a million sizes without end takes about 700 MiB before it refuses a target
+  of 10^12. To count everything would make the limit strict, and refuse some calls that work today.
+- **Should a step take the same time in every call?** Here `count_ways` by a table can take twice as long
+  for its steps as the others. To charge it double would refuse some counts that take only five seconds.
+- **Should an easy problem be answered even if it's too large for both methods?** Here it's mostly
+  refused, and each kind would need a shortcut of its own. `fewest` refuses a target above the whole
+  stock of 60 huge pieces, where `count_ways` says 0. It also refuses 60 single entries of just two huge
+  sizes, and a target of 100 million from six coins without end.
+- **Should `nearest` still give the total below when the one above doesn't fit in an Int?** Here the
+  whole call fails, so that a missing side always means that there's no such total.
 
 ## Rules that must always hold
 1. A selection adds up exactly to the total that it states.
