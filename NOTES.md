@@ -1,23 +1,5 @@
 # Notes
 
-## Open questions about the spec
-- **What are the nearest totals to a target that can be made?** Here both are the target itself. For
-  its neighbors, ask about `target - 1` and `target + 1`.
-- **When are two ways different?** Here, when they take a different number of some kind of piece.
-  Order doesn't matter, and pieces of one kind are alike. Two entries of one size are two kinds.
-- **How large is too large?** The spec gives no figure, so the caller sets limits on memory and work.
-- **Should `max_bytes` cover all of a call's memory?** Here it covers the table or the lists. With a
-  limit of 1 MiB, `fewest` on a million sizes without end takes about 700 MiB before it refuses a target
-  of 10^12. To count everything would make the limit strict, and refuse some calls that work today.
-- **Should a step take the same time in every call?** Here `count_ways` by a table can take twice as long
-  for its steps as the others. To charge it double would refuse some counts that take only five seconds.
-- **Should an easy problem be answered even if it's too large for both methods?** Here it's mostly
-  refused, and each kind would need a shortcut of its own. `fewest` refuses a target above the whole
-  stock of 60 huge pieces, where `count_ways` says 0. It also refuses 60 single entries of just two huge
-  sizes, and a target of 100 million from six coins without end.
-- **Should `nearest` still give the total below when the one above doesn't fit in an Int?** Here the
-  whole call fails, so that a missing side always means that there's no such total.
-
 ## Rules that must always hold
 1. A selection adds up exactly to the total that it states.
 2. A selection never takes more of a piece than I have.
@@ -27,8 +9,18 @@
 6. A problem that's too large is refused before the work starts, and the table or the lists of one
    that's accepted stay within my limit on memory.
 7. A total that's listed as reachable can be made, and none that can is left out.
+8. The easy problems that README.md says are always answered are never refused: a target of the whole
+   stock or more, and a large target from small pieces. The rules above hold however large the target.
 
 ## Other rules
+- A target that can be made is its own nearest total on both sides.
+- Ways ignore order, and two entries of one size are two kinds.
+- The caller sets the limits, and the defaults stand at 1 GiB and ten billion steps.
+- Steps are a rough measure of work, and no promise of seconds. `count_ways` by a table isn't charged
+  more for taking up to twice as long over a step.
+- `nearest` fails as a whole when the total above doesn't fit in an Int, so a missing side always means
+  that there's no such total.
+- A bad piece is reported before anything else.
 - Taking nothing is a selection, so 0 can always be made, in one way. A negative target isn't an
   error: it can't be made, and the nearest total above it is 0.
 - When several selections tie for the fewest pieces, any one is returned. The same call gives the same
