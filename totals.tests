@@ -298,7 +298,7 @@ test "both methods agree with trying every selection at the top of Int's range" 
   }
 }
 
-// test/costs.sh uses these helpers too.
+// The scripts in test/ use these helpers too.
 
 // Sizes from 1 up that never run out, so every table is full.
 fn coins(kinds: Int) -> List<Piece> {
@@ -334,4 +334,23 @@ fn run_at_estimate<R>(
   cost = estimate(method, call)
   _ = call(Limits { max_bytes: cost.bytes, max_steps: cost.steps, only: method })
   cost
+}
+
+// Sizes from 1 to `largest`, over and over.
+fn repeating(kinds: Int, largest: Int, stock: Int) -> List<Piece> {
+  List.filled_by(kinds, at => Piece { size: at % largest + 1, stock })
+}
+
+// What NOTES.md lets a call take beyond `max_bytes`.
+fn allowance(pieces: [Piece]) -> Int { 100 * pieces.size + (64 << 10) }
+
+// Makes the call, and returns the most heap that it and its pieces may have held.
+fn memory_allowed<R>(
+  pieces: [Piece],
+  max_bytes: Int,
+  call: fn([Piece], Limits) -> R fails BadPiece | TooLarge | TotalOverflow,
+) -> Int {
+  if_refused = 16 * pieces.size + allowance(pieces)
+  _ = call(pieces, Limits { max_bytes }) catch TooLarge(_) { return if_refused }
+  if_refused + max_bytes
 }
