@@ -1,3 +1,4 @@
+import sim
 import ./model
 import ./model { SmallSupply, audit, best_at, every_outcome, every_target, pieces_of, scaled }
 
@@ -298,6 +299,33 @@ test "both methods agree with trying every selection at the top of Int's range" 
   }
 }
 
+// With fewer entries, the fixed part of the allowance would hide what each one takes.
+data Crowd { entries: Int, size_bits: Int, stock_bits: Int, room_bits: Int }
+  where 3000 <= entries <= 6000
+    and 0 <= size_bits <= 25
+    and 0 <= stock_bits <= 62
+    and 0 <= room_bits <= 35
+
+// This counts what was freed too, so the most that was held at once is no more.
+test "a refusal takes only the allowance, whatever the stock and the target" (crowd: Crowd) {
+  pieces = List.filled_by(crowd.entries, at => Piece {
+    size: (1 << crowd.size_bits) + at,
+    stock: 1 << crowd.stock_bits,
+  })
+
+  target = pieces[pieces.size - 1].size << crowd.room_bits
+  expect bytes_to_refuse(limits => fewest(pieces, target, limits)) <= allowance(pieces)
+  expect bytes_to_refuse(limits => nearest(pieces, target, limits)) <= allowance(pieces)
+  expect bytes_to_refuse(limits => reachable(pieces, target, limits)) <= allowance(pieces)
+  expect bytes_to_refuse(limits => count_ways(pieces, target, limits)) <= allowance(pieces)
+}
+
+fn bytes_to_refuse<R>(call: fn(Limits) -> R fails BadPiece | TooLarge | TotalOverflow) -> Int {
+  sim.bytes_allocated(() => {
+    _ = call(Limits { max_bytes: 0 }) catch TooLarge(_) { return }
+  })
+}
+
 // The scripts in test/ use these helpers too.
 
 // Sizes from 1 up that never run out, so every table is full.
@@ -353,4 +381,18 @@ fn memory_allowed<R>(
   if_refused = 16 * pieces.size + allowance(pieces)
   _ = call(pieces, Limits { max_bytes }) catch TooLarge(_) { return if_refused }
   if_refused + max_bytes
+}
+
+// The same, for a call that has just the memory that a refusal says the method needs.
+fn memory_at_estimate<R>(
+  pieces: [Piece],
+  method: Method,
+  call: fn([Piece], Limits) -> R fails BadPiece | TooLarge | TotalOverflow,
+) -> Int {
+  var max_bytes = 0
+  _ = call(pieces, Limits { max_bytes }) catch TooLarge(_) {
+    max_bytes = run_at_estimate(method, limits => call(pieces, limits)).bytes
+  }
+
+  16 * pieces.size + allowance(pieces) + max_bytes
 }

@@ -4,8 +4,8 @@
 
 set -eu
 
-# Reads a call of `memory_allowed` (in totals.tests) from each line, and compares its heap with what
-# it returns.
+# Reads a call of a helper in totals.tests from each line, and compares its heap with the most that
+# the helper says is allowed.
 check() {
   calls=$(cat)
   echo "$calls" | stet eval totals.stet --cost |
@@ -28,4 +28,22 @@ a_million_entries() {
   done
 }
 
-a_million_entries | check
+# Each call with max_bytes at exactly its estimate. A small target leaves most of the stock unused,
+# and one just short of the whole stock takes nearly all of it.
+every_shape() {
+  for call in fewest nearest reachable count_ways; do
+    for stock in 0 1 3 7 'Int.max_value()'; do
+      for entries in 300 16500; do
+        echo "memory_at_estimate(repeating($entries, 3, $stock), :by_table, (p, limits) => $call(p, 40, limits))"
+      done
+    done
+
+    for stock in 1 3 7; do
+      echo "memory_at_estimate(repeating(1030, 1, $stock), :by_table, (p, limits) => $call(p, 1030 * $stock - 1, limits))"
+    done
+
+    echo "memory_at_estimate(singles(12) + repeating(16500, 3, 0), :by_halves, (p, limits) => $call(p, (3 << 55) + 7, limits))"
+  done
+}
+
+{ a_million_entries; every_shape; } | check
