@@ -6,8 +6,8 @@
 3. If a total can be made, I'm never told that it can't, and no selection makes it with fewer pieces.
 4. No total that can be made lies between my target and a nearest one that I'm given.
 5. The number of ways is exact, however large it is.
-6. A problem that's too large is refused before the work starts, and the table or the lists of one
-   that's accepted stay within my limit on memory.
+6. A problem that's too large is refused before the work starts. A call keeps within my limit on
+   memory and the allowance below, and a refusal within the allowance alone.
 7. A total that's listed as reachable can be made, and none that can is left out.
 8. The easy problems that README.md says are always answered are never refused: a target of the whole
    stock or more, and a large target from small pieces. The rules above hold however large the target.
@@ -27,10 +27,11 @@
   one, but the two methods may differ.
 - A refusal goes by the worst case for the sizes and the stock, so a refused problem might have turned
   out easy. Each call has its own cost, so one may accept pieces that another refuses.
-- `max_bytes` covers the table or the lists. It leaves out what a call keeps for each entry in `pieces`,
-  which is a few dozen bytes for each doubling of the stock that could be used. It also leaves out
-  what the sort takes beyond one spare list when `count_ways` uses halves, which has been measured at up
-  to 132 KB.
+- The allowance beyond `max_bytes` is 100 bytes for each entry in `pieces`, whatever its stock and the
+  target, and a fixed 64 KiB. Anything more counts against `max_bytes`, and is in the costs that a
+  refusal states. These are bytes of heap that the call holds at once, with its answer.
+- `max_bytes` also leaves out what the sort takes beyond one spare list when `count_ways` uses halves,
+  which has been measured at up to 132 KB.
 - Whatever the limits, the table for `fewest`, `nearest` and `reachable` has at most 2^31 cells.
   Their halves take at most 128 doublings of usable stock (64 for `reachable`), where a stock of 1 is
   one doubling, 2 or 3 is two, and so on.

@@ -57,8 +57,8 @@ billion steps. That's usually under ten seconds, but `count_ways` by a table can
 | `count_ways` | 2 sizes without end, and a target of 60 million | 52 single pieces |
 | `reachable` | 2,100 sizes, two of each, up to 2.3 million | 24 single pieces |
 
-The limits cover the table or the lists. A call also takes memory for each entry in `pieces`, even if
-it's then refused, and for a million entries that can be hundreds of megabytes.
+Beyond `max_bytes`, a call may take 100 bytes for each entry in `pieces`, and 64 KiB. A refused call
+takes only that allowance. The sort that `count_ways` uses for halves can add a little, as NOTES.md says.
 
 ## What's proved, and what isn't
 **Proved of the answers,** for every input and by either method:

@@ -11,6 +11,10 @@ pub data Cost { bytes: Int, steps: Int }
 
 pub const impossible = Cost { bytes: Int.max_value(), steps: Int.max_value() }
 
+// What a call may take beyond `max_bytes`, even if it's refused. A cost covers anything more.
+pub const allowance_per_entry = 100
+pub const fixed_allowance = 64 << 10
+
 fn Cost.is_impossible(self) -> Bool { max(@bytes, @steps) == Int.max_value() }
 
 pub Cost is Shown {

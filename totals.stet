@@ -4,7 +4,7 @@ pub module
 
 import big { Nat }
 import ./budget
-import ./search/bundles { add_up_to, amount, come_from, pack }
+import ./search/bundles { add_up_to, amount, come_from }
 import ./search/halves
 import ./search/overshoot
 import ./search/search { Choice, Search }
@@ -63,10 +63,7 @@ pub fn reachable(pieces: [Piece], up_to: Int, limits: Limits = Limits {}) -> Lis
   proof supply.can_take_any_selection(pieces)
   if up_to < 0 { return [] }
 
-  packed = pack(pieces, up_to)
-  listed = search.every_total(packed, up_to, limits)
-  proof bundles.made_totals_can_be_made(pieces, packed, listed)
-  listed
+  search.every_total(pieces, up_to, limits)
 }
 
 // Returns a selection that makes exactly `target` with the fewest pieces, or none if nothing does.
@@ -94,7 +91,7 @@ pub fn fewest(pieces: [Piece], target: Int, limits: Limits = Limits {}) -> Selec
   if target < 0 { return none }
 
   // The search reaches no further than the target, so that's the only total on this side.
-  built = Search.build(pack(pieces, target), target, selections: 1, limits: limits)
+  built = Search.build(pieces, target, selections: 1, limits: limits)
   unpack(pieces, try built.nearest(target, :above))
 }
 
@@ -175,7 +172,7 @@ pub fn nearest(pieces: [Piece], target: Int, limits: Limits = Limits {}) -> Near
 
   margin = overshoot.worst(pieces, target)
   reach = target.saturating_add(margin else 0)
-  built = Search.build(pack(pieces, reach), reach, selections: 2, limits: limits)
+  built = Search.build(pieces, reach, selections: 2, limits: limits)
   below = unpack(pieces, built.nearest(target, :below) else panic("0 wasn't found"))
   if below.total == target { return Nearest { below, above: below } }
   if margin is none {

@@ -299,6 +299,19 @@ test "both methods agree with trying every selection at the top of Int's range" 
   }
 }
 
+test "a million entries are refused at a limit of 1 MiB, with what they would need" {
+  limits = Limits { max_bytes: 1 << 20 }
+  pieces = coins(1_000_000)
+  expect fewest(pieces, 1_000_000_000_000, limits) fails TooLarge { .. }
+  expect nearest(pieces, 1_000_000_000_000, limits) fails TooLarge { .. }
+  expect reachable(pieces, 1_000_000_000_000, limits) fails TooLarge { .. }
+  expect count_ways(pieces, 1_000_000_000_000, limits) fails TooLarge { .. }
+
+  // The table itself has only 201 cells.
+  small = repeating(1_000_000, 3, Int.max_value())
+  expect estimate(:by_table, no_room => fewest(small, 200, no_room)).bytes > 100_000_000
+}
+
 // With fewer entries, the fixed part of the allowance would hide what each one takes.
 data Crowd { entries: Int, size_bits: Int, stock_bits: Int, room_bits: Int }
   where 3000 <= entries <= 6000

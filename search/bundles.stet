@@ -12,6 +12,8 @@ import ../supply {
 pub data Bundle { kind: Size, size: Int, count: Int, total: Int }
   where size >= 1 and 1 <= count <= total and total == count * size
 
+pub const bundle_bytes = 32
+
 // What a search found: a total, and the fewest pieces that make it.
 pub data Best { total: Int, count: Int }
 
@@ -24,14 +26,16 @@ pub fn pack(pieces: [Piece], reach: Int) -> List<Bundle> {
   proved require are_valid(pieces) and reach >= 0
   claim loses_nothing(result, pieces, reach)
   claim come_from(result, pieces)
-  claim result.size <= stock_of(pieces)
-  claim if reach < 1 << 31 { result.size <= 31 * pieces.size }
+  claim result.size == doublings(pieces, reach)
+  claim result.sum(bundle => bundle.total) == usable_total(pieces, reach)
+  claim every bundle in result { is_usable(pieces[bundle.kind], reach) }
 
   var bundles = List<Bundle>()
+  bundles.reserve_exact(bundle_count(pieces, reach))
   for kind, piece in pieces {
     invariant every later in kind..pieces.size { amount(bundles, later) == 0 }
-    invariant bundles.size <= stock_of(pieces[..kind])
-    invariant if reach < 1 << 31 { bundles.size <= 31 * kind }
+    invariant bundles.size == doublings(pieces[..kind], reach)
+    invariant bundles.sum(bundle => bundle.total) == usable_total(pieces[..kind], reach)
 
     spec earlier = bundles
     stock = piece.usable_stock(reach)
@@ -39,7 +43,9 @@ pub fn pack(pieces: [Piece], reach: Int) -> List<Bundle> {
     while packed < stock {
       // The next bundle is at most one more than all before it, so it leaves no gap in the amounts.
       invariant offers(bundles, earlier, piece.size, packed)
-      invariant earlier.size <= bundles.size <= earlier.size + packed
+      invariant 0 <= packed <= stock and bundles.size == earlier.size + packed.bit_width()
+      invariant bundles.sum(each => each.total)
+        == usable_total(pieces[..kind], reach) + packed * piece.size
       invariant packed == stock or packed == (1 << (bundles.size - earlier.size)) - 1
       invariant every other in 0..pieces.size {
         amount(bundles, other) == if other == kind { packed } else { amount(earlier, other) }
@@ -54,6 +60,25 @@ pub fn pack(pieces: [Piece], reach: Int) -> List<Bundle> {
   }
 
   bundles
+}
+
+// How many bundles `pack` would make.
+pub fn bundle_count(pieces: [Piece], reach: Int) -> Int {
+  proved require are_valid(pieces) and reach >= 0
+  claim result == doublings(pieces, reach)
+  claim 0 <= result <= min(stock_of(pieces), 63 * pieces.size)
+  claim if reach < 1 << 31 { result <= 31 * pieces.size }
+
+  var count = 0
+  for at, piece in pieces {
+    invariant count == doublings(pieces[..at], reach)
+    invariant 0 <= count <= min(stock_of(pieces[..at]), 63 * at)
+    invariant if reach < 1 << 31 { count <= 31 * at }
+
+    count += piece.usable_stock(reach).bit_width()
+  }
+
+  count
 }
 
 // The largest number that divides the size of every piece in the bundles, or 1 if there are no
@@ -86,6 +111,25 @@ pub fn highest_total(bundles: [Bundle], reach: Int) -> Int {
   var highest = 0
   for bundle in bundles { highest += min(bundle.total, reach - highest) }
   highest
+}
+
+pub spec fn is_usable(piece: Piece, reach: Int) -> Bool { piece.stock > 0 and piece.size <= reach }
+
+// What all the stock that's within reach adds up to.
+pub spec fn usable_total(pieces: [Piece], reach: Int) -> Int {
+  require are_valid(pieces), reach >= 0
+  claim result >= 0
+
+  last = pieces.last() else return 0
+  usable_total(pieces[..pieces.size - 1], reach) + min(last.stock, reach / last.size) * last.size
+}
+
+// A usable stock of 1 is one doubling, 2 or 3 is two, and so on.
+pub spec fn doublings(pieces: [Piece], reach: Int) -> Int {
+  require are_valid(pieces), reach >= 0
+
+  last = pieces.last() else return 0
+  doublings(pieces[..pieces.size - 1], reach) + min(last.stock, reach / last.size).bit_width()
 }
 
 // Whether some of the bundles add up to this total, with this many pieces.

@@ -5,9 +5,10 @@
 part lemmas/halves
 
 import ../budget { Cost, Limits }
+import ../supply { Piece, are_valid, stock_of }
 import ./bundles {
-  Best, Bundle, Side, add_up_to, are_among, has_every_total, is_nearest, makes, makes_each,
-  splits_at_cut,
+  Best, Bundle, Side, add_up_to, are_among, bundle_count, doublings, has_every_total, is_nearest,
+  makes, makes_each, pack, splits_at_cut,
 }
 
 // An entry has one bit for each bundle in its half.
@@ -27,12 +28,14 @@ pub type Halves { reach: Int, cut: Size, left: List<Entry>, right: List<Entry> }
 pub type Pair { pub best: Best, left_taken: u64, right_taken: u64 }
 
 // What it costs to build the halves and to match them.
-pub fn cost(bundles: [Bundle]) -> Cost {
-  claim result == budget.impossible or bundles.size <= 2 * max_bundles
-  claim if bundles.size <= 46 { (Limits {}).covers(:by_halves, result) }
+pub fn cost(pieces: [Piece], reach: Int) -> Cost {
+  proved require are_valid(pieces) and reach >= 0
+  claim result == budget.impossible or doublings(pieces, reach) <= 2 * max_bundles
+  claim if stock_of(pieces) <= 46 { (Limits {}).covers(:by_halves, result) }
 
-  if bundles.size > 2 * max_bundles { return budget.impossible }
-  cut = best_cut(bundles)
+  // So few bundles are within the fixed allowance, and can be packed before the limits are checked.
+  if bundle_count(pieces, reach) > 2 * max_bundles { return budget.impossible }
+  cut = best_cut(pack(pieces, reach))
 
   // A list that's being built is held twice, before and after its next bundle.
   entries = cut.left.saturating_add(cut.right)
@@ -97,11 +100,13 @@ fn most_totals(bundles: [Bundle]) -> List<Int> {
 }
 
 // What `totals` costs.
-pub fn totals_cost(bundles: [Bundle]) -> Cost {
-  claim result == budget.impossible or bundles.size <= max_bundles
-  claim if bundles.size <= 24 { (Limits {}).covers(:by_halves, result) }
+pub fn totals_cost(pieces: [Piece], reach: Int) -> Cost {
+  proved require are_valid(pieces) and reach >= 0
+  claim result == budget.impossible or doublings(pieces, reach) <= max_bundles
+  claim if stock_of(pieces) <= 24 { (Limits {}).covers(:by_halves, result) }
 
-  if bundles.size > max_bundles { return budget.impossible }
+  if bundle_count(pieces, reach) > max_bundles { return budget.impossible }
+  bundles = pack(pieces, reach)
   entries = most_totals(bundles)[bundles.size]
   Cost {
     bytes: entries.saturating_mul(2 * entry_bytes),

@@ -1,8 +1,10 @@
 // Picks the cheaper method, and gives the two one interface.
 
 import ../budget { Limits }
+import ../supply { Piece, are_valid, can_make, can_take, rises_within }
 import ./bundles {
-  Best, Bundle, Side, add_up_to, are_among, has_every_total, is_nearest, makes, makes_each,
+  Best, Bundle, Side, add_up_to, are_among, come_from, has_every_total, is_nearest, loses_nothing,
+  made_totals_can_be_made, makes, makes_each, pack,
 }
 import ./halves { Halves }
 import ./totals_table { Table }
@@ -19,17 +21,19 @@ pub type Search { pub readonly bundles: List<Bundle>, pub readonly reach: Int, b
   }
 
 // Does the work, unless it's refused. `selections` is how many choices the caller will ask for.
-pub fn Search.build(
-  take bundles: List<Bundle>,
-  reach: Int,
-  selections: Int,
-  limits: Limits,
-) -> Search {
+pub fn Search.build(pieces: [Piece], reach: Int, selections: Int, limits: Limits) -> Search {
   require reach >= 0, 1 <= selections <= 2
-  claim if succeeds { result.bundles == old bundles and result.reach == reach }
+  proved require are_valid(pieces)
+  claim if succeeds {
+    result.reach == reach
+      and loses_nothing(result.bundles, pieces, reach)
+      and come_from(result.bundles, pieces)
+  }
+
   claim if fails { Table.build never called and Halves.build never called }
 
-  method = limits.cheaper(totals_table.cost(bundles, reach, selections), halves.cost(bundles))
+  method = limits.cheaper(totals_table.cost(pieces, reach, selections), halves.cost(pieces, reach))
+  bundles = pack(pieces, reach)
   built: Built = match method {
     :by_table => :by_table(Table.build(bundles, reach))
     :by_halves => :by_halves(Halves.build(bundles, reach))
@@ -67,18 +71,30 @@ pub fn Search.nearest(self, target: Int, side: Side) -> Choice? {
   }
 }
 
-// Every total from 0 to `reach` that the bundles make, in rising order, unless it's refused.
-pub fn every_total(bundles: [Bundle], reach: Int, limits: Limits) -> List<Int> {
-  require reach >= 0
+// Every total from 0 to `reach` that the pieces make, in rising order, unless it's refused.
+pub fn every_total(pieces: [Piece], reach: Int, limits: Limits) -> List<Int> {
+  proved require are_valid(pieces) and reach >= 0
   claim if succeeds {
-    has_every_total(result, bundles, reach) and makes_each(bundles, result)
+    rises_within(result, reach) and every total in result { can_make(pieces, total) }
+  }
+
+  claim every total in 0..=reach {
+    every count in 0..=total {
+      if succeeds and can_take(pieces, total, count) { result.has(total) }
+    }
   }
 
   claim if fails { Table.build never called and halves.totals never called }
 
-  by_table = totals_table.cost(bundles, reach, selections: 0)
-  match limits.cheaper(by_table, halves.totals_cost(bundles)) {
+  by_table = totals_table.cost(pieces, reach, selections: 0)
+  method = limits.cheaper(by_table, halves.totals_cost(pieces, reach))
+  bundles = pack(pieces, reach)
+  listed = match method {
     :by_table => Table.build(bundles, reach).totals()
     :by_halves => halves.totals(bundles, reach)
   }
+
+  prove has_every_total(listed, bundles, reach) and makes_each(bundles, listed)
+  proof made_totals_can_be_made(pieces, bundles, listed)
+  listed
 }

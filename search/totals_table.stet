@@ -4,37 +4,75 @@
 part lemmas/totals_table
 
 import ../budget { Cost, Limits }
-import ../supply { rises_within }
+import ../supply { Piece, are_valid, rises_within }
 import ./bundles {
-  Best, Bundle, Side, add_up_to, are_among, common_unit, divides_all, highest_total, makes,
-  splits_at_cut,
+  Best, Bundle, Side, add_up_to, amount, are_among, bundle_bytes, bundle_count, common_unit,
+  divides_all, highest_total, is_usable, makes, splits_at_cut, usable_total,
 }
 
 // Marks a total that can't be made. A count is at most its cell's position, so in a table of at
 // most this many cells every count is smaller, and adding one to this mark still fits a u32.
 const unreachable: u32 = 1 << 31
 
+// What a selection holds for each entry.
+const count_bytes = 8
+
 // `cells[i]` is for the total `i * unit`. The totals in between can't be made.
 pub type Table { unit: Int, cells: List<u32> } where unit >= 1
   claim @cells.size >= 1 and (@cells.size - 1) * @unit <= Int.max_value()
 
-// What it costs to build a table, and then to `choose` that many selections.
-pub fn cost(bundles: [Bundle], reach: Int, selections: Int) -> Cost {
+// What it costs to build a table, and then to `choose` that many selections. It goes by the pieces,
+// since their bundles may be more than the limits allow.
+pub fn cost(pieces: [Piece], reach: Int, selections: Int) -> Cost {
   require reach >= 0, 0 <= selections <= 2
-  claim result == budget.impossible or fits(bundles, reach)
-  claim if reach < 2_000_000 and bundles.size <= 990 { (Limits {}).covers(:by_table, result) }
+  proved require are_valid(pieces)
+  claim never allocates
+  claim result == budget.impossible or pieces_fit(pieces, reach)
+  claim if reach < 2_000_000 and pieces.size <= 31 { (Limits {}).covers(:by_table, result) }
 
-  unit = common_unit(bundles)
-  last = highest_total(bundles, reach) / unit
+  last = last_cell(pieces, reach)
   if last >= unreachable { return budget.impossible }
-  proof fits_in_unit(bundles, reach, unit)
 
   // There's a pass for each bundle, and a few more to fill the rows and to read them.
-  passes = (bundles.size + 8) * (1 + 2 * selections)
+  packed = bundle_count(pieces, reach)
+  passes = (packed + 8) * (1 + 2 * selections)
 
   // `choose` holds three rows beside the table's own. A list of `totals` takes as much as two.
   rows = if selections > 0 { 4 } else { 3 }
-  Cost { bytes: (last + 1) * rows * 4, steps: (last + 1).saturating_mul(passes) }
+
+  // Each bundle that's chosen is worth at least a cell.
+  chosen = if selections > 0 { min(packed, last) } else { 0 }
+  bookkeeping = (packed + chosen) * bundle_bytes + selections * pieces.size * count_bytes
+
+  // The other half of the fixed allowance is left for the small things that aren't counted here.
+  allowance = pieces.size * budget.allowance_per_entry + budget.fixed_allowance / 2
+  Cost {
+    bytes: (last + 1) * rows * 4 + max(bookkeeping - allowance, 0),
+    steps: (last + 1).saturating_mul(passes),
+  }
+}
+
+// The position of the last cell in the table that these pieces' bundles would have.
+fn last_cell(pieces: [Piece], reach: Int) -> Int {
+  proved require are_valid(pieces) and reach >= 0
+  claim 0 <= result <= reach
+  claim if result < unreachable { pieces_fit(pieces, reach) }
+
+  var unit = 0, highest = 0
+  for at, piece in pieces {
+    invariant unit >= 0 and highest == min(usable_total(pieces[..at], reach), reach)
+    invariant every earlier in pieces[..at] {
+      if is_usable(earlier, reach) { unit >= 1 and earlier.size % unit == 0 }
+    }
+
+    stock = piece.usable_stock(reach)
+    if stock == 0 { continue }
+    unit = unit.gcd(piece.size)
+    highest += min(stock * piece.size, reach - highest)
+  }
+
+  proof fits_in_unit(pieces, reach, max(unit, 1))
+  highest / max(unit, 1)
 }
 
 // Covers the totals from 0 to `reach`.
@@ -134,23 +172,42 @@ pub fn Table.nearest(self, target: Int, side: Side) -> Best? {
 }
 
 // Returns the bundles that make what a table found.
-//
-// To trace an answer back through one table would take a row for each bundle. This finds how much
-// of the total each half of the bundles makes, and then looks into each half. That's twice the
-// work of one table, in the memory of three rows.
 pub fn choose(bundles: [Bundle], best: Best) -> List<Bundle> {
   proved require makes(bundles, best.total, best.count) and fits(bundles, best.total)
-  decreases bundles.size
   claim are_among(result, bundles)
   claim add_up_to(result, best)
 
-  if best.total == 0 { return [] }
-  if bundles.size <= 1 { return copy bundles }
+  var chosen = List<Bundle>()
+  chosen.reserve_exact(min(bundles.size, best.count))
+  add_choice(bundles, best, edit chosen)
+  chosen
+}
+
+// To trace an answer back through one table would take a row for each bundle. This finds how much
+// of the total each half of the bundles makes, and then looks into each half. That's twice the
+// work of one table, in the memory of three rows.
+fn add_choice(bundles: [Bundle], best: Best, edit chosen: List<Bundle>) {
+  proved require makes(bundles, best.total, best.count) and fits(bundles, best.total)
+  decreases bundles.size
+  claim every bundle in chosen { (old chosen).has(bundle) or bundles.has(bundle) }
+  claim every kind: Size {
+    amount(chosen, kind) <= amount(old chosen, kind) + amount(bundles, kind)
+  }
+
+  claim chosen.sum(each => each.total) == (old chosen).sum(each => each.total) + best.total
+  claim chosen.sum(each => each.count) <= (old chosen).sum(each => each.count) + best.count
+
+  if best.total == 0 { return }
+  if bundles.size <= 1 {
+    chosen.extend(bundles)
+    return
+  }
 
   middle = bundles.size / 2
   proof parts_fit(bundles, middle, best.total)
   shares = best_shares(bundles, middle, best)
-  choose(bundles[..middle], shares.left) + choose(bundles[middle..], shares.right)
+  add_choice(bundles[..middle], shares.left, edit chosen)
+  add_choice(bundles[middle..], shares.right, edit chosen)
 }
 
 // What the bundles on each side of a cut make.
@@ -218,6 +275,20 @@ pub spec fn fits(bundles: [Bundle], reach: Int) -> Bool {
     divides_all(unit, bundles)
       and min(bundles.sum(bundle => bundle.total), reach) < unit * unreachable
   }
+}
+
+// The same, before the pieces are packed.
+pub spec fn pieces_fit(pieces: [Piece], reach: Int) -> Bool {
+  require are_valid(pieces), reach >= 0
+
+  any unit: Int {
+    divides_usable(unit, pieces, reach)
+      and min(usable_total(pieces, reach), reach) < unit * unreachable
+  }
+}
+
+spec fn divides_usable(unit: Int, pieces: [Piece], reach: Int) -> Bool {
+  unit >= 1 and every piece in pieces { not is_usable(piece, reach) or piece.size % unit == 0 }
 }
 
 // No cell is above the count of any way to make its total.

@@ -19,7 +19,7 @@ pub fn count(pieces: [Piece], target: Int, limits: Limits) -> Nat {
 
   usable = pieces
     .map(piece => Piece { ..piece, stock: piece.usable_stock(target) })
-    .filter(piece => piece.stock > 0)
+    .into_filtered(piece => piece.stock > 0)
   proof unusable_stock_is_ignored(pieces, target, target)
   prove usable == usable_part(pieces, target)
   if usable.is_empty() {

@@ -34,6 +34,11 @@ pub fn Plan.new(pieces: [Piece], target: Int) -> Plan {
   Piece { size, stock } = pieces[shared_at]
 
   var left = List<Piece>(), right = List<Piece>(), left_count = 1, right_count = 1
+
+  // A plan is made before the limits are checked, so its lists have to be within the allowance for
+  // each entry. They wouldn't be if they grew by doubling.
+  left.reserve_exact(pieces.size)
+  right.reserve_exact(pieces.size)
   for at, piece in pieces {
     invariant stock_of(left) + stock_of(right) + (if shared_at < at { stock } else { 0 })
       == stock_of(pieces[..at])
@@ -57,8 +62,8 @@ pub fn Plan.new(pieces: [Piece], target: Int) -> Plan {
   block = (F64(stock) * F64(right_count) / F64(left_count)).sqrt().round().to_int_clamped(1, stock)
   blocks = stock / block
   short_of_every_block = Match {
-    left: left + [Piece { size, stock: block - 1 }],
-    right: right + [Piece { size: size * block, stock: blocks - 1 }],
+    left: with_piece(left, Piece { size, stock: block - 1 }),
+    right: with_piece(right, Piece { size: size * block, stock: blocks - 1 }),
     target,
   }
 
@@ -77,6 +82,17 @@ pub fn Plan.new(pieces: [Piece], target: Int) -> Plan {
     with_every_block,
   )
   Plan { matches: [short_of_every_block, with_every_block] }
+}
+
+// Unlike `+`, this leaves no spare room in the copy.
+fn with_piece(pieces: [Piece], last: Piece) -> List<Piece> {
+  claim result == pieces + [last]
+
+  var joined = List<Piece>()
+  joined.reserve_exact(pieces.size + 1)
+  joined.extend(pieces)
+  joined.push(last)
+  joined
 }
 
 pub fn Plan.cost(self) -> Cost {
