@@ -37,6 +37,11 @@ entry in `pieces`. For a piece that never runs out, give a stock of `Int.max_val
 A call fails with `BadPiece` if a size is below 1 or a stock is negative, and with `TooLarge` if it's
 refused. `nearest` fails with `TotalOverflow` if the total above is more than an Int holds.
 
+## What's always answered
+**The whole stock, or more,** whatever the limits. If the target is the whole stock's total, `fewest`
+and both sides of `nearest` take everything, and `count_ways` is 1. If it's above that, `fewest` is
+none, `count_ways` is 0, and `nearest` has everything below and none above.
+
 ## How large a problem can be
 Each call first works out what two methods would cost, and uses the quicker one that's within the limits.
 - **A table** has a cell for each total up to the target, after the sizes' common factor is divided

@@ -47,6 +47,13 @@ pub spec fn stock_of(pieces: [Piece]) -> Int {
   pieces.sum(piece => piece.stock)
 }
 
+// What all the pieces add up to, which may be more than an Int holds.
+pub spec fn whole_total(pieces: [Piece]) -> Int {
+  claim if are_valid(pieces) { result >= 0 }
+
+  pieces.sum(piece => piece.size * piece.stock)
+}
+
 pub spec fn total_of(pieces: [Piece], counts: [Int]) -> Int {
   if pieces.size == 0 or counts.size == 0 { return 0 }
   total_of(pieces[..pieces.size - 1], counts[..counts.size - 1])

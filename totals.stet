@@ -9,11 +9,14 @@ import ./search/halves
 import ./search/overshoot
 import ./search/search { Choice, Search }
 import ./search/totals_table { Table }
-import ./supply { are_valid, can_make, can_make_between, is_in_stock, total_of, ways_to }
+import ./supply {
+  are_valid, can_make, can_make_between, is_in_stock, total_of, ways_to, whole_total,
+}
 import ./ways/lemmas/ways_to as facts
 import ./ways/ways
 import ./ways/ways_halves
 import ./ways/ways_table
+import ./whole_stock
 
 pub type Piece = supply.Piece
 pub type Selection = supply.Selection
@@ -71,6 +74,7 @@ pub fn fewest(pieces: [Piece], target: Int, limits: Limits = Limits {}) -> Selec
     fails BadPiece | TooLarge {
   claim (fails BadPiece) == not are_valid(pieces)
   claim if fails TooLarge(refusal) { refusal.is_owed(limits) and not has_started_work() }
+  claim if target >= whole_total(pieces) { never fails TooLarge(_) }
   claim if limits == (Limits {}) and (has_few(pieces, 46) or is_small(pieces, target)) {
     never fails TooLarge(_)
   }
@@ -89,6 +93,9 @@ pub fn fewest(pieces: [Piece], target: Int, limits: Limits = Limits {}) -> Selec
   supply.validate(pieces)
   proof supply.can_take_any_selection(pieces)
   if target < 0 { return none }
+  if whole_stock.selection_within(pieces, target) is some(everything) {
+    return if everything.total == target { everything } else { none }
+  }
 
   // The search reaches no further than the target, so that's the only total on this side.
   built = Search.build(pieces, target, selections: 1, limits: limits)
@@ -105,6 +112,7 @@ pub fn count_ways(pieces: [Piece], target: Int, limits: Limits = Limits {}) -> N
   claim before ways_halves.list_totals(_, _) { is_allowed(limits, :by_halves) }
   claim never panics except [ways_table.bound_was_wrong]
   claim terminates
+  claim if target >= whole_total(pieces) { never fails TooLarge(_) }
   claim if limits == (Limits {}) and has_few(pieces, 24) { never fails TooLarge(_) }
   claim if succeeds { result.value() == ways_to(pieces, target) }
 
@@ -114,6 +122,10 @@ pub fn count_ways(pieces: [Piece], target: Int, limits: Limits = Limits {}) -> N
   supply.validate(pieces)
   proof facts.has_a_way_if_it_can_be_made(pieces, target)
   if target < 0 { return Nat.zero() }
+  if whole_stock.total_within(pieces, target) is some(total) {
+    proof whole_stock.has_one_way(pieces, target)
+    return Nat.from_u64(if total == target { 1 } else { 0 })
+  }
 
   ways.count(pieces, target, limits)
 }
@@ -124,6 +136,7 @@ pub fn nearest(pieces: [Piece], target: Int, limits: Limits = Limits {}) -> Near
     fails BadPiece | TooLarge | TotalOverflow {
   claim (fails BadPiece) == not are_valid(pieces)
   claim if fails TooLarge(refusal) { refusal.is_owed(limits) and not has_started_work() }
+  claim if target >= whole_total(pieces) { never fails TooLarge(_) }
   claim if limits == (Limits {}) and (has_few(pieces, 46) or is_small(pieces, target)) {
     never fails TooLarge(_)
   }
@@ -168,6 +181,13 @@ pub fn nearest(pieces: [Piece], target: Int, limits: Limits = Limits {}) -> Near
   if target <= 0 {
     nothing = Selection { total: 0, piece_count: 0, counts: List.filled(pieces.size, 0) }
     return Nearest { below: if target == 0 { nothing } else { none }, above: nothing }
+  }
+
+  if whole_stock.selection_within(pieces, target) is some(everything) {
+    return Nearest {
+      below: everything,
+      above: if everything.total == target { everything } else { none },
+    }
   }
 
   margin = overshoot.worst(pieces, target)

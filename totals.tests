@@ -299,6 +299,50 @@ test "both methods agree with trying every selection at the top of Int's range" 
   }
 }
 
+fn sixty_invoices() -> List<Piece> {
+  List.filled_by(60, at => Piece { size: 1_000_000_000_000 + (at + 1) * (at + 1), stock: 1 })
+}
+
+const no_room = Limits { max_bytes: 0, max_steps: 0 }
+
+fn expect_everything(pieces: [Piece], total: Int, target: Int, limits: Limits) {
+  counts = pieces.map(piece => piece.stock)
+  everything = Selection { total, piece_count: counts.sum(), counts }
+  exact = if target == total { everything } else { none }
+  expect fewest(pieces, target, limits) == exact
+  expect nearest(pieces, target, limits) == Nearest { below: everything, above: exact }
+  expect ways_text(pieces, target, limits) == if target == total { "1" } else { "0" }
+}
+
+test "a payment that covers sixty huge invoices, or more, is answered whatever the limits" {
+  target = each(60_000_000_073_810, 60_000_000_073_811, Int.max_value())
+  expect_everything(sixty_invoices(), 60_000_000_073_810, target, each(Limits {}, no_room))
+}
+
+test "any whole stock is answered with no room at all" (small: SmallSupply, extra: u8) {
+  pieces = scaled(small, each(1, 1 << 50))
+  total = pieces.sum(piece => piece.size * piece.stock)
+  limits = Limits { ..no_room, only: each(Method.all) }
+  expect_everything(pieces, total, total, limits)
+  expect_everything(pieces, total, total + extra, limits)
+}
+
+test "a whole stock may be as much as an Int holds, and no target reaches one that's more" {
+  most = Int.max_value()
+  expect_everything(pieces_of([(1, most - 6), (most, 0), (3, 2)]), most, most, no_room)
+
+  more = pieces_of([(most, 1), (1, 1)])
+  expect fewest(more, most)?.counts == [1, 0]
+  expect ways_text(pieces_of([(most, most), (most, most)]), most) == "2"
+}
+
+test "a bad piece is reported even if the target is above the whole stock" {
+  pieces = pieces_of([(5, 1), (0, 1)])
+  expect fewest(pieces, 100) fails BadPiece.size(1)
+  expect nearest(pieces, 100) fails BadPiece.size(1)
+  expect count_ways(pieces, 100) fails BadPiece.size(1)
+}
+
 test "a million entries are refused at a limit of 1 MiB, with what they would need" {
   limits = Limits { max_bytes: 1 << 20 }
   pieces = coins(1_000_000)
@@ -309,7 +353,7 @@ test "a million entries are refused at a limit of 1 MiB, with what they would ne
 
   // The table itself has only 201 cells.
   small = repeating(1_000_000, 3, Int.max_value())
-  expect estimate(:by_table, no_room => fewest(small, 200, no_room)).bytes > 100_000_000
+  expect estimate(:by_table, lowest => fewest(small, 200, lowest)).bytes > 100_000_000
 }
 
 // With fewer entries, the fixed part of the allowance would hide what each one takes.
@@ -355,6 +399,10 @@ fn singles(kinds: Int) -> List<Piece> {
 fn stocked(stocks: [Int]) -> List<Piece> {
   List.filled_by(stocks.size, at => Piece { size: 1 << (9 * at), stock: stocks[at] })
 }
+
+// Adds a piece that's above the target. A search leaves it out, but it keeps the problem from being
+// an easy one.
+fn with_giant(pieces: [Piece]) -> List<Piece> { pieces + [Piece { size: 1 << 62, stock: 1 }] }
 
 // What a refusal says that the method would cost.
 fn estimate<R>(

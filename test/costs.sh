@@ -46,12 +46,12 @@ check by_table 'count_ways(coins(30), 20_000, limits)'
 
 check by_halves 'fewest(singles(32), 16 << 55, limits)'
 check by_halves 'fewest(singles(33), 33 << 55, limits)'
-check by_halves 'fewest(stocked([1 << 30]), 1 << 60, limits)'
-check by_halves 'nearest(stocked([256, 256, 256, 256]), 1 << 40, limits)'
+check by_halves 'fewest(with_giant(stocked([1 << 30])), 1 << 60, limits)'
+check by_halves 'nearest(with_giant(stocked([256, 256, 256, 256])), 1 << 40, limits)'
 check by_halves 'reachable(singles(16), Int.max_value(), limits)'
 check by_halves 'reachable(stocked([1 << 16]), Int.max_value(), limits)'
 check by_halves 'count_ways(singles(34), 33 << 55, limits)'
 check by_halves 'count_ways(singles(35), 34 << 55, limits)'
-check by_halves 'count_ways(stocked([1 << 34]), 1 << 34, limits)'
+check by_halves 'count_ways(with_giant(stocked([1 << 34])), 1 << 34, limits)'
 
 exit $failed

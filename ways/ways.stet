@@ -5,7 +5,7 @@ part lemmas/ways
 
 import big { Nat }
 import ../budget { Limits }
-import ../supply { Piece, are_valid, stock_of, ways_to, ways_with }
+import ../supply { Piece, are_valid, stock_of, ways_to, ways_with, whole_total }
 import ./ways_halves
 import ./ways_table
 
@@ -30,7 +30,7 @@ pub fn count(pieces: [Piece], target: Int, limits: Limits) -> Nat {
   for at, piece in usable {
     invariant unit >= 0 and (at == 0) == (unit == 0)
     invariant every earlier in usable[..at] { earlier.size % unit == 0 }
-    invariant missing == max(target - whole_stock(usable[..at]), 0)
+    invariant missing == max(target - whole_total(usable[..at]), 0)
 
     unit = unit.gcd(piece.size)
     missing -= min(piece.size * piece.stock, missing)

@@ -42,12 +42,10 @@ proof fn unusable_stock_is_ignored_with(
   unusable_stock_is_ignored(others, reach, total - most * size)
 }
 
-spec fn whole_stock(pieces: [Piece]) -> Int { pieces.sum(piece => piece.size * piece.stock) }
-
 proof fn has_no_ways(pieces: [Piece], unit: Int, total: Int) {
   require are_valid(pieces), unit >= 1, every piece in pieces { piece.size % unit == 0 }
   decreases (pieces.size, 0)
-  claim if total > whole_stock(pieces) or total % unit != 0 { ways_to(pieces, total) == 0 }
+  claim if total > whole_total(pieces) or total % unit != 0 { ways_to(pieces, total) == 0 }
 
   last = pieces.last() else return
   has_no_ways_with(pieces[..pieces.size - 1], unit, last.size, last.stock, total)
@@ -57,7 +55,7 @@ proof fn has_no_ways_with(others: [Piece], unit: Int, size: Int, most: Int, tota
   require are_valid(others), unit >= 1, every piece in others { piece.size % unit == 0 }
   require size >= 1, size % unit == 0
   decreases (others.size, max(most + 2, 1))
-  claim if total > whole_stock(others) + most * size or total % unit != 0 {
+  claim if total > whole_total(others) + most * size or total % unit != 0 {
     ways_with(others, size, most, total) == 0
   }
 
