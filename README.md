@@ -42,6 +42,15 @@ refused. `nearest` fails with `TotalOverflow` if the total above is more than an
 and both sides of `nearest` take everything, and `count_ways` is 1. If it's above that, `fewest` is
 none, `count_ways` is 0, and `nearest` has everything below and none above.
 
+**A large target from small pieces.** With the default limits, `fewest` and `nearest` never refuse
+these, in any order, whatever the stock of each entry and whatever the target:
+- Up to 20 entries, none larger than 200 once the sizes' common factor is divided out.
+- The fourteen euro sizes in cents, from 1 to 20,000, or any 20 entries whose sizes divide 20,000.
+
+Given at most 64 entries, those two calls first set aside the pieces that a best selection is sure to
+take. What's left of the target is at most the number of entries times the largest least common multiple
+of two sizes. They search for that as below, so your limits and `only` still apply to it.
+
 ## How large a problem can be
 Each call first works out what two methods would cost, and uses the quicker one that's within the limits.
 - **A table** has a cell for each total up to the target, after the sizes' common factor is divided

@@ -35,6 +35,27 @@ pub fn outcomes_of_two_at_most(pieces: [Piece]) -> List<Outcome> {
   outcomes
 }
 
+// The best outcome for each total up to `highest`, from a table that takes one piece at a time.
+// It's for stocks that are too large to try every selection.
+pub fn best_outcomes(pieces: [Piece], highest: Int) -> List<Outcome> {
+  var fewest: List<Int?> = List.filled_by(highest + 1, total => if total == 0 { 0 } else { none })
+  for piece in pieces {
+    for _ in 0..min(piece.stock, highest / piece.size) {
+      for total in reverse piece.size..=highest {
+        before = fewest[total - piece.size] else continue
+        fewest[total] = min(before + 1, fewest[total] else Int.max_value())
+      }
+    }
+  }
+
+  var outcomes = List<Outcome>()
+  for total, count in fewest {
+    if count is some(piece_count) { outcomes.push(Outcome { total, piece_count }) }
+  }
+
+  outcomes
+}
+
 // The outcome with this total that has the fewest pieces.
 pub fn best_at(outcomes: [Outcome], total: i128) -> Outcome? {
   copy try outcomes.filter(outcome => outcome.total == total).min_by(outcome => outcome.piece_count)

@@ -4,6 +4,7 @@ pub module
 
 import big { Nat }
 import ./budget
+import ./bulk
 import ./search/bundles { add_up_to, amount, come_from }
 import ./search/halves
 import ./search/overshoot
@@ -97,9 +98,8 @@ pub fn fewest(pieces: [Piece], target: Int, limits: Limits = Limits {}) -> Selec
     return if everything.total == target { everything } else { none }
   }
 
-  // The search reaches no further than the target, so that's the only total on this side.
-  built = Search.build(pieces, target, selections: 1, limits: limits)
-  unpack(pieces, try built.nearest(target, :above))
+  aside = bulk.set_aside(pieces, target) else return search_fewest(pieces, target, limits)
+  aside.added_to(try search_fewest(aside.rest, target - aside.taken.total, limits))
 }
 
 // Returns how many selections make exactly `target`. Two are different if they take a different
@@ -178,16 +178,38 @@ pub fn nearest(pieces: [Piece], target: Int, limits: Limits = Limits {}) -> Near
 
   supply.validate(pieces)
   proof supply.can_take_any_selection(pieces)
-  if target <= 0 {
-    nothing = Selection { total: 0, piece_count: 0, counts: List.filled(pieces.size, 0) }
-    return Nearest { below: if target == 0 { nothing } else { none }, above: nothing }
-  }
-
+  if target <= 0 { return search_nearest(pieces, target, limits) }
   if whole_stock.selection_within(pieces, target) is some(everything) {
     return Nearest {
       below: everything,
       above: if everything.total == target { everything } else { none },
     }
+  }
+
+  aside = bulk.set_aside(pieces, target) else return search_nearest(pieces, target, limits)
+  rest = search_nearest(aside.rest, target - aside.taken.total, limits)
+  below = aside.added_to(rest.below else panic("0 wasn't found"))
+  above = rest.above else return Nearest { below, above: none }
+  if above.total > Int.max_value() - aside.taken.total { fail TotalOverflow {} }
+  Nearest { below, above: aside.added_to(above) }
+}
+
+// Answers as `fewest` does, by a search alone.
+fn search_fewest(pieces: [Piece], target: Int, limits: Limits) -> Selection? {
+  proved require are_valid(pieces) and target >= 0
+
+  // The search reaches no further than the target, so that's the only total on this side.
+  built = Search.build(pieces, target, selections: 1, limits: limits)
+  unpack(pieces, try built.nearest(target, :above))
+}
+
+// Answers as `nearest` does, by a search alone.
+fn search_nearest(pieces: [Piece], target: Int, limits: Limits) -> Nearest {
+  proved require are_valid(pieces)
+
+  if target <= 0 {
+    nothing = Selection { total: 0, piece_count: 0, counts: List.filled(pieces.size, 0) }
+    return Nearest { below: if target == 0 { nothing } else { none }, above: nothing }
   }
 
   margin = overshoot.worst(pieces, target)

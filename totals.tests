@@ -96,6 +96,7 @@ test "a few huge sizes are matched in halves" {
 test "one huge stock is shared between the halves" {
   pieces = pieces_of([(1_000_003, Int.max_value()), (1, 2)])
   expect fewest(pieces, 1_000_003 * 10_000_000 + 2)?.counts == [10_000_000, 2]
+  expect fewest(with_giant(pieces), 1_000_003 * 10_000_000 + 2)?.counts == [10_000_000, 2, 0]
 }
 
 test "the nearest totals are on either side of a target that can't be made" {
@@ -341,6 +342,57 @@ test "a bad piece is reported even if the target is above the whole stock" {
   expect fewest(pieces, 100) fails BadPiece.size(1)
   expect nearest(pieces, 100) fails BadPiece.size(1)
   expect count_ways(pieces, 100) fails BadPiece.size(1)
+}
+
+fn endless(sizes: [Int]) -> List<Piece> {
+  sizes.map(size => Piece { size, stock: Int.max_value() })
+}
+
+const euros: List<Int> = [1, 2, 5, 10, 20, 50, 100, 200, 500, 1000, 2000, 5000, 10_000, 20_000]
+
+test "250,000.37 euros are 1,254 notes and coins" {
+  counts: List<Int> = [0, 1, 1, 1, 1, 0, 0, 0, 0, 0, 0, 0, 0, 1250]
+  expect fewest(endless(euros), 25_000_037)
+    == Selection { total: 25_000_037, piece_count: 1254, counts }
+}
+
+test "a large target is made from small pieces, also where the largest runs short" {
+  expect fewest(endless([23, 31, 53]), 1_000_000_000)?.counts == [1, 7, 18_867_920]
+  expect fewest(endless([23, 31]) + pieces_of([(53, 1_000_000)]), 1_000_000_000)?.counts
+    == [3, 30_548_390, 999_997]
+}
+
+test "a large target that can't be made has a nearest total on each side" {
+  pieces = endless([6, 10, 14])
+  found = nearest(pieces, 1_000_000_000_001)
+  expect audit(pieces, found.below)
+    == model.Outcome { total: 1_000_000_000_000, piece_count: 71_428_571_430 }
+  expect audit(pieces, found.above)
+    == model.Outcome { total: 1_000_000_000_002, piece_count: 71_428_571_429 }
+}
+
+test "small pieces reach the top of Int's range, and no further" {
+  expect fewest(endless([2]), Int.max_value() - 1)?.piece_count == 4_611_686_018_427_387_903
+  expect nearest(endless([2]), Int.max_value()) fails TotalOverflow {}
+  expect nearest(endless([7]), Int.max_value() - 1).above?.total == Int.max_value()
+}
+
+test "a large target from small pieces still keeps to the limits, and to the one method" {
+  pieces = endless([23, 31, 53])
+  expect_refusal_below_estimate(limits => fewest(pieces, 1_000_000_000, limits))
+  expect_refusal_below_estimate(limits => nearest(pieces, 1_000_000_000, limits))
+  expect fewest(endless(euros), 25_000_037, Limits { only: :by_halves }) fails TooLarge { .. }
+}
+
+test "targets that set pieces aside agree with a plain table" (kinds: [Stocked; 4], skip: u8) {
+  unit = each(1, 2)
+  pieces = kinds.map(piece => Piece { size: piece.size * unit, stock: piece.stock })
+  whole = pieces.sum(piece => piece.size * piece.stock)
+  outcomes = model.best_outcomes(pieces, whole)
+  for target in Int(skip) % 13..=whole by 13 {
+    expect audit(pieces, fewest(pieces, target)) == best_at(outcomes, target)
+    expect_nearest(pieces, outcomes, target, Limits {})
+  }
 }
 
 test "a million entries are refused at a limit of 1 MiB, with what they would need" {

@@ -36,9 +36,11 @@ check() {
       }' || failed=1
 }
 
-check by_table 'fewest(coins(4), 200_000, limits)'
-check by_table 'nearest(coins(4), 200_000, limits)'
+check by_table 'fewest(with_giant(coins(4)), 200_000, limits)'
+check by_table 'nearest(with_giant(coins(4)), 200_000, limits)'
 check by_table 'nearest(coins(4) + [Piece { size: 99_999, stock: 1 }], 100_000, limits)'
+check by_table 'fewest(endless([197, 199, 200]), 1 << 60, limits)'
+check by_table 'nearest(endless([197, 199, 200]), 1 << 60, limits)'
 check by_table 'reachable(coins(1), 300_000, limits)'
 check by_table 'reachable(coins(12), 100_000, limits)'
 check by_table 'count_ways(coins(1), 200_000, limits)'

@@ -56,6 +56,15 @@ fn main() {
   )
   check("ways by halves", () => totals.count_ways(huge_sizes(52), every_other).to_u64() == 1)
 
+  // The largest Int is 7 past a multiple of 200, so it takes one piece more than that multiple.
+  check("the largest target from twenty small sizes", () => {
+    pieces = List.filled_by(20, at => Piece { size: 181 + at, stock: Int.max_value() })
+    found = totals.nearest(pieces, Int.max_value())
+    totals.fewest(pieces, Int.max_value())?.piece_count == Int.max_value() / 200 + 1
+      and found.below?.total == Int.max_value()
+      and found.above?.piece_count == Int.max_value() / 200 + 1
+  })
+
   check("one more piece is refused", () => {
     _ = totals.fewest(huge_sizes(48), every_other) catch TooLarge(_) { return true }
     false
