@@ -54,6 +54,19 @@ pub spec fn whole_total(pieces: [Piece]) -> Int {
   pieces.sum(piece => piece.size * piece.stock)
 }
 
+pub spec fn divides_sizes(unit: Int, pieces: [Piece]) -> Bool {
+  unit >= 1 and every piece in pieces { piece.size % unit == 0 }
+}
+
+// The total is at most this many units, once a common factor of the sizes is divided out.
+pub spec fn spans_at_most(pieces: [Piece], total: Int, units: Int) -> Bool {
+  claim if total <= units { result }
+
+  prove divides_sizes(1, pieces)
+
+  any unit: Int { divides_sizes(unit, pieces) and total <= units * unit }
+}
+
 pub spec fn total_of(pieces: [Piece], counts: [Int]) -> Int {
   if pieces.size == 0 or counts.size == 0 { return 0 }
   total_of(pieces[..pieces.size - 1], counts[..counts.size - 1])

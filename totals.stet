@@ -4,20 +4,20 @@ pub module
 
 import big { Nat }
 import ./budget
-import ./bulk
-import ./search/bundles { add_up_to, amount, come_from }
+import ./easy/bulk { has_small_sizes }
+import ./easy/whole_stock
+import ./search/bundles { Best, Side, add_up_to, amount, come_from }
 import ./search/halves
 import ./search/overshoot
 import ./search/search { Choice, Search }
 import ./search/totals_table { Table }
 import ./supply {
-  are_valid, can_make, can_make_between, is_in_stock, total_of, ways_to, whole_total,
+  are_valid, can_make, can_make_between, is_in_stock, spans_at_most, total_of, ways_to, whole_total,
 }
 import ./ways/lemmas/ways_to as facts
 import ./ways/ways
 import ./ways/ways_halves
 import ./ways/ways_table
-import ./whole_stock
 
 pub type Piece = supply.Piece
 pub type Selection = supply.Selection
@@ -76,6 +76,7 @@ pub fn fewest(pieces: [Piece], target: Int, limits: Limits = Limits {}) -> Selec
   claim (fails BadPiece) == not are_valid(pieces)
   claim if fails TooLarge(refusal) { refusal.is_owed(limits) and not has_started_work() }
   claim if target >= whole_total(pieces) { never fails TooLarge(_) }
+  claim if limits == (Limits {}) and has_small_sizes(pieces) { never fails TooLarge(_) }
   claim if limits == (Limits {}) and (has_few(pieces, 46) or is_small(pieces, target)) {
     never fails TooLarge(_)
   }
@@ -92,14 +93,13 @@ pub fn fewest(pieces: [Piece], target: Int, limits: Limits = Limits {}) -> Selec
   }
 
   supply.validate(pieces)
-  proof supply.can_take_any_selection(pieces)
   if target < 0 { return none }
   if whole_stock.selection_within(pieces, target) is some(everything) {
     return if everything.total == target { everything } else { none }
   }
 
   aside = bulk.set_aside(pieces, target) else return search_fewest(pieces, target, limits)
-  aside.added_to(try search_fewest(aside.rest, target - aside.taken.total, limits))
+  aside.added_to(try search_fewest(aside.rest, target - aside.taken.total, limits), pieces)
 }
 
 // Returns how many selections make exactly `target`. Two are different if they take a different
@@ -137,6 +137,7 @@ pub fn nearest(pieces: [Piece], target: Int, limits: Limits = Limits {}) -> Near
   claim (fails BadPiece) == not are_valid(pieces)
   claim if fails TooLarge(refusal) { refusal.is_owed(limits) and not has_started_work() }
   claim if target >= whole_total(pieces) { never fails TooLarge(_) }
+  claim if limits == (Limits {}) and has_small_sizes(pieces) { never fails TooLarge(_) }
   claim if limits == (Limits {}) and (has_few(pieces, 46) or is_small(pieces, target)) {
     never fails TooLarge(_)
   }
@@ -177,7 +178,6 @@ pub fn nearest(pieces: [Piece], target: Int, limits: Limits = Limits {}) -> Near
   }
 
   supply.validate(pieces)
-  proof supply.can_take_any_selection(pieces)
   if target <= 0 { return search_nearest(pieces, target, limits) }
   if whole_stock.selection_within(pieces, target) is some(everything) {
     return Nearest {
@@ -187,16 +187,27 @@ pub fn nearest(pieces: [Piece], target: Int, limits: Limits = Limits {}) -> Near
   }
 
   aside = bulk.set_aside(pieces, target) else return search_nearest(pieces, target, limits)
+  proof overshoot.some_total_is_above(pieces, target)
   rest = search_nearest(aside.rest, target - aside.taken.total, limits)
-  below = aside.added_to(rest.below else panic("0 wasn't found"))
+  below = aside.added_to(rest.below else panic("0 wasn't found"), pieces)
   above = rest.above else return Nearest { below, above: none }
   if above.total > Int.max_value() - aside.taken.total { fail TotalOverflow {} }
-  Nearest { below, above: aside.added_to(above) }
+  Nearest { below, above: aside.added_to(above, pieces) }
 }
 
 // Answers as `fewest` does, by a search alone.
 fn search_fewest(pieces: [Piece], target: Int, limits: Limits) -> Selection? {
   proved require are_valid(pieces) and target >= 0
+  claim if fails TooLarge(refusal) { refusal.is_owed(limits) and not has_started_work() }
+  claim if limits == (Limits {}) and is_quick_to_search(pieces, target) { never fails TooLarge(_) }
+  claim if succeeds and result is some(found) { found.is_honest(pieces) and found.total == target }
+  claim every counts: List<Int> {
+    if succeeds and is_in_stock(pieces, counts) and total_of(pieces, counts) == target {
+      result is some(found) and found.piece_count <= counts.sum()
+    }
+  }
+
+  proof supply.can_take_any_selection(pieces)
 
   // The search reaches no further than the target, so that's the only total on this side.
   built = Search.build(pieces, target, selections: 1, limits: limits)
@@ -206,7 +217,17 @@ fn search_fewest(pieces: [Piece], target: Int, limits: Limits) -> Selection? {
 // Answers as `nearest` does, by a search alone.
 fn search_nearest(pieces: [Piece], target: Int, limits: Limits) -> Nearest {
   proved require are_valid(pieces)
+  claim if fails TooLarge(refusal) { refusal.is_owed(limits) and not has_started_work() }
+  claim if limits == (Limits {}) and is_quick_to_search(pieces, target) { never fails TooLarge(_) }
+  claim if succeeds { is_nearest(result.below, pieces, target, :below) }
+  claim if succeeds { is_nearest(result.above, pieces, target, :above) }
+  claim if succeeds and target >= 0 { result.below is not none }
+  claim if fails TotalOverflow(_) {
+    can_make_between(pieces, target, 2 * target)
+      and not can_make_between(pieces, target, Int.max_value())
+  }
 
+  proof supply.can_take_any_selection(pieces)
   if target <= 0 {
     nothing = Selection { total: 0, piece_count: 0, counts: List.filled(pieces.size, 0) }
     return Nearest { below: if target == 0 { nothing } else { none }, above: nothing }
@@ -258,6 +279,23 @@ spec fn has_few(pieces: [Piece], most: Int) -> Bool { supply.stock_of(pieces) <=
 
 // They also allow this, whatever the stock.
 spec fn is_small(pieces: [Piece], target: Int) -> Bool { pieces.size <= 30 and target <= 1_000_000 }
+
+// A search alone is within the default limits.
+spec fn is_quick_to_search(pieces: [Piece], target: Int) -> Bool {
+  has_few(pieces, 46) or (pieces.size <= 30 and spans_at_most(pieces, target, 1_000_000))
+}
+
+// No selection on that side of the target is nearer than `found`, or as near with fewer pieces.
+spec fn is_nearest(found: Selection?, pieces: [Piece], target: Int, side: Side) -> Bool {
+  (if found is some(best) { best.is_honest(pieces) and side.has(best.total, target) })
+    and every counts: List<Int> {
+      total = total_of(pieces, counts)
+      if is_in_stock(pieces, counts) and side.has(total, target) {
+        found is some(best)
+          and (Best { total: best.total, count: best.piece_count }).beats(total, counts.sum(), side)
+      }
+    }
+}
 
 // The work is filling a table or listing totals, and only these four functions do either.
 spec fn has_started_work() -> Bool {

@@ -33,6 +33,11 @@ pub fn pack(pieces: [Piece], reach: Int) -> List<Bundle> {
   var bundles = List<Bundle>()
   bundles.reserve_exact(bundle_count(pieces, reach))
   for kind, piece in pieces {
+    invariant loses_nothing(bundles, pieces[..kind], reach)
+    invariant every bundle in bundles {
+      bundle.is_of(pieces) and is_usable(pieces[bundle.kind], reach)
+    }
+
     invariant every later in kind..pieces.size { amount(bundles, later) == 0 }
     invariant bundles.size == doublings(pieces[..kind], reach)
     invariant bundles.sum(bundle => bundle.total) == usable_total(pieces[..kind], reach)
@@ -43,6 +48,7 @@ pub fn pack(pieces: [Piece], reach: Int) -> List<Bundle> {
     while packed < stock {
       // The next bundle is at most one more than all before it, so it leaves no gap in the amounts.
       invariant offers(bundles, earlier, piece.size, packed)
+      invariant every each in bundles { each.is_of(pieces) and is_usable(pieces[each.kind], reach) }
       invariant 0 <= packed <= stock and bundles.size == earlier.size + packed.bit_width()
       invariant bundles.sum(each => each.total)
         == usable_total(pieces[..kind], reach) + packed * piece.size
@@ -57,6 +63,8 @@ pub fn pack(pieces: [Piece], reach: Int) -> List<Bundle> {
       bundles.push(bundle)
       packed += count
     }
+
+    proof piece_is_not_lost(bundles, earlier, pieces[..kind + 1], reach)
   }
 
   bundles
@@ -67,13 +75,13 @@ pub fn bundle_count(pieces: [Piece], reach: Int) -> Int {
   proved require are_valid(pieces) and reach >= 0
   claim result == doublings(pieces, reach)
   claim 0 <= result <= min(stock_of(pieces), 63 * pieces.size)
-  claim if reach < 1 << 31 { result <= 31 * pieces.size }
+  claim if every piece in pieces { reach / piece.size < 1 << 31 } { result <= 31 * pieces.size }
 
   var count = 0
   for at, piece in pieces {
     invariant count == doublings(pieces[..at], reach)
     invariant 0 <= count <= min(stock_of(pieces[..at]), 63 * at)
-    invariant if reach < 1 << 31 { count <= 31 * at }
+    invariant if every each in pieces { reach / each.size < 1 << 31 } { count <= 31 * at }
 
     count += piece.usable_stock(reach).bit_width()
   }
@@ -243,4 +251,12 @@ proof fn offers_more(bundles: [Bundle], earlier: [Bundle], size: Int, packed: In
   require offers(bundles, earlier, size, packed)
   require bundle.count <= packed + 1, bundle.total == bundle.count * size
   claim offers(bundles + [bundle], earlier, size, packed + bundle.count)
+}
+
+proof fn piece_is_not_lost(bundles: [Bundle], earlier: [Bundle], pieces: [Piece], reach: Int) {
+  require are_valid(pieces), pieces.size >= 1, reach >= 0
+  require loses_nothing(earlier, pieces[..pieces.size - 1], reach)
+  require pieces.last() is some(last)
+    and offers(bundles, earlier, last.size, min(last.stock, reach / last.size))
+  claim loses_nothing(bundles, pieces, reach)
 }

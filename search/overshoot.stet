@@ -2,7 +2,9 @@
 
 part lemmas/overshoot
 
-import ../supply { Piece, Selection, are_valid, can_make_between, is_in_stock, total_of }
+import ../supply {
+  Piece, Selection, are_valid, can_make_between, is_in_stock, total_of, whole_total,
+}
 
 // Adding the pieces that are smaller than `target`, one at a time, passes it by at most this much.
 // Returns none if all of those together fall short.

@@ -4,7 +4,7 @@
 part lemmas/totals_table
 
 import ../budget { Cost, Limits }
-import ../supply { Piece, are_valid, rises_within }
+import ../supply { Piece, are_valid, divides_sizes, rises_within, spans_at_most }
 import ./bundles {
   Best, Bundle, Side, add_up_to, amount, are_among, bundle_bytes, bundle_count, common_unit,
   divides_all, highest_total, is_usable, makes, splits_at_cut, usable_total,
@@ -28,13 +28,16 @@ pub fn cost(pieces: [Piece], reach: Int, selections: Int) -> Cost {
   proved require are_valid(pieces)
   claim never allocates
   claim result == budget.impossible or pieces_fit(pieces, reach)
-  claim if reach < 2_000_000 and pieces.size <= 31 { (Limits {}).covers(:by_table, result) }
+  claim if spans_at_most(pieces, reach, 2_000_000) and pieces.size <= 31 {
+    (Limits {}).covers(:by_table, result)
+  }
 
   last = last_cell(pieces, reach)
   if last >= unreachable { return budget.impossible }
 
   // There's a pass for each bundle, and a few more to fill the rows and to read them.
   packed = bundle_count(pieces, reach)
+  proof few_of_each_are_usable(pieces, reach)
   passes = (packed + 8) * (1 + 2 * selections)
 
   // `choose` holds three rows beside the table's own. A list of `totals` takes as much as two.
@@ -56,11 +59,17 @@ pub fn cost(pieces: [Piece], reach: Int, selections: Int) -> Cost {
 fn last_cell(pieces: [Piece], reach: Int) -> Int {
   proved require are_valid(pieces) and reach >= 0
   claim 0 <= result <= reach
+  claim if spans_at_most(pieces, reach, 2_000_000) { result <= 2_000_000 }
   claim if result < unreachable { pieces_fit(pieces, reach) }
 
   var unit = 0, highest = 0
   for at, piece in pieces {
     invariant unit >= 0 and highest == min(usable_total(pieces[..at], reach), reach)
+    invariant if unit == 0 { highest == 0 }
+    invariant every other: Int {
+      if divides_sizes(other, pieces) { unit % other == 0 }
+    }
+
     invariant every earlier in pieces[..at] {
       if is_usable(earlier, reach) { unit >= 1 and earlier.size % unit == 0 }
     }
@@ -69,6 +78,10 @@ fn last_cell(pieces: [Piece], reach: Int) -> Int {
     if stock == 0 { continue }
     unit = unit.gcd(piece.size)
     highest += min(stock * piece.size, reach - highest)
+  }
+
+  prove every other: Int {
+    if unit >= 1 and divides_sizes(other, pieces) { other <= unit }
   }
 
   proof fits_in_unit(pieces, reach, max(unit, 1))

@@ -58,3 +58,27 @@ proof fn small_pieces_come_close(pieces: [Piece], target: Int, largest: Int) {
 
   greedy_comes_close(pieces, target, largest)
 }
+
+// Either one piece reaches the target, or the small ones pass it by less than its own size.
+pub proof fn some_total_is_above(pieces: [Piece], target: Int) {
+  require pieces.size <= Size.max_items(), are_valid(pieces), 1 <= target <= whole_total(pieces)
+  claim can_make_between(pieces, target, Int.max_value())
+    or can_make_between(pieces, target, 2 * target)
+
+  kind = pieces.find_where(piece => is_large(piece, target)) else {
+    all_stock_is_small(pieces, target)
+    small_pieces_come_close(pieces, target, target + 1)
+    return
+  }
+
+  counts = pieces.map(_ => 0).with_item_at(kind, 1)
+  supply.total_of_one(pieces, counts, kind)
+  prove is_in_stock(pieces, counts)
+}
+
+proof fn all_stock_is_small(pieces: [Piece], target: Int) {
+  require are_valid(pieces), every piece in pieces { not is_large(piece, target) }
+  claim small_total(pieces, target) == whole_total(pieces)
+
+  if pieces.size > 0 { all_stock_is_small(pieces[..pieces.size - 1], target) }
+}

@@ -1,6 +1,6 @@
 // A target of the whole stock's total, or more, needs no search.
 
-import ./supply {
+import ../supply {
   Piece, Selection, are_valid, is_in_stock, stock_of, total_of, ways_to, ways_with, whole_total,
 }
 
