@@ -97,12 +97,10 @@ fn largest_trade(pieces: [Piece], target: Int) -> Int? {
   var largest = 0
   for at, piece in pieces {
     invariant largest >= 0 and trades_within(pieces[..at], largest)
-    invariant if has_small_sizes(pieces) { spans_at_most(pieces, largest, 40_000) }
 
     for done, other in pieces[..at + 1] {
       invariant largest >= 0 and trades_within(pieces[..at], largest)
       invariant every earlier in 0..done { trade_of(piece, pieces[earlier]) <= largest }
-      invariant if has_small_sizes(pieces) { spans_at_most(pieces, largest, 40_000) }
 
       proof small_sizes_have_small_trades(pieces, piece, other)
       multiple = try (piece.size / piece.size.gcd(other.size)).checked_mul(other.size)

@@ -87,6 +87,5 @@ proof fn has_one_way_with(others: [Piece], size: Int, most: Int, total: Int) {
   claim ways_with(others, size, most, total)
     == if total == whole_total(others) + most * size { 1 } else { 0 }
 
-  has_one_way(others, total - most * size)
   if most > 0 { has_one_way_with(others, size, most - 1, total) }
 }

@@ -34,12 +34,7 @@ pub fn pack(pieces: [Piece], reach: Int) -> List<Bundle> {
   bundles.reserve_exact(bundle_count(pieces, reach))
   for kind, piece in pieces {
     invariant loses_nothing(bundles, pieces[..kind], reach)
-    invariant every bundle in bundles {
-      bundle.is_of(pieces) and is_usable(pieces[bundle.kind], reach)
-    }
-
     invariant every later in kind..pieces.size { amount(bundles, later) == 0 }
-    invariant bundles.size == doublings(pieces[..kind], reach)
     invariant bundles.sum(bundle => bundle.total) == usable_total(pieces[..kind], reach)
 
     spec earlier = bundles
@@ -79,7 +74,6 @@ pub fn bundle_count(pieces: [Piece], reach: Int) -> Int {
 
   var count = 0
   for at, piece in pieces {
-    invariant count == doublings(pieces[..at], reach)
     invariant 0 <= count <= min(stock_of(pieces[..at]), 63 * at)
     invariant if every each in pieces { reach / each.size < 1 << 31 } { count <= 31 * at }
 

@@ -37,7 +37,6 @@ pub fn cost(pieces: [Piece], reach: Int, selections: Int) -> Cost {
 
   // There's a pass for each bundle, and a few more to fill the rows and to read them.
   packed = bundle_count(pieces, reach)
-  proof few_of_each_are_usable(pieces, reach)
   passes = (packed + 8) * (1 + 2 * selections)
 
   // `choose` holds three rows beside the table's own. A list of `totals` takes as much as two.
@@ -65,7 +64,6 @@ fn last_cell(pieces: [Piece], reach: Int) -> Int {
   var unit = 0, highest = 0
   for at, piece in pieces {
     invariant unit >= 0 and highest == min(usable_total(pieces[..at], reach), reach)
-    invariant if unit == 0 { highest == 0 }
     invariant every other: Int {
       if divides_sizes(other, pieces) { unit % other == 0 }
     }
@@ -78,10 +76,6 @@ fn last_cell(pieces: [Piece], reach: Int) -> Int {
     if stock == 0 { continue }
     unit = unit.gcd(piece.size)
     highest += min(stock * piece.size, reach - highest)
-  }
-
-  prove every other: Int {
-    if unit >= 1 and divides_sizes(other, pieces) { other <= unit }
   }
 
   proof fits_in_unit(pieces, reach, max(unit, 1))

@@ -65,12 +65,6 @@ proof fn others_give_no_more(pieces: [Piece], counts: [Int], piece: Piece, kind:
 
   if pieces.size == 0 { return }
   last = pieces.size - 1
-  prove not is_overused(pieces, counts, last, piece, kind, trade)
-  prove counts[last] * pieces[last].size <= pieces[last].stock * pieces[last].size
-  prove every at in 0..last {
-    is_overused(pieces[..last], counts[..last], at, piece, kind, trade)
-      == is_overused(pieces, counts, at, piece, kind, trade)
-  }
 
   others_give_no_more(pieces[..last], counts[..last], piece, kind, trade)
 }
@@ -103,11 +97,6 @@ proof fn trade_is_even(a: Piece, b: Piece) {
   claim trade_count(a, b) * a.size == trade_of(a, b)
     and trade_count(b, a) * b.size == trade_of(a, b)
   claim trade_of(b, a) == trade_of(a, b)
-
-  unit = a.size.gcd(b.size)
-  prove unit % b.size.gcd(a.size) == 0 and b.size.gcd(a.size) % unit == 0
-  prove b.size.gcd(a.size) == unit
-  prove a.size == a.size / unit * unit and b.size == b.size / unit * unit
 }
 
 // The counts after `given` of one entry are traded for `got` of another.
@@ -299,9 +288,9 @@ proof fn little_is_left(pieces: [Piece], counts: [Int], target: Int, trade: Int)
   }
 
   piece = pieces[kind]
-  trade_is_even(piece, piece)
-  prove piece.size <= trade_of(piece, piece) <= trade
   prove is_spent(piece, max(piece.stock - trade / piece.size, 0), trade)
+
+  // This entry wasn't held back by its stock, so it took all that the others leave missing.
   prove counts[kind] == max(target - others_give(pieces, piece, kind, trade), 0) / piece.size
   others_come_close(pieces, counts, piece, kind, trade)
 }
@@ -319,10 +308,8 @@ proof fn trade_is_least(a: Piece, b: Piece, of_a: Int, of_b: Int) {
   }
 
   prove times >= 1 and b.size == times * of_a
-  prove a.size == times * of_b
   prove a.size % times == 0 and b.size % times == 0
   prove a.size.gcd(b.size) >= times
-  prove a.size / a.size.gcd(b.size) <= of_b
 }
 
 proof fn small_trade(a: Piece, b: Piece, unit: Int) {
@@ -330,9 +317,7 @@ proof fn small_trade(a: Piece, b: Piece, unit: Int) {
   require a.size % unit == 0, b.size % unit == 0, a.size <= 200 * unit, b.size <= 200 * unit
   claim trade_of(a, b) <= 40_000 * unit
 
-  prove a.size == a.size / unit * unit and b.size == b.size / unit * unit
-  prove 1 <= b.size / unit <= 200
-
+  // Counted in units, the product of the two sizes is a common multiple.
   trade_is_least(a, b, b.size / unit, a.size / unit)
 }
 
@@ -356,10 +341,5 @@ proof fn rest_is_small(bulk: Bulk, pieces: [Piece], left: Int, trade: Int) {
   require bulk.splits(pieces), left <= pieces.size * trade, trade >= 0
   claim if pieces.size <= 20 and spans_at_most(pieces, trade, 40_000) {
     spans_at_most(bulk.rest, left, 1_000_000)
-  }
-
-  prove if pieces.size <= 20 { left <= 20 * trade }
-  prove every unit: Int {
-    if divides_sizes(unit, pieces) { divides_sizes(unit, bulk.rest) }
   }
 }

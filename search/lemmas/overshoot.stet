@@ -73,7 +73,6 @@ pub proof fn some_total_is_above(pieces: [Piece], target: Int) {
 
   counts = pieces.map(_ => 0).with_item_at(kind, 1)
   supply.total_of_one(pieces, counts, kind)
-  prove is_in_stock(pieces, counts)
 }
 
 proof fn all_stock_is_small(pieces: [Piece], target: Int) {

@@ -70,16 +70,3 @@ proof fn parts_fit(bundles: [Bundle], cut: Int, reach: Int) {
   require 0 <= cut <= bundles.size, fits(bundles, reach)
   claim every less in 0..=reach { fits(bundles[..cut], less) and fits(bundles[cut..], less) }
 }
-
-proof fn few_of_each_are_usable(pieces: [Piece], reach: Int) {
-  require are_valid(pieces), reach >= 0
-  claim if spans_at_most(pieces, reach, 2_000_000) {
-    every piece in pieces { reach / piece.size <= 2_000_000 }
-  }
-
-  prove every unit: Int {
-    if divides_sizes(unit, pieces) {
-      every piece in pieces { unit <= piece.size }
-    }
-  }
-}
