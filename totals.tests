@@ -384,6 +384,32 @@ test "a large target from small pieces still keeps to the limits, and to the one
   expect fewest(endless(euros), 25_000_037, Limits { only: :by_halves }) fails TooLarge { .. }
 }
 
+data Easy { size: Int, stock_bits: Int } where 1 <= size <= 200 and 0 <= stock_bits <= 63
+
+// The searches would be slow in a test, so this only looks at what they'd cost.
+test "the default limits allow any target from twenty small sizes, or from euros" (
+  kinds: [Easy; 20],
+  share: u8,
+) {
+  sizes = each(euros, kinds.map(kind => kind.size), kinds.map(kind => kind.size * 1_000_000_007))
+  pieces = List.filled_by(sizes.size, at => Piece {
+    size: sizes[at],
+    stock: Int.max_value() >> kinds[at].stock_bits,
+  })
+
+  target = Int.max_value() >> (Int(share) % 50)
+  expect_defaults_allow(limits => fewest(pieces, target, limits))
+  expect_defaults_allow(limits => nearest(pieces, target, limits))
+}
+
+fn expect_defaults_allow<R>(call: fn(Limits) -> R fails BadPiece | TooLarge | TotalOverflow) {
+  _ = call(no_room) catch TooLarge(refusal) {
+    expect refusal.by_table.bytes <= Limits {}.max_bytes
+    expect refusal.by_table.steps <= Limits {}.max_steps
+    return
+  }
+}
+
 test "targets that set pieces aside agree with a plain table" (kinds: [Stocked; 4], skip: u8) {
   unit = each(1, 2)
   pieces = kinds.map(piece => Piece { size: piece.size * unit, stock: piece.stock })

@@ -20,7 +20,7 @@ const max_entries = 64
 pub data Bulk { taken: Selection, rest: List<Piece> }
 
 // Sets aside pieces that some best selection has, for the target and for the nearest total on each
-// side of it. Returns none if there are too many entries, or the target is less than a trade.
+// side of it. Returns none if there are too many entries, or the target isn't large.
 pub fn set_aside(pieces: [Piece], target: Int) -> Bulk? {
   proved require are_valid(pieces) and 0 <= target <= whole_total(pieces)
   claim if result is some(aside) {
@@ -42,7 +42,9 @@ pub fn set_aside(pieces: [Piece], target: Int) -> Bulk? {
   }
 
   if pieces.size > max_entries { return none }
-  trade = try largest_trade(pieces, target)
+
+  // Up to a trade for each entry is left to search, so a smaller target has little to gain.
+  trade = try largest_trade(pieces, target / max(pieces.size, 1))
 
   counts = List.filled_by(pieces.size, kind => sure_count(pieces, kind, target, trade))
   proof sure_counts_fit(pieces, counts, target, trade)
@@ -88,11 +90,11 @@ fn selection_of(pieces: [Piece], take counts: List<Int>) -> Selection {
   Selection { total, piece_count: counts.sum(), counts }
 }
 
-// The largest least common multiple of two sizes, or none if that's more than `target`.
-fn largest_trade(pieces: [Piece], target: Int) -> Int? {
+// The largest least common multiple of two sizes, or none if that's more than `most`.
+fn largest_trade(pieces: [Piece], most: Int) -> Int? {
   proved require are_valid(pieces)
   claim if result is some(trade) { trade >= 0 and trades_within(pieces, trade) }
-  claim if has_small_sizes(pieces) { spans_at_most(pieces, result else target, 40_000) }
+  claim if has_small_sizes(pieces) { spans_at_most(pieces, result else most, 40_000) }
 
   var largest = 0
   for at, piece in pieces {
@@ -104,7 +106,7 @@ fn largest_trade(pieces: [Piece], target: Int) -> Int? {
 
       proof small_sizes_have_small_trades(pieces, piece, other)
       multiple = try (piece.size / piece.size.gcd(other.size)).checked_mul(other.size)
-      if multiple > target { return none }
+      if multiple > most { return none }
       largest = max(largest, multiple)
     }
   }
