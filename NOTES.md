@@ -29,9 +29,11 @@
   out easy. Each call has its own cost, so one may accept pieces that another refuses.
 - The allowance beyond `max_bytes` is 100 bytes for each entry in `pieces`, whatever its stock and the
   target, and a fixed 64 KiB. Anything more counts against `max_bytes`, and is in the costs that a
-  refusal states. These are bytes of heap that the call holds at once, with its answer.
+  refusal states. These are bytes of heap that the call holds at once, with its answer. The system
+  hands out memory in large pages, so a program's resident size can grow by a few megabytes more.
 - `max_bytes` also leaves out what the sort takes beyond one spare list when `count_ways` uses halves,
   which has been measured at up to 132 KB.
 - Whatever the limits, the table for `fewest`, `nearest` and `reachable` has at most 2^31 cells.
   Their halves take at most 128 doublings of usable stock (64 for `reachable`), where a stock of 1 is
-  one doubling, 2 or 3 is two, and so on.
+  one doubling, 2 or 3 is two, and so on. Both bounds are on what's left to search, once the bulk of a
+  large target is set aside.

@@ -75,7 +75,7 @@ Beyond `max_bytes`, a call may take 100 bytes for each entry in `pieces`, and 64
 takes only that allowance. The sort that `count_ways` uses for halves can add a little, as NOTES.md says.
 
 ## What's proved, and what isn't
-**Proved of the answers,** for every input and by either method:
+**Proved of the answers,** for every input, however large the target, and by either method:
 - A returned selection adds up to its stated total and piece count, and is within the stock.
 - `fewest` returns none only if no selection makes the target, and no selection makes it with fewer
   pieces than the one returned.
@@ -96,6 +96,7 @@ takes only that allowance. The sort that `count_ways` uses for halves can add a 
 - With the default limits, no call refuses 24 pieces in all, whatever their sizes, and `fewest` and
   `nearest` don't refuse 46. Those two and `reachable` also never refuse 30 kinds with a target of up to
   a million, whatever the stock.
+- The problems under "What's always answered" are never refused.
 
 The proofs assume the claims of Stet's own libraries, which do the sorting and the big integers.
 
@@ -110,6 +111,9 @@ would panic, and not return a wrong number. It's proved to have no other panic.
   next to none of either. Those runs have at most 35 entries, and may pass the estimate by 32 KB. Other
   sizes can pass it by a little more, as NOTES.md says. That a step takes up to about two nanoseconds
   was only measured by hand.
+- That a call keeps within `max_bytes` and the allowance, and a refusal within the allowance alone.
+  test/memory.sh counts each call's heap on up to a million entries, and another test counts what
+  refusals of generated supplies allocate.
 - That problems larger than those above are accepted. test/largest.stet runs the sizes in the table, and
   checks the program's peak memory.
 - That `BadPiece` names the right piece, and the wording of each failure.

@@ -46,4 +46,11 @@ every_shape() {
   done
 }
 
-{ a_million_entries; every_shape; } | check
+# The most entries from which the bulk of a large target is set aside.
+large_targets() {
+  for call in fewest nearest; do
+    echo "memory_at_estimate(repeating(64, 9, Int.max_value()), :by_table, (p, limits) => $call(p, 1 << 62, limits))"
+  done
+}
+
+{ a_million_entries; every_shape; large_targets; } | check
