@@ -5,7 +5,7 @@
 part lemmas/halves
 
 import ../budget { Cost, Limits }
-import ../supply { Piece, are_valid, stock_of }
+import ../supply { Piece, are_valid }
 import ./bundles {
   Best, Bundle, Side, add_up_to, are_among, bundle_count, doublings, has_every_total, is_nearest,
   makes, makes_each, pack, splits_at_cut,
@@ -31,7 +31,7 @@ pub type Pair { pub best: Best, left_taken: u64, right_taken: u64 }
 pub fn cost(pieces: [Piece], reach: Int) -> Cost {
   proved require are_valid(pieces) and reach >= 0
   claim result == budget.impossible or doublings(pieces, reach) <= 2 * max_bundles
-  claim if stock_of(pieces) <= 46 { (Limits {}).covers(:by_halves, result) }
+  claim if doublings(pieces, reach) <= 46 { (Limits {}).covers(:by_halves, result) }
 
   // So few bundles are within the fixed allowance, and can be packed before the limits are checked.
   if bundle_count(pieces, reach) > 2 * max_bundles { return budget.impossible }
@@ -103,7 +103,7 @@ fn most_totals(bundles: [Bundle]) -> List<Int> {
 pub fn totals_cost(pieces: [Piece], reach: Int) -> Cost {
   proved require are_valid(pieces) and reach >= 0
   claim result == budget.impossible or doublings(pieces, reach) <= max_bundles
-  claim if stock_of(pieces) <= 24 { (Limits {}).covers(:by_halves, result) }
+  claim if doublings(pieces, reach) <= 24 { (Limits {}).covers(:by_halves, result) }
 
   if bundle_count(pieces, reach) > max_bundles { return budget.impossible }
   bundles = pack(pieces, reach)

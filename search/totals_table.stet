@@ -7,7 +7,7 @@ import ../budget { Cost, Limits }
 import ../supply { Piece, are_valid, divides_sizes, rises_within, spans_at_most }
 import ./bundles {
   Best, Bundle, Side, add_up_to, amount, are_among, bundle_bytes, bundle_count, common_unit,
-  divides_all, highest_total, is_usable, makes, splits_at_cut, usable_total,
+  divides_all, doublings, highest_total, is_usable, makes, splits_at_cut, usable_total,
 }
 
 // Marks a total that can't be made. A count is at most its cell's position, so in a table of at
@@ -28,7 +28,7 @@ pub fn cost(pieces: [Piece], reach: Int, selections: Int) -> Cost {
   proved require are_valid(pieces)
   claim never allocates
   claim result == budget.impossible or pieces_fit(pieces, reach)
-  claim if spans_at_most(pieces, reach, 2_000_000) and pieces.size <= 31 {
+  claim if spans_at_most(pieces, reach, 2_000_000) and doublings(pieces, reach) <= 990 {
     (Limits {}).covers(:by_table, result)
   }
 
