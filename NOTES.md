@@ -11,6 +11,11 @@
 7. A total that's listed as reachable can be made, and none that can is left out.
 8. The easy problems that README.md says are always answered are never refused: a target of the whole
    stock or more, and a large target from small pieces. The rules above hold however large the target.
+9. A shortlist is exactly the start of all the matches in my order: none is repeated, no better one is
+   left out, and I'm told of more exactly when there are more.
+10. Each selection in a shortlist is within my range and my cap, as well as keeping rules 1 and 2.
+11. A shortlist keeps rule 6, and the list itself counts as memory. The shortlists that README.md says
+    are always answered are never refused.
 
 ## Other rules
 - A target that can be made is its own nearest total on both sides.
@@ -23,8 +28,11 @@
 - A bad piece is reported before anything else.
 - Taking nothing is a selection, so 0 can always be made, in one way. A negative target isn't an
   error: it can't be made, and the nearest total above it is 0.
-- When several selections tie for the fewest pieces, any one is returned. The same call gives the same
-  one, but the two methods may differ.
+- When several selections tie for the fewest pieces, `fewest` and `nearest` return any one. The same call
+  gives the same one, but the two methods may differ. A shortlist's order leaves no ties.
+- A shortlist is charged for as many selections as I ask for, however few turn out to match, but never
+  for more than my stock could form.
+- A range that ends below 0 has an empty shortlist, whatever the limits.
 - A refusal goes by the worst case for the sizes and the stock, so a refused problem might have turned
   out easy. Each call has its own cost, so one may accept pieces that another refuses.
 - The allowance beyond `max_bytes` is 100 bytes for each entry in `pieces`, whatever its stock and the
