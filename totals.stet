@@ -6,6 +6,7 @@ import big { Nat }
 import ./budget
 import ./easy/bulk { has_small_sizes }
 import ./easy/whole_stock
+import ./ranking/matches { Request }
 import ./search/bundles { Best, Side, add_up_to, amount, come_from }
 import ./search/halves
 import ./search/overshoot
@@ -26,6 +27,9 @@ pub type Limits = budget.Limits
 pub type Method = budget.Method
 pub type Cost = budget.Cost
 pub type TooLarge = budget.TooLarge
+pub type Order = matches.Order
+pub type Shortlist = matches.Shortlist
+pub type BadRequest = matches.BadRequest
 
 // The nearest totals on either side of a target, each made with the fewest pieces. `below` is none
 // for a negative target, and `above` is none if the whole stock falls short.
@@ -193,6 +197,40 @@ pub fn nearest(pieces: [Piece], target: Int, limits: Limits = Limits {}) -> Near
   above = rest.above else return Nearest { below, above: none }
   if above.total > Int.max_value() - aside.taken.total { fail TotalOverflow {} }
   Nearest { below, above: aside.added_to(above, pieces) }
+}
+
+// Returns the best `wanted` of the selections that have a total from `lowest` to `highest` and at
+// most `max_pieces` pieces, in order, and says whether there are more. An end of the range that's
+// left out is the target.
+pub fn shortlist(
+  pieces: [Piece],
+  target: Int,
+  wanted: Int,
+  lowest: Int? = none,
+  highest: Int? = none,
+  order: Order = :closest_first,
+  max_pieces: Int? = none,
+  limits: Limits = Limits {},
+) -> Shortlist fails BadPiece | BadRequest | TooLarge {
+  supply.validate(pieces)
+  request = Request {
+    target,
+    wanted,
+    lowest: lowest else target,
+    highest: highest else target,
+    order,
+    max_pieces: max_pieces else Int.max_value(),
+  }
+
+  request.validate()
+  if request.highest < 0 { return Shortlist { selections: [], has_more: false } }
+  if request.lowest >= 0
+      and whole_stock.selection_within(pieces, request.lowest) is some(everything) {
+    is_accepted = request.accepts(everything.total, everything.piece_count)
+    return Shortlist { selections: if is_accepted { [everything] } else { [] }, has_more: false }
+  }
+
+  fail TooLarge { by_table: budget.impossible, by_halves: budget.impossible, limits }
 }
 
 // Answers as `fewest` does, by a search alone.

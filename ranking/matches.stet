@@ -1,0 +1,43 @@
+// What a caller asks of a shortlist: which selections match, and the order that they come in.
+
+import ../supply { Selection }
+
+// Closest first goes by the distance from the target and then by the number of pieces, and fewest
+// first the other way round. After that the lower total comes first, and then the selection that
+// takes more of the earliest entry where two differ.
+pub type Order = closest_first | fewest_first
+
+pub data Request {
+  target: Int,
+  wanted: Int,
+  lowest: Int,
+  highest: Int,
+  order: Order,
+  max_pieces: Int,
+}
+
+// The best matches in order, and whether there are others.
+pub data Shortlist { selections: List<Selection>, has_more: Bool }
+
+pub type BadRequest = target_outside_range | nothing_wanted | negative_cap
+
+pub BadRequest is Shown {
+  fn text(self) -> Text {
+    match self {
+      :target_outside_range => "the target is outside the range from lowest to highest"
+      :nothing_wanted => "fewer than one selection is wanted"
+      :negative_cap => "the cap on pieces, max_pieces, is negative"
+    }
+  }
+}
+
+pub fn Request.validate(self) fails BadRequest {
+  if not (@lowest <= @target <= @highest) { fail :target_outside_range }
+  if @wanted < 1 { fail :nothing_wanted }
+  if @max_pieces < 0 { fail :negative_cap }
+}
+
+// Whether a selection with this total and this many pieces is within the range and the cap.
+pub fn Request.accepts(self, total: Int, count: Int) -> Bool {
+  @lowest <= total <= @highest and count <= @max_pieces
+}
