@@ -15,6 +15,10 @@ pub const impossible = Cost { bytes: Int.max_value(), steps: Int.max_value() }
 pub const allowance_per_entry = 100
 pub const fixed_allowance = 64 << 10
 
+pub fn Cost.plus(self, other: Cost) -> Cost {
+  Cost { bytes: @bytes.saturating_add(other.bytes), steps: @steps.saturating_add(other.steps) }
+}
+
 fn Cost.is_impossible(self) -> Bool { max(@bytes, @steps) == Int.max_value() }
 
 pub Cost is Shown {

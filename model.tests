@@ -1,6 +1,7 @@
 // A slow, plain version for the tests to compare with. It tries every selection, and calls none of
 // the package's code.
 
+import ./ranking/matches { Request, Shortlist }
 import ./supply { Piece, Selection }
 
 // What one selection comes to. An i128 holds the totals that an Int can't.
@@ -73,6 +74,37 @@ pub fn best_above(outcomes: [Outcome], target: i128) -> Outcome? {
     outcomes,
     try outcomes.map(outcome => outcome.total).filter(total => total >= target).min(),
   )
+}
+
+// Lists every match, sorts them as the ticket for shortlists words it, and takes the first few.
+pub fn shortlist(pieces: [Piece], request: Request) -> Shortlist {
+  var every_counts: List<List<Int>> = [[]]
+  for piece in pieces {
+    every_counts =
+      every_counts.flat_map(counts => List.filled_by(piece.stock + 1, count => counts + [count]))
+  }
+
+  var found = List<Selection>()
+  for counts in every_counts {
+    var total: i128 = 0
+    for at, count in counts { total += i128(pieces[at].size) * i128(count) }
+    if request.lowest <= total <= request.highest and counts.sum() <= request.max_pieces {
+      found.push(Selection { total: Int(total), piece_count: counts.sum(), counts })
+    }
+  }
+
+  found.sort_by(selection => {
+    offset = i128(selection.total) - i128(request.target)
+    distance = max(offset, -offset)
+    first_keys = match request.order {
+      :closest_first => (distance, i128(selection.piece_count))
+      :fewest_first => (i128(selection.piece_count), distance)
+    }
+
+    (first_keys, selection.total, selection.counts.map(count => -count))
+  })
+
+  Shortlist { selections: found.first_items(request.wanted), has_more: found.size > request.wanted }
 }
 
 // Expects a selection to be within the stock and to state its sums truly, and returns those.

@@ -7,6 +7,7 @@ import ./budget
 import ./easy/bulk { has_small_sizes }
 import ./easy/whole_stock
 import ./ranking/matches { Request }
+import ./ranking/ranking
 import ./search/bundles { Best, Side, add_up_to, amount, come_from }
 import ./search/halves
 import ./search/overshoot
@@ -230,7 +231,7 @@ pub fn shortlist(
     return Shortlist { selections: if is_accepted { [everything] } else { [] }, has_more: false }
   }
 
-  fail TooLarge { by_table: budget.impossible, by_halves: budget.impossible, limits }
+  ranking.shortlist(pieces, request, limits)
 }
 
 // Answers as `fewest` does, by a search alone.

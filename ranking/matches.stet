@@ -41,3 +41,23 @@ pub fn Request.validate(self) fails BadRequest {
 pub fn Request.accepts(self, total: Int, count: Int) -> Bool {
   @lowest <= total <= @highest and count <= @max_pieces
 }
+
+// What some pieces add up to, and how many they are.
+pub data Sums { total: Int, count: Int }
+
+// Whether selections with the sums `a` come before those with `b`.
+pub fn Request.prefers(self, a: Sums, b: Sums) -> Bool {
+  to_a = @distance(a.total)
+  to_b = @distance(b.total)
+  if a.count != b.count and (@order == :fewest_first or to_a == to_b) { return a.count < b.count }
+  if to_a != to_b { to_a < to_b } else { a.total < b.total }
+}
+
+// A total can be further from a negative target than an Int holds.
+fn Request.distance(self, total: Int) -> i128 {
+  i128(max(total, @target)) - i128(min(total, @target))
+}
+
+// One way to go on from the counts of the earlier entries: take this many of the next entry. `best`
+// is what the best match that does so comes to.
+pub data Branch { taken: Int, best: Sums }

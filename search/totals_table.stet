@@ -12,7 +12,7 @@ import ./bundles {
 
 // Marks a total that can't be made. A count is at most its cell's position, so in a table of at
 // most this many cells every count is smaller, and adding one to this mark still fits a u32.
-const unreachable: u32 = 1 << 31
+pub const unreachable: u32 = 1 << 31
 
 // What a selection holds for each entry.
 const count_bytes = 8
@@ -115,7 +115,7 @@ pub fn Table.build(bundles: [Bundle], reach: Int) -> Table {
 }
 
 // Nearly all of the method's time is spent here. It writes to a second row so that it vectorizes.
-simd fn add_bundle(cells: [u32], edit next: [u32], shift: Int, count: u32) {
+pub simd fn add_bundle(cells: [u32], edit next: [u32], shift: Int, count: u32) {
   require next.size == cells.size, 0 <= shift <= cells.size
   claim every at in 0..cells.size { is_no_worse(cells, next, at, shift, count) }
   claim every at in 0..cells.size {

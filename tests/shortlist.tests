@@ -1,8 +1,11 @@
-import ../model { pieces_of }
-import ../totals { BadPiece, BadRequest, Limits, Piece, Shortlist, TooLarge, shortlist }
+import ../model { SmallSupply, pieces_of, scaled }
+import ../ranking/matches { Request }
+import ../totals { BadPiece, BadRequest, Limits, Order, Piece, Shortlist, TooLarge, shortlist }
 
 const largest = Int.max_value()
 const no_room = Limits { max_bytes: 0, max_steps: 0 }
+
+fn each_method() -> Limits { Limits { only: :by_table } }
 
 fn till() -> List<Piece> { pieces_of([(50, 1), (20, 4), (5, 2)]) }
 
@@ -66,4 +69,121 @@ test "a bad piece is reported before a bad request" {
     highest: 70,
     max_pieces: -1,
   ) fails BadPiece.size(3)
+}
+
+test "matches come closest first, unless I ask for fewest first" {
+  limits = each_method()
+  closest = shortlist(till(), 60, wanted: largest, lowest: 55, highest: 65, limits: limits)
+  expect summary(closest) == "[1, 0, 2] [0, 3, 0] [1, 0, 1] [0, 3, 1] and no more"
+  fewest = shortlist(till(), 60, 3, lowest: 55, highest: 65, order: :fewest_first, limits: limits)
+  expect summary(fewest) == "[1, 0, 1] [1, 0, 2] [0, 3, 0] and more"
+}
+
+test "a cap leaves out the selections with more pieces" {
+  limits = each_method()
+  three = shortlist(till(), 60, wanted: 3, lowest: 50, highest: 70, max_pieces: 2, limits: limits)
+  expect summary(three) == "[1, 0, 1] [1, 0, 0] [1, 1, 0] and no more"
+  two = shortlist(till(), 60, wanted: 2, lowest: 50, highest: 70, max_pieces: 2, limits: limits)
+  expect summary(two) == "[1, 0, 1] [1, 0, 0] and more"
+}
+
+test "a tie goes to the selection that takes more of an earlier entry" {
+  found = shortlist(pieces_of([(10, 2), (10, 1), (20, 1)]), 20, wanted: 3, limits: each_method())
+  expect summary(found) == "[0, 0, 1] [2, 0, 0] [1, 1, 0] and no more"
+}
+
+test "taking nothing can match, and so can no selection at all" {
+  limits = each_method()
+  expect summary(shortlist(till(), -3, wanted: 5, lowest: -10, highest: 5, limits: limits))
+    == "[0, 0, 0] [0, 0, 1] and no more"
+  expect summary(shortlist(till(), 35, wanted: 5, lowest: 33, highest: 37, limits: limits))
+    == "and no more"
+}
+
+fn gauge_blocks() -> List<Piece> {
+  sizes = [10_005]
+    + List.filled_by(9, at => 10_010 + 10 * at)
+    + List.filled_by(49, at => 10_100 + 100 * at)
+    + List.filled_by(49, at => 5000 + 5000 * at)
+    + List.filled_by(4, at => 250_000 + 250_000 * at)
+  sizes.map(size => Piece { size, stock: 1 })
+}
+
+// The sizes in each selection from a supply of single pieces.
+fn sizes_taken(pieces: [Piece], found: Shortlist) -> List<List<Int>> {
+  found.selections.map(selection => {
+    sizes = List.filled_by(pieces.size, at => selection.counts[at] * pieces[at].size)
+    sizes.filter(size => size > 0)
+  })
+}
+
+test "a length is stacked from at most four of 112 gauge blocks" {
+  set_time_limit(120s)
+  blocks = gauge_blocks()
+  found = shortlist(blocks, 876_545, wanted: 5, lowest: 876_540, highest: 876_550, max_pieces: 4)
+  expect sizes_taken(blocks, found)
+    == [[10_040, 11_500, 105_000, 750_000], [10_050, 11_500, 105_000, 750_000]]
+  expect not found.has_more
+}
+
+test "with no cap, five gauge blocks make the length exactly" {
+  set_time_limit(120s)
+  found = shortlist(gauge_blocks(), 876_545, wanted: 1, lowest: 876_540, highest: 876_550)
+  expect sizes_taken(gauge_blocks(), found) == [[10_005, 10_040, 11_500, 95_000, 750_000]]
+  expect found.has_more
+}
+
+fn expect_as_model(pieces: [Piece], request: Request, limits: Limits) {
+  Request { target, wanted, lowest, highest, order, max_pieces } = request
+  expect shortlist(pieces, target, wanted, lowest, highest, order, max_pieces, limits)
+    == model.shortlist(pieces, request)
+}
+
+// The target is this many twentieths of the whole stock, and the range reaches this far from it.
+data Ask { share: Int, below: u8, above: u8, wanted: Int, cap: Int }
+  where -1 <= share <= 21 and 1 <= wanted <= 30 and 0 <= cap <= 12
+
+fn expect_each_request(pieces: [Piece], ask: Ask) {
+  target = pieces.sum(piece => piece.size * piece.stock) * ask.share / 20
+  request = Request {
+    target,
+    wanted: each(ask.wanted, largest),
+    lowest: target - ask.below,
+    highest: target + ask.above,
+    order: each(Order.all),
+    max_pieces: each(ask.cap, largest),
+  }
+
+  expect_as_model(pieces, request, each_method())
+}
+
+test "a shortlist agrees with sorting every selection" (small: SmallSupply, ask: Ask) {
+  expect_each_request(scaled(small, each(1, 3)), ask)
+}
+
+data Tiny { size: Int, stock: Int } where 1 <= size <= 3 and 0 <= stock <= 2
+
+test "a shortlist agrees where many selections tie" (kinds: [Tiny; 7], ask: Ask) {
+  expect_each_request(kinds.map(kind => Piece { size: kind.size, stock: kind.stock }), ask)
+}
+
+// A request whose target is the middle one of three numbers.
+fn request_between(numbers: [Int; 3], wanted: u8) -> Request {
+  ends = each(numbers.sorted(), [Int.min_value(), numbers[0], largest])
+  Request {
+    target: ends[1],
+    wanted: Int(wanted) + 1,
+    lowest: ends[0],
+    highest: ends[2],
+    order: each(Order.all),
+    max_pieces: largest,
+  }
+}
+
+test "a shortlist agrees at both ends of Int's range" (
+  small: SmallSupply,
+  numbers: [Int; 3],
+  wanted: u8,
+) {
+  expect_as_model(scaled(small, largest / 14), request_between(numbers, wanted), each_method())
 }
