@@ -19,6 +19,10 @@ pub fn Cost.plus(self, other: Cost) -> Cost {
   Cost { bytes: @bytes.saturating_add(other.bytes), steps: @steps.saturating_add(other.steps) }
 }
 
+pub fn Cost.times(self, factor: Int) -> Cost {
+  Cost { bytes: @bytes.saturating_mul(factor), steps: @steps.saturating_mul(factor) }
+}
+
 fn Cost.is_impossible(self) -> Bool { max(@bytes, @steps) == Int.max_value() }
 
 pub Cost is Shown {

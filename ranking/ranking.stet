@@ -4,26 +4,33 @@
 
 import ../budget { Cost, Limits }
 import ../supply { Piece, Selection }
-import ./matches { Branch, Request, Shortlist, Sums }
+import ./matches {
+  Branch, Lead, Request, Shortlist, add_up, count_bytes, lead_bytes, selection_count,
+}
+import ./ranking_halves { Halves }
 import ./ranking_table { Table }
 
-const selection_bytes = 40
-const count_bytes = 8
-
-// Stands for the matches that begin with these counts and have one total. `best` is what the best
-// of them comes to.
-data Lead { counts: List<Int>, best: Sums }
+type Guide = by_table(Table) | by_halves(Halves)
 
 // Does the work, unless it's refused.
 pub fn shortlist(pieces: [Piece], request: Request, limits: Limits) -> Shortlist {
   // One match beyond those that are wanted shows that there are more.
   room = min(request.wanted.saturating_add(1), selection_count(pieces))
-  by_table = ranking_table.cost(pieces, request, room).plus(cost_of_leads(pieces, room))
-  _ = limits.cheaper(by_table, budget.impossible)
+  by_table = ranking_table.cost(pieces, request, room).plus(cost_of_leads(pieces, room, room))
+  plan = ranking_halves.Plan(pieces, room)
+  guide: Guide = match limits.cheaper(by_table, plan.cost.plus(cost_of_leads(pieces, 1, room))) {
+    :by_table => :by_table(Table.build(pieces, request.highest))
+    :by_halves => :by_halves(Halves.build(pieces, plan.listed, request.highest))
+  }
 
-  guide = Table.build(pieces, request.highest)
-  var leads = guide.ranked_totals(request).first_items(room).map(best => Lead { counts: [], best })
-  for _ in 0..pieces.size {
+  var leads = match guide {
+    :by_table(built) => built.first_leads(request)
+    :by_halves(built) => built.first_leads(pieces, request)
+  }
+
+  leads.sort_with((a, b) => is_ahead(a, b, request))
+  leads.truncate(room)
+  for _ in 0..if guide is :by_halves(_) { plan.listed } else { pieces.size } {
     leads = settle_next_entry(leads, guide, pieces, request, room)
   }
 
@@ -36,31 +43,27 @@ pub fn shortlist(pieces: [Piece], request: Request, limits: Limits) -> Shortlist
   Shortlist { selections, has_more: leads.size > request.wanted }
 }
 
-// How many selections the stock could form, or the largest Int if that's less.
-fn selection_count(pieces: [Piece]) -> Int {
-  var count = 1
-  for piece in pieces { count = count.saturating_mul(piece.stock.saturating_add(1)) }
-  count
-}
-
-// What the leads and the shortlist itself cost, beside the guide.
-fn cost_of_leads(pieces: [Piece], room: Int) -> Cost {
+// What the leads and the shortlist itself cost, beside a guide that starts with this many leads.
+fn cost_of_leads(pieces: [Piece], at_first: Int, room: Int) -> Cost {
   // Three lists of leads are held at once, and a list that has grown may be half empty.
-  bytes = 3 * (2 * selection_bytes + pieces.size * count_bytes)
+  to_hold = Cost { bytes: 3 * (2 * lead_bytes + pieces.size * count_bytes), steps: 0 }
 
   // A lead is made, and then compared with others on its way through the heap.
-  steps = (room.bit_width() + 8) * (pieces.size + 20)
-  Cost {
-    bytes: room.saturating_mul(bytes),
-    steps: room.saturating_mul(pieces.size).saturating_mul(steps),
+  to_settle = Cost { bytes: 0, steps: (room.bit_width() + 8) * (pieces.size + 20) }
+  var cost = to_hold.times(room), leads = at_first
+  for piece in pieces {
+    leads = min(leads.saturating_mul(piece.stock.saturating_add(1)), room)
+    cost = cost.plus(to_settle.times(leads))
   }
+
+  cost
 }
 
 // Returns the first `room` of the leads that go one entry further than these, in order. A lead's
 // branches are found one at a time, since a large stock has too many to queue them all.
 fn settle_next_entry(
   leads: [Lead],
-  guide: Table,
+  guide: Guide,
   pieces: [Piece],
   request: Request,
   room: Int,
@@ -90,24 +93,19 @@ fn settle_next_entry(
 
 // The first lead that adds one entry to these counts, and doesn't come before the branch `from`.
 fn next_lead(
-  guide: Table,
+  guide: Guide,
   pieces: [Piece],
   request: Request,
   counts: [Int],
   from: Branch,
 ) -> Lead? {
-  branch = try guide.next_branch(pieces, request, counts.size, add_up(pieces, counts), from)
-  Lead { counts: counts + [branch.taken], best: branch.best }
-}
-
-fn add_up(pieces: [Piece], counts: [Int]) -> Sums {
-  var sums = Sums { total: 0, count: 0 }
-  for at, count in counts {
-    sums.total += count * pieces[at].size
-    sums.count += count
+  spent = add_up(pieces, counts)
+  branch = match guide {
+    :by_table(built) => try built.next_branch(pieces, request, counts.size, spent, from)
+    :by_halves(built) => try built.next_branch(pieces, request, counts.size, spent, from)
   }
 
-  sums
+  Lead { counts: counts + [branch.taken], best: branch.best }
 }
 
 fn is_ahead(a: Lead, b: Lead, request: Request) -> Bool {

@@ -5,13 +5,13 @@ import ../budget { Cost }
 import ../search/bundles
 import ../search/totals_table { add_bundle, unreachable }
 import ../supply { Piece }
-import ./matches { Branch, Request, Sums }
+import ./matches { Branch, Lead, Request, Sums, lead_bytes }
 
 const row_bytes = 24
 const cell_bytes = 4
 
-// The totals in the range are sorted, which takes a spare list.
-const bytes_per_total = 2 * 16
+// Each total in the range may have a lead, and sorting those takes a spare list.
+const bytes_per_total = 2 * lead_bytes
 const steps_per_total = 200
 
 // The cells of a row stand for the totals 0, `unit`, twice `unit` and so on, up to cell `last`.
@@ -83,19 +83,20 @@ fn with_piece(row: [u32], piece: Piece, unit: Int) -> List<u32> {
   cells
 }
 
-// Each total that has a match, with the fewest pieces that make it, in the request's order.
-pub fn Table.ranked_totals(self, request: Request) -> List<Sums> {
+// A lead for each total that has a match.
+pub fn Table.first_leads(self, request: Request) -> List<Lead> {
   row = @rows[@rows.size - 1]
   first = min(max(request.lowest, 0) / @scale.unit, row.size)
-  var totals = List<Sums>()
-  totals.reserve_exact(row.size - first)
+  var leads = List<Lead>()
+  leads.reserve_exact(row.size - first)
   for cell in first..row.size {
-    sums = Sums { total: cell * @scale.unit, count: row[cell] }
-    if sums.count < unreachable and request.accepts(sums.total, sums.count) { totals.push(sums) }
+    best = Sums { total: cell * @scale.unit, count: row[cell] }
+    if best.count < unreachable and request.accepts(best.total, best.count) {
+      leads.push(Lead { counts: [], best })
+    }
   }
 
-  totals.sort_with((a, b) => request.prefers(a, b))
-  totals
+  leads
 }
 
 // The first branch at entry `at` that has the same total as `from`, and doesn't come before it. The

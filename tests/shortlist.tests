@@ -1,11 +1,13 @@
-import ../model { SmallSupply, pieces_of, scaled }
+import ../model { SmallSupply, WildSupply, pieces_of, scaled }
 import ../ranking/matches { Request }
-import ../totals { BadPiece, BadRequest, Limits, Order, Piece, Shortlist, TooLarge, shortlist }
+import ../totals {
+  BadPiece, BadRequest, Limits, Method, Order, Piece, Shortlist, TooLarge, shortlist,
+}
 
 const largest = Int.max_value()
 const no_room = Limits { max_bytes: 0, max_steps: 0 }
 
-fn each_method() -> Limits { Limits { only: :by_table } }
+fn each_method() -> Limits { Limits { only: each(Method.all) } }
 
 fn till() -> List<Piece> { pieces_of([(50, 1), (20, 4), (5, 2)]) }
 
@@ -186,4 +188,55 @@ test "a shortlist agrees at both ends of Int's range" (
   wanted: u8,
 ) {
   expect_as_model(scaled(small, largest / 14), request_between(numbers, wanted), each_method())
+}
+
+test "a shortlist agrees on sizes of any size" (wild: WildSupply, numbers: [Int; 3], wanted: u8) {
+  pieces = wild.map(piece => Piece { size: piece.size, stock: piece.stock })
+  expect_as_model(pieces, request_between(numbers, wanted), Limits {})
+}
+
+data Stocked { size: Int, stock: Int } where 1 <= size <= 9 and 0 <= stock <= 12
+
+test "the methods agree on supplies too large to sort in full" (kinds: [Stocked; 6], ask: Ask) {
+  pieces = kinds.map(kind => Piece { size: kind.size, stock: kind.stock })
+  target = pieces.sum(piece => piece.size * piece.stock) * ask.share / 20
+  order = each(Order.all)
+  found = Method.all.map(method => {
+    limits = Limits { only: method }
+    shortlist(
+      pieces,
+      target,
+      100,
+      target - ask.below,
+      target + ask.above,
+      order,
+      4 * ask.cap,
+      limits,
+    )
+  })
+
+  expect found[0] == found[1]
+}
+
+const trillion = 1_000_000_000_000
+
+fn forty_invoices() -> List<Piece> {
+  List.filled_by(40, at => Piece { size: trillion + at + 1, stock: 1 })
+}
+
+fn invoice_numbers(found: Shortlist) -> List<List<Int>> {
+  sizes_taken(forty_invoices(), found).map(sizes => sizes.map(size => size - trillion))
+}
+
+test "a payment is matched to forty huge invoices, oldest first" {
+  set_time_limit(120s)
+  found = shortlist(forty_invoices(), 20_000_000_000_213, wanted: 2)
+  oldest = List.filled_by(18, at => at + 1)
+  expect invoice_numbers(found) == [oldest + [19, 23], oldest + [20, 22]] and found.has_more
+}
+
+test "the fewest of forty huge invoices come first, though every selection matches" {
+  set_time_limit(120s)
+  found = shortlist(forty_invoices(), 20_000_000_000_213, 3, 0, largest, :fewest_first)
+  expect invoice_numbers(found) == [[], [40], [39]] and found.has_more
 }
