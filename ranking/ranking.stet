@@ -9,16 +9,40 @@ import ./matches {
 }
 import ./ranking_halves { Halves }
 import ./ranking_table { Table }
+import ./usable
 
 type Guide = by_table(Table) | by_halves(Halves)
 
 // Does the work, unless it's refused.
 pub fn shortlist(pieces: [Piece], request: Request, limits: Limits) -> Shortlist {
+  entries = usable.entries(pieces, request)
+
   // One match beyond those that are wanted shows that there are more.
-  room = min(request.wanted.saturating_add(1), selection_count(pieces))
-  by_table = ranking_table.cost(pieces, request, room).plus(cost_of_leads(pieces, room, room))
+  room = min(request.wanted.saturating_add(1), selection_count(entries))
+  per_selection = Cost { bytes: lead_bytes + pieces.size * count_bytes, steps: 4 * pieces.size }
+  found = first_matches(entries, request, room, per_selection.times(room), limits)
+  selections = found.first_items(request.wanted).map(lead => Selection {
+    total: lead.best.total,
+    piece_count: lead.best.count,
+    counts: usable.spread(lead.counts, pieces, request),
+  })
+
+  Shortlist { selections, has_more: found.size > request.wanted }
+}
+
+// The first `room` matches, as leads that have settled every entry. The limits also have to cover
+// the cost of the answer that's made of them.
+fn first_matches(
+  pieces: [Piece],
+  request: Request,
+  room: Int,
+  answer: Cost,
+  limits: Limits,
+) -> List<Lead> {
   plan = ranking_halves.Plan(pieces, room)
-  guide: Guide = match limits.cheaper(by_table, plan.cost.plus(cost_of_leads(pieces, 1, room))) {
+  by_table = ranking_table.cost(pieces, request, room).plus(cost_of_leads(pieces, room, room))
+  by_halves = plan.cost.plus(cost_of_leads(pieces, 1, room))
+  guide: Guide = match limits.cheaper(by_table.plus(answer), by_halves.plus(answer)) {
     :by_table => :by_table(Table.build(pieces, request.highest))
     :by_halves => :by_halves(Halves.build(pieces, plan.listed, request.highest))
   }
@@ -30,20 +54,15 @@ pub fn shortlist(pieces: [Piece], request: Request, limits: Limits) -> Shortlist
 
   leads.sort_with((a, b) => is_ahead(a, b, request))
   leads.truncate(room)
-  for _ in 0..if guide is :by_halves(_) { plan.listed } else { pieces.size } {
+  unsettled = if guide is :by_halves(_) { plan.listed } else { pieces.size }
+  for _ in 0..unsettled {
     leads = settle_next_entry(leads, guide, pieces, request, room)
   }
 
-  selections = leads.first_items(request.wanted).map(lead => Selection {
-    total: lead.best.total,
-    piece_count: lead.best.count,
-    counts: lead.counts,
-  })
-
-  Shortlist { selections, has_more: leads.size > request.wanted }
+  leads
 }
 
-// What the leads and the shortlist itself cost, beside a guide that starts with this many leads.
+// What the leads cost, beside a guide that starts with this many leads.
 fn cost_of_leads(pieces: [Piece], at_first: Int, room: Int) -> Cost {
   // Three lists of leads are held at once, and a list that has grown may be half empty.
   to_hold = Cost { bytes: 3 * (2 * lead_bytes + pieces.size * count_bytes), steps: 0 }

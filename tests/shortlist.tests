@@ -240,3 +240,17 @@ test "the fewest of forty huge invoices come first, though every selection match
   found = shortlist(forty_invoices(), 20_000_000_000_213, 3, 0, largest, :fewest_first)
   expect invoice_numbers(found) == [[], [40], [39]] and found.has_more
 }
+
+test "entries that no match could take don't count against the halves" {
+  pieces = List.filled(200, Piece { size: 1, stock: 0 })
+    + forty_invoices()[..3]
+    + List.filled(200, Piece { size: 2 * trillion, stock: 1 })
+  found = shortlist(pieces, trillion + 2, wanted: 5, highest: trillion + 9)
+  expect sizes_taken(pieces, found) == [[trillion + 2], [trillion + 3]] and not found.has_more
+}
+
+test "a cap bounds a stock that never runs out" {
+  pieces = pieces_of([(1, largest), (trillion, largest)])
+  expect summary(shortlist(pieces, largest, wanted: 3, lowest: 0, max_pieces: 2))
+    == "[0, 2] [1, 1] [0, 1] and more"
+}
