@@ -52,7 +52,7 @@ test "a problem is accepted at its cost, and refused just below it" {
 }
 
 fn expect_refusal_below_estimate<R>(
-  call: fn(Limits) -> R fails BadPiece | TooLarge | TotalOverflow,
+  call: fn(Limits) -> R fails BadPiece | BadRequest | TooLarge | TotalOverflow,
 ) {
   method = each(Method.all)
   cost = run_at_estimate(method, call)
@@ -66,6 +66,7 @@ test "the other calls are also accepted at their cost, and refused just below it
   expect_refusal_below_estimate(limits => nearest(pieces, 100, limits))
   expect_refusal_below_estimate(limits => reachable(pieces, 100, limits))
   expect_refusal_below_estimate(limits => count_ways(pieces, 100, limits))
+  expect_refusal_below_estimate(limits => shortlist_up_to(pieces, 100, 5, limits))
 }
 
 // Two hundred huge sizes that have no common factor.
@@ -78,6 +79,7 @@ test "a hopeless problem is refused, even with the highest limits" {
   limits = each(Limits {}, highest)
   expect fewest(hopeless(), 100 << 50, limits) fails TooLarge { .. }
   expect nearest(hopeless(), 100 << 50, limits) fails TooLarge { .. }
+  expect shortlist_up_to(hopeless(), 100 << 50, 1, limits) fails TooLarge { .. }
 }
 
 test "a common factor doesn't make the table any larger" {
@@ -402,7 +404,9 @@ test "the default limits allow any target from twenty small sizes, or from euros
   expect_defaults_allow(limits => nearest(pieces, target, limits))
 }
 
-fn expect_defaults_allow<R>(call: fn(Limits) -> R fails BadPiece | TooLarge | TotalOverflow) {
+fn expect_defaults_allow<R>(
+  call: fn(Limits) -> R fails BadPiece | BadRequest | TooLarge | TotalOverflow,
+) {
   _ = call(no_room) catch TooLarge(refusal) {
     expect refusal.by_table.bytes <= Limits {}.max_bytes
     expect refusal.by_table.steps <= Limits {}.max_steps
@@ -453,15 +457,57 @@ test "a refusal takes only the allowance, whatever the stock and the target" (cr
   expect bytes_to_refuse(limits => nearest(pieces, target, limits)) <= allowance(pieces)
   expect bytes_to_refuse(limits => reachable(pieces, target, limits)) <= allowance(pieces)
   expect bytes_to_refuse(limits => count_ways(pieces, target, limits)) <= allowance(pieces)
+  expect bytes_to_refuse(limits => shortlist_up_to(pieces, target, 5, limits)) <= allowance(pieces)
 }
 
-fn bytes_to_refuse<R>(call: fn(Limits) -> R fails BadPiece | TooLarge | TotalOverflow) -> Int {
+fn bytes_to_refuse<R>(
+  call: fn(Limits) -> R fails BadPiece | BadRequest | TooLarge | TotalOverflow,
+) -> Int {
   sim.bytes_allocated(() => {
     _ = call(Limits { max_bytes: 0 }) catch TooLarge(_) { return }
   })
 }
 
+test "a shortlist costs no more for wanting more selections than the stock could form" {
+  pieces = pieces_of([(50, 1), (20, 4), (5, 2)])
+  method = each(Method.all)
+  all_thirty = estimate(method, limits => shortlist_up_to(pieces, 139, 30, limits))
+  expect estimate(method, limits => shortlist_up_to(pieces, 139, Int.max_value(), limits))
+    == all_thirty
+}
+
+test "a shortlist that would fill the memory is refused" {
+  expect shortlist_up_to(repeating(30, 3, 1), 59, Int.max_value(), Limits {}) fails TooLarge { .. }
+}
+
+// The estimate is more than any machine has, but there are few matches.
+test "a shortlist only takes memory for the matches that there are" {
+  limits = Limits { ..unlimited_halves, only: each(Method.all) }
+  expect shortlist_up_to(repeating(40, 1, 1), 1, Int.max_value(), limits).selections.size == 41
+}
+
+test "the default limits allow a hundred selections from each supply that's promised" {
+  (pieces, highest, method) = each(
+    (singles(40), Int.max_value(), Method.by_halves),
+    (
+      List.filled_by(120, at => Piece { size: 1_000_000 - at, stock: 1 }),
+      1_000_000,
+      Method.by_table,
+    ),
+    (repeating(20, 1, Int.max_value()), 1_000_000, Method.by_table),
+  )
+
+  for entries in 1..=pieces.size {
+    cost = estimate(method, limits => shortlist_up_to(pieces[..entries], highest, 100, limits))
+    expect cost.bytes <= Limits {}.max_bytes and cost.steps <= Limits {}.max_steps
+  }
+}
+
 // The scripts in test/ use these helpers too.
+
+fn shortlist_up_to(pieces: [Piece], target: Int, wanted: Int, limits: Limits) -> Shortlist {
+  shortlist(pieces, target, wanted, lowest: 0, limits: limits)
+}
 
 // Sizes from 1 up that never run out, so every table is full.
 fn coins(kinds: Int) -> List<Piece> {
@@ -485,7 +531,7 @@ fn with_giant(pieces: [Piece]) -> List<Piece> { pieces + [Piece { size: 1 << 62,
 // What a refusal says that the method would cost.
 fn estimate<R>(
   method: Method,
-  call: fn(Limits) -> R fails BadPiece | TooLarge | TotalOverflow,
+  call: fn(Limits) -> R fails BadPiece | BadRequest | TooLarge | TotalOverflow,
 ) -> Cost {
   _ = call(Limits { max_bytes: 0 }) catch TooLarge(refusal) {
     return if method == :by_table { refusal.by_table } else { refusal.by_halves }
@@ -496,7 +542,7 @@ fn estimate<R>(
 
 fn run_at_estimate<R>(
   method: Method,
-  call: fn(Limits) -> R fails BadPiece | TooLarge | TotalOverflow,
+  call: fn(Limits) -> R fails BadPiece | BadRequest | TooLarge | TotalOverflow,
 ) -> Cost {
   cost = estimate(method, call)
   _ = call(Limits { max_bytes: cost.bytes, max_steps: cost.steps, only: method })
@@ -515,7 +561,7 @@ fn allowance(pieces: [Piece]) -> Int { 100 * pieces.size + (64 << 10) }
 fn memory_allowed<R>(
   pieces: [Piece],
   max_bytes: Int,
-  call: fn([Piece], Limits) -> R fails BadPiece | TooLarge | TotalOverflow,
+  call: fn([Piece], Limits) -> R fails BadPiece | BadRequest | TooLarge | TotalOverflow,
 ) -> Int {
   if_refused = 16 * pieces.size + allowance(pieces)
   _ = call(pieces, Limits { max_bytes }) catch TooLarge(_) { return if_refused }
@@ -526,7 +572,7 @@ fn memory_allowed<R>(
 fn memory_at_estimate<R>(
   pieces: [Piece],
   method: Method,
-  call: fn([Piece], Limits) -> R fails BadPiece | TooLarge | TotalOverflow,
+  call: fn([Piece], Limits) -> R fails BadPiece | BadRequest | TooLarge | TotalOverflow,
 ) -> Int {
   var max_bytes = 0
   _ = call(pieces, Limits { max_bytes }) catch TooLarge(_) {

@@ -45,6 +45,10 @@ check by_table 'reachable(coins(1), 300_000, limits)'
 check by_table 'reachable(coins(12), 100_000, limits)'
 check by_table 'count_ways(coins(1), 200_000, limits)'
 check by_table 'count_ways(coins(30), 20_000, limits)'
+check by_table 'shortlist_up_to(coins(4), 100_000, 1, limits)'
+check by_table 'shortlist_up_to(endless([1, 1, 1, 1, 2]), 20_000, 100, limits)'
+check by_table 'shortlist(repeating(300, 300, 1), 20_000, wanted: 1, limits: limits)'
+check by_table 'shortlist_up_to(repeating(30, 30, 1), 200, 2100, limits)'
 
 check by_halves 'fewest(singles(32), 16 << 55, limits)'
 check by_halves 'fewest(singles(33), 33 << 55, limits)'
@@ -55,5 +59,9 @@ check by_halves 'reachable(stocked([1 << 16]), Int.max_value(), limits)'
 check by_halves 'count_ways(singles(34), 33 << 55, limits)'
 check by_halves 'count_ways(singles(35), 34 << 55, limits)'
 check by_halves 'count_ways(with_giant(stocked([1 << 34])), 1 << 34, limits)'
+check by_halves 'shortlist_up_to(singles(28), 28 << 55, 100, limits)'
+check by_halves 'shortlist_up_to(singles(31), 31 << 55, 1, limits)'
+check by_halves 'shortlist_up_to(stocked([40, 40, 40, 40, 40]), 41 << 36, 10, limits)'
+check by_halves 'shortlist_up_to(singles(14), 14 << 55, Int.max_value(), limits)'
 
 exit $failed

@@ -53,4 +53,20 @@ large_targets() {
   done
 }
 
-{ a_million_entries; every_shape; large_targets; } | check
+# Many entries, many that are unused, long lists and wide ranges. A list that's just past a power of
+# two has the most spare room.
+shortlists() {
+  echo "memory_allowed(coins(1_000_000), 1 << 20, (p, limits) => shortlist_up_to(p, 1_000_000_000_000, 5, limits))"
+  echo "memory_allowed(repeating(1_000_000, 1, 1), 0, (p, limits) => shortlist(p, 1_000_000, 5, limits: limits))"
+  echo "memory_at_estimate(repeating(1030, 3, 1), :by_table, (p, limits) => shortlist_up_to(p, 40, 64, limits))"
+  echo "memory_at_estimate(coins(1), :by_table, (p, limits) => shortlist(p, 100_000, 1, 0, 300_000, limits: limits))"
+  for method in by_table by_halves; do
+    for wanted in 1 128 4096; do
+      for supply in 'repeating(24, 1, 1)' 'repeating(26, 26, 1)' 'coins(3)' 'repeating(8, 8, 1) + repeating(16500, 3, 0)'; do
+        echo "memory_at_estimate($supply, :$method, (p, limits) => shortlist(p, 12, $wanted, 0, 90, limits: limits))"
+      done
+    done
+  done
+}
+
+{ a_million_entries; every_shape; large_targets; shortlists; } | check
