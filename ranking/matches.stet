@@ -1,6 +1,6 @@
 // What a caller asks of a shortlist: which selections match, and the order that they come in.
 
-import ../supply { Piece, Selection }
+import ../supply { Piece, Selection, are_valid, is_in_stock, total_of }
 
 // Closest first goes by the distance from the target and then by the number of pieces, and fewest
 // first the other way round. After that the lower total comes first, and then the selection that
@@ -32,6 +32,9 @@ pub BadRequest is Shown {
 }
 
 pub fn Request.validate(self) fails BadRequest {
+  claim succeeds == @is_valid()
+  claim if fails BadRequest(problem) { problem == @first_problem() }
+
   if not (@lowest <= @target <= @highest) { fail :target_outside_range }
   if @wanted < 1 { fail :nothing_wanted }
   if @max_pieces < 0 { fail :negative_cap }
@@ -63,6 +66,8 @@ pub fn Request.most_of(self, piece: Piece, spent: Sums) -> Int {
 
 // Whether selections with the sums `a` come before those with `b`.
 pub fn Request.prefers(self, a: Sums, b: Sums) -> Bool {
+  claim result == @ranks_before(a, b)
+
   to_a = @distance(a.total)
   to_b = @distance(b.total)
   if a.count != b.count and (@order == :fewest_first or to_a == to_b) { return a.count < b.count }
@@ -91,4 +96,145 @@ pub fn selection_count(pieces: [Piece]) -> Int {
   var count = 1
   for piece in pieces { count = count.saturating_mul(piece.stock.saturating_add(1)) }
   count
+}
+
+// A shortlist's claims are written in these terms.
+
+pub spec fn Request.is_valid(self) -> Bool {
+  @lowest <= @target <= @highest and @wanted >= 1 and @max_pieces >= 0
+}
+
+pub spec fn Request.first_problem(self) -> BadRequest {
+  if @target < @lowest or @target > @highest { return :target_outside_range }
+  if @wanted <= 0 { :nothing_wanted } else { :negative_cap }
+}
+
+pub spec fn Request.allows(self, sums: Sums) -> Bool {
+  @lowest <= sums.total <= @highest and sums.count <= @max_pieces
+}
+
+// The order's first two rules.
+pub spec fn Request.ranks_before(self, a: Sums, b: Sums) -> Bool {
+  to_a = max(a.total - @target, @target - a.total)
+  to_b = max(b.total - @target, @target - b.total)
+  if to_a == to_b and a.count == b.count { return a.total < b.total }
+  match @order {
+    :closest_first => to_a < to_b or (to_a == to_b and a.count < b.count)
+    :fewest_first => a.count < b.count or (a.count == b.count and to_a < to_b)
+  }
+}
+
+// The guides are proved in these terms.
+
+// Some selection from the entries from `at` on has this total and this many pieces.
+pub spec fn can_finish(pieces: [Piece], at: Int, total: Int, count: Int) -> Bool {
+  decreases max(pieces.size - at, 0)
+  claim if result and are_valid(pieces) { 0 <= count <= total }
+
+  if at < 0 or at >= pieces.size { return total == 0 and count == 0 }
+  any taken in 0..=pieces[at].stock {
+    can_finish(pieces, at + 1, total - taken * pieces[at].size, count - taken)
+  }
+}
+
+// The choice of how many to take of entry `at`, once the earlier ones have come to `spent`. If
+// `is_by_total`, each total has branches of its own.
+pub spec data Fork {
+  pieces: List<Piece>,
+  request: Request,
+  is_by_total: Bool,
+  at: Int,
+  spent: Sums,
+}
+
+// A match that goes through the fork comes to `end`.
+pub spec fn Fork.leads_to(self, end: Sums) -> Bool {
+  are_valid(@pieces)
+    and @request.is_valid()
+    and 0 <= @at < @pieces.size
+    and 0 <= @spent.count <= @spent.total
+    and @request.allows(end)
+    and can_finish(@pieces, @at, end.total - @spent.total, end.count - @spent.count)
+}
+
+// A match that takes this many at the fork comes to `end`.
+pub spec fn Fork.offers(self, taken: Int, end: Sums) -> Bool {
+  0 <= @at < @pieces.size
+    and 0 <= taken <= @pieces[@at].stock
+    and @request.allows(end)
+    and can_finish(
+      @pieces,
+      @at + 1,
+      end.total - @spent.total - taken * @pieces[@at].size,
+      end.count - @spent.count - taken,
+    )
+}
+
+// The branch states its best match truly.
+pub spec fn Fork.has(self, branch: Branch) -> Bool {
+  @offers(branch.taken, branch.best) and every other: Sums {
+    if @offers(branch.taken, other) and (not @is_by_total or other.total == branch.best.total) {
+      not @request.ranks_before(other, branch.best)
+    }
+  }
+}
+
+pub spec fn Branch.is_before(self, other: Branch, request: Request) -> Bool {
+  request.ranks_before(@best, other.best) or (@best == other.best and @taken > other.taken)
+}
+
+pub spec fn Fork.has_from(self, branch: Branch, from: Branch) -> Bool {
+  @has(branch)
+    and not branch.is_before(from, @request)
+    and (not @is_by_total or branch.best.total == from.best.total)
+}
+
+// `found` is the first of the branches from `from` on that take at least `least_taken`.
+pub spec fn Fork.is_next(self, found: Branch?, from: Branch, least_taken: Int) -> Bool {
+  (if found is some(first) { @has_from(first, from) and first.taken >= least_taken })
+    and every branch: Branch {
+      if @has_from(branch, from) and branch.taken >= least_taken {
+        found is some(first) and not branch.is_before(first, @request)
+      }
+    }
+}
+
+// What a search is for. If `is_by_total`, each total has leads of its own.
+pub spec data Problem { pieces: List<Piece>, request: Request, is_by_total: Bool }
+
+// These are counts for the first few entries, and are within their stock.
+pub spec fn is_start(pieces: [Piece], counts: [Int]) -> Bool {
+  counts.size <= pieces.size and is_in_stock(pieces[..counts.size], counts)
+}
+
+// A match that begins with these counts comes to `end`.
+pub spec fn Problem.offers(self, counts: [Int], end: Sums) -> Bool {
+  is_start(@pieces, counts)
+    and @request.allows(end)
+    and can_finish(
+      @pieces,
+      counts.size,
+      end.total - total_of(@pieces[..counts.size], counts),
+      end.count - counts.sum(),
+    )
+}
+
+// The lead has settled this many entries, and states its best match truly.
+pub spec fn Problem.has(self, lead: Lead, depth: Int) -> Bool {
+  opaque
+
+  lead.counts.size == depth and @offers(lead.counts, lead.best) and every other: Sums {
+    if @offers(lead.counts, other) and (not @is_by_total or other.total == lead.best.total) {
+      not @request.ranks_before(other, lead.best)
+    }
+  }
+}
+
+// These are all the leads at one depth, once each, in any order.
+pub spec fn Problem.has_just(self, leads: [Lead], depth: Int) -> Bool {
+  leads.all_distinct(lead => lead)
+    and (every lead in leads { @has(lead, depth) })
+    and every lead: Lead {
+      if @has(lead, depth) { leads.has(lead) }
+    }
 }

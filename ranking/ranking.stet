@@ -39,16 +39,18 @@ fn first_matches(
   answer: Cost,
   limits: Limits,
 ) -> List<Lead> {
+  scale = ranking_table.Scale(pieces, request.highest)
   plan = ranking_halves.Plan(pieces, room)
-  by_table = ranking_table.cost(pieces, request, room).plus(cost_of_leads(pieces, room, room))
+  by_table =
+    ranking_table.cost(pieces, request, scale, room).plus(cost_of_leads(pieces, room, room))
   by_halves = plan.cost.plus(cost_of_leads(pieces, 1, room))
   guide: Guide = match limits.cheaper(by_table.plus(answer), by_halves.plus(answer)) {
-    :by_table => :by_table(Table.build(pieces, request.highest))
+    :by_table => :by_table(Table.build(pieces, scale))
     :by_halves => :by_halves(Halves.build(pieces, plan.listed, request.highest))
   }
 
   var leads = match guide {
-    :by_table(built) => built.first_leads(request)
+    :by_table(built) => built.first_leads(pieces, request)
     :by_halves(built) => built.first_leads(pieces, request)
   }
 

@@ -1,11 +1,13 @@
 // Guides a shortlist by a table, which has a row for each entry and a cell for each total. A cell
 // holds the fewest pieces that make its total from that entry and the later ones.
 
+part lemmas/ranking_table
+
 import ../budget { Cost }
 import ../search/bundles
 import ../search/totals_table { add_bundle, unreachable }
-import ../supply { Piece }
-import ./matches { Branch, Lead, Request, Sums, lead_bytes }
+import ../supply { Piece, are_valid, divides_sizes, whole_total }
+import ./matches { Branch, Fork, Lead, Problem, Request, Sums, can_finish, lead_bytes }
 
 const row_bytes = 24
 const cell_bytes = 4
@@ -15,13 +17,20 @@ const bytes_per_total = 2 * lead_bytes
 const steps_per_total = 200
 
 // The cells of a row stand for the totals 0, `unit`, twice `unit` and so on, up to cell `last`.
-data Scale { unit: Int, last: Int } where unit >= 1 and last >= 0
+pub type Scale { unit: Int, last: Int } where unit >= 1 and last >= 0
 
-fn Scale.new(pieces: [Piece], reach: Int) -> Scale {
+pub fn Scale.new(pieces: [Piece], reach: Int) -> Scale {
+  proved require are_valid(pieces) and reach >= 0
+  claim result.spans(pieces, reach)
+
   var unit = 0, highest = 0
-  for piece in pieces {
+  for at, piece in pieces {
+    invariant unit >= 0 and (at == 0) == (unit == 0)
+    invariant every earlier in pieces[..at] { earlier.size % unit == 0 }
+    invariant highest == min(whole_total(pieces[..at]), reach)
+
     unit = unit.gcd(piece.size)
-    highest += min(piece.usable_stock(reach) * piece.size, reach - highest)
+    highest += min(piece.stock.saturating_mul(piece.size), reach - highest)
   }
 
   Scale { unit: max(unit, 1), last: highest / max(unit, 1) }
@@ -31,8 +40,10 @@ fn Scale.new(pieces: [Piece], reach: Int) -> Scale {
 pub type Table { scale: Scale, rows: List<List<u32>> }
 
 // What it costs to build a table, and to guide this many leads through each entry.
-pub fn cost(pieces: [Piece], request: Request, leads: Int) -> Cost {
-  scale = Scale(pieces, request.highest)
+pub fn cost(pieces: [Piece], request: Request, scale: Scale, leads: Int) -> Cost {
+  proved require are_valid(pieces) and request.highest >= 0 and leads >= 1
+  claim result == budget.impossible or scale.fits()
+
   if scale.last >= unreachable { return budget.impossible }
 
   // There's a pass for each bundle, and a few more to make each row.
@@ -54,28 +65,45 @@ pub fn cost(pieces: [Piece], request: Request, leads: Int) -> Cost {
     .plus(Cost { bytes: 0, steps: leads.saturating_mul(amounts).saturating_mul(4) })
 }
 
-// Covers the totals from 0 to `reach`.
-pub fn Table.build(pieces: [Piece], reach: Int) -> Table {
-  scale = Scale(pieces, reach)
+pub fn Table.build(pieces: [Piece], scale: Scale) -> Table {
+  proved require are_valid(pieces) and divides_sizes(scale.unit, pieces) and scale.fits()
+  claim every reach: Int {
+    if scale.spans(pieces, reach) { result.covers(pieces, reach) }
+  }
+
   var rows = List<List<u32>>(), of_nothing = List.filled(scale.last + 1, unreachable)
   of_nothing[0] = 0
   rows.reserve_exact(pieces.size + 1)
   rows.push(of_nothing)
   for done in 0..pieces.size {
-    rows.push(with_piece(rows[done], pieces[pieces.size - 1 - done], scale.unit))
+    invariant rows.size == done + 1
+    invariant every listed, row in rows { scale.is_row(row, pieces, pieces.size - listed) }
+
+    at = pieces.size - 1 - done
+    row = with_piece(rows[done], pieces[at].size / scale.unit, pieces[at].stock)
+    proof makes_the_next_row(scale, row, rows[done], pieces, at)
+    rows.push(row)
   }
 
   Table { scale, rows }
 }
 
-// Adds the piece's stock to a row, in bundles of 1, 2, 4 and so on.
-fn with_piece(row: [u32], piece: Piece, unit: Int) -> List<u32> {
-  stride = piece.size / unit
-  stock = min(piece.stock, (row.size - 1) / stride)
+// Adds a piece that's `stride` cells long to a row, in bundles of 1, 2, 4 and so on.
+fn with_piece(row: [u32], stride: Int, stock: Int) -> List<u32> {
+  proved require stride >= 1 and stock >= 0 and 1 <= row.size <= unreachable
+  proved require every count in row { count <= unreachable }
+  claim adds_up_to(result, row, stride, stock)
+
+  usable = min(stock, (row.size - 1) / stride)
   var cells = copy row, next = List.filled(row.size, unreachable), packed = 0
-  while packed < stock {
-    count = min(packed + 1, stock - packed)
+  while packed < usable {
+    invariant 0 <= packed <= usable
+      and next.size == row.size
+      and adds_up_to(cells, row, stride, packed)
+
+    count = min(packed + 1, usable - packed)
     add_bundle(cells, edit next, count * stride, u32(count))
+    proof adds_a_bundle(next, cells, row, stride, packed, count)
     swap(edit cells, edit next)
     packed += count
   }
@@ -84,16 +112,33 @@ fn with_piece(row: [u32], piece: Piece, unit: Int) -> List<u32> {
 }
 
 // A lead for each total that has a match.
-pub fn Table.first_leads(self, request: Request) -> List<Lead> {
-  row = @rows[@rows.size - 1]
+pub fn Table.first_leads(self, pieces: [Piece], request: Request) -> List<Lead> {
+  spec problem = Problem { pieces, request, is_by_total: true }
+
+  proved require are_valid(pieces) and @covers(pieces, request.highest)
+  claim problem.has_just(result, 0)
+
+  row = @rows[pieces.size]
   first = min(max(request.lowest, 0) / @scale.unit, row.size)
   var leads = List<Lead>()
   leads.reserve_exact(row.size - first)
   for cell in first..row.size {
+    invariant leads.all_distinct(lead => lead)
+    invariant every lead in leads { @scale.has_lead(row, lead, request, cell) }
+    invariant every lead: Lead {
+      if @scale.has_lead(row, lead, request, cell) { leads.has(lead) }
+    }
+
     best = Sums { total: cell * @scale.unit, count: row[cell] }
     if best.count < unreachable and request.accepts(best.total, best.count) {
       leads.push(Lead { counts: [], best })
     }
+  }
+
+  prove every lead: Lead {
+    problem.has(lead, 0) == @scale.has_lead(row, lead, request, row.size)
+  } by {
+    reads_a_lead(@scale, row, problem, lead)
   }
 
   leads
@@ -109,12 +154,49 @@ pub fn Table.next_branch(
   spent: Sums,
   from: Branch,
 ) -> Branch? {
+  spec fork = Fork { pieces, request, is_by_total: true, at, spent }
+
+  proved require @covers(pieces, request.highest) and fork.leads_to(from.best)
+  claim fork.is_next(result, from, 0)
+
+  proof has_a_cell(
+    @scale,
+    pieces,
+    request.highest,
+    at,
+    from.best.total - spent.total,
+    from.best.count - spent.count,
+  )
   later = @rows[pieces.size - 1 - at]
   cell = (from.best.total - spent.total) / @scale.unit
   stride = pieces[at].size / @scale.unit
   least = from.best.count - spent.count
   var chosen: Int? = none, fewest = min(request.max_pieces - spent.count, cell) + 1
+  prove every branch: Branch {
+    if branch.best.total == from.best.total {
+      fork.has(branch) == is_in_row(fork, branch, later, cell, stride)
+    }
+  } by {
+    reads_a_branch(@scale, later, fork, branch, cell, stride)
+  }
+
   for taken in reverse 0..min(pieces[at].stock, cell / stride) + 1 {
+    invariant least <= fewest <= min(request.max_pieces - spent.count, cell) + 1
+    invariant (chosen is none) == (fewest == min(request.max_pieces - spent.count, cell) + 1)
+    invariant if chosen is some(amount) {
+      taken <= amount <= pieces[at].stock
+        and amount * stride <= cell
+        and fewest == count_with(later, cell, stride, amount)
+        and fewest > least
+    }
+
+    invariant every other in taken..=pieces[at].stock {
+      found = count_with(later, cell, stride, other)
+      if other * stride <= cell and (found > least or (found == least and other <= from.taken)) {
+        fewest < found or (fewest == found and (chosen else other) >= other)
+      }
+    }
+
     count = taken + later[cell - taken * stride]
     if count >= fewest or count < least or (count == least and taken > from.taken) { continue }
     chosen = taken
@@ -123,4 +205,52 @@ pub fn Table.next_branch(
   }
 
   Branch { taken: try chosen, best: Sums { total: from.best.total, count: spent.count + fewest } }
+}
+
+// There's a cell for each total up to `reach` that the pieces make.
+pub spec fn Scale.spans(self, pieces: [Piece], reach: Int) -> Bool {
+  divides_sizes(@unit, pieces) and reach >= 0 and @last == min(whole_total(pieces), reach) / @unit
+}
+
+pub spec fn Scale.fits(self) -> Bool { @last < unreachable }
+
+pub spec fn Table.covers(self, pieces: [Piece], reach: Int) -> Bool {
+  @scale.spans(pieces, reach)
+    and @scale.fits()
+    and @rows.size == pieces.size + 1
+    and every listed, row in @rows { @scale.is_row(row, pieces, pieces.size - listed) }
+}
+
+spec fn Scale.is_row(self, row: [u32], pieces: [Piece], at: Int) -> Bool {
+  row.size == @last + 1 and every cell, fewest in row { @is_cell(cell, fewest, pieces, at) }
+}
+
+// The cell holds the fewest pieces that make its total from the entries from `at` on.
+spec fn Scale.is_cell(self, cell: Int, fewest: Int, pieces: [Piece], at: Int) -> Bool {
+  (fewest == unreachable or (fewest <= cell and can_finish(pieces, at, cell * @unit, fewest)))
+    and every count in 0..=cell {
+      if can_finish(pieces, at, cell * @unit, count) { fewest <= count }
+    }
+}
+
+// How many pieces a cell's total needs, if `taken` are `stride` cells long and the row has the
+// rest.
+spec fn count_with(row: [u32], cell: Int, stride: Int, taken: Int) -> Int {
+  if 0 <= cell - taken * stride < row.size {
+    taken + row[cell - taken * stride]
+  } else {
+    Int(unreachable)
+  }
+}
+
+// Each cell is the best that comes of adding up to `most` of one piece to the row.
+spec fn adds_up_to(cells: [u32], row: [u32], stride: Int, most: Int) -> Bool {
+  cells.size == row.size
+    and every cell, fewest in cells { is_fewest_with(fewest, row, cell, stride, most) }
+}
+
+spec fn is_fewest_with(fewest: Int, row: [u32], cell: Int, stride: Int, most: Int) -> Bool {
+  fewest <= unreachable
+    and (any taken in 0..=most { fewest == count_with(row, cell, stride, taken) })
+    and every taken in 0..=most { fewest <= count_with(row, cell, stride, taken) }
 }
