@@ -54,13 +54,32 @@ pub fn Sums.adding(self, piece: Piece, taken: Int) -> Sums {
 
 // What these counts of the first few entries come to.
 pub fn add_up(pieces: [Piece], counts: [Int]) -> Sums {
+  proved require are_valid(pieces) and is_start(pieces, counts)
+  proved require total_of(pieces[..counts.size], counts) <= Int.max_value()
+  claim result.total == total_of(pieces[..counts.size], counts) and result.count == counts.sum()
+  claim 0 <= result.count <= result.total
+
   var sums = Sums { total: 0, count: 0 }
-  for at, count in counts { sums = sums.adding(pieces[at], count) }
+  for at, count in counts {
+    invariant sums.total == total_of(pieces[..at], counts[..at])
+      and sums.count == counts[..at].sum()
+    invariant 0 <= sums.count <= sums.total
+
+    proof totals_only_grow(pieces, counts, at + 1)
+    sums = sums.adding(pieces[at], count)
+  }
+
   sums
 }
 
 // The most of a piece that a match could add to `spent`.
 pub fn Request.most_of(self, piece: Piece, spent: Sums) -> Int {
+  proved require piece.size >= 1 and piece.stock >= 0 and @has_room_for(spent.total, spent.count)
+  claim 0 <= result <= piece.stock
+  claim every taken in 0..=piece.stock {
+    (taken <= result) == @has_room_for(spent.total + taken * piece.size, spent.count + taken)
+  }
+
   min(piece.usable_stock(@highest - spent.total), @max_pieces - spent.count)
 }
 
@@ -93,6 +112,8 @@ pub data Branch { taken: Int, best: Sums }
 
 // How many selections the stock could form, or the largest Int if that's less.
 pub fn selection_count(pieces: [Piece]) -> Int {
+  claim if are_valid(pieces) { result >= 1 }
+
   var count = 1
   for piece in pieces { count = count.saturating_mul(piece.stock.saturating_add(1)) }
   count
@@ -111,6 +132,11 @@ pub spec fn Request.first_problem(self) -> BadRequest {
 
 pub spec fn Request.allows(self, sums: Sums) -> Bool {
   @lowest <= sums.total <= @highest and sums.count <= @max_pieces
+}
+
+// Some pieces that come to this aren't yet past the highest total or the cap.
+pub spec fn Request.has_room_for(self, total: Int, count: Int) -> Bool {
+  0 <= count <= total <= @highest and count <= @max_pieces
 }
 
 // The order's first two rules.
@@ -237,4 +263,32 @@ pub spec fn Problem.has_just(self, leads: [Lead], depth: Int) -> Bool {
     and every lead: Lead {
       if @has(lead, depth) { leads.has(lead) }
     }
+}
+
+proof fn totals_only_grow(pieces: [Piece], counts: [Int], at: Int) {
+  require are_valid(pieces), is_start(pieces, counts), 0 <= at <= counts.size
+  decreases counts.size - at
+  claim total_of(pieces[..at], counts[..at]) <= total_of(pieces[..counts.size], counts)
+
+  if at < counts.size { totals_only_grow(pieces, counts, at + 1) }
+}
+
+pub proof fn takes_one_more(pieces: [Piece], counts: [Int], taken: Int) {
+  require counts.size < pieces.size
+
+  spec at = counts.size
+  claim is_start(pieces, counts + [taken])
+    == (is_start(pieces, counts) and 0 <= taken <= pieces[at].stock)
+  claim total_of(pieces[..at + 1], counts + [taken])
+    == total_of(pieces[..at], counts) + taken * pieces[at].size
+  claim (counts + [taken]).sum() == counts.sum() + taken
+}
+
+pub proof fn has_no_more_pieces_than_its_total(pieces: [Piece], counts: [Int]) {
+  require are_valid(pieces), is_start(pieces, counts)
+  claim 0 <= counts.sum() <= total_of(pieces[..counts.size], counts)
+
+  if counts.size > 0 {
+    has_no_more_pieces_than_its_total(pieces, counts[..counts.size - 1])
+  }
 }

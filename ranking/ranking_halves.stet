@@ -1,9 +1,14 @@
 // Guides a shortlist by halves. It lists the totals that the entries after a cut make, and matches
 // each selection of the earlier entries against those, however large the totals are.
 
+part lemmas/ranking_halves
+
 import ../budget { Cost }
-import ../supply { Piece }
-import ./matches { Branch, Lead, Request, Sums, add_up, count_bytes, lead_bytes, selection_count }
+import ../supply { Piece, are_valid, stock_of, total_of }
+import ./matches {
+  Branch, Fork, Lead, Problem, Request, Sums, add_up, can_finish, is_start, count_bytes, lead_bytes,
+  selection_count,
+}
 
 // With more entries than this, one half would have more selections than an Int can count.
 const max_entries = 126
@@ -24,9 +29,14 @@ pub data Plan { listed: Size, cost: Cost }
 
 // The quickest way to build the halves, and to guide this many leads through each entry.
 pub fn Plan.new(pieces: [Piece], leads: Int) -> Plan {
+  proved require are_valid(pieces) and leads >= 1
+  claim can_list(pieces, result.listed)
+
   var best = Plan { listed: 0, cost: budget.impossible }
   if pieces.size > max_entries { return best }
   for listed in 0..pieces.size + 1 {
+    invariant can_list(pieces, best.listed)
+
     plan = Plan { listed, cost: cost_with_cut(pieces, pieces.size - listed, leads) }
     if plan.cost.steps < best.cost.steps { best = plan }
   }
@@ -35,9 +45,15 @@ pub fn Plan.new(pieces: [Piece], leads: Int) -> Plan {
 }
 
 fn cost_with_cut(pieces: [Piece], cut: Size, leads: Int) -> Cost {
+  proved require are_valid(pieces) and leads >= 1 and cut <= pieces.size
+  claim result.steps == Int.max_value() or can_list(pieces, pieces.size - cut)
+
   var cost = Cost { bytes: (pieces.size + 2) * list_bytes + total_bytes, steps: 0 }
   var totals = 1, groups = 1
   for at in reverse cut..pieces.size {
+    invariant totals >= 1 and groups == min(1 + stock_of(pieces[at..]), Int.max_value())
+    invariant cost.steps >= 0
+
     // Each lead that reaches this entry or leaves it searches the later row for every amount.
     amounts = pieces[at].stock.saturating_add(1)
     reaching = min(selection_count(pieces[..at]), leads)
@@ -69,31 +85,72 @@ fn cost_to_search(totals: Int, groups: Int) -> Cost {
 
 // Lists what the last `listed` entries make, as far as the request's highest total.
 pub fn Halves.build(pieces: [Piece], listed: Size, reach: Int) -> Halves {
+  proved require are_valid(pieces) and can_list(pieces, listed) and reach >= 0
+  claim result.covers(pieces, reach) and result.cut(pieces) == pieces.size - listed
+
   var rows = List<Row>()
   rows.reserve_exact(listed + 1)
   rows.push([[0]])
   for done in 0..listed {
-    rows.push(with_piece(rows[done], pieces[pieces.size - 1 - done], reach))
+    invariant rows.size == done + 1
+    invariant every later, row in rows { is_row(row, pieces, pieces.size - later, reach) }
+
+    at = pieces.size - 1 - done
+    prove stock_of(pieces[pieces.size - listed..])
+      == stock_of(pieces[pieces.size - listed..at]) + stock_of(pieces[at..])
+    rows.push(with_entry(rows[done], pieces, at, reach))
   }
 
   Halves { rows }
 }
 
-fn with_piece(row: Row, piece: Piece, reach: Int) -> Row {
-  stock = piece.usable_stock(reach)
-  List.filled_by(row.size + stock, count => group_with(row, piece.size, stock, count, reach))
+fn with_entry(later: Row, pieces: [Piece], at: Size, reach: Int) -> Row {
+  proved require are_valid(pieces) and at < pieces.size and can_list(pieces, pieces.size - at)
+  proved require reach >= 0 and is_row(later, pieces, at + 1, reach)
+  claim is_row(result, pieces, at, reach)
+
+  stock = pieces[at].usable_stock(reach)
+  proof has_enough_groups(later, pieces, at, stock, reach)
+  var row = List<List<Int>>()
+  row.reserve_exact(later.size + stock)
+  for count in 0..later.size + stock {
+    invariant row.size == count
+      and every fewer, group in row { is_group(group, pieces, at, fewer, reach) }
+
+    group = group_with(later, pieces[at].size, stock, count, reach)
+    proof makes_a_group(group, later, pieces, at, stock, count, reach)
+    row.push(group)
+  }
+
+  row
 }
 
 // The totals up to `reach` that `count` pieces make, where up to `stock` of them have this size and
 // the others come from the row.
 fn group_with(row: Row, size: Int, stock: Int, count: Int, reach: Int) -> List<Int> {
+  proved require size >= 1
+    and stock >= 0
+    and stock * size <= reach
+    and 0 <= count < row.size + stock
+  proved require count < Int.max_value() and every group in row { is_rising(group) }
+  claim is_rising(result)
+    and lists_all(result, row, size, max(count - stock, 0), count + 1, count, reach)
+  claim every total in result { comes_from(total, row, size, stock, count, reach) }
+
   first = max(count - stock, 0)
   end = min(count + 1, row.size)
   var totals = List<Int>()
   totals.reserve_exact(row[first..end].sum(group => group.size))
   for others in first..end {
+    invariant lists_all(totals, row, size, first, others, count, reach)
+    invariant every listed in totals { comes_from(listed, row, size, stock, count, reach) }
+
     added = (count - others) * size
-    for total in row[others] {
+    for done, total in row[others] {
+      invariant lists_all(totals, row, size, first, others, count, reach)
+      invariant lists_grown(totals, row[others][..done], added, reach)
+      invariant every listed in totals { comes_from(listed, row, size, stock, count, reach) }
+
       if total <= reach - added { totals.push(total + added) }
     }
   }
@@ -105,27 +162,67 @@ fn group_with(row: Row, size: Int, stock: Int, count: Int, reach: Int) -> List<I
 
 // A lead for each selection from the entries before the cut that some match begins with.
 pub fn Halves.first_leads(self, pieces: [Piece], request: Request) -> List<Lead> {
+  spec problem = Problem { pieces, request, is_by_total: false }
+
+  proved require are_valid(pieces) and request.is_valid() and @covers(pieces, request.highest)
+  claim problem.has_just(result, @cut(pieces))
+
   listed = @rows.size - 1
+  cut = pieces.size - listed
   var starts: List<List<Int>> = [[]]
-  for _ in 0..pieces.size - listed { starts = with_next_entry(starts, pieces, request) }
+  for at in 0..cut {
+    invariant are_the_starts(starts, pieces, request, at)
+
+    longer = with_next_entry(starts, pieces, request, at)
+    proof makes_every_start(longer, starts, pieces, request, at)
+    starts = longer
+  }
 
   var leads = List<Lead>()
   leads.reserve_exact(starts.size)
-  for counts in take starts {
-    best = best_in(@rows[listed], request, add_up(pieces, counts)) else continue
-    leads.push(Lead { counts, best })
+  for done, counts in starts {
+    invariant leads.all_distinct(lead => lead)
+    invariant every lead in leads { problem.has(lead, cut) and starts[..done].has(lead.counts) }
+    invariant every lead: Lead {
+      if problem.has(lead, cut) and starts[..done].has(lead.counts) { leads.has(lead) }
+    }
+
+    spent = add_up(pieces, counts)
+    found = best_in(@rows[listed], request, spent)
+    proof reads_a_lead(found, @rows[listed], problem, counts, spent)
+    if found is some(best) { leads.push(Lead { counts, best }) }
   }
 
+  proof leads_have_room(problem, cut)
   leads
 }
 
 // Adds each amount of the next entry that's within the highest total and the cap to each start.
-fn with_next_entry(starts: [List<Int>], pieces: [Piece], request: Request) -> List<List<Int>> {
+fn with_next_entry(
+  starts: [List<Int>],
+  pieces: [Piece],
+  request: Request,
+  at: Size,
+) -> List<List<Int>> {
+  proved require are_valid(pieces)
+    and at < pieces.size
+    and are_the_starts(starts, pieces, request, at)
+  claim extends_all(result, starts, pieces, request, at)
+
   var longer = List<List<Int>>()
-  for counts in starts {
-    for taken in 0..=request.most_of(pieces[counts.size], add_up(pieces, counts)) {
+  for done, counts in starts {
+    invariant extends_all(longer, starts[..done], pieces, request, at)
+
+    spec earlier = longer
+    most = request.most_of(pieces[at], add_up(pieces, counts))
+    for taken in 0..=most {
+      invariant adds_amounts(longer, earlier, counts, taken)
+
       longer.push(counts + [taken])
     }
+
+    proof extends_one_more(longer, earlier, starts[..done], counts, pieces, request, most)
+    prove starts[..done + 1] == starts[..done] + [counts]
   }
 
   longer
@@ -141,10 +238,22 @@ pub fn Halves.next_branch(
   spent: Sums,
   from: Branch,
 ) -> Branch? {
+  spec fork = Fork { pieces, request, is_by_total: false, at, spent }
+
+  proved require @covers(pieces, request.highest)
+    and at >= @cut(pieces)
+    and fork.leads_to(from.best)
+  claim fork.is_next(result, from, 0)
+
   later = @rows[pieces.size - 1 - at]
   var chosen: Branch? = none
   for taken in reverse 0..=request.most_of(pieces[at], spent) {
-    best = best_in(later, request, spent.adding(pieces[at], taken)) else continue
+    invariant fork.is_next(chosen, from, taken + 1)
+
+    with_taken = spent.adding(pieces[at], taken)
+    found = best_in(later, request, with_taken)
+    proof reads_a_branch(found, later, fork, taken, with_taken)
+    best = found else continue
     if request.prefers(best, from.best) or (best == from.best and taken > from.taken) { continue }
     if chosen is some(branch) and not request.prefers(best, branch.best) { continue }
     chosen = Branch { taken, best }
@@ -156,16 +265,47 @@ pub fn Halves.next_branch(
 
 // The best match that adds one of the row's totals to `spent`.
 fn best_in(row: Row, request: Request, spent: Sums) -> Sums? {
+  proved require request.is_valid() and request.has_room_for(spent.total, spent.count)
+  proved require every group in row { is_rising(group) }
+  claim is_best_in(result, row, row.size, request, spent)
+
   var best: Sums? = none
   for count, group in row {
-    if count > request.max_pieces - spent.count { break }
+    invariant is_best_in(best, row, count, request, spent)
 
-    // Only the nearest total on each side of the target can be the best of its group.
-    edge = group.partition_point(total => total < max(request.target, 0) - spent.total)
-    for total in group[max(edge - 1, 0)..min(edge + 1, group.size)] {
-      if total > request.highest - spent.total or spent.total + total < request.lowest { continue }
-      best = better(best, Sums { total: spent.total + total, count: spent.count + count }, request)
+    if count > request.max_pieces - spent.count { break }
+    found = best_of_group(group, request, spent.total, spent.count + count) else continue
+    best = better(best, found, request)
+  }
+
+  best
+}
+
+// The best match of `count` pieces that adds one of the group's totals to `start`.
+fn best_of_group(group: [Int], request: Request, start: Int, count: Int) -> Sums? {
+  proved require request.is_valid() and 0 <= start <= request.highest and is_rising(group)
+  proved require count <= request.max_pieces
+  claim if result is some(best) {
+    request.allows(best) and best.count == count and group.any(total => start + total == best.total)
+  }
+
+  claim every other: Sums {
+    if request.allows(other)
+        and other.count == count
+        and group.any(total => start + total == other.total) {
+      result is some(best) and not request.ranks_before(other, best)
     }
+  }
+
+  // Only the nearest total on each side of the target can be the best.
+  edge = group.partition_point(total => total < max(request.target, 0) - start)
+  var best: Sums? = none
+  if group.get(edge - 1) is some(below) and start + below >= request.lowest {
+    best = Sums { total: start + below, count }
+  }
+
+  if group.get(edge) is some(above) and above <= request.highest - start {
+    best = better(best, Sums { total: start + above, count }, request)
   }
 
   best
@@ -173,4 +313,151 @@ fn best_in(row: Row, request: Request, spent: Sums) -> Sums? {
 
 fn better(best: Sums?, other: Sums, request: Request) -> Sums {
   if best is some(sums) and request.prefers(sums, other) { sums } else { other }
+}
+
+// An Int can count the groups in a row for the last `listed` entries.
+pub spec fn can_list(pieces: [Piece], listed: Int) -> Bool {
+  0 <= listed <= pieces.size and stock_of(pieces[pieces.size - listed..]) < Int.max_value()
+}
+
+pub spec fn Halves.cut(self, pieces: [Piece]) -> Int { pieces.size + 1 - @rows.size }
+
+pub spec fn Halves.covers(self, pieces: [Piece], reach: Int) -> Bool {
+  reach >= 0
+    and 1 <= @rows.size <= pieces.size + 1
+    and every listed, row in @rows { is_row(row, pieces, pieces.size - listed, reach) }
+}
+
+// The row lists just what the entries from `at` on make, up to `reach`.
+spec fn is_row(row: [List<Int>], pieces: [Piece], at: Int, reach: Int) -> Bool {
+  0 <= at <= pieces.size
+    and 1 <= row.size <= 1 + stock_of(pieces[at..])
+    and (every count, group in row { is_group(group, pieces, at, count, reach) })
+    and takes_fewer_than(row.size, pieces, at, reach)
+}
+
+spec fn is_group(group: [Int], pieces: [Piece], at: Int, count: Int, reach: Int) -> Bool {
+  is_rising(group)
+    and (every total in group { can_finish(pieces, at, total, count) })
+    and every total in 0..=reach {
+      if can_finish(pieces, at, total, count) { lists(group, total) }
+    }
+}
+
+spec fn takes_fewer_than(groups: Int, pieces: [Piece], at: Int, reach: Int) -> Bool {
+  every total in 0..=reach {
+    every count in 0..=total {
+      if can_finish(pieces, at, total, count) { count < groups }
+    }
+  }
+}
+
+spec fn is_rising(group: [Int]) -> Bool {
+  every at in 0..group.size {
+    group[at] >= 0 and every earlier in 0..at { group[earlier] <= group[at] }
+  }
+}
+
+spec fn lists(group: [Int], total: Int) -> Bool {
+  any listed in group { listed == total }
+}
+
+spec fn lists_grown(totals: [Int], group: [Int], added: Int, reach: Int) -> Bool {
+  every total in group { total + added > reach or lists(totals, total + added) }
+}
+
+// The totals include the row's groups from `first` to before `end`, each made up to `count` pieces.
+spec fn lists_all(
+  totals: [Int],
+  row: [List<Int>],
+  size: Int,
+  first: Int,
+  end: Int,
+  count: Int,
+  reach: Int,
+) -> Bool {
+  every others, group in row {
+    if first <= others < end { lists_grown(totals, group, (count - others) * size, reach) }
+  }
+}
+
+spec fn comes_from(
+  total: Int,
+  row: [List<Int>],
+  size: Int,
+  stock: Int,
+  count: Int,
+  reach: Int,
+) -> Bool {
+  0 <= total <= reach and any others, group in row {
+    0 <= count - others <= stock and lists(group, total - (count - others) * size)
+  }
+}
+
+// A match comes to `end` by adding a total from one of the row's first few groups to `spent`.
+spec fn ends_in(row: [List<Int>], groups: Int, request: Request, spent: Sums, end: Sums) -> Bool {
+  count = end.count - spent.count
+  request.allows(end)
+    and 0 <= count < min(groups, row.size)
+    and lists(row[count], end.total - spent.total)
+}
+
+spec fn is_best_in(
+  found: Sums?,
+  row: [List<Int>],
+  groups: Int,
+  request: Request,
+  spent: Sums,
+) -> Bool {
+  (if found is some(best) { ends_in(row, groups, request, spent, best) }) and every other: Sums {
+    if ends_in(row, groups, request, spent, other) {
+      found is some(best) and not request.ranks_before(other, best)
+    }
+  }
+}
+
+// The counts are for the first `depth` entries, and aren't past the highest total or the cap.
+spec fn has_room(counts: [Int], pieces: [Piece], request: Request, depth: Int) -> Bool {
+  counts.size == depth
+    and is_start(pieces, counts)
+    and request.has_room_for(total_of(pieces[..depth], counts), counts.sum())
+}
+
+spec fn are_the_starts(starts: [List<Int>], pieces: [Piece], request: Request, depth: Int) -> Bool {
+  starts.all_distinct(counts => counts)
+    and (every counts in starts { has_room(counts, pieces, request, depth) })
+    and every counts: List<Int> {
+      if has_room(counts, pieces, request, depth) { starts.has(counts) }
+    }
+}
+
+// `longer` has each start that adds entry `at` to one of `starts`, once.
+spec fn extends_all(
+  longer: [List<Int>],
+  starts: [List<Int>],
+  pieces: [Piece],
+  request: Request,
+  at: Size,
+) -> Bool {
+  longer.all_distinct(counts => counts)
+    and (every counts in longer {
+      has_room(counts, pieces, request, at + 1) and starts.has(counts[..at])
+    })
+    and every counts: List<Int> {
+      if has_room(counts, pieces, request, at + 1) and starts.has(counts[..at]) {
+        longer.has(counts)
+      }
+    }
+}
+
+// After `earlier`, `longer` has these counts followed by each of the first few amounts.
+spec fn adds_amounts(
+  longer: [List<Int>],
+  earlier: [List<Int>],
+  counts: [Int],
+  amounts: Int,
+) -> Bool {
+  longer.size == earlier.size + amounts and every at, start in longer {
+    start == if at < earlier.size { earlier[at][..] } else { counts + [at - earlier.size] }
+  }
 }
