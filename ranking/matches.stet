@@ -150,6 +150,13 @@ pub spec fn Request.ranks_before(self, a: Sums, b: Sums) -> Bool {
   }
 }
 
+// The order's last rule: at the earliest entry where they differ, `a` takes more.
+pub spec fn takes_more_first(a: [Int], b: [Int]) -> Bool {
+  any at in 0..min(a.size, b.size) {
+    a[at] > b[at] and every earlier in 0..at { a[earlier] == b[earlier] }
+  }
+}
+
 // The guides are proved in these terms.
 
 // Some selection from the entries from `at` on has this total and this many pieces.

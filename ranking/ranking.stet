@@ -2,10 +2,13 @@
 // a time, and a guide tells it the best match that each choice could still lead to. The first `n`
 // matches all come from the best `n` leads, so the other leads can be dropped.
 
+part lemmas/lead_order, lemmas/merge
+
 import ../budget { Cost, Limits }
-import ../supply { Piece, Selection }
+import ../supply { Piece, Selection, are_valid, total_of }
 import ./matches {
-  Branch, Lead, Request, Shortlist, add_up, count_bytes, lead_bytes, selection_count,
+  Branch, Fork, Lead, Problem, Request, Shortlist, Sums, is_start, takes_more_first, add_up,
+  count_bytes, lead_bytes, selection_count,
 }
 import ./ranking_halves { Halves }
 import ./ranking_table { Table }
@@ -39,6 +42,14 @@ fn first_matches(
   answer: Cost,
   limits: Limits,
 ) -> List<Lead> {
+  proved require are_valid(pieces) and request.is_valid() and request.highest >= 0 and room >= 1
+  proved require answer.steps >= 0
+  claim if succeeds {
+    any is_by_total: Bool {
+      are_first(result, Problem { pieces, request, is_by_total }, pieces.size, room)
+    }
+  }
+
   scale = ranking_table.Scale(pieces, request.highest)
   plan = ranking_halves.Plan(pieces, room)
   by_table =
@@ -49,16 +60,22 @@ fn first_matches(
     :by_halves => :by_halves(Halves.build(pieces, plan.listed, request.highest))
   }
 
+  spec problem = guide.problem(pieces, request)
+  start = if guide is :by_halves(_) { pieces.size - plan.listed } else { 0 }
   var leads = match guide {
     :by_table(built) => built.first_leads(pieces, request)
     :by_halves(built) => built.first_leads(pieces, request)
   }
 
+  spec unsorted = leads
+  proof can_be_sorted(leads, request, start)
   leads.sort_with((a, b) => is_ahead(a, b, request))
+  proof sorting_puts_the_first_first(leads, unsorted, problem, start, room)
   leads.truncate(room)
-  unsettled = if guide is :by_halves(_) { plan.listed } else { pieces.size }
-  for _ in 0..unsettled {
-    leads = settle_next_entry(leads, guide, pieces, request, room)
+  for at in start..pieces.size {
+    invariant are_first(leads, problem, at, room)
+
+    leads = settle_entry(leads, guide, pieces, request, at, room)
   }
 
   leads
@@ -66,6 +83,9 @@ fn first_matches(
 
 // What the leads cost, beside a guide that starts with this many leads.
 fn cost_of_leads(pieces: [Piece], at_first: Int, room: Int) -> Cost {
+  proved require are_valid(pieces) and 1 <= at_first <= room
+  claim result.steps >= 0
+
   // Three lists of leads are held at once, and a list that has grown may be half empty.
   to_hold = Cost { bytes: 3 * (2 * lead_bytes + pieces.size * count_bytes), steps: 0 }
 
@@ -80,36 +100,85 @@ fn cost_of_leads(pieces: [Piece], at_first: Int, room: Int) -> Cost {
   cost
 }
 
-// Returns the first `room` of the leads that go one entry further than these, in order. A lead's
-// branches are found one at a time, since a large stock has too many to queue them all.
-fn settle_next_entry(
+// Returns the first `room` of the leads that add entry `at` to these, in order. A lead's branches
+// are found one at a time, since a large stock has too many to queue them all.
+fn settle_entry(
   leads: [Lead],
   guide: Guide,
   pieces: [Piece],
   request: Request,
+  at: Size,
   room: Int,
 ) -> List<Lead> {
+  spec problem = guide.problem(pieces, request)
+
+  proved require guide.covers(pieces, request, at) and are_first(leads, problem, at, room)
+  claim are_first(result, problem, at + 1, room)
+
   var settled = List<Lead>(), waiting = Heap<Lead>()
   for place in 0..room {
+    invariant settled.size == place and is_queue(waiting.items(), request, at + 1)
+    invariant is_merging(problem, at, leads, place, waiting.items(), settled)
+
     // Each lead has a branch that's as good as itself, so no later lead can fill this place.
     if leads.get(place) is some(lead) {
-      from = Branch { taken: pieces[lead.counts.size].stock, best: lead.best }
-      if next_lead(guide, pieces, request, lead.counts, from) is some(first) {
-        waiting.push(first, (a, b) => is_ahead(a, b, request))
-      }
+      spec before = waiting.items()
+      first = first_child(lead, guide, pieces, request)
+      proof has_one_parent(problem, at, leads, place)
+      spec child = first
+      enqueue(edit waiting, first, request)
+      proof opens_a_lead(problem, at, leads, place, before, waiting.items(), settled, child)
     }
 
-    ahead = waiting.pop((a, b) => is_ahead(a, b, request)) else break
-    at = ahead.counts.size - 1
-    after = Branch { taken: ahead.counts[at] - 1, best: ahead.best }
-    if next_lead(guide, pieces, request, ahead.counts[..at], after) is some(next) {
-      waiting.push(next, (a, b) => is_ahead(a, b, request))
-    }
-
+    spec offered = waiting.items()
+    proof may_have_opened_all(problem, at, leads, place, offered, settled, room)
+    ahead = dequeue(edit waiting, request, proof_only(at + 1)) else break
+    next = next_sibling(ahead, guide, pieces, request, at)
+    spec found = next
+    if take next is some(sibling) { enqueue(edit waiting, sibling, request) }
+    proof settles_a_lead(
+      problem,
+      at,
+      leads,
+      place + 1,
+      offered,
+      waiting.items(),
+      settled,
+      ahead,
+      found,
+    )
     settled.push(ahead)
   }
 
   settled
+}
+
+// The first of the leads that add one entry to this one.
+fn first_child(lead: Lead, guide: Guide, pieces: [Piece], request: Request) -> Lead {
+  spec problem = guide.problem(pieces, request)
+
+  proved require guide.covers(pieces, request, lead.counts.size)
+    and problem.has(lead, lead.counts.size)
+  claim is_first_child(result, lead, problem)
+
+  from = Branch { taken: pieces[lead.counts.size].stock, best: lead.best }
+  first = next_lead(guide, pieces, request, lead.counts, from)
+  proof finds_the_first_child(first, lead, problem, from)
+  first else panic("a lead has no branch")
+}
+
+// The next lead that has the same parent as this one.
+fn next_sibling(lead: Lead, guide: Guide, pieces: [Piece], request: Request, at: Size) -> Lead? {
+  spec problem = guide.problem(pieces, request)
+
+  proved require guide.covers(pieces, request, at) and problem.has(lead, at + 1)
+  claim is_next_sibling(result, lead, problem, at)
+
+  from = Branch { taken: lead.counts[at] - 1, best: lead.best }
+  proof parent_offers_as_much(problem, lead, at)
+  next = next_lead(guide, pieces, request, lead.counts[..at], from)
+  proof finds_the_next_sibling(next, lead, problem, at, from)
+  next
 }
 
 // The first lead that adds one entry to these counts, and doesn't come before the branch `from`.
@@ -120,15 +189,96 @@ fn next_lead(
   counts: [Int],
   from: Branch,
 ) -> Lead? {
+  spec problem = guide.problem(pieces, request)
+
+  proved require guide.covers(pieces, request, counts.size) and problem.offers(counts, from.best)
+  claim is_next_lead(result, problem, counts, from)
+
   spent = add_up(pieces, counts)
-  branch = match guide {
-    :by_table(built) => try built.next_branch(pieces, request, counts.size, spent, from)
-    :by_halves(built) => try built.next_branch(pieces, request, counts.size, spent, from)
+  found = match guide {
+    :by_table(built) => built.next_branch(pieces, request, counts.size, spent, from)
+    :by_halves(built) => built.next_branch(pieces, request, counts.size, spent, from)
   }
 
-  Lead { counts: counts + [branch.taken], best: branch.best }
+  next = found.map(branch => Lead { counts: counts + [branch.taken], best: branch.best })
+  proof next_branch_gives_next_lead(found, next, problem, counts, spent, from)
+  next
+}
+
+fn enqueue(edit waiting: Heap<Lead>, take lead: Lead, request: Request) {
+  proved require is_queue(waiting.items(), request, lead.counts.size)
+    and not waiting.items().has(lead)
+  claim is_queue(waiting.items(), request, lead.counts.size)
+  claim every other: Lead {
+    waiting.items().has(other) == ((old waiting).items().has(other) or other == lead)
+  }
+
+  spec all = waiting.items() + [lead]
+  proof can_be_sorted(all, request, lead.counts.size)
+  waiting.push(lead, (a, b) => is_ahead(a, b, request))
+  proof permutation_distinct(waiting.items(), all, each => each)
+}
+
+fn dequeue(edit waiting: Heap<Lead>, request: Request, depth: ProofOnly<Int>) -> Lead? {
+  proved require is_queue(waiting.items(), request, depth)
+  claim is_queue(waiting.items(), request, depth)
+  claim if result is some(first) { (old waiting).items().has(first) }
+  claim every other in (old waiting).items() {
+    result is some(first) and not precedes(other, first, request)
+  }
+
+  claim every other: Lead {
+    waiting.items().has(other) == ((old waiting).items().has(other) and result != other)
+  }
+
+  spec all = waiting.items()
+  proof can_be_sorted(all, request, depth)
+  first = try waiting.pop((a, b) => is_ahead(a, b, request))
+  proof permutation_distinct(waiting.items() + [first], all, each => each)
+  first
 }
 
 fn is_ahead(a: Lead, b: Lead, request: Request) -> Bool {
+  claim if a.counts.size == b.counts.size { result == precedes(a, b, request) }
+
   if a.best == b.best { a.counts > b.counts } else { request.prefers(a.best, b.best) }
+}
+
+spec fn precedes(a: Lead, b: Lead, request: Request) -> Bool {
+  opaque
+
+  request.ranks_before(a.best, b.best)
+    or (a.best == b.best and takes_more_first(a.counts, b.counts))
+}
+
+spec fn Guide.problem(self, pieces: List<Piece>, request: Request) -> Problem {
+  Problem { pieces, request, is_by_total: self is :by_table(_) }
+}
+
+// The guide was built for this request, and knows the branches at entry `at`.
+spec fn Guide.covers(self, pieces: [Piece], request: Request, at: Int) -> Bool {
+  are_valid(pieces) and request.is_valid() and at < pieces.size and match self {
+    :by_table(built) => built.covers(pieces, request.highest)
+    :by_halves(built) => built.covers(pieces, request.highest) and at >= built.cut(pieces)
+  }
+}
+
+// These leads are in order, and every other one at their depth comes after them.
+spec fn skips_none(leads: [Lead], problem: Problem, depth: Int) -> Bool {
+  (every at, lead in leads {
+    problem.has(lead, depth)
+      and every earlier in 0..at { precedes(leads[earlier], lead, problem.request) }
+  })
+    and every other: Lead {
+      if problem.has(other, depth) and not leads.has(other) {
+        every lead in leads { precedes(lead, other, problem.request) }
+      }
+    }
+}
+
+// These are the first `room` leads at their depth, or all of them if there are fewer.
+spec fn are_first(leads: [Lead], problem: Problem, depth: Int, room: Int) -> Bool {
+  skips_none(leads, problem, depth) and leads.size <= room and every other: Lead {
+    if problem.has(other, depth) and leads.size < room { leads.has(other) }
+  }
 }
