@@ -8,6 +8,8 @@ import ./easy/bulk { has_small_sizes }
 import ./easy/whole_stock
 import ./ranking/matches { Request }
 import ./ranking/ranking
+import ./ranking/ranking_halves
+import ./ranking/ranking_table
 import ./search/bundles { Best, Side, add_up_to, amount, come_from }
 import ./search/halves
 import ./search/overshoot
@@ -213,6 +215,44 @@ pub fn shortlist(
   max_pieces: Int? = none,
   limits: Limits = Limits {},
 ) -> Shortlist fails BadPiece | BadRequest | TooLarge {
+  spec asked = Request {
+    target,
+    wanted,
+    lowest: lowest else target,
+    highest: highest else target,
+    order,
+    max_pieces: max_pieces else Int.max_value(),
+  }
+
+  claim (fails BadPiece) == not are_valid(pieces)
+  claim (fails BadRequest) == (are_valid(pieces) and not asked.is_valid())
+  claim if fails BadRequest(problem) { problem == asked.first_problem() }
+  claim if fails TooLarge(refusal) { refusal.is_owed(limits) and not has_started_work() }
+  claim if asked.lowest >= whole_total(pieces) or asked.highest < 0 { never fails TooLarge(_) }
+  claim before ranking_table.Table.build(_, _) { is_allowed(limits, :by_table) }
+  claim before ranking_halves.Halves.build(_, _, _) { is_allowed(limits, :by_halves) }
+  claim never panics
+  claim terminates
+  claim if succeeds { asked.starts_with(result.selections, pieces) }
+  claim if succeeds {
+    result.has_more == asked.has_more_than(result.selections, pieces)
+  }
+
+  claim if succeeds {
+    result.selections.size == wanted or (result.selections.size < wanted and not result.has_more)
+  }
+
+  // Whatever the order's rules are, no counts are listed twice, and none that fit are hidden.
+  claim if succeeds { result.selections.all_distinct(found => found.counts) }
+  claim every other: Selection {
+    if succeeds
+        and other.is_honest(pieces)
+        and other.total == target
+        and other.piece_count <= asked.max_pieces {
+      result.has_more or result.selections.has(other)
+    }
+  }
+
   supply.validate(pieces)
   request = Request {
     target,
@@ -227,6 +267,7 @@ pub fn shortlist(
   if request.highest < 0 { return Shortlist { selections: [], has_more: false } }
   if request.lowest >= 0
       and whole_stock.selection_within(pieces, request.lowest) is some(everything) {
+    proof whole_stock.has_one_selection(pieces, everything)
     is_accepted = request.accepts(everything.total, everything.piece_count)
     return Shortlist { selections: if is_accepted { [everything] } else { [] }, has_more: false }
   }
@@ -336,12 +377,14 @@ spec fn is_nearest(found: Selection?, pieces: [Piece], target: Int, side: Side) 
     }
 }
 
-// The work is filling a table or listing totals, and only these four functions do either.
+// The work is filling a table or listing totals, and only these functions do either.
 spec fn has_started_work() -> Bool {
   Table.build called
     or halves.list_totals called
     or ways_table.Plan.count called
     or ways_halves.list_totals called
+    or ranking_table.Table.build called
+    or ranking_halves.Halves.build called
 }
 
 // The costs have been set against the caller's limits, and this method was picked.

@@ -71,6 +71,29 @@ proof fn only_everything_makes_the_whole(pieces: [Piece], counts: [Int]) {
   }
 }
 
+proof fn the_whole_takes_all_the_stock(pieces: [Piece], counts: [Int]) {
+  require are_valid(pieces),
+    is_in_stock(pieces, counts),
+    total_of(pieces, counts) >= whole_total(pieces)
+  claim every at, piece in pieces { counts[at] == piece.stock }
+
+  if pieces.size == 0 { return }
+  only_everything_makes_the_whole(pieces[..pieces.size - 1], counts[..counts.size - 1])
+  the_whole_takes_all_the_stock(pieces[..pieces.size - 1], counts[..counts.size - 1])
+}
+
+// No other selection makes the whole stock's total, or more.
+pub proof fn has_one_selection(pieces: [Piece], everything: Selection) {
+  require are_valid(pieces), everything.is_honest(pieces), everything.total == whole_total(pieces)
+  claim every other: Selection {
+    if other.is_honest(pieces) and other.total >= everything.total { other == everything }
+  } by {
+    the_whole_takes_all_the_stock(pieces, other.counts)
+    the_whole_takes_all_the_stock(pieces, everything.counts)
+    prove other.counts == everything.counts
+  }
+}
+
 // There's one way to make the whole stock's total, and none to make more.
 pub proof fn has_one_way(pieces: [Piece], total: Int) {
   require are_valid(pieces), total >= whole_total(pieces)

@@ -157,6 +157,40 @@ pub spec fn takes_more_first(a: [Int], b: [Int]) -> Bool {
   }
 }
 
+pub spec fn Request.comes_before(self, a: Selection, b: Selection) -> Bool {
+  if a.total == b.total and a.piece_count == b.piece_count {
+    return takes_more_first(a.counts, b.counts)
+  }
+
+  @ranks_before(
+    Sums { total: a.total, count: a.piece_count },
+    Sums { total: b.total, count: b.piece_count },
+  )
+}
+
+pub spec fn Request.is_match(self, selection: Selection, pieces: [Piece]) -> Bool {
+  selection.is_honest(pieces)
+    and @lowest <= selection.total <= @highest
+    and selection.piece_count <= @max_pieces
+}
+
+// These are matches, in order, and every other match comes after them.
+pub spec fn Request.starts_with(self, listed: [Selection], pieces: [Piece]) -> Bool {
+  (every at, selection in listed {
+    @is_match(selection, pieces)
+      and every earlier in 0..at { @comes_before(listed[earlier], selection) }
+  })
+    and every other: Selection {
+      if @is_match(other, pieces) and not listed.has(other) {
+        every selection in listed { @comes_before(selection, other) }
+      }
+    }
+}
+
+pub spec fn Request.has_more_than(self, listed: [Selection], pieces: [Piece]) -> Bool {
+  any other: Selection { @is_match(other, pieces) and not listed.has(other) }
+}
+
 // The guides are proved in these terms.
 
 // Some selection from the entries from `at` on has this total and this many pieces.

@@ -2,7 +2,7 @@
 // a time, and a guide tells it the best match that each choice could still lead to. The first `n`
 // matches all come from the best `n` leads, so the other leads can be dropped.
 
-part lemmas/lead_order, lemmas/merge
+part lemmas/lead_order, lemmas/merge, lemmas/selections
 
 import ../budget { Cost, Limits }
 import ../supply { Piece, Selection, are_valid, total_of }
@@ -18,50 +18,84 @@ type Guide = by_table(Table) | by_halves(Halves)
 
 // Does the work, unless it's refused.
 pub fn shortlist(pieces: [Piece], request: Request, limits: Limits) -> Shortlist {
-  entries = usable.entries(pieces, request)
+  proved require usable.can_narrow(pieces, request)
+  claim if succeeds { request.starts_with(result.selections, pieces) }
+  claim if succeeds {
+    result.has_more == request.has_more_than(result.selections, pieces)
+  }
+
+  claim if succeeds {
+    result.selections.size == request.wanted
+      or (result.selections.size < request.wanted and not result.has_more)
+  }
 
   // One match beyond those that are wanted shows that there are more.
-  room = min(request.wanted.saturating_add(1), selection_count(entries))
-  per_selection = Cost { bytes: lead_bytes + pieces.size * count_bytes, steps: 4 * pieces.size }
-  found = first_matches(entries, request, room, per_selection.times(room), limits)
-  selections = found.first_items(request.wanted).map(lead => Selection {
+  room = request.wanted.saturating_add(1)
+  entries = usable.entries(pieces, request)
+  guide = Guide.build(entries, request, room, pieces.size, limits)
+  found = first_matches(guide, entries, request, room)
+
+  spec problem = guide.problem(entries, request)
+  proof settled_leads_are_matches(problem)
+  var selections = found.map(lead => Selection {
     total: lead.best.total,
     piece_count: lead.best.count,
     counts: usable.spread(lead.counts, pieces, request),
   })
 
+  proof first_leads_are_first_matches(selections, found, pieces, problem, room)
+  proof can_be_cut_short(selections, pieces, request)
+  selections.truncate(request.wanted)
   Shortlist { selections, has_more: found.size > request.wanted }
 }
 
-// The first `room` matches, as leads that have settled every entry. The limits also have to cover
-// the cost of the answer that's made of them.
-fn first_matches(
-  pieces: [Piece],
-  request: Request,
-  room: Int,
-  answer: Cost,
-  limits: Limits,
-) -> List<Lead> {
+// Builds the cheaper guide, if the limits cover it and the rest of the call. That finds up to
+// `room` selections, with `width` counts in each.
+fn Guide.build(pieces: [Piece], request: Request, room: Int, width: Size, limits: Limits) -> Guide {
   proved require are_valid(pieces) and request.is_valid() and request.highest >= 0 and room >= 1
-  proved require answer.steps >= 0
-  claim if succeeds {
-    any is_by_total: Bool {
-      are_first(result, Problem { pieces, request, is_by_total }, pieces.size, room)
-    }
-  }
+  claim if succeeds { result.is_for(pieces, request) }
+  claim if fails { Table.build never called and Halves.build never called }
 
+  leads = min(room, selection_count(pieces))
   scale = ranking_table.Scale(pieces, request.highest)
-  plan = ranking_halves.Plan(pieces, room)
-  by_table =
-    ranking_table.cost(pieces, request, scale, room).plus(cost_of_leads(pieces, room, room))
-  by_halves = plan.cost.plus(cost_of_leads(pieces, 1, room))
-  guide: Guide = match limits.cheaper(by_table.plus(answer), by_halves.plus(answer)) {
+  plan = ranking_halves.Plan(pieces, leads)
+  by_table = ranking_table.cost(pieces, request, scale, leads)
+    .plus(cost_of_leads(pieces, leads, leads, width))
+  by_halves = plan.cost.plus(cost_of_leads(pieces, 1, leads, width))
+  match limits.cheaper(by_table, by_halves) {
     :by_table => :by_table(Table.build(pieces, scale))
     :by_halves => :by_halves(Halves.build(pieces, plan.listed, request.highest))
   }
+}
 
+// What the leads and the answer cost, beside a guide that starts with this many leads.
+fn cost_of_leads(pieces: [Piece], at_first: Int, room: Int, width: Size) -> Cost {
+  proved require are_valid(pieces) and 1 <= at_first <= room
+  claim result.steps >= 0
+
+  // Three lists of leads are held at once, and a list that has grown may be half empty.
+  to_hold = Cost { bytes: 3 * (2 * lead_bytes + pieces.size * count_bytes), steps: 0 }
+
+  // A lead is made, and then compared with others on its way through the heap.
+  to_settle = Cost { bytes: 0, steps: (room.bit_width() + 8) * (pieces.size + 20) }
+  to_answer = Cost { bytes: lead_bytes + width * count_bytes, steps: 4 * width }
+  var cost = to_hold.plus(to_answer).times(room), leads = at_first
+  for piece in pieces {
+    leads = min(leads.saturating_mul(piece.stock.saturating_add(1)), room)
+    cost = cost.plus(to_settle.times(leads))
+  }
+
+  cost
+}
+
+// The first `room` matches, as leads that have settled every entry.
+fn first_matches(guide: Guide, pieces: [Piece], request: Request, room: Int) -> List<Lead> {
   spec problem = guide.problem(pieces, request)
-  start = if guide is :by_halves(_) { pieces.size - plan.listed } else { 0 }
+
+  proved require guide.is_for(pieces, request) and room >= 1
+  claim are_first(result, problem, pieces.size, room)
+
+  start = if guide is :by_halves(built) { pieces.size - built.listed() } else { 0 }
   var leads = match guide {
     :by_table(built) => built.first_leads(pieces, request)
     :by_halves(built) => built.first_leads(pieces, request)
@@ -79,25 +113,6 @@ fn first_matches(
   }
 
   leads
-}
-
-// What the leads cost, beside a guide that starts with this many leads.
-fn cost_of_leads(pieces: [Piece], at_first: Int, room: Int) -> Cost {
-  proved require are_valid(pieces) and 1 <= at_first <= room
-  claim result.steps >= 0
-
-  // Three lists of leads are held at once, and a list that has grown may be half empty.
-  to_hold = Cost { bytes: 3 * (2 * lead_bytes + pieces.size * count_bytes), steps: 0 }
-
-  // A lead is made, and then compared with others on its way through the heap.
-  to_settle = Cost { bytes: 0, steps: (room.bit_width() + 8) * (pieces.size + 20) }
-  var cost = to_hold.times(room), leads = at_first
-  for piece in pieces {
-    leads = min(leads.saturating_mul(piece.stock.saturating_add(1)), room)
-    cost = cost.plus(to_settle.times(leads))
-  }
-
-  cost
 }
 
 // Returns the first `room` of the leads that add entry `at` to these, in order. A lead's branches
@@ -255,12 +270,18 @@ spec fn Guide.problem(self, pieces: List<Piece>, request: Request) -> Problem {
   Problem { pieces, request, is_by_total: self is :by_table(_) }
 }
 
-// The guide was built for this request, and knows the branches at entry `at`.
-spec fn Guide.covers(self, pieces: [Piece], request: Request, at: Int) -> Bool {
-  are_valid(pieces) and request.is_valid() and at < pieces.size and match self {
+spec fn Guide.is_for(self, pieces: [Piece], request: Request) -> Bool {
+  are_valid(pieces) and request.is_valid() and match self {
     :by_table(built) => built.covers(pieces, request.highest)
-    :by_halves(built) => built.covers(pieces, request.highest) and at >= built.cut(pieces)
+    :by_halves(built) => built.covers(pieces, request.highest)
   }
+}
+
+// The guide knows the branches at entry `at`.
+spec fn Guide.covers(self, pieces: List<Piece>, request: Request, at: Int) -> Bool {
+  @is_for(pieces, request)
+    and at < pieces.size
+    and if self is :by_halves(built) { at >= built.cut(pieces) }
 }
 
 // These leads are in order, and every other one at their depth comes after them.

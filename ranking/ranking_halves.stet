@@ -104,6 +104,9 @@ pub fn Halves.build(pieces: [Piece], listed: Size, reach: Int) -> Halves {
   Halves { rows }
 }
 
+// How many entries come after the cut.
+pub fn Halves.listed(self) -> Int { @rows.size - 1 }
+
 fn with_entry(later: Row, pieces: [Piece], at: Size, reach: Int) -> Row {
   proved require are_valid(pieces) and at < pieces.size and can_list(pieces, pieces.size - at)
   proved require reach >= 0 and is_row(later, pieces, at + 1, reach)
@@ -139,8 +142,9 @@ fn group_with(row: Row, size: Int, stock: Int, count: Int, reach: Int) -> List<I
 
   first = max(count - stock, 0)
   end = min(count + 1, row.size)
-  var totals = List<Int>()
-  totals.reserve_exact(row[first..end].sum(group => group.size))
+  var totals = List<Int>(), most = 0
+  for group in row[first..end] { most = most.saturating_add(group.size) }
+  totals.reserve_exact(most)
   for others in first..end {
     invariant lists_all(totals, row, size, first, others, count, reach)
     invariant every listed in totals { comes_from(listed, row, size, stock, count, reach) }
@@ -167,7 +171,7 @@ pub fn Halves.first_leads(self, pieces: [Piece], request: Request) -> List<Lead>
   proved require are_valid(pieces) and request.is_valid() and @covers(pieces, request.highest)
   claim problem.has_just(result, @cut(pieces))
 
-  listed = @rows.size - 1
+  listed = @listed()
   cut = pieces.size - listed
   var starts: List<List<Int>> = [[]]
   for at in 0..cut {
