@@ -229,6 +229,7 @@ pub fn shortlist(
   claim if fails BadRequest(problem) { problem == asked.first_problem() }
   claim if fails TooLarge(refusal) { refusal.is_owed(limits) and not has_started_work() }
   claim if asked.lowest >= whole_total(pieces) or asked.highest < 0 { never fails TooLarge(_) }
+  claim if limits == (Limits {}) and asked.is_promised(pieces) { never fails TooLarge(_) }
   claim before ranking_table.Table.build(_, _) { is_allowed(limits, :by_table) }
   claim before ranking_halves.Halves.build(_, _, _) { is_allowed(limits, :by_halves) }
   claim never panics

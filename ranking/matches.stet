@@ -112,10 +112,16 @@ pub data Branch { taken: Int, best: Sums }
 
 // How many selections the stock could form, or the largest Int if that's less.
 pub fn selection_count(pieces: [Piece]) -> Int {
-  claim if are_valid(pieces) { result >= 1 }
+  proved require are_valid(pieces)
+  claim result >= 1 and if are_single(pieces) { result <= 1 << pieces.size }
 
   var count = 1
-  for piece in pieces { count = count.saturating_mul(piece.stock.saturating_add(1)) }
+  for at, piece in pieces {
+    invariant count >= 1 and if are_single(pieces) { count <= 1 << at }
+
+    count = count.saturating_mul(piece.stock.saturating_add(1))
+  }
+
   count
 }
 
@@ -189,6 +195,18 @@ pub spec fn Request.starts_with(self, listed: [Selection], pieces: [Piece]) -> B
 
 pub spec fn Request.has_more_than(self, listed: [Selection], pieces: [Piece]) -> Bool {
   any other: Selection { @is_match(other, pieces) and not listed.has(other) }
+}
+
+pub spec fn are_single(pieces: [Piece]) -> Bool {
+  every piece in pieces { piece.stock <= 1 }
+}
+
+// The default limits always allow these shortlists.
+pub spec fn Request.is_promised(self, pieces: [Piece]) -> Bool {
+  @wanted <= 100
+    and ((are_single(pieces) and pieces.size <= 40)
+      or (@highest <= 1_000_000
+        and (pieces.size <= 20 or (are_single(pieces) and pieces.size <= 120))))
 }
 
 // The guides are proved in these terms.

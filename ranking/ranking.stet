@@ -19,6 +19,7 @@ type Guide = by_table(Table) | by_halves(Halves)
 // Does the work, unless it's refused.
 pub fn shortlist(pieces: [Piece], request: Request, limits: Limits) -> Shortlist {
   proved require usable.can_narrow(pieces, request)
+  claim if limits == (Limits {}) and request.is_promised(pieces) { succeeds }
   claim if succeeds { request.starts_with(result.selections, pieces) }
   claim if succeeds {
     result.has_more == request.has_more_than(result.selections, pieces)
@@ -54,6 +55,10 @@ pub fn shortlist(pieces: [Piece], request: Request, limits: Limits) -> Shortlist
 fn Guide.build(pieces: [Piece], request: Request, room: Int, width: Size, limits: Limits) -> Guide {
   proved require are_valid(pieces) and request.is_valid() and request.highest >= 0 and room >= 1
   claim if succeeds { result.is_for(pieces, request) }
+  claim if limits == (Limits {}) and request.is_promised(pieces) and room <= 101 and width <= 120 {
+    succeeds
+  }
+
   claim if fails { Table.build never called and Halves.build never called }
 
   leads = min(room, selection_count(pieces))
@@ -72,6 +77,9 @@ fn Guide.build(pieces: [Piece], request: Request, room: Int, width: Size, limits
 fn cost_of_leads(pieces: [Piece], at_first: Int, room: Int, width: Size) -> Cost {
   proved require are_valid(pieces) and 1 <= at_first <= room
   claim result.steps >= 0
+  claim if max(pieces.size, width) <= 120 and room <= 101 {
+    result.bytes <= 1_000_000 and result.steps <= 50_000_000
+  }
 
   // Three lists of leads are held at once, and a list that has grown may be half empty.
   to_hold = Cost { bytes: 3 * (2 * lead_bytes + pieces.size * count_bytes), steps: 0 }
@@ -80,7 +88,12 @@ fn cost_of_leads(pieces: [Piece], at_first: Int, room: Int, width: Size) -> Cost
   to_settle = Cost { bytes: 0, steps: (room.bit_width() + 8) * (pieces.size + 20) }
   to_answer = Cost { bytes: lead_bytes + width * count_bytes, steps: 4 * width }
   var cost = to_hold.plus(to_answer).times(room), leads = at_first
-  for piece in pieces {
+  for at, piece in pieces {
+    invariant 1 <= leads <= room and cost.steps >= 0
+    invariant if max(pieces.size, width) <= 120 and room <= 101 {
+      cost.bytes <= 1_000_000 and cost.steps <= 400_000 * (at + 1)
+    }
+
     leads = min(leads.saturating_mul(piece.stock.saturating_add(1)), room)
     cost = cost.plus(to_settle.times(leads))
   }

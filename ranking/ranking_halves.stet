@@ -6,8 +6,8 @@ part lemmas/ranking_halves
 import ../budget { Cost }
 import ../supply { Piece, are_valid, stock_of, total_of }
 import ./matches {
-  Branch, Fork, Lead, Problem, Request, Sums, add_up, can_finish, is_start, count_bytes, lead_bytes,
-  selection_count,
+  Branch, Fork, Lead, Problem, Request, Sums, add_up, are_single, can_finish, is_start, count_bytes,
+  lead_bytes, selection_count,
 }
 
 // With more entries than this, one half would have more selections than an Int can count.
@@ -15,7 +15,8 @@ const max_entries = 126
 const list_bytes = 24
 const total_bytes = 8
 const steps_per_total = 40
-const steps_per_lead = 400
+const steps_per_lead = 240
+const steps_per_count = 30
 
 // Item `count` holds the totals that exactly that many pieces make, in rising order. Keeping them
 // apart lets one binary search find the closest total that's within a cap.
@@ -31,11 +32,17 @@ pub data Plan { listed: Size, cost: Cost }
 pub fn Plan.new(pieces: [Piece], leads: Int) -> Plan {
   proved require are_valid(pieces) and leads >= 1
   claim can_list(pieces, result.listed)
+  claim if is_few(pieces, leads) {
+    result.cost.bytes <= 1_000_000_000 and result.cost.steps <= 1_500_000_000
+  }
 
   var best = Plan { listed: 0, cost: budget.impossible }
   if pieces.size > max_entries { return best }
   for listed in 0..pieces.size + 1 {
-    invariant can_list(pieces, best.listed)
+    invariant can_list(pieces, best.listed) and steps_bound_bytes(best.cost, 0)
+    invariant if is_few(pieces, leads) and listed > min(pieces.size, 23) {
+      best.cost.steps <= 1_500_000_000
+    }
 
     plan = Plan { listed, cost: cost_with_cut(pieces, pieces.size - listed, leads) }
     if plan.cost.steps < best.cost.steps { best = plan }
@@ -45,14 +52,24 @@ pub fn Plan.new(pieces: [Piece], leads: Int) -> Plan {
 }
 
 fn cost_with_cut(pieces: [Piece], cut: Size, leads: Int) -> Cost {
-  proved require are_valid(pieces) and leads >= 1 and cut <= pieces.size
+  proved require are_valid(pieces) and leads >= 1 and cut <= pieces.size <= max_entries
+  claim steps_bound_bytes(result, 0)
+  claim if is_few(pieces, leads) and cut == max(pieces.size - 23, 0) {
+    result.steps <= 1_500_000_000
+  }
+
   claim result.steps == Int.max_value() or can_list(pieces, pieces.size - cut)
 
   var cost = Cost { bytes: (pieces.size + 2) * list_bytes + total_bytes, steps: 0 }
   var totals = 1, groups = 1
   for at in reverse cut..pieces.size {
     invariant totals >= 1 and groups == min(1 + stock_of(pieces[at..]), Int.max_value())
-    invariant cost.steps >= 0
+    invariant cost.steps >= 0 and steps_bound_bytes(cost, totals)
+    invariant if is_few(pieces, leads) and pieces.size - at <= 23 {
+      totals <= 1 << (pieces.size - at)
+        and groups <= pieces.size - at + 1
+        and cost.steps <= 80 * (1 << (pieces.size - at)) + 2_000_000 * (pieces.size - at)
+    }
 
     // Each lead that reaches this entry or leaves it searches the later row for every amount.
     amounts = pieces[at].stock.saturating_add(1)
@@ -70,7 +87,7 @@ fn cost_with_cut(pieces: [Piece], cut: Size, leads: Int) -> Cost {
   // Each sort takes a spare list. No group has more than half of its row's totals.
   first_lead = Cost {
     bytes: 2 * (lead_bytes + list_bytes + cut * count_bytes),
-    steps: steps_per_lead,
+    steps: steps_per_lead + cut * steps_per_count,
   }
 
   cost
@@ -80,6 +97,10 @@ fn cost_with_cut(pieces: [Piece], cut: Size, leads: Int) -> Cost {
 
 // There's a binary search in each group.
 fn cost_to_search(totals: Int, groups: Int) -> Cost {
+  proved require totals >= 1 and groups >= 1
+  claim result.bytes == 0 and result.steps >= 0
+  claim if totals <= 1 << 23 and groups <= 24 { result.steps <= 2600 }
+
   Cost { bytes: 0, steps: 4 * (totals / groups).bit_width() + 10 }.times(groups)
 }
 
@@ -317,6 +338,16 @@ fn best_of_group(group: [Int], request: Request, start: Int, count: Int) -> Sums
 
 fn better(best: Sums?, other: Sums, request: Request) -> Sums {
   if best is some(sums) and request.prefers(sums, other) { sums } else { other }
+}
+
+// The default limits allow these, by a cut before the last 23 entries.
+spec fn is_few(pieces: [Piece], leads: Int) -> Bool {
+  are_single(pieces) and pieces.size <= 40 and leads <= 101
+}
+
+// The quickest plan can't take much memory either, even with a spare list for half of these totals.
+spec fn steps_bound_bytes(cost: Cost, totals: Int) -> Bool {
+  cost.steps == Int.max_value() or 5 * (cost.bytes + 4 * totals) <= 3 * cost.steps + 20_000
 }
 
 // An Int can count the groups in a row for the last `listed` entries.

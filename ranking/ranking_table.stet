@@ -7,7 +7,7 @@ import ../budget { Cost }
 import ../search/bundles
 import ../search/totals_table { add_bundle, unreachable }
 import ../supply { Piece, are_valid, divides_sizes, whole_total }
-import ./matches { Branch, Fork, Lead, Problem, Request, Sums, can_finish, lead_bytes }
+import ./matches { Branch, Fork, Lead, Problem, Request, Sums, are_single, can_finish, lead_bytes }
 
 const row_bytes = 24
 const cell_bytes = 4
@@ -43,6 +43,11 @@ pub type Table { scale: Scale, rows: List<List<u32>> }
 pub fn cost(pieces: [Piece], request: Request, scale: Scale, leads: Int) -> Cost {
   proved require are_valid(pieces) and request.highest >= 0 and leads >= 1
   claim result == budget.impossible or scale.fits()
+  claim if scale.last <= 1_000_000
+      and leads <= 101
+      and (pieces.size <= 20 or (are_single(pieces) and pieces.size <= 120)) {
+    result.bytes <= 600_000_000 and result.steps <= 9_700_000_000
+  }
 
   if scale.last >= unreachable { return budget.impossible }
 
@@ -53,7 +58,10 @@ pub fn cost(pieces: [Piece], request: Request, scale: Scale, leads: Int) -> Cost
 
   // Each lead looks twice at a cell for each amount of each entry, and a look is two steps.
   var amounts = 0
-  for piece in pieces {
+  for at, piece in pieces {
+    invariant amounts >= 0 and if scale.last <= 1_000_000 { amounts <= 1_000_001 * at }
+    invariant if are_single(pieces) { amounts <= 2 * at and supply.stock_of(pieces[..at]) <= at }
+
     amounts = amounts.saturating_add(min(piece.stock, scale.last) + 1)
   }
 

@@ -3,7 +3,7 @@
 part lemmas/usable
 
 import ../supply { Piece, are_valid, is_in_stock, total_of }
-import ./matches { Request, takes_more_first }
+import ./matches { Request, are_single, takes_more_first }
 
 // The entries that a match could take some of, each with the most that it could take.
 pub fn entries(pieces: [Piece], request: Request) -> List<Piece> {
@@ -50,6 +50,7 @@ spec fn most_usable(piece: Piece, request: Request) -> Int {
 }
 
 pub spec fn usable_part(pieces: [Piece], request: Request) -> [Piece] {
+  claim if are_single(pieces) { are_single(result) }
   claim result.size <= pieces.size and if are_valid(pieces) { are_valid(result) }
   claim result == pieces
     .map(piece => Piece { ..piece, stock: most_usable(piece, request) })
