@@ -106,6 +106,17 @@ pub data Lead { counts: List<Int>, best: Sums }
 pub const lead_bytes = 40
 pub const count_bytes = 8
 
+// The same as `counts + [taken]`, which would set aside room that no estimate allows for.
+pub fn followed_by(counts: [Int], taken: Int) -> List<Int> {
+  claim result == counts + [taken]
+
+  var longer = List<Int>()
+  longer.reserve_exact(counts.size + 1)
+  longer.extend(counts)
+  longer.push(taken)
+  longer
+}
+
 // One way to go on from the counts of the earlier entries: take this many of the next entry. `best`
 // is what the best match that does so comes to.
 pub data Branch { taken: Int, best: Sums }

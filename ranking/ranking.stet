@@ -8,7 +8,7 @@ import ../budget { Cost, Limits }
 import ../supply { Piece, Selection, are_valid, total_of }
 import ./matches {
   Branch, Fork, Lead, Problem, Request, Shortlist, Sums, is_start, takes_more_first, add_up,
-  count_bytes, lead_bytes, selection_count,
+  followed_by, count_bytes, lead_bytes, selection_count,
 }
 import ./ranking_halves { Halves }
 import ./ranking_table { Table }
@@ -228,7 +228,7 @@ fn next_lead(
     :by_halves(built) => built.next_branch(pieces, request, counts.size, spent, from)
   }
 
-  next = found.map(branch => Lead { counts: counts + [branch.taken], best: branch.best })
+  next = found.map(branch => Lead { counts: followed_by(counts, branch.taken), best: branch.best })
   proof next_branch_gives_next_lead(found, next, problem, counts, spent, from)
   next
 }

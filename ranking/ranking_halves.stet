@@ -6,8 +6,8 @@ part lemmas/ranking_halves
 import ../budget { Cost }
 import ../supply { Piece, are_valid, stock_of, total_of }
 import ./matches {
-  Branch, Fork, Lead, Problem, Request, Sums, add_up, are_single, can_finish, is_start, count_bytes,
-  lead_bytes, selection_count,
+  Branch, Fork, Lead, Problem, Request, Sums, add_up, followed_by, are_single, can_finish, is_start,
+  count_bytes, lead_bytes, selection_count,
 }
 
 // With more entries than this, one half would have more selections than an Int can count.
@@ -243,7 +243,7 @@ fn with_next_entry(
     for taken in 0..=most {
       invariant adds_amounts(longer, earlier, counts, taken)
 
-      longer.push(counts + [taken])
+      longer.push(followed_by(counts, taken))
     }
 
     proof extends_one_more(longer, earlier, starts[..done], counts, pieces, request, most)

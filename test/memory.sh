@@ -60,6 +60,12 @@ shortlists() {
   echo "memory_allowed(repeating(1_000_000, 1, 1), 0, (p, limits) => shortlist(p, 1_000_000, 5, limits: limits))"
   echo "memory_at_estimate(repeating(1030, 3, 1), :by_table, (p, limits) => shortlist_up_to(p, 40, 64, limits))"
   echo "memory_at_estimate(coins(1), :by_table, (p, limits) => shortlist(p, 100_000, 1, 0, 300_000, limits: limits))"
+
+  # Every lead here has branches to spare up to the last few entries, so the queue is full too.
+  for stock in 1 2 5; do
+    echo "memory_at_estimate(repeating(130, 41, $stock).reversed(), :by_table, (p, limits) => shortlist(p, 2389, 1024, limits: limits))"
+  done
+
   for method in by_table by_halves; do
     for wanted in 1 128 4096; do
       for supply in 'repeating(24, 1, 1)' 'repeating(26, 26, 1)' 'coins(3)' 'repeating(8, 8, 1) + repeating(16500, 3, 0)'; do
