@@ -6,9 +6,9 @@ part lemmas/lead_order, lemmas/merge, lemmas/selections
 
 import ../budget { Cost, Limits }
 import ../supply { Piece, Selection, are_valid, total_of }
-import ./matches {
-  Branch, Fork, Lead, Problem, Request, Shortlist, Sums, is_start, takes_more_first, add_up,
-  followed_by, count_bytes, lead_bytes, selection_count,
+import ./matches { Request, Shortlist, Sums, selection_count, takes_more_first }
+import ./prefixes {
+  Branch, Fork, Lead, Problem, add_up, count_bytes, followed_by, is_start, lead_bytes,
 }
 import ./ranking_halves { Halves }
 import ./ranking_table { Table }

@@ -5,9 +5,9 @@ part lemmas/ranking_halves
 
 import ../budget { Cost }
 import ../supply { Piece, are_valid, stock_of, total_of }
-import ./matches {
-  Branch, Fork, Lead, Problem, Request, Sums, add_up, followed_by, are_single, can_finish, is_start,
-  count_bytes, lead_bytes, selection_count,
+import ./matches { Request, Sums, are_single, selection_count }
+import ./prefixes {
+  Branch, Fork, Lead, Problem, add_up, can_finish, count_bytes, followed_by, is_start, lead_bytes,
 }
 
 // With more entries than this, one half would have more selections than an Int can count.

@@ -7,7 +7,8 @@ import ../budget { Cost }
 import ../search/bundles
 import ../search/totals_table { add_bundle, unreachable }
 import ../supply { Piece, are_valid, divides_sizes, whole_total }
-import ./matches { Branch, Fork, Lead, Problem, Request, Sums, are_single, can_finish, lead_bytes }
+import ./matches { Request, Sums, are_single }
+import ./prefixes { Branch, Fork, Lead, Problem, can_finish, lead_bytes }
 
 const row_bytes = 24
 const cell_bytes = 4

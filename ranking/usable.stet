@@ -4,6 +4,7 @@ part lemmas/usable
 
 import ../supply { Piece, are_valid, is_in_stock, total_of }
 import ./matches { Request, are_single, takes_more_first }
+import ./prefixes
 
 // The entries that a match could take some of, each with the most that it could take.
 pub fn entries(pieces: [Piece], request: Request) -> List<Piece> {

@@ -109,7 +109,7 @@ proof fn branch_is_lead(branch: Branch, lead: Lead, problem: Problem, counts: [I
   spec fork = fork_after(problem, counts, spent)
   claim fork.has(branch) == problem.has(lead, counts.size + 1)
 
-  matches.takes_one_more(problem.pieces, counts, branch.taken)
+  prefixes.takes_one_more(problem.pieces, counts, branch.taken)
   prove every end: Sums {
     fork.offers(branch.taken, end) == problem.offers(lead.counts, end)
   }
@@ -163,7 +163,7 @@ proof fn parent_offers_as_much(problem: Problem, lead: Lead, at: Size) {
 
   prove lead.counts == lead.counts[..at] + [lead.counts[at]]
 
-  matches.takes_one_more(problem.pieces, lead.counts[..at], lead.counts[at])
+  prefixes.takes_one_more(problem.pieces, lead.counts[..at], lead.counts[at])
 }
 
 proof fn finds_the_first_child(found: Lead?, lead: Lead, problem: Problem, from: Branch) {
@@ -184,9 +184,9 @@ proof fn finds_the_first_child(found: Lead?, lead: Lead, problem: Problem, from:
 
   total = lead.best.total - total_of(problem.pieces[..at], lead.counts)
   count = lead.best.count - lead.counts.sum()
-  prove matches.can_finish(problem.pieces, at, total, count)
+  prove prefixes.can_finish(problem.pieces, at, total, count)
   prove every taken in 0..=from.taken {
-    if matches.can_finish(
+    if prefixes.can_finish(
       problem.pieces,
       at + 1,
       total - taken * problem.pieces[at].size,
@@ -196,7 +196,7 @@ proof fn finds_the_first_child(found: Lead?, lead: Lead, problem: Problem, from:
     }
   } by {
     child = Lead { counts: lead.counts + [taken], best: lead.best }
-    matches.takes_one_more(problem.pieces, lead.counts, taken)
+    prefixes.takes_one_more(problem.pieces, lead.counts, taken)
     prove every end: Sums {
       if problem.offers(child.counts, end) { problem.offers(lead.counts, end) }
     }
@@ -253,7 +253,7 @@ proof fn finds_a_parent(lead: Lead, problem: Problem, at: Size, end: Sums) {
   parent = Lead { counts: lead.counts[..at], best: end }
   prove is_child(lead, parent, problem)
   if problem.has(parent, at) { return }
-  matches.has_no_more_pieces_than_its_total(problem.pieces, parent.counts)
+  prefixes.has_no_more_pieces_than_its_total(problem.pieces, parent.counts)
   prove every other: Sums {
     if problem.offers(parent.counts, other)
         and (not problem.is_by_total or other.total == end.total)
@@ -271,7 +271,7 @@ proof fn every_lead_has_a_parent(problem: Problem, at: Size) {
     if problem.has(lead, at + 1) { has_a_parent(lead, problem, at) }
   } by {
     parent_offers_as_much(problem, lead, at)
-    matches.has_no_more_pieces_than_its_total(problem.pieces, lead.counts[..at])
+    prefixes.has_no_more_pieces_than_its_total(problem.pieces, lead.counts[..at])
     finds_a_parent(lead, problem, at, lead.best)
   }
 }

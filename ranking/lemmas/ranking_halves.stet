@@ -115,7 +115,7 @@ proof fn leads_have_room(problem: Problem, depth: Int) {
       has_room(lead.counts, problem.pieces, problem.request, depth)
     }
   } by {
-    matches.has_no_more_pieces_than_its_total(problem.pieces, lead.counts)
+    prefixes.has_no_more_pieces_than_its_total(problem.pieces, lead.counts)
   }
 }
 
@@ -145,7 +145,7 @@ proof fn extends_one_more(
   prove every taken: Int {
     has_room(counts + [taken], pieces, request, at + 1) == (0 <= taken <= most)
   } by {
-    matches.takes_one_more(pieces, counts, taken)
+    prefixes.takes_one_more(pieces, counts, taken)
   }
 
   prove every index in 0..earlier.size {
@@ -182,8 +182,8 @@ proof fn makes_every_start(
     if has_room(counts, pieces, request, at + 1) { starts.has(counts[..at]) }
   } by {
     prove counts == counts[..at] + [counts[at]]
-    matches.takes_one_more(pieces, counts[..at], counts[at])
-    matches.has_no_more_pieces_than_its_total(pieces, counts[..at])
+    prefixes.takes_one_more(pieces, counts[..at], counts[at])
+    prefixes.has_no_more_pieces_than_its_total(pieces, counts[..at])
     prove has_room(counts[..at], pieces, request, at)
   }
 }

@@ -59,7 +59,7 @@ pub proof fn match_takes_usable_stock(full: [Int], pieces: [Piece], request: Req
 
   last = pieces.last() else return
   at = pieces.size - 1
-  matches.has_no_more_pieces_than_its_total(pieces, full[..at])
+  prefixes.has_no_more_pieces_than_its_total(pieces, full[..at])
   prove 0 <= full[at] * last.size <= request.highest
   prove full[at] <= most_usable(last, request)
   match_takes_usable_stock(full[..at], pieces[..at], request)
