@@ -45,3 +45,4 @@
   Their halves take at most 128 doublings of usable stock (64 for `reachable`), where a stock of 1 is
   one doubling, 2 or 3 is two, and so on. Both bounds are on what's left to search, once the bulk of a
   large target is set aside.
+- Whatever the limits, a row of a shortlist's table has at most 2^31 cells too.

@@ -2,7 +2,7 @@
 
 A Stet package that finds which totals can be made from limited supplies of whole-number pieces, such
 as coins, pack sizes or spacer plates: in how many ways, with the fewest pieces, and how near you can
-get when a target can't be made.
+get when a target can't be made. It also ranks the selections that are within a tolerance.
 
 Add it to your project with `stet add PATH/TO/THIS/FOLDER local/totals`, and then:
 
@@ -30,6 +30,7 @@ demo/main.stet is a longer example, which `stet build demo/main.stet -o tmp/demo
 | `count_ways(pieces, target)` | How many selections make the target, as a `big.Nat` of any size. |
 | `nearest(pieces, target)` | `below`, the largest total that's at most the target, and `above`, the smallest that's at least the target. Each is a selection with the fewest pieces, or none if that side has no total. |
 | `reachable(pieces, up_to)` | Every total from 0 to `up_to` that can be made, in rising order. |
+| `shortlist(pieces, target, wanted)` | The best `wanted` matches in order, as `selections`, and whether there are others, as `has_more`. |
 
 A `Selection` has its `total`, its `piece_count`, and `counts`, which says how many to take of each
 entry in `pieces`. For a piece that never runs out, give a stock of `Int.max_value()`.
@@ -37,10 +38,44 @@ entry in `pieces`. For a piece that never runs out, give a stock of `Int.max_val
 A call fails with `BadPiece` if a size is below 1 or a stock is negative, and with `TooLarge` if it's
 refused. `nearest` fails with `TotalOverflow` if the total above is more than an Int holds.
 
+## A ranked shortlist
+Which invoices is a payment of 899.90 for, if it may be up to 25.00 short?
+
+```stet
+// In cents, oldest first.
+invoices = [12_000, 45_050, 33_000, 7525, 57_000, 25_500].map(size => Piece { size, stock: 1 })
+
+found = totals.shortlist(invoices, 89_990, wanted: 3, highest: 92_490)
+for selection in found.selections { Console.print("{selection.total} {selection.counts}") }
+// 90000 [0, 0, 1, 0, 1, 0]
+// 90025 [0, 0, 0, 1, 1, 1]
+// 90050 [1, 1, 1, 0, 0, 0]
+Console.print("{found.has_more}")  // true
+```
+
+| Optional argument | What it says | If you leave it out |
+|-|-|-|
+| `lowest`, `highest` | The range of totals that you accept, with both ends. They may be negative. | The target |
+| `order` | `:closest_first` or `:fewest_first` | Closest first |
+| `max_pieces` | A cap on the pieces in a selection | No cap |
+| `limits` | As for every call, below | The defaults |
+
+A match is any selection within the stock, the range and the cap. That includes one with more pieces
+than its total needs, and taking nothing if 0 is in the range. Matches are ordered like this, by either
+method, so asking for more only adds to the end of the list:
+1. Closest first goes by the distance from the target, on either side, and then by fewer pieces. Fewest
+   first goes by fewer pieces, and then by the distance.
+2. After that, the lower total comes first.
+3. After that, the one that takes more of the earliest entry where they differ comes first.
+
+If no piece is bad, it fails with `BadRequest` for the first of these that's so: `:target_outside_range`,
+`:nothing_wanted` if `wanted` is below 1, and `:negative_cap`.
+
 ## What's always answered
 **The whole stock, or more,** whatever the limits. If the target is the whole stock's total, `fewest`
 and both sides of `nearest` take everything, and `count_ways` is 1. If it's above that, `fewest` is
-none, `count_ways` is 0, and `nearest` has everything below and none above.
+none, `count_ways` is 0, and `nearest` has everything below and none above. `shortlist` answers any range
+that starts at the whole stock's total or above it.
 
 **A large target from small pieces.** With the default limits, `fewest` and `nearest` never refuse
 these, in any order, whatever the stock of each entry and whatever the target:
@@ -51,11 +86,18 @@ Given at most 64 entries, those two calls first set aside the pieces that a best
 take. What's left of the target is at most the number of entries times the largest least common multiple
 of two sizes. They search for that as below, so your limits and `only` still apply to it.
 
+**A shortlist of up to 100 selections** from these, with the default limits, in either order, with any
+cap, and however many selections match:
+- Up to 40 entries with a stock of one each, of any sizes, with any range.
+- Up to 120 entries with a stock of one each, or 20 with any stock, if `highest` is at most 1,000,000.
+
+Beyond that it may be refused, even for a large target from small pieces.
+
 ## How large a problem can be
 Each call first works out what two methods would cost, and uses the quicker one that's within the limits.
 - **A table** has a cell for each total up to the target, after the sizes' common factor is divided
   out. It suits any number of small sizes. For `nearest` it goes on past the target, by as much as the
-  largest size that's below the target.
+  largest size that's below the target. For `shortlist` it goes up to `highest`, with a row for each entry.
 - **Two halves** are listed and matched against each other. That suits a few sizes, however huge.
   `reachable` wants every total, so it makes one list in place of two.
 
@@ -71,6 +113,8 @@ billion steps. That's usually under ten seconds, but `count_ways` by a table can
 | `count_ways` | 2 sizes without end, and a target of 60 million | 52 single pieces |
 | `reachable` | 2,100 sizes, two of each, up to 2.3 million | 24 single pieces |
 
+A shortlist's cost includes the list itself, so it grows with `wanted`.
+
 Beyond `max_bytes`, a call may take 100 bytes for each entry in `pieces`, and 64 KiB. A refused call
 takes only that allowance. The sort that `count_ways` uses for halves can add a little, as NOTES.md says.
 
@@ -84,18 +128,22 @@ takes only that allowance. The sort that `count_ways` uses for halves can add a 
 - `reachable` lists exactly the totals up to `up_to` that can be made, once each and in order.
 - A number that `count_ways` returns is exactly how many selections make the target, and it's 0 only if
   none does. See below for the one check that this rests on.
+- A shortlist is exactly the start of all the matches in the order above. Each is within the range and
+  the cap, none is repeated, and no better one is left out. It has as many as you wanted unless there are
+  fewer, and `has_more` is true exactly when some match isn't listed.
 
 **Proved of how a call ends:**
-- Every call ends. `fewest`, `nearest` and `reachable` don't panic. That leaves out running out of
-  memory, and running out of stack in one recursion, which halves its list at each level.
+- Every call ends. `fewest`, `nearest`, `reachable` and `shortlist` don't panic. That leaves out running
+  out of memory, and running out of stack in one recursion, which halves its list at each level.
 - A call fails with `BadPiece` exactly when a piece is bad, and with `TotalOverflow` only if there is a
-  total above the target and the nearest one doesn't fit in an Int.
+  total above the target and the nearest one doesn't fit in an Int. `shortlist` fails with `BadRequest`
+  exactly when the pieces are good and the request isn't, and names the first thing that's wrong.
 - A call that fails with `TooLarge` hasn't started to fill a table or list totals, and the limits allow
   neither of the costs that it states. A method only starts once it's been picked as having an estimate
   within the caller's limits.
-- With the default limits, no call refuses 24 pieces in all, whatever their sizes, and `fewest` and
-  `nearest` don't refuse 46. Those two and `reachable` also never refuse 30 kinds with a target of up to
-  a million, whatever the stock.
+- With the default limits, no call but `shortlist` refuses 24 pieces in all, whatever their sizes, and
+  `fewest` and `nearest` don't refuse 46. Those two and `reachable` also never refuse 30 kinds with a
+  target of up to a million, whatever the stock.
 - The problems under "What's always answered" are never refused.
 
 The proofs assume the claims of Stet's own libraries, which do the sorting and the big integers.
@@ -108,14 +156,15 @@ would panic, and not return a wrong number. It's proved to have no other panic.
 - That an estimate is what its method really uses. test/costs.sh runs each call by each method, with
   limits of exactly its estimate, and counts its heap and its work. The heap has to be within the
   estimate and at least half of it, and the work within a fixed factor either way. A refusal has to use
-  next to none of either. Those runs have at most 35 entries, and may pass the estimate by 32 KB. Other
+  next to none of either. Those runs have at most 300 entries, and may pass the estimate by 32 KB. Other
   sizes can pass it by a little more, as NOTES.md says. That a step takes up to about two nanoseconds
   was only measured by hand.
 - That a call keeps within `max_bytes` and the allowance, and a refusal within the allowance alone.
   test/memory.sh counts each call's heap on up to a million entries, and another test counts what
   refusals of generated supplies allocate.
 - That problems larger than those above are accepted. test/largest.stet runs the sizes in the table, and
-  checks the program's peak memory.
+  checks the program's peak memory. test/largest_shortlists.stet does so for the largest shortlists.
+- That wanting more selections than the stock could form costs no more than wanting them all.
 - That `BadPiece` names the right piece, and the wording of each failure.
 
-The tests also compare all four calls with a model that tries every selection.
+The tests also compare all five calls with a model that tries every selection.

@@ -1,5 +1,5 @@
-// A program that uses the package: it gives change from a till, and stacks spacer plates to fill a
-// gap.
+// A program that uses the package: it gives change from a till, stacks spacer plates to fill a gap,
+// and matches a payment to invoices.
 
 import totals { Piece, Selection }
 
@@ -37,8 +37,19 @@ fn fill_gap(gap: Int) {
   if found.above is some(stack) { Console.print("  at least  {describe(plates, stack)}") }
 }
 
+// The invoices are in cents, oldest first. The payment may be up to 25.00 short, for bank charges.
+fn match_payment(paid: Int) {
+  invoices = [12_000, 45_050, 33_000, 7525, 57_000, 25_500].map(size => Piece { size, stock: 1 })
+
+  found = totals.shortlist(invoices, paid, wanted: 3, highest: paid + 2500)
+  Console.print("A payment of {paid} may be for:")
+  for selection in found.selections { Console.print("  {describe(invoices, selection)}") }
+  if found.has_more { Console.print("  or other invoices") }
+}
+
 fn main() {
   give_change(60)
   give_change(35)
   fill_gap(1_000_000_000)
+  match_payment(89_990)
 }

@@ -1,6 +1,6 @@
 import system { FakeLog, FakeStdout }
 
-test "the demo gives change and fills a gap" {
+test "the demo gives change, fills a gap and matches a payment" {
   var stdout = FakeStdout.new()
   code = with Console = edit stdout, Log = FakeLog.new() { main() }
   expect code == 0
@@ -10,6 +10,11 @@ test "the demo gives change and fills a gap" {
     For a gap of 1000000000:
       at most   998538073 = 28 x 25400013 + 30 x 9525007 + 1 x 1587499
       at least  1000125498 = 38 x 25400013 + 2 x 9525007 + 10 x 1587499
+    A payment of 89990 may be for:
+      90000 = 1 x 33000 + 1 x 57000
+      90025 = 1 x 7525 + 1 x 57000 + 1 x 25500
+      90050 = 1 x 12000 + 1 x 45050 + 1 x 33000
+      or other invoices
 
     """
 }
