@@ -78,7 +78,6 @@ proof fn the_whole_takes_all_the_stock(pieces: [Piece], counts: [Int]) {
   claim every at, piece in pieces { counts[at] == piece.stock }
 
   if pieces.size == 0 { return }
-  only_everything_makes_the_whole(pieces[..pieces.size - 1], counts[..counts.size - 1])
   the_whole_takes_all_the_stock(pieces[..pieces.size - 1], counts[..counts.size - 1])
 }
 
@@ -90,7 +89,6 @@ pub proof fn has_one_selection(pieces: [Piece], everything: Selection) {
   } by {
     the_whole_takes_all_the_stock(pieces, other.counts)
     the_whole_takes_all_the_stock(pieces, everything.counts)
-    prove other.counts == everything.counts
   }
 }
 

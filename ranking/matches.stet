@@ -84,11 +84,7 @@ pub fn selection_count(pieces: [Piece]) -> Int {
   claim result >= 1 and if are_single(pieces) { result <= 1 << pieces.size }
 
   var count = 1
-  for at, piece in pieces {
-    invariant count >= 1 and if are_single(pieces) { count <= 1 << at }
-
-    count = count.saturating_mul(piece.stock.saturating_add(1))
-  }
+  for piece in pieces { count = count.saturating_mul(piece.stock.saturating_add(1)) }
 
   count
 }

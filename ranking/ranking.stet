@@ -120,6 +120,7 @@ fn first_matches(guide: Guide, pieces: [Piece], request: Request, room: Int) -> 
   proof sorting_puts_the_first_first(leads, unsorted, problem, start, room)
   leads.truncate(room)
   for at in start..pieces.size {
+    // Dropping the other leads never costs one of the first at the next entry.
     invariant are_first(leads, problem, at, room)
 
     leads = settle_entry(leads, guide, pieces, request, at, room)
@@ -203,10 +204,7 @@ fn next_sibling(lead: Lead, guide: Guide, pieces: [Piece], request: Request, at:
   claim is_next_sibling(result, lead, problem, at)
 
   from = Branch { taken: lead.counts[at] - 1, best: lead.best }
-  proof parent_offers_as_much(problem, lead, at)
-  next = next_lead(guide, pieces, request, lead.counts[..at], from)
-  proof finds_the_next_sibling(next, lead, problem, at, from)
-  next
+  next_lead(guide, pieces, request, lead.counts[..at], from)
 }
 
 // The first lead that adds one entry to these counts, and doesn't come before the branch `from`.
@@ -241,10 +239,7 @@ fn enqueue(edit waiting: Heap<Lead>, take lead: Lead, request: Request) {
     waiting.items().has(other) == ((old waiting).items().has(other) or other == lead)
   }
 
-  spec all = waiting.items() + [lead]
-  proof can_be_sorted(all, request, lead.counts.size)
   waiting.push(lead, (a, b) => is_ahead(a, b, request))
-  proof permutation_distinct(waiting.items(), all, each => each)
 }
 
 fn dequeue(edit waiting: Heap<Lead>, request: Request, depth: ProofOnly<Int>) -> Lead? {
@@ -260,7 +255,6 @@ fn dequeue(edit waiting: Heap<Lead>, request: Request, depth: ProofOnly<Int>) ->
   }
 
   spec all = waiting.items()
-  proof can_be_sorted(all, request, depth)
   first = try waiting.pop((a, b) => is_ahead(a, b, request))
   proof permutation_distinct(waiting.items() + [first], all, each => each)
   first

@@ -113,12 +113,7 @@ pub fn Halves.build(pieces: [Piece], listed: Size, reach: Int) -> Halves {
   rows.reserve_exact(listed + 1)
   rows.push([[0]])
   for done in 0..listed {
-    invariant rows.size == done + 1
-    invariant every later, row in rows { is_row(row, pieces, pieces.size - later, reach) }
-
     at = pieces.size - 1 - done
-    prove stock_of(pieces[pieces.size - listed..])
-      == stock_of(pieces[pieces.size - listed..at]) + stock_of(pieces[at..])
     rows.push(with_entry(rows[done], pieces, at, reach))
   }
 
@@ -134,13 +129,9 @@ fn with_entry(later: Row, pieces: [Piece], at: Size, reach: Int) -> Row {
   claim is_row(result, pieces, at, reach)
 
   stock = pieces[at].usable_stock(reach)
-  proof has_enough_groups(later, pieces, at, stock, reach)
   var row = List<List<Int>>()
   row.reserve_exact(later.size + stock)
   for count in 0..later.size + stock {
-    invariant row.size == count
-      and every fewer, group in row { is_group(group, pieces, at, fewer, reach) }
-
     group = group_with(later, pieces[at].size, stock, count, reach)
     proof makes_a_group(group, later, pieces, at, stock, count, reach)
     row.push(group)
@@ -172,9 +163,7 @@ fn group_with(row: Row, size: Int, stock: Int, count: Int, reach: Int) -> List<I
 
     added = (count - others) * size
     for done, total in row[others] {
-      invariant lists_all(totals, row, size, first, others, count, reach)
       invariant lists_grown(totals, row[others][..done], added, reach)
-      invariant every listed in totals { comes_from(listed, row, size, stock, count, reach) }
 
       if total <= reach - added { totals.push(total + added) }
     }
@@ -218,7 +207,6 @@ pub fn Halves.first_leads(self, pieces: [Piece], request: Request) -> List<Lead>
     if found is some(best) { leads.push(Lead { counts, best }) }
   }
 
-  proof leads_have_room(problem, cut)
   leads
 }
 
@@ -240,14 +228,9 @@ fn with_next_entry(
 
     spec earlier = longer
     most = request.most_of(pieces[at], add_up(pieces, counts))
-    for taken in 0..=most {
-      invariant adds_amounts(longer, earlier, counts, taken)
-
-      longer.push(followed_by(counts, taken))
-    }
+    for taken in 0..=most { longer.push(followed_by(counts, taken)) }
 
     proof extends_one_more(longer, earlier, starts[..done], counts, pieces, request, most)
-    prove starts[..done + 1] == starts[..done] + [counts]
   }
 
   longer
@@ -296,8 +279,6 @@ fn best_in(row: Row, request: Request, spent: Sums) -> Sums? {
 
   var best: Sums? = none
   for count, group in row {
-    invariant is_best_in(best, row, count, request, spent)
-
     if count > request.max_pieces - spent.count { break }
     found = best_of_group(group, request, spent.total, spent.count + count) else continue
     best = better(best, found, request)

@@ -106,6 +106,7 @@ fn with_piece(row: [u32], stride: Int, stock: Int) -> List<u32> {
   usable = min(stock, (row.size - 1) / stride)
   var cells = copy row, next = List.filled(row.size, unreachable), packed = 0
   while packed < usable {
+    // The bundles so far offer every amount up to `packed`.
     invariant 0 <= packed <= usable
       and next.size == row.size
       and adds_up_to(cells, row, stride, packed)

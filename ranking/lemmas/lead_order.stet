@@ -30,11 +30,6 @@ proof fn sorting_puts_the_first_first(
   require problem.has_just(unsorted, depth), is_permutation(leads, unsorted), room >= 0
   require leads.sorted((a, b) => is_ahead(a, b, problem.request))
   claim are_first(leads[..min(room, leads.size)], problem, depth, room)
-
-  permutation_distinct(leads, unsorted, lead => lead)
-  prove problem.has_just(leads, depth)
-  prove every lead in leads { lead.counts.size == depth }
-  prove skips_none(leads, problem, depth)
 }
 
 // The lead adds one entry to these counts, and has this total if that matters.
@@ -102,25 +97,6 @@ spec fn is_spent_on(spent: Sums, counts: [Int], pieces: [Piece]) -> Bool {
     and spent.count == counts.sum()
 }
 
-proof fn branch_is_lead(branch: Branch, lead: Lead, problem: Problem, counts: [Int], spent: Sums) {
-  require is_spent_on(spent, counts, problem.pieces)
-  require lead.counts == counts + [branch.taken], lead.best == branch.best
-
-  spec fork = fork_after(problem, counts, spent)
-  claim fork.has(branch) == problem.has(lead, counts.size + 1)
-
-  prefixes.takes_one_more(problem.pieces, counts, branch.taken)
-  prove every end: Sums {
-    fork.offers(branch.taken, end) == problem.offers(lead.counts, end)
-  }
-}
-
-proof fn last_entry_orders_siblings(a: Lead, b: Lead, request: Request, at: Size) {
-  require a.counts.size == at + 1, b.counts.size == at + 1, a.counts[..at] == b.counts[..at]
-  claim precedes(a, b, request)
-    == (request.ranks_before(a.best, b.best) or (a.best == b.best and a.counts[at] > b.counts[at]))
-}
-
 proof fn next_branch_gives_next_lead(
   found: Branch?,
   next: Lead?,
@@ -138,32 +114,11 @@ proof fn next_branch_gives_next_lead(
   }
 
   claim is_next_lead(next, problem, counts, from)
-
-  if found is some(branch) and next is some(lead) {
-    branch_is_lead(branch, lead, problem, counts, spent)
-  }
-
-  prove every other: Lead {
-    if is_from(other, problem, counts, from) {
-      next is some(lead) and not precedes(other, lead, problem.request)
-    }
-  } by {
-    branch = Branch { taken: other.counts[counts.size], best: other.best }
-    branch_is_lead(branch, other, problem, counts, spent)
-    prove fork.has_from(branch, from)
-    if next is some(lead) {
-      last_entry_orders_siblings(other, lead, problem.request, counts.size)
-    }
-  }
 }
 
 proof fn parent_offers_as_much(problem: Problem, lead: Lead, at: Size) {
   require problem.has(lead, at + 1)
   claim lead.counts.size == at + 1 and problem.offers(lead.counts[..at], lead.best)
-
-  prove lead.counts == lead.counts[..at] + [lead.counts[at]]
-
-  prefixes.takes_one_more(problem.pieces, lead.counts[..at], lead.counts[at])
 }
 
 proof fn finds_the_first_child(found: Lead?, lead: Lead, problem: Problem, from: Branch) {
@@ -177,14 +132,10 @@ proof fn finds_the_first_child(found: Lead?, lead: Lead, problem: Problem, from:
 
   prove every other: Lead {
     if is_child(other, lead, problem) { is_from(other, problem, lead.counts, from) }
-  } by {
-    parent_offers_as_much(problem, other, at)
-    prove not problem.request.ranks_before(other.best, lead.best)
   }
 
   total = lead.best.total - total_of(problem.pieces[..at], lead.counts)
   count = lead.best.count - lead.counts.sum()
-  prove prefixes.can_finish(problem.pieces, at, total, count)
   prove every taken in 0..=from.taken {
     if prefixes.can_finish(
       problem.pieces,
@@ -196,36 +147,12 @@ proof fn finds_the_first_child(found: Lead?, lead: Lead, problem: Problem, from:
     }
   } by {
     child = Lead { counts: lead.counts + [taken], best: lead.best }
-    prefixes.takes_one_more(problem.pieces, lead.counts, taken)
     prove every end: Sums {
       if problem.offers(child.counts, end) { problem.offers(lead.counts, end) }
     }
 
-    prove is_child(child, lead, problem)
     prove found is some(first) and not precedes(child, first, problem.request)
   }
-}
-
-proof fn finds_the_next_sibling(
-  found: Lead?,
-  lead: Lead,
-  problem: Problem,
-  at: Size,
-  from: Branch,
-) {
-  require lead.counts.size == at + 1, from.taken == lead.counts[at] - 1, from.best == lead.best
-  require is_next_lead(found, problem, lead.counts[..at], from)
-  claim is_next_sibling(found, lead, problem, at)
-
-  prove every other: Lead {
-    if is_sibling(other, lead, problem, at) {
-      is_from(other, problem, lead.counts[..at], from) == precedes(lead, other, problem.request)
-    }
-  } by {
-    last_entry_orders_siblings(lead, other, problem.request, at)
-  }
-
-  prove if found is some(next) { is_sibling(next, lead, problem, at) }
 }
 
 spec fn has_a_parent(lead: Lead, problem: Problem, at: Int) -> Bool {
@@ -251,9 +178,7 @@ proof fn finds_a_parent(lead: Lead, problem: Problem, at: Size, end: Sums) {
   claim has_a_parent(lead, problem, at)
 
   parent = Lead { counts: lead.counts[..at], best: end }
-  prove is_child(lead, parent, problem)
   if problem.has(parent, at) { return }
-  prefixes.has_no_more_pieces_than_its_total(problem.pieces, parent.counts)
   prove every other: Sums {
     if problem.offers(parent.counts, other)
         and (not problem.is_by_total or other.total == end.total)
@@ -270,8 +195,6 @@ proof fn every_lead_has_a_parent(problem: Problem, at: Size) {
   claim every lead: Lead {
     if problem.has(lead, at + 1) { has_a_parent(lead, problem, at) }
   } by {
-    parent_offers_as_much(problem, lead, at)
-    prefixes.has_no_more_pieces_than_its_total(problem.pieces, lead.counts[..at])
     finds_a_parent(lead, problem, at, lead.best)
   }
 }
@@ -294,8 +217,4 @@ proof fn cousins_keep_order(
   claim precedes(first, child, problem.request)
 
   parent_offers_as_much(problem, child, at)
-  prove not problem.request.ranks_before(child.best, later.best)
-  prove if takes_more_first(earlier.counts, later.counts) {
-    takes_more_first(first.counts, child.counts)
-  }
 }

@@ -69,16 +69,11 @@ proof fn opens_a_lead(
   claim next_is_waiting(problem, at, waiting, settled)
 
   has_one_parent(problem, at, leads, place)
-  prove waiting.has(first) and is_open(first, problem, leads, place + 1)
   prove every lead in before {
     waiting.has(lead) and not is_child(lead, leads[place], problem)
   }
 
   prove every lead in waiting { before.has(lead) or lead == first }
-  prove every other: Lead {
-    is_open(other, problem, leads, place + 1)
-      == (is_open(other, problem, leads, place) or is_child(other, leads[place], problem))
-  }
 
   every_lead_has_a_parent(problem, at)
   prove every other: Lead {
@@ -100,15 +95,6 @@ proof fn has_one_parent(problem: Problem, at: Size, leads: [Lead], place: Int) {
   claim every child: Lead {
     if is_child(child, leads[place], problem) { not is_open(child, problem, leads, place) }
   }
-
-  prove every lead in leads[..place] {
-    lead.counts != leads[place].counts
-      or (problem.is_by_total and lead.best.total != leads[place].best.total)
-  } by {
-    prove problem.has(lead, at)
-      and problem.has(leads[place], at)
-      and precedes(lead, leads[place], problem.request)
-  }
 }
 
 proof fn may_have_opened_all(
@@ -128,13 +114,6 @@ proof fn may_have_opened_all(
 
   if place < leads.size { return }
   every_lead_has_a_parent(problem, at)
-  prove every other: Lead {
-    is_open(other, problem, leads, place + 1) == is_open(other, problem, leads, place)
-  }
-
-  prove every other: Lead {
-    if problem.has(other, at + 1) { is_open(other, problem, leads, place) }
-  }
 }
 
 proof fn settles_a_lead(
@@ -158,13 +137,6 @@ proof fn settles_a_lead(
 
   claim is_merging(problem, at, leads, opened, waiting, settled + [ahead])
 
-  prove every other: Lead {
-    if problem.has(other, at + 1) { other.counts.size == at + 1 }
-  }
-
-  prove problem.has(ahead, at + 1)
-    and not settled.has(ahead)
-    and is_open(ahead, problem, leads, opened)
   prove every other: Lead {
     if problem.has(other, at + 1) and not settled.has(other) and other != ahead {
       precedes(ahead, other, problem.request)

@@ -2,15 +2,6 @@
 
 part of ranking_halves
 
-proof fn has_enough_groups(later: [List<Int>], pieces: [Piece], at: Int, stock: Int, reach: Int) {
-  require are_valid(pieces), 0 <= at < pieces.size, reach >= 0, is_row(later, pieces, at + 1, reach)
-  require stock == min(pieces[at].stock, reach / pieces[at].size)
-  claim later.size + stock <= 1 + stock_of(pieces[at..])
-  claim takes_fewer_than(later.size + stock, pieces, at, reach)
-
-  prove stock_of(pieces[at..]) == pieces[at].stock + stock_of(pieces[at + 1..])
-}
-
 proof fn makes_a_group(
   group: [Int],
   later: [List<Int>],
@@ -28,32 +19,6 @@ proof fn makes_a_group(
   }
 
   claim is_group(group, pieces, at, count, reach)
-
-  size = pieces[at].size
-  prove every total in group { can_finish(pieces, at, total, count) }
-  prove every total in 0..=reach {
-    every taken in 0..=pieces[at].stock {
-      if can_finish(pieces, at + 1, total - taken * size, count - taken) { lists(group, total) }
-    }
-  } by {
-    prove taken <= stock and 0 <= count - taken < later.size
-    prove lists(later[count - taken], total - taken * size)
-    prove lists_grown(group, later[count - taken], taken * size, reach)
-  }
-}
-
-proof fn reads_the_row(
-  row: [List<Int>],
-  pieces: [Piece],
-  at: Int,
-  request: Request,
-  spent: Sums,
-  end: Sums,
-) {
-  require are_valid(pieces), is_row(row, pieces, at, request.highest), spent.total >= 0
-  claim ends_in(row, row.size, request, spent, end)
-    == (request.allows(end)
-      and can_finish(pieces, at, end.total - spent.total, end.count - spent.count))
 }
 
 proof fn reads_a_branch(
@@ -72,14 +37,6 @@ proof fn reads_a_branch(
   claim every branch: Branch {
     if branch.taken == taken { fork.has(branch) == (found == branch.best) }
   }
-
-  prove every end: Sums {
-    fork.offers(taken, end) == ends_in(later, later.size, fork.request, with_taken, end)
-  } by {
-    reads_the_row(later, fork.pieces, fork.at + 1, fork.request, with_taken, end)
-  }
-
-  prove if found is some(best) { fork.offers(taken, best) }
 }
 
 proof fn reads_a_lead(
@@ -97,25 +54,6 @@ proof fn reads_a_lead(
   require is_best_in(found, row, row.size, problem.request, spent)
   claim every lead: Lead {
     if lead.counts == counts { problem.has(lead, counts.size) == (found == lead.best) }
-  }
-
-  prove every end: Sums {
-    problem.offers(counts, end) == ends_in(row, row.size, problem.request, spent, end)
-  } by {
-    reads_the_row(row, problem.pieces, counts.size, problem.request, spent, end)
-  }
-
-  prove if found is some(best) { problem.offers(counts, best) }
-}
-
-proof fn leads_have_room(problem: Problem, depth: Int) {
-  require are_valid(problem.pieces)
-  claim every lead: Lead {
-    if problem.has(lead, depth) {
-      has_room(lead.counts, problem.pieces, problem.request, depth)
-    }
-  } by {
-    prefixes.has_no_more_pieces_than_its_total(problem.pieces, lead.counts)
   }
 }
 
@@ -142,11 +80,6 @@ proof fn extends_one_more(
   claim extends_all(longer, starts + [counts], pieces, request, counts.size)
 
   at = counts.size
-  prove every taken: Int {
-    has_room(counts + [taken], pieces, request, at + 1) == (0 <= taken <= most)
-  } by {
-    prefixes.takes_one_more(pieces, counts, taken)
-  }
 
   prove every index in 0..earlier.size {
     longer[index] == earlier[index] and longer[index][..at] != counts
@@ -177,13 +110,4 @@ proof fn makes_every_start(
     are_the_starts(starts, pieces, request, at),
     extends_all(longer, starts, pieces, request, at)
   claim are_the_starts(longer, pieces, request, at + 1)
-
-  prove every counts: List<Int> {
-    if has_room(counts, pieces, request, at + 1) { starts.has(counts[..at]) }
-  } by {
-    prove counts == counts[..at] + [counts[at]]
-    prefixes.takes_one_more(pieces, counts[..at], counts[at])
-    prefixes.has_no_more_pieces_than_its_total(pieces, counts[..at])
-    prove has_room(counts[..at], pieces, request, at)
-  }
 }

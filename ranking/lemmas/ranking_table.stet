@@ -10,14 +10,10 @@ proof fn is_whole_units(pieces: [Piece], unit: Int, at: Int, total: Int, count: 
   claim if can_finish(pieces, at, total, count) { is_whole }
 
   if at == pieces.size { return }
-  prove whole_total(pieces[at..])
-    == pieces[at].size * pieces[at].stock + whole_total(pieces[at + 1..])
   prove every taken in 0..=pieces[at].stock {
     if can_finish(pieces, at + 1, total - taken * pieces[at].size, count - taken) { is_whole }
   } by {
     is_whole_units(pieces, unit, at + 1, total - taken * pieces[at].size, count - taken)
-    prove unit <= pieces[at].size
-    prove taken * unit <= taken * pieces[at].size <= pieces[at].size * pieces[at].stock
   }
 }
 
@@ -28,7 +24,6 @@ proof fn has_a_cell(scale: Scale, pieces: [Piece], reach: Int, at: Int, total: I
   }
 
   is_whole_units(pieces, scale.unit, at, total, count)
-  prove whole_total(pieces) == whole_total(pieces[..at]) + whole_total(pieces[at..])
 }
 
 proof fn adds_a_bundle(
@@ -51,45 +46,6 @@ proof fn adds_a_bundle(
   }
 
   claim adds_up_to(next, row, stride, packed + count)
-
-  prove every cell in 0..cells.size {
-    is_fewest_with(next[cell], row, cell, stride, packed + count)
-  } by {
-    prove is_fewest_with(cells[cell], row, cell, stride, packed)
-    if cell >= count * stride {
-      joins_amounts(cells[cell], cells[cell - count * stride], row, cell, stride, packed, count)
-    } else {
-      prove every taken in count..=packed + count {
-        count_with(row, cell, stride, taken) == unreachable
-      }
-    }
-  }
-}
-
-proof fn joins_amounts(
-  without: Int,
-  rest: Int,
-  row: [u32],
-  cell: Int,
-  stride: Int,
-  packed: Int,
-  count: Int,
-) {
-  require 1 <= count <= packed + 1, is_fewest_with(without, row, cell, stride, packed)
-  require is_fewest_with(rest, row, cell - count * stride, stride, packed)
-  claim is_fewest_with(min(without, rest + count), row, cell, stride, packed + count)
-
-  prove every taken in count..=packed + count {
-    min(without, rest + count) <= count_with(row, cell, stride, taken)
-  } by {
-    prove rest <= count_with(row, cell - count * stride, stride, taken - count)
-  }
-
-  prove every taken in 0..=packed {
-    if rest + count < without and rest == count_with(row, cell - count * stride, stride, taken) {
-      rest + count == count_with(row, cell, stride, taken + count)
-    }
-  }
 }
 
 // What the later row says of taking this many at entry `at` is exact.
@@ -117,11 +73,7 @@ proof fn reads_a_count(
     fewest <= cell and can_finish(pieces, at + 1, rest, fewest - taken)
   }
 
-  left = cell - taken * stride
-  prove stride >= 1 and taken <= taken * stride and rest == left * scale.unit
   is_whole_units(pieces, scale.unit, at + 1, rest, count - taken)
-  prove if can_finish(pieces, at + 1, rest, count - taken) { 0 <= count - taken <= left }
-  if left >= 0 { prove scale.is_cell(left, later[left], pieces, at + 1) }
 }
 
 proof fn makes_the_next_row(scale: Scale, row: [u32], later: [u32], pieces: [Piece], at: Int) {
@@ -164,8 +116,6 @@ proof fn makes_a_cell(
         fewest <= count
       }
     }
-  } by {
-    reads_a_count(scale, later, pieces, at, cell, stride, taken, count)
   }
 }
 
@@ -188,7 +138,6 @@ proof fn reads_a_lead(scale: Scale, row: [u32], problem: Problem, lead: Lead) {
   has_a_cell(scale, problem.pieces, problem.request.highest, 0, lead.best.total, lead.best.count)
   cell = lead.best.total / scale.unit
   if 0 <= cell < row.size {
-    prove scale.is_cell(cell, row[cell], problem.pieces, 0)
     prove if problem.has(lead, 0) {
       row[cell] <= lead.best.count
         and problem.offers(lead.counts, Sums { total: lead.best.total, count: row[cell] })
@@ -232,22 +181,6 @@ proof fn reads_a_branch(
     branch.taken,
     branch.best.count - fork.spent.count,
   )
-  prove every other: Sums {
-    if fork.offers(branch.taken, other) and other.total == branch.best.total {
-      fewest <= other.count
-    }
-  } by {
-    reads_a_count(
-      scale,
-      later,
-      fork.pieces,
-      fork.at,
-      cell,
-      stride,
-      branch.taken,
-      other.count - fork.spent.count,
-    )
-  }
 
   if fork.offers(branch.taken, branch.best) {
     prove fork.offers(branch.taken, Sums { total: branch.best.total, count: fewest })

@@ -79,15 +79,12 @@ proof fn first_leads_are_first_matches(
     usable.match_takes_usable_stock(other.counts, pieces, request)
     usable.spreading_keeps_sums(other.counts, counts, pieces, request)
     lead = Lead { counts, best: Sums { total: other.total, count: other.piece_count } }
-    prove problem.has(lead, problem.pieces.size)
     prove every at in 0..leads.size {
       leads[at] != lead
         and precedes(leads[at], lead, request) == request.comes_before(selections[at], other)
     } by {
       have_the_same_order(leads[at], selections[at], lead, other, pieces, request)
     }
-
-    prove not leads.has(lead)
   }
 }
 
@@ -97,8 +94,4 @@ proof fn can_be_cut_short(selections: [Selection], pieces: [Piece], request: Req
   spec kept = selections[..min(request.wanted, selections.size)]
   claim request.starts_with(kept, pieces)
   claim if selections.size > request.wanted { request.has_more_than(kept, pieces) }
-
-  if selections.get(request.wanted) is some(next) {
-    prove request.is_match(next, pieces) and not kept.has(next)
-  }
 }

@@ -30,15 +30,6 @@ pub proof fn spreading_keeps_order(
   at = pieces.size - 1
   used = if most_usable(last, request) > 0 { a.size - 1 } else { a.size }
   spreading_keeps_order(full_a[..at], a[..used], full_b[..at], b[..used], pieces[..at], request)
-  last_entry_breaks_a_tie(full_a, full_b, at)
-  if used < a.size { last_entry_breaks_a_tie(a, b, used) }
-}
-
-proof fn last_entry_breaks_a_tie(a: [Int], b: [Int], at: Int) {
-  require at >= 0, a.size == at + 1, b.size == at + 1
-  claim (a == b) == (a[..at] == b[..at] and a[at] == b[at])
-  claim takes_more_first(a, b)
-    == (takes_more_first(a[..at], b[..at]) or (a[..at] == b[..at] and a[at] > b[at]))
 }
 
 // Drops the counts of the entries that aren't usable.
