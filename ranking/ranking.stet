@@ -81,24 +81,26 @@ fn cost_of_leads(pieces: [Piece], at_first: Int, room: Int, width: Size) -> Cost
     result.bytes <= 1_000_000 and result.steps <= 50_000_000
   }
 
-  // Three lists of leads are held at once, and a list that has grown may be half empty.
-  to_hold = Cost { bytes: 3 * (2 * lead_bytes + pieces.size * count_bytes), steps: 0 }
+  // A list that has grown may be half empty.
+  to_hold = Cost { bytes: 2 * lead_bytes + pieces.size * count_bytes, steps: 0 }
 
   // A lead is made, and then compared with others on its way through the heap.
   to_settle = Cost { bytes: 0, steps: (room.bit_width() + 8) * (pieces.size + 20) }
   to_answer = Cost { bytes: lead_bytes + width * count_bytes, steps: 4 * width }
-  var cost = to_hold.plus(to_answer).times(room), leads = at_first
+  var cost = to_hold.plus(to_answer).times(room), leads = at_first, parents = at_first
   for at, piece in pieces {
-    invariant 1 <= leads <= room and cost.steps >= 0
+    invariant 1 <= leads <= room and 1 <= parents <= room and cost.steps >= 0
     invariant if max(pieces.size, width) <= 120 and room <= 101 {
-      cost.bytes <= 1_000_000 and cost.steps <= 400_000 * (at + 1)
+      cost.bytes <= 500_000 and cost.steps <= 400_000 * (at + 1)
     }
 
+    parents = leads
     leads = min(leads.saturating_mul(piece.stock.saturating_add(1)), room)
     cost = cost.plus(to_settle.times(leads))
   }
 
-  cost
+  // An entry's leads are held beside their parents, and each of those has one child waiting.
+  cost.plus(to_hold.times(2).times(parents))
 }
 
 // The first `room` matches, as leads that have settled every entry.
