@@ -16,6 +16,10 @@
 10. Each selection in a shortlist is within my range and my cap, as well as keeping rules 1 and 2.
 11. A shortlist keeps rule 6, and the list itself counts as memory. The shortlists that README.md says
     are always answered are never refused.
+12. No total in a listed gap can be made, and every total from 0 to my bound that can't be made is in
+    exactly one gap.
+13. The gaps rise, stay within my bound, and never touch.
+14. I get the gaps wherever I get the reachable totals with the same limits, and still within rule 6.
 
 ## Other rules
 - A target that can be made is its own nearest total on both sides.
@@ -33,6 +37,10 @@
 - A shortlist is charged for as many selections as I ask for, however few turn out to match, but never
   for more than my stock could form.
 - A range that ends below 0 has an empty shortlist, whatever the limits.
+- A bound of 0 or less has no gaps, whatever the limits. Above 0, `gaps` is refused exactly when
+  `reachable` is, and states the same costs.
+- The gaps come one at a time, from an answer that holds the reachable totals. A list that I collect them
+  in is my own memory, at 16 bytes a gap, and can be more than `max_bytes` if the sizes share a factor.
 - A refusal goes by the worst case for the sizes and the stock, so a refused problem might have turned
   out easy. Each call has its own cost, so one may accept pieces that another refuses.
 - The allowance beyond `max_bytes` is 100 bytes for each entry in `pieces`, whatever its stock and the
