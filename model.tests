@@ -1,6 +1,7 @@
 // A slow, plain version for the tests to compare with. It tries every selection, and calls none of
 // the package's code.
 
+import ./missing { Gap }
 import ./ranking/matches { Request, Shortlist }
 import ./supply { Piece, Selection }
 
@@ -74,6 +75,22 @@ pub fn best_above(outcomes: [Outcome], target: i128) -> Outcome? {
     outcomes,
     try outcomes.map(outcome => outcome.total).filter(total => total >= target).min(),
   )
+}
+
+// Looks at each total in turn. One that can't be made adds to the gap before it, or starts another.
+pub fn gaps(outcomes: [Outcome], up_to: Int) -> List<Gap> {
+  made = Set.of(outcomes.map(outcome => outcome.total))
+  var found = List<Gap>()
+  for total in 0..=up_to {
+    if made.has(total) { continue }
+    if found.last()?.last == total - 1 {
+      found[found.size - 1].last = total
+    } else {
+      found.push(Gap { first: total, last: total })
+    }
+  }
+
+  found
 }
 
 // Lists every match, sorts them as the ticket for shortlists words it, and takes the first few.

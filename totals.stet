@@ -6,6 +6,7 @@ import big { Nat }
 import ./budget
 import ./easy/bulk { has_small_sizes }
 import ./easy/whole_stock
+import ./missing
 import ./ranking/matches { Request }
 import ./ranking/ranking
 import ./ranking/ranking_halves
@@ -33,6 +34,8 @@ pub type TooLarge = budget.TooLarge
 pub type Order = matches.Order
 pub type Shortlist = matches.Shortlist
 pub type BadRequest = matches.BadRequest
+pub type Gap = missing.Gap
+pub type Gaps = missing.Gaps
 
 // The nearest totals on either side of a target, each made with the fewest pieces. `below` is none
 // for a negative target, and `above` is none if the whole stock falls short.
@@ -75,6 +78,17 @@ pub fn reachable(pieces: [Piece], up_to: Int, limits: Limits = Limits {}) -> Lis
   if up_to < 0 { return [] }
 
   search.every_total(pieces, up_to, limits)
+}
+
+// Returns each unbroken run of totals from 0 to `up_to` that can't be made, in rising order. Loop
+// over them, or call `list()`. It costs what `reachable` does.
+pub fn gaps(pieces: [Piece], up_to: Int, limits: Limits = Limits {}) -> Gaps
+    fails BadPiece | TooLarge {
+  supply.validate(pieces)
+  if up_to <= 0 { return missing.gaps_after([], up_to) }
+
+  // 0 can always be made, so every gap follows a reachable total.
+  missing.gaps_after(reachable(pieces, up_to, limits), up_to)
 }
 
 // Returns a selection that makes exactly `target` with the fewest pieces, or none if nothing does.
