@@ -456,6 +456,7 @@ test "a refusal takes only the allowance, whatever the stock and the target" (cr
   expect bytes_to_refuse(limits => fewest(pieces, target, limits)) <= allowance(pieces)
   expect bytes_to_refuse(limits => nearest(pieces, target, limits)) <= allowance(pieces)
   expect bytes_to_refuse(limits => reachable(pieces, target, limits)) <= allowance(pieces)
+  expect bytes_to_refuse(limits => gaps(pieces, target, limits)) <= allowance(pieces)
   expect bytes_to_refuse(limits => count_ways(pieces, target, limits)) <= allowance(pieces)
   expect bytes_to_refuse(limits => shortlist_up_to(pieces, target, 5, limits)) <= allowance(pieces)
 }
@@ -507,6 +508,11 @@ test "the default limits allow a hundred selections from each supply that's prom
 
 fn shortlist_up_to(pieces: [Piece], target: Int, wanted: Int, limits: Limits) -> Shortlist {
   shortlist(pieces, target, wanted, lowest: 0, limits: limits)
+}
+
+// Goes through all the gaps, so that reading them is measured too.
+fn read_gaps(pieces: [Piece], up_to: Int, limits: Limits) -> Int {
+  gaps(pieces, up_to, limits).count()
 }
 
 // Sizes from 1 up that never run out, so every table is full.

@@ -43,6 +43,8 @@ check by_table 'fewest(endless([197, 199, 200]), 1 << 60, limits)'
 check by_table 'nearest(endless([197, 199, 200]), 1 << 60, limits)'
 check by_table 'reachable(coins(1), 300_000, limits)'
 check by_table 'reachable(coins(12), 100_000, limits)'
+check by_table 'read_gaps(coins(1), 300_000, limits)'
+check by_table 'read_gaps(endless([2]), 600_001, limits)'
 check by_table 'count_ways(coins(1), 200_000, limits)'
 check by_table 'count_ways(coins(30), 20_000, limits)'
 check by_table 'shortlist_up_to(coins(4), 100_000, 1, limits)'
@@ -56,6 +58,7 @@ check by_halves 'fewest(with_giant(stocked([1 << 30])), 1 << 60, limits)'
 check by_halves 'nearest(with_giant(stocked([256, 256, 256, 256])), 1 << 40, limits)'
 check by_halves 'reachable(singles(16), Int.max_value(), limits)'
 check by_halves 'reachable(stocked([1 << 16]), Int.max_value(), limits)'
+check by_halves 'read_gaps(singles(16), Int.max_value(), limits)'
 check by_halves 'count_ways(singles(34), 33 << 55, limits)'
 check by_halves 'count_ways(singles(35), 34 << 55, limits)'
 check by_halves 'count_ways(with_giant(stocked([1 << 34])), 1 << 34, limits)'

@@ -37,6 +37,13 @@ fn main() {
     "reachable by a table",
     () => totals.reachable(small_sizes(2100), 2_300_000).size == 2_300_001,
   )
+  check("gaps by a table", () => totals.gaps(small_sizes(2100), 2_300_000).count() == 0)
+
+  // The table is as long as the limits allow, and a list of these gaps would be past them.
+  check("the most gaps by a table", () => {
+    totals.gaps([Piece { size: 2, stock: Int.max_value() }], 178_956_969).count() == 89_478_485
+  })
+
   check("ways by a table", () => {
     coins = [1, 2].map(size => Piece { size, stock: Int.max_value() })
     totals.count_ways(coins, 60_000_000).to_u64() == 30_000_001
@@ -54,6 +61,13 @@ fn main() {
     "reachable by halves",
     () => totals.reachable(huge_sizes(24), Int.max_value()).size == 1 << 24,
   )
+
+  // With the sizes doubled, no two totals are next to each other.
+  check("gaps by halves", () => {
+    pieces = huge_sizes(24).map(piece => Piece { ..piece, size: piece.size * 2 })
+    totals.gaps(pieces, Int.max_value()).count() == 1 << 24
+  })
+
   check("ways by halves", () => totals.count_ways(huge_sizes(52), every_other).to_u64() == 1)
 
   // The largest Int is 7 past a multiple of 200, so it takes one piece more than that multiple.

@@ -22,7 +22,7 @@ check() {
 }
 
 a_million_entries() {
-  for call in fewest nearest reachable count_ways; do
+  for call in fewest nearest reachable read_gaps count_ways; do
     echo "memory_allowed(coins(1_000_000), 1 << 20, (p, limits) => $call(p, 1_000_000_000_000, limits))"
     echo "memory_allowed(repeating(1_000_000, 3, Int.max_value()), 1 << 20, (p, limits) => $call(p, 200, limits))"
   done
@@ -31,7 +31,7 @@ a_million_entries() {
 # Each call with max_bytes at exactly its estimate. A small target leaves most of the stock unused,
 # and one just short of the whole stock takes nearly all of it.
 every_shape() {
-  for call in fewest nearest reachable count_ways; do
+  for call in fewest nearest reachable read_gaps count_ways; do
     for stock in 0 1 3 7 'Int.max_value()'; do
       for entries in 300 16500; do
         echo "memory_at_estimate(repeating($entries, 3, $stock), :by_table, (p, limits) => $call(p, 40, limits))"
