@@ -84,11 +84,41 @@ pub fn reachable(pieces: [Piece], up_to: Int, limits: Limits = Limits {}) -> Lis
 // over them, or call `list()`. It costs what `reachable` does.
 pub fn gaps(pieces: [Piece], up_to: Int, limits: Limits = Limits {}) -> Gaps
     fails BadPiece | TooLarge {
+  claim (fails BadPiece) == not are_valid(pieces)
+  claim if fails TooLarge(refusal) { refusal.is_owed(limits) and not has_started_work() }
+  claim if up_to <= 0 or reachable(pieces, up_to, limits) returned _ { never fails TooLarge(_) }
+  claim if fails TooLarge(_) { reachable(pieces, up_to, limits) called }
+  claim if limits == (Limits {}) and (has_few(pieces, 24) or is_small(pieces, up_to)) {
+    never fails TooLarge(_)
+  }
+
+  claim before Table.build(_, _) { is_allowed(limits, :by_table) }
+  claim before halves.list_totals(_, _, _) { is_allowed(limits, :by_halves) }
+  claim never panics
+  claim terminates
+  claim if succeeds { missing.rise_apart(result.remaining(), up_to) }
+  claim if succeeds {
+    every gap in result.remaining() {
+      every total in gap.first..=gap.last { not can_make(pieces, total) }
+    }
+  }
+
+  // The gaps are apart, so a total that's in one is in no other.
+  claim every total in 0..=up_to {
+    if succeeds and not can_make(pieces, total) {
+      any gap in result.remaining() { gap.has(total) }
+    }
+  }
+
   supply.validate(pieces)
+  proof supply.total_of_one(pieces, List.filled(pieces.size, 0), -1)
   if up_to <= 0 { return missing.gaps_after([], up_to) }
 
   // 0 can always be made, so every gap follows a reachable total.
-  missing.gaps_after(reachable(pieces, up_to, limits), up_to)
+  made = reachable(pieces, up_to, limits)
+  prove made.has(0)
+  proof missing.gaps_hold_the_rest(made, up_to, 0)
+  missing.gaps_after(made, up_to)
 }
 
 // Returns a selection that makes exactly `target` with the fewest pieces, or none if nothing does.
