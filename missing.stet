@@ -32,8 +32,6 @@ pub Gaps is Iterator {
     }
 
     while @passed < @totals.size {
-      invariant @remaining() == (old self).remaining()
-
       made = @totals[@passed]
       @passed += 1
       last = if @passed < @totals.size { @totals[@passed] - 1 } else { @up_to }

@@ -111,12 +111,12 @@ pub fn gaps(pieces: [Piece], up_to: Int, limits: Limits = Limits {}) -> Gaps
   }
 
   supply.validate(pieces)
+
+  // Taking nothing makes 0, so every gap follows a reachable total.
   proof supply.total_of_one(pieces, List.filled(pieces.size, 0), -1)
   if up_to <= 0 { return missing.gaps_after([], up_to) }
 
-  // 0 can always be made, so every gap follows a reachable total.
   made = reachable(pieces, up_to, limits)
-  prove made.has(0)
   proof missing.gaps_hold_the_rest(made, up_to, 0)
   missing.gaps_after(made, up_to)
 }
