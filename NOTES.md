@@ -40,7 +40,7 @@
 - A bound of 0 or less has no gaps, whatever the limits. Above 0, `gaps` is refused exactly when
   `reachable` is, and states the same costs.
 - The gaps come one at a time, from an answer that holds the reachable totals. A list that I collect them
-  in is my own memory, at 16 bytes a gap, and can be more than `max_bytes` if the sizes share a factor.
+  in is my own memory, at 16 bytes or more a gap, and doesn't count against `max_bytes`.
 - A refusal goes by the worst case for the sizes and the stock, so a refused problem might have turned
   out easy. Each call has its own cost, so one may accept pieces that another refuses.
 - The allowance beyond `max_bytes` is 100 bytes for each entry in `pieces`, whatever its stock and the

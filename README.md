@@ -2,7 +2,8 @@
 
 A Stet package that finds which totals can be made from limited supplies of whole-number pieces, such
 as coins, pack sizes or spacer plates: in how many ways, with the fewest pieces, and how near you can
-get when a target can't be made. It also ranks the selections that are within a tolerance.
+get when a target can't be made. It also ranks the selections that are within a tolerance, and lists
+the gaps in what can be made.
 
 Add it to your project with `stet add PATH/TO/THIS/FOLDER local/totals`, and then:
 
@@ -30,6 +31,7 @@ demo/main.stet is a longer example, which `stet build demo/main.stet -o tmp/demo
 | `count_ways(pieces, target)` | How many selections make the target, as a `big.Nat` of any size. |
 | `nearest(pieces, target)` | `below`, the largest total that's at most the target, and `above`, the smallest that's at least the target. Each is a selection with the fewest pieces, or none if that side has no total. |
 | `reachable(pieces, up_to)` | Every total from 0 to `up_to` that can be made, in rising order. |
+| `gaps(pieces, up_to)` | Each unbroken run of totals from 0 to `up_to` that can't be made, in rising order. |
 | `shortlist(pieces, target, wanted)` | The best `wanted` matches in order, as `selections`, and whether there are others, as `has_more`. |
 
 A `Selection` has its `total`, its `piece_count`, and `counts`, which says how many to take of each
@@ -37,6 +39,25 @@ entry in `pieces`. For a piece that never runs out, give a stock of `Int.max_val
 
 A call fails with `BadPiece` if a size is below 1 or a stock is negative, and with `TooLarge` if it's
 refused. `nearest` fails with `TotalOverflow` if the total above is more than an Int holds.
+
+## The gaps
+Which orders of up to 1,000 can't be filled from packs of 6, 9 and 20?
+
+```stet
+packs = [6, 9, 20].map(size => Piece { size, stock: Int.max_value() })
+
+runs = totals.gaps(packs, 1000).map(gap => "{gap.first}-{gap.last}")
+Console.print(runs.join(" "))
+// 1-5 7-8 10-11 13-14 16-17 19-19 22-23 25-25 28-28 31-31 34-34 37-37 43-43
+```
+
+A `Gap` has its `first` and its `last` total, both included. Each is as long as it can be, so two never
+touch, but one that would go on past `up_to` ends there. Totals above the whole stock are a gap like any
+other. A bound of 0 or less has no gaps.
+
+The answer is an iterator, so write `for gap in totals.gaps(packs, 1000)`, or call `list()` on it for a
+`List<Gap>`. It holds the reachable totals and reads the gaps off them, so you get it wherever you get
+`reachable` with the same limits. A list that you collect isn't counted in those limits.
 
 ## A ranked shortlist
 Which invoices is a payment of 899.90 for, if it may be up to 25.00 short?
@@ -99,7 +120,7 @@ Each call first works out what two methods would cost, and uses the quicker one 
   out. It suits any number of small sizes. For `nearest` it goes on past the target, by as much as the
   largest size that's below the target. For `shortlist` it goes up to `highest`, with a row for each entry.
 - **Two halves** are listed and matched against each other. That suits a few sizes, however huge.
-  `reachable` wants every total, so it makes one list in place of two.
+  `reachable` and `gaps` want every total, so they make one list in place of two.
 
 If neither fits, `TooLarge` says what each would need. Every call takes limits as its last argument,
 as in `totals.Limits { max_bytes: 1 << 32, max_steps: 60_000_000_000 }`. The defaults are 1 GiB and ten
@@ -111,7 +132,7 @@ billion steps. That's usually under ten seconds, but `count_ways` by a table can
 | `fewest` | 1,500 sizes, two of each, and a target of a million | 47 single pieces |
 | `nearest` | 1,000 sizes of up to 240,000, two of each, and a target of 750,000 | 47 single pieces |
 | `count_ways` | 2 sizes without end, and a target of 60 million | 52 single pieces |
-| `reachable` | 2,100 sizes, two of each, up to 2.3 million | 24 single pieces |
+| `reachable`, `gaps` | 2,100 sizes, two of each, up to 2.3 million | 24 single pieces |
 
 A shortlist's cost includes the list itself, so it grows with `wanted`.
 
@@ -126,6 +147,8 @@ takes only that allowance. The sort that `count_ways` uses for halves can add a 
 - No total that can be made lies between the target and either one that `nearest` returns, and neither
   can be made with fewer pieces. A side is none only if it has no total.
 - `reachable` lists exactly the totals up to `up_to` that can be made, once each and in order.
+- No total in a gap can be made, and every total from 0 to `up_to` that can't be made is in exactly one
+  gap. The gaps rise, stay within `up_to`, and never touch.
 - A number that `count_ways` returns is exactly how many selections make the target, and it's 0 only if
   none does. See below for the one check that this rests on.
 - A shortlist is exactly the start of all the matches in the order above. Each is within the range and
@@ -133,8 +156,8 @@ takes only that allowance. The sort that `count_ways` uses for halves can add a 
   fewer, and `has_more` is true exactly when some match isn't listed.
 
 **Proved of how a call ends:**
-- Every call ends. `fewest`, `nearest`, `reachable` and `shortlist` don't panic. That leaves out running
-  out of memory, and running out of stack in one recursion, which halves its list at each level.
+- Every call ends. `fewest`, `nearest`, `reachable`, `gaps` and `shortlist` don't panic. That leaves out
+  running out of memory, and running out of stack in one recursion, which halves its list at each level.
 - A call fails with `BadPiece` exactly when a piece is bad, and with `TotalOverflow` only if there is a
   total above the target and the nearest one doesn't fit in an Int. `shortlist` fails with `BadRequest`
   exactly when the pieces are good and the request isn't, and names the first thing that's wrong.
@@ -142,8 +165,10 @@ takes only that allowance. The sort that `count_ways` uses for halves can add a 
   neither of the costs that it states. A method only starts once it's been picked as having an estimate
   within the caller's limits.
 - With the default limits, no call but `shortlist` refuses 24 pieces in all, whatever their sizes, and
-  `fewest` and `nearest` don't refuse 46. Those two and `reachable` also never refuse 30 kinds with a
-  target of up to a million, whatever the stock.
+  `fewest` and `nearest` don't refuse 46. Those two, `reachable` and `gaps` also never refuse 30 kinds
+  with a target of up to a million, whatever the stock.
+- `gaps` is refused only if `reachable` is, given the same arguments, and never for a bound of 0 or less.
+  Taking the next gap from its answer ends, doesn't panic and allocates nothing.
 - The problems under "What's always answered" are never refused.
 
 The proofs assume the claims of Stet's own libraries, which do the sorting and the big integers.
@@ -167,4 +192,4 @@ would panic, and not return a wrong number. It's proved to have no other panic.
 - That wanting more selections than the stock could form costs no more than wanting them all.
 - That `BadPiece` names the right piece, and the wording of each failure.
 
-The tests also compare all five calls with a model that tries every selection.
+The tests also compare all six calls with a model that tries every selection.

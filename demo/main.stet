@@ -1,5 +1,5 @@
 // A program that uses the package: it gives change from a till, stacks spacer plates to fill a gap,
-// and matches a payment to invoices.
+// matches a payment to invoices, and lists the orders that some packs can't fill.
 
 import totals { Piece, Selection }
 
@@ -47,9 +47,18 @@ fn match_payment(paid: Int) {
   if found.has_more { Console.print("  or other invoices") }
 }
 
+fn list_unfillable_orders(up_to: Int) {
+  packs = [6, 9, 20].map(size => Piece { size, stock: Int.max_value() })
+
+  runs = totals.gaps(packs, up_to).map(gap => "{gap.first}-{gap.last}")
+  Console.print("Orders of up to {up_to} that packs of 6, 9 and 20 can't fill:")
+  Console.print("  {runs.join(" ")}")
+}
+
 fn main() {
   give_change(60)
   give_change(35)
   fill_gap(1_000_000_000)
   match_payment(89_990)
+  list_unfillable_orders(1000)
 }

@@ -1,6 +1,6 @@
 import system { FakeLog, FakeStdout }
 
-test "the demo gives change, fills a gap and matches a payment" {
+test "the demo gives change, fills a gap, matches a payment and lists unfillable orders" {
   var stdout = FakeStdout.new()
   code = with Console = edit stdout, Log = FakeLog.new() { main() }
   expect code == 0
@@ -15,6 +15,8 @@ test "the demo gives change, fills a gap and matches a payment" {
       90025 = 1 x 7525 + 1 x 57000 + 1 x 25500
       90050 = 1 x 12000 + 1 x 45050 + 1 x 33000
       or other invoices
+    Orders of up to 1000 that packs of 6, 9 and 20 can't fill:
+      1-5 7-8 10-11 13-14 16-17 19-19 22-23 25-25 28-28 31-31 34-34 37-37 43-43
 
     """
 }
