@@ -1,0 +1,56 @@
+# Reviews
+
+## 2027-01-07, at f94a7d8
+One bug, on memory. No wrong answer, panic or needlessly slow call was found.
+
+### Bug: a program's memory can pass `max_bytes` by over 100 MB
+**Input,** with the default limits, in a program that does nothing else:
+
+```stet
+pieces = [Piece { size: 7, stock: 1 }, Piece { size: 1000, stock: Int.max_value() }]
+totals.shortlist(pieces, 29_800_000_000, wanted: 2)
+```
+
+**Right answer:** a refusal, or an answer within about 1,073,741,824 bytes. NOTES.md lets a program's
+resident size pass `max_bytes` and the allowance by only "a few megabytes", and test/largest.stet takes
+64 MiB as the most. Someone who fits the limit to a container's memory relies on that.
+
+**What it did:** it gave the right selection, but the peak resident size, by `Process.resource_usage()`,
+went from 1 MB to 1,199,833,088 bytes. That's 126 MB over, on each of three runs. The excess grows with
+the limit: a target of 2,700,000,000 with `max_bytes: 100_000_000` is 10 MB over.
+
+`fewest` can pass it too. This peaks at 144,498,688 bytes, which is 28 MB or 24% over:
+
+```stet
+sizes_and_stocks = [
+  (1, 1), (141_727, 1), (141_727, 44), (1, 44), (141_727, 1), (47_242, 44), (1, 44), (141_727, 44), (1, 1),
+]
+pieces = sizes_and_stocks.map(((size, stock)) => Piece { size, stock })
+totals.fewest(pieces, 7_275_357, Limits { max_bytes: 116_500_000, only: :by_table })
+```
+
+The heap that `stet eval --cost` counts is within the limit in both, at 953,600,376 and 113,951,472 bytes.
+
+### For the owner to decide
+README.md or NOTES.md allows each of these, but a user could be hurt by it.
+- **Should an entry that can't be used get a call refused?** `fewest` makes 25,000,037 from the fourteen
+  euro sizes without end in 12 ms. Add an entry of size 9,999 with a stock of 0, or one piece that's
+  larger than the target, and it's refused.
+- **Should a shortlist's refusal depend on the order of the entries?** The bug's first input is refused
+  if its two entries are swapped.
+- **Should small packs have their gaps at any bound?** Packs of 6, 9 and 20 have 13 gaps, and the last
+  is 43. Up to 80 million that takes 4 s and 960 MB, and up to 100 million it's refused.
+- **Should a list of gaps be outside the limits?** For one size of 2 without end, up to 178 million,
+  `gaps(…).list()` peaks at 2.1 GB under the default limit of 1 GiB.
+
+### What was tried
+All but the heap counts went through a separate program that added the package by `stet add`.
+- **Answers.** 72,000 calls of all six kinds, by each method, against a new model that tries every
+  selection, with many ties and with numbers at both ends of Int. The 66,762 that weren't refused at a
+  limit of 16 MiB all agreed. So did 1,500 counts by a table, of up to 886 bits, and no cell was too narrow.
+- **Time.** About 5,500 random problems of middling size, and 50 chosen ones, many near the default
+  limits. A step nearly always took about two nanoseconds or less, and the slowest call took 12 s.
+- **Heap.** About 1,100 calls at exactly their estimate. Only `count_ways` by halves passed the allowance,
+  and it stayed within the 132 KB that NOTES.md names.
+- **The rest.** README.md's three examples, the demo, a million entries, negative limits, `TotalOverflow`,
+  and reading past the last gap.
