@@ -140,7 +140,7 @@ Beyond `max_bytes`, a call may take 100 bytes for each entry in `pieces`, and 64
 takes only that allowance. The sort that `count_ways` uses for halves can add a little, as NOTES.md says.
 
 ## What's proved, and what isn't
-**Proved of the answers,** for every input, however large the target, and by either method:
+**Proved of every answer that a call gives,** however large the target, and by either method:
 - A returned selection adds up to its stated total and piece count, and is within the stock.
 - `fewest` returns none only if no selection makes the target, and no selection makes it with fewer
   pieces than the one returned.
@@ -150,32 +150,36 @@ takes only that allowance. The sort that `count_ways` uses for halves can add a 
 - No total in a gap can be made, and every total from 0 to `up_to` that can't be made is in exactly one
   gap. The gaps rise, stay within `up_to`, and never touch.
 - A number that `count_ways` returns is exactly how many selections make the target, and it's 0 only if
-  none does. See below for the one check that this rests on.
+  none does.
 - A shortlist is exactly the start of all the matches in the order above. Each is within the range and
   the cap, none is repeated, and no better one is left out. It has as many as you wanted unless there are
   fewer, and `has_more` is true exactly when some match isn't listed.
 
 **Proved of how a call ends:**
-- Every call ends. `fewest`, `nearest`, `reachable`, `gaps` and `shortlist` don't panic. That leaves out
-  running out of memory, and running out of stack in one recursion, which halves its list at each level.
-- A call fails with `BadPiece` exactly when a piece is bad, and with `TotalOverflow` only if there is a
-  total above the target and the nearest one doesn't fit in an Int. `shortlist` fails with `BadRequest`
-  exactly when the pieces are good and the request isn't, and names the first thing that's wrong.
-- A call that fails with `TooLarge` hasn't started to fill a table or list totals, and the limits allow
-  neither of the costs that it states. A method only starts once it's been picked as having an estimate
-  within the caller's limits.
-- With the default limits, no call but `shortlist` refuses 24 pieces in all, whatever their sizes, and
-  `fewest` and `nearest` don't refuse 46. Those two, `reachable` and `gaps` also never refuse 30 kinds
-  with a target of up to a million, whatever the stock.
+- Every call ends, and none panics, except that `count_ways` has one check that could, as below. The
+  proofs don't rule out running out of memory, or `fewest` and `nearest` running out of stack.
+- A call fails with `BadPiece` exactly when a piece is bad.
+- `shortlist` fails with `BadRequest` exactly when the pieces are good and the request isn't, and names
+  the first thing that's wrong.
+- `nearest` fails with `TotalOverflow` only if the nearest total above the target doesn't fit in an Int.
+- A method only starts if its estimated cost is within your limits. That it then keeps to the estimate
+  is only tested.
+- `TooLarge` comes before any table is filled or totals are listed, and your limits allow neither of the
+  costs that it states.
 - `gaps` is refused only if `reachable` is, given the same arguments, and never for a bound of 0 or less.
   Taking the next gap from its answer ends, doesn't panic and allocates nothing.
-- The problems under "What's always answered" are never refused.
+- The problems under "What's always answered" are never refused as too large. With the default limits,
+  nor are these:
+  - For every call but `shortlist`, a stock of up to 24 pieces in all, whatever their sizes.
+  - For `fewest` and `nearest`, a stock of up to 46 pieces in all, whatever their sizes.
+  - For `fewest`, `nearest`, `reachable` and `gaps`, up to 30 entries with any stock, if the target or
+    the bound is at most a million.
 
 The proofs assume the claims of Stet's own libraries, which do the sorting and the big integers.
 
 **Checked on every call** that counts by a table: that each count fits in its cell. The cells' width
 comes from a bound that's worked out in floats, and is only tested. If it were too low, `count_ways`
-would panic, and not return a wrong number. It's proved to have no other panic.
+would panic, and not return a wrong number.
 
 **Only tested:**
 - That an estimate is what its method really uses. test/costs.sh runs each call by each method, with
@@ -186,10 +190,12 @@ would panic, and not return a wrong number. It's proved to have no other panic.
   was only measured by hand.
 - That a call keeps within `max_bytes` and the allowance, and a refusal within the allowance alone.
   test/memory.sh counts each call's heap on up to a million entries, and another test counts what
-  refusals of generated supplies allocate.
+  refusals of generated supplies allocate. Those count the bytes that a call asks for. The program's
+  resident size can be more, and has been seen 126 MB above the default limit, as REVIEWS.md says.
 - That problems larger than those above are accepted. test/largest.stet runs the sizes in the table, and
   checks the program's peak memory. test/largest_shortlists.stet does so for the largest shortlists.
 - That wanting more selections than the stock could form costs no more than wanting them all.
+- That a refusal of `gaps` states the same costs as one of `reachable`.
 - That `BadPiece` names the right piece, and the wording of each failure.
 
 The tests also compare all six calls with a model that tries every selection.
