@@ -54,3 +54,66 @@ All but the heap counts went through a separate program that added the package b
   and it stayed within the 132 KB that NOTES.md names.
 - **The rest.** README.md's three examples, the demo, a million entries, negative limits, `TotalOverflow`,
   and reading past the last gap.
+
+## 2027-01-07, again, at 5014ae3
+The code is the same as above, so that bug is still there. This review looked for inputs that are slow for
+their steps, and at larger problems and other builds. It found one new bug, on time, and one more case of
+the bug on memory. No wrong answer or panic was found.
+
+### Bug: a shortlist can take four minutes, where the other method takes 16 s
+**Input,** with the limits that README.md gives as its example:
+
+```stet
+pieces = [128, 99_999].map(size => Piece { size, stock: Int.max_value() })
+limits = Limits { max_bytes: 1 << 32, max_steps: 60_000_000_000 }
+totals.shortlist(
+  pieces, 200_000_000, wanted: 5000, lowest: 199_990_000, highest: 200_010_000, limits: limits,
+)
+```
+
+**Right answer:** the list, in about the time that halves take. README.md says that a call "uses the
+quicker one that's within the limits", and both methods are within these.
+
+**What it did:** it used a table, and took 248 s and 3.2 GB. With `only: :by_halves` added to the same
+limits, it gave the same list in 16 s. That was a release build on an idle machine, and a plain build took
+250 s and 13 s.
+
+The default limits show it too. Each of these has two sizes without end, and a range of 10,000 on either
+side of the target:
+
+| Sizes | Target | `wanted` | Left to choose | With `only: :by_halves` |
+|-|-|-|-|-|
+| 48 and 49,999 | 40,000,000 | 2,000 | 39 s | 3.4 s |
+| 256 and 9,999 | 40,000,000 | 10,000 | 36 s | 2.8 s |
+| 32 and 99,999 | 40,000,000 | 1,000 | 32 s | 2.0 s |
+
+NOTES.md says that steps are no promise of seconds, so the seconds alone aren't the bug. But a step here
+takes 4 to 6 ns, and README.md says up to about two. The slowest call seen with the default limits took 48 s.
+
+### The bug on memory, in a long shortlist by a table
+The earlier review's shortlist wanted two selections from a huge stock. A long list from a small stock
+passes `max_bytes` too, so try this one after a fix:
+
+```stet
+pieces = List.filled_by(90, at => Piece { size: 1 + at % 4, stock: 1 })
+totals.shortlist(pieces, 111, wanted: 31_000, limits: Limits { max_bytes: 100_000_000 })
+```
+
+**Right answer:** a refusal, or at most "a few megabytes" over the limit, as NOTES.md says.
+
+**What it did:** its resident size peaked at 118 MB on each of three runs, though the counted heap is only
+68 MB. Similar lists peaked at up to 32% above their estimate.
+
+### What was tried
+The calls went through separate programs that added the package by `stet add`.
+- **Time.** About 30 shortlists that were chosen to be slow, each near the limits.
+- **Resident memory.** About 2,000 random calls of all six kinds, each in its own process, with limits of
+  exactly its estimate, from 80 MB to 1 GiB. Only shortlists passed it by more than 5%. Then 400 calls
+  in one process with a limit of 200 MB, which peaked at 218 MB.
+- **Answers too large to list every selection.** 8,400 calls on up to 129 entries, with and without a huge
+  common factor, against separate solvers in Python. The 5,966 that weren't refused all agreed.
+- **Known answers past the default limits.** A table of 1.1 billion cells, 51 and 56 single pieces by
+  halves, and counts of thousands of digits were all right.
+- **The rest.** A caller's `stet release` passes, and its JavaScript and WebAssembly builds agree with each
+  other. 200 tasks at once get the same answers as a loop does. A copy of a half-read `Gaps` keeps its own
+  place, and `BadPiece` names the first of two bad pieces.
