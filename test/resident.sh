@@ -1,0 +1,16 @@
+#!/bin/sh
+# Checks that a call raises a program's resident size by no more than max_bytes, the allowance and
+# the margin that NOTES.md states.
+
+set -eu
+
+folder=$(mktemp -d)
+trap 'rm -r "$folder"' EXIT
+stet build test/resident/one_call.stet -o "$folder/one_call"
+
+failed=0
+for name in huge_stock large_stock uneven_tables long_list; do
+  "$folder/one_call" "$name" || { echo "FAILED: $name"; failed=1; }
+done
+
+exit $failed
