@@ -1,6 +1,6 @@
 #!/bin/sh
 # Checks that a call raises a program's resident size by no more than max_bytes, the allowance and
-# the margin that NOTES.md states.
+# the margin that NOTES.md states. A number is the seed of a drawn problem, and DRAWS says how many.
 
 set -eu
 
@@ -9,7 +9,7 @@ trap 'rm -r "$folder"' EXIT
 stet build test/resident/one_call.stet -o "$folder/one_call"
 
 failed=0
-for name in huge_stock large_stock uneven_tables long_list; do
+for name in huge_stock large_stock uneven_tables long_list $(seq "${DRAWS:-120}"); do
   "$folder/one_call" "$name" || { echo "FAILED: $name"; failed=1; }
 done
 

@@ -3,11 +3,13 @@
 
 import totals { Limits, Piece, TooLarge }
 import unix
+import ./drawn
 
 const endless = Int.max_value()
 
-// What NOTES.md lets a call add to the resident size, beyond `max_bytes`.
-fn allowed_beyond_limit(pieces: [Piece]) -> Int { 100 * pieces.size + (64 << 10) + (16 << 20) }
+// NOTES.md gives a margin of 16 MiB at any limit. An excess that grows with the limit could hide in
+// that at the sizes here, so this allows half of it.
+fn allowed_beyond_limit(pieces: [Piece]) -> Int { 100 * pieces.size + (64 << 10) + (8 << 20) }
 
 fn peak() -> Int {
   :ok(_, _, bytes) = Process.resource_usage() else panic("the peak memory couldn't be read")
@@ -18,7 +20,9 @@ fn peak() -> Int {
 fn check(
   pieces: [Piece],
   limits: Limits,
-  is_right: fn(Limits) -> Bool fails totals.BadPiece | totals.BadRequest | TooLarge,
+  is_right: fn(
+    Limits,
+  ) -> Bool fails totals.BadPiece | totals.BadRequest | TooLarge | totals.TotalOverflow,
 ) {
   before = peak()
   is_wrong = not (is_right(limits) catch TooLarge(_) { true })
@@ -53,13 +57,22 @@ fn check_long_list(max_bytes: Int) {
   })
 }
 
+// The limit is exactly what a refusal says that the call needs, so it has to be answered.
+fn check_drawn(seed: Int) {
+  (problem, limits) = drawn.problem(seed)
+  check(problem.pieces, limits, _ => {
+    problem.solve(limits) catch TooLarge(_) { return false }
+    true
+  })
+}
+
 fn main() {
-  [name] = Env.args() else panic("give the name of one case")
+  [name] = Env.args() else panic("give the name of one case, or a seed")
   match name.utf8_lossy()[..] {
     "huge_stock" => check_huge_stock(29_800_000, Limits {}.max_bytes)
     "large_stock" => check_huge_stock(2_700_000, 100_000_000)
     "uneven_tables" => check_uneven_tables()
     "long_list" => check_long_list(100_000_000)
-    else => panic("there's no such case")
+    else => check_drawn(name.to_int() else panic("there's no such case"))
   }
 }
