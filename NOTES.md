@@ -7,7 +7,8 @@
 4. No total that can be made lies between my target and a nearest one that I'm given.
 5. The number of ways is exact, however large it is.
 6. A problem that's too large is refused before the work starts. A call keeps within my limit on
-   memory and the allowance below, and a refusal within the allowance alone.
+   memory and the allowance below, and a refusal within the allowance alone. In a program that does
+   nothing else, it raises the peak resident size by no more than those and a margin of 16 MiB.
 7. A total that's listed as reachable can be made, and none that can is left out.
 8. The easy problems that README.md says are always answered are never refused: a target of the whole
    stock or more, and a large target from small pieces. The rules above hold however large the target.
@@ -45,8 +46,9 @@
   out easy. Each call has its own cost, so one may accept pieces that another refuses.
 - The allowance beyond `max_bytes` is 100 bytes for each entry in `pieces`, whatever its stock and the
   target, and a fixed 64 KiB. Anything more counts against `max_bytes`, and is in the costs that a
-  refusal states. These are bytes of heap that the call holds at once, with its answer. The system
-  hands out memory in large pages, so a program's resident size can grow by a few megabytes more.
+  refusal states. That includes the answer, and the room that the runtime adds to each list.
+- The margin on the resident size is the same however large the limit, and is for the large pages that
+  the system hands out. It holds for a native build, and not for JavaScript or WebAssembly.
 - `max_bytes` also leaves out what the sort takes beyond one spare list when `count_ways` uses halves,
   which has been measured at up to 132 KB.
 - Whatever the limits, the table for `fewest`, `nearest` and `reachable` has at most 2^31 cells.

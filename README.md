@@ -139,6 +139,9 @@ A shortlist's cost includes the list itself, so it grows with `wanted`.
 Beyond `max_bytes`, a call may take 100 bytes for each entry in `pieces`, and 64 KiB. A refused call
 takes only that allowance. The sort that `count_ways` uses for halves can add a little, as NOTES.md says.
 
+To fit a container, leave a margin of 16 MiB as well. In a native program that does nothing else, a call
+raises the peak resident size by no more than `max_bytes`, the allowance and that margin.
+
 ## What's proved, and what isn't
 **Proved of every answer that a call gives,** however large the target, and by either method:
 - A returned selection adds up to its stated total and piece count, and is within the stock.
@@ -190,8 +193,10 @@ would panic, and not return a wrong number.
   was only measured by hand.
 - That a call keeps within `max_bytes` and the allowance, and a refusal within the allowance alone.
   test/memory.sh counts each call's heap on up to a million entries, and another test counts what
-  refusals of generated supplies allocate. Those count the bytes that a call asks for. The program's
-  resident size can be more, and has been seen 126 MB above the default limit, as REVIEWS.md says.
+  refusals of generated supplies allocate. Those count the bytes that a call asks for.
+- That the resident size keeps within those and the margin. test/resident.sh runs over a hundred drawn
+  problems, each in a program of its own, with exactly the memory of its estimate. The estimates rest on
+  how Stet's runtime was measured to hand out memory on Linux, which budget.stet records.
 - That problems larger than those above are accepted. test/largest.stet runs the sizes in the table, and
   checks the program's peak memory. test/largest_shortlists.stet does so for the largest shortlists.
 - That wanting more selections than the stock could form costs no more than wanting them all.

@@ -15,6 +15,38 @@ pub const impossible = Cost { bytes: Int.max_value(), steps: Int.max_value() }
 pub const allowance_per_entry = 100
 pub const fixed_allowance = 64 << 10
 
+// A cost's bytes are resident memory, which is more than a call asks for in two ways. Both were
+// measured on Stet's native runtime, and test/resident.sh checks what relies on them.
+//
+// First, a freed list that's smaller than this may stay resident, and only a list that fits in its
+// place will use it again. So lists that replace each other are reused, or all get the same room.
+pub const least_bytes_given_back = 32 << 20
+
+// Second, a list's room is rounded up. This is the most that one takes, for this many bytes.
+pub fn resident_bytes(bytes: Int) -> Int {
+  proved require 0 <= bytes <= 1 << 62
+
+  rounded = match bytes {
+    0..=128 => bytes.round_up(16)
+    129..=1024 => bytes * 5 / 4
+    1025..=2048 => bytes * 3 / 2
+    else => bytes + 160
+  }
+
+  // The runtime keeps a little beside each list, and gives a long one whole pages.
+  rounded + min(rounded.ceil_div(30), 8192)
+}
+
+// The same for this many lists of unknown lengths, which hold `words` Ints between them.
+pub fn resident_bytes_of_many(lists: Int, words: Int) -> Int {
+  proved require lists >= 0 and words >= 0
+
+  // Rounding adds at most half of a list's bytes, and never more than 720.
+  rounding = min(words.saturating_mul(4), lists.saturating_mul(720))
+  beside = lists.saturating_mul(9).saturating_add(words / 4)
+  words.saturating_mul(8).saturating_add(rounding).saturating_add(beside)
+}
+
 pub fn Cost.plus(self, other: Cost) -> Cost {
   Cost { bytes: @bytes.saturating_add(other.bytes), steps: @steps.saturating_add(other.steps) }
 }

@@ -1,6 +1,7 @@
 // A shortlist is found through the counts of its first few entries. This has what the search and
 // its two guides know of such a prefix.
 
+import ../budget
 import ../supply { Piece, are_valid, is_in_stock, total_of }
 import ./matches { Request, Sums }
 
@@ -30,14 +31,15 @@ pub data Lead { counts: List<Int>, best: Sums }
 
 // A selection takes as much as a lead, and each holds a count for each of its entries.
 pub const lead_bytes = 40
-pub const count_bytes = 8
 
-// The same as `counts + [taken]`, which would set aside room that no estimate allows for.
-pub fn followed_by(counts: [Int], taken: Int) -> List<Int> {
+pub fn counts_bytes(entries: Size) -> Int { budget.resident_bytes(8 * entries) }
+
+// The same as `counts + [taken]`, with room for just `room` counts.
+pub fn followed_by(counts: [Int], taken: Int, room: Size) -> List<Int> {
   claim result == counts + [taken]
 
   var longer = List<Int>()
-  longer.reserve_exact(counts.size + 1)
+  longer.reserve_exact(room)
   longer.extend(counts)
   longer.push(taken)
   longer

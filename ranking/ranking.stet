@@ -8,7 +8,7 @@ import ../budget { Cost, Limits }
 import ../supply { Piece, Selection, are_valid, total_of }
 import ./matches { Request, Shortlist, Sums, selection_count, takes_more_first }
 import ./prefixes {
-  Branch, Fork, Lead, Problem, add_up, count_bytes, followed_by, is_start, lead_bytes,
+  Branch, Fork, Lead, Problem, add_up, counts_bytes, followed_by, is_start, lead_bytes,
 }
 import ./ranking_halves { Halves }
 import ./ranking_table { Table }
@@ -82,11 +82,11 @@ fn cost_of_leads(pieces: [Piece], at_first: Int, room: Int, width: Size) -> Cost
   }
 
   // A list that has grown may be half empty.
-  to_hold = Cost { bytes: 2 * lead_bytes + pieces.size * count_bytes, steps: 0 }
+  to_hold = Cost { bytes: 2 * lead_bytes + counts_bytes(pieces.size), steps: 0 }
 
   // A lead is made, and then compared with others on its way through the heap.
   to_settle = Cost { bytes: 0, steps: (room.bit_width() + 8) * (pieces.size + 20) }
-  to_answer = Cost { bytes: lead_bytes + width * count_bytes, steps: 4 * width }
+  to_answer = Cost { bytes: lead_bytes, steps: 4 * width }
   var cost = to_hold.plus(to_answer).times(room), leads = at_first, parents = at_first
   for at, piece in pieces {
     invariant 1 <= leads <= room and 1 <= parents <= room and cost.steps >= 0
@@ -100,7 +100,11 @@ fn cost_of_leads(pieces: [Piece], at_first: Int, room: Int, width: Size) -> Cost
   }
 
   // An entry's leads are held beside their parents, and each of those has one child waiting.
-  cost.plus(to_hold.times(2).times(parents))
+  dropped = parents.saturating_mul(2)
+
+  // The answer's counts take the places of those, if they're the same length.
+  fresh = if width == pieces.size { max(room - dropped, 0) } else { room }
+  cost.plus(to_hold.times(dropped)).plus(Cost { bytes: counts_bytes(width), steps: 0 }.times(fresh))
 }
 
 // The first `room` matches, as leads that have settled every entry.
@@ -228,7 +232,12 @@ fn next_lead(
     :by_halves(built) => built.next_branch(pieces, request, counts.size, spent, from)
   }
 
-  next = found.map(branch => Lead { counts: followed_by(counts, branch.taken), best: branch.best })
+  // Every lead has room for all the entries, so that a new one can take the place of any other.
+  next = found.map(branch => Lead {
+    counts: followed_by(counts, branch.taken, pieces.size),
+    best: branch.best,
+  })
+
   proof next_branch_gives_next_lead(found, next, problem, counts, spent, from)
   next
 }

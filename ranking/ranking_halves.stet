@@ -7,7 +7,7 @@ import ../budget { Cost }
 import ../supply { Piece, are_valid, stock_of, total_of }
 import ./matches { Request, Sums, are_single, selection_count }
 import ./prefixes {
-  Branch, Fork, Lead, Problem, add_up, can_finish, count_bytes, followed_by, is_start, lead_bytes,
+  Branch, Fork, Lead, Problem, add_up, can_finish, counts_bytes, followed_by, is_start, lead_bytes,
 }
 
 // With more entries than this, one half would have more selections than an Int can count.
@@ -33,7 +33,7 @@ pub fn Plan.new(pieces: [Piece], leads: Int) -> Plan {
   proved require are_valid(pieces) and leads >= 1
   claim can_list(pieces, result.listed)
   claim if is_few(pieces, leads) {
-    result.cost.bytes <= 1_000_000_000 and result.cost.steps <= 1_500_000_000
+    result.cost.bytes <= 1_000_000_000 and result.cost.steps <= 1_160_000_000
   }
 
   var best = Plan { listed: 0, cost: budget.impossible }
@@ -41,7 +41,7 @@ pub fn Plan.new(pieces: [Piece], leads: Int) -> Plan {
   for listed in 0..pieces.size + 1 {
     invariant can_list(pieces, best.listed) and steps_bound_bytes(best.cost, 0)
     invariant if is_few(pieces, leads) and listed > min(pieces.size, 23) {
-      best.cost.steps <= 1_500_000_000
+      best.cost.steps <= 1_160_000_000
     }
 
     plan = Plan { listed, cost: cost_with_cut(pieces, pieces.size - listed, leads) }
@@ -55,7 +55,7 @@ fn cost_with_cut(pieces: [Piece], cut: Size, leads: Int) -> Cost {
   proved require are_valid(pieces) and leads >= 1 and cut <= pieces.size <= max_entries
   claim steps_bound_bytes(result, 0)
   claim if is_few(pieces, leads) and cut == max(pieces.size - 23, 0) {
-    result.steps <= 1_500_000_000
+    result.steps <= 1_160_000_000
   }
 
   claim result.steps == Int.max_value() or can_list(pieces, pieces.size - cut)
@@ -80,13 +80,16 @@ fn cost_with_cut(pieces: [Piece], cut: Size, leads: Int) -> Cost {
     totals = totals.saturating_mul(amounts)
     groups = groups.saturating_add(pieces[at].stock)
     cost = cost
-      .plus(Cost { bytes: total_bytes, steps: steps_per_total }.times(totals))
+      .plus(Cost {
+        bytes: budget.resident_bytes_of_many(groups, totals),
+        steps: totals.saturating_mul(steps_per_total),
+      })
       .plus(Cost { bytes: list_bytes, steps: steps_per_total }.times(groups))
   }
 
   // Each sort takes a spare list. No group has more than half of its row's totals.
   first_lead = Cost {
-    bytes: 2 * (lead_bytes + list_bytes + cut * count_bytes),
+    bytes: 2 * (lead_bytes + list_bytes + counts_bytes(cut)),
     steps: steps_per_lead + cut * steps_per_count,
   }
 
@@ -194,11 +197,12 @@ pub fn Halves.first_leads(self, pieces: [Piece], request: Request) -> List<Lead>
 
   var leads = List<Lead>()
   leads.reserve_exact(starts.size)
-  for done, counts in starts {
+  spec all = starts
+  for done, counts in take starts {
     invariant leads.all_distinct(lead => lead)
-    invariant every lead in leads { problem.has(lead, cut) and starts[..done].has(lead.counts) }
+    invariant every lead in leads { problem.has(lead, cut) and all[..done].has(lead.counts) }
     invariant every lead: Lead {
-      if problem.has(lead, cut) and starts[..done].has(lead.counts) { leads.has(lead) }
+      if problem.has(lead, cut) and all[..done].has(lead.counts) { leads.has(lead) }
     }
 
     spent = add_up(pieces, counts)
@@ -228,7 +232,7 @@ fn with_next_entry(
 
     spec earlier = longer
     most = request.most_of(pieces[at], add_up(pieces, counts))
-    for taken in 0..=most { longer.push(followed_by(counts, taken)) }
+    for taken in 0..=most { longer.push(followed_by(counts, taken, at + 1)) }
 
     proof extends_one_more(longer, earlier, starts[..done], counts, pieces, request, most)
   }
@@ -328,7 +332,7 @@ spec fn is_few(pieces: [Piece], leads: Int) -> Bool {
 
 // The quickest plan can't take much memory either, even with a spare list for half of these totals.
 spec fn steps_bound_bytes(cost: Cost, totals: Int) -> Bool {
-  cost.steps == Int.max_value() or 5 * (cost.bytes + 4 * totals) <= 3 * cost.steps + 20_000
+  cost.steps == Int.max_value() or 6 * (cost.bytes + 4 * totals) <= 5 * cost.steps + 20_000
 }
 
 // An Int can count the groups in a row for the last `listed` entries.

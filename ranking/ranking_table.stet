@@ -68,7 +68,7 @@ pub fn cost(pieces: [Piece], request: Request, scale: Scale, leads: Int) -> Cost
 
   Cost { bytes: totals * bytes_per_total, steps: totals * steps_per_total }
     .plus(Cost {
-      bytes: rows.saturating_mul(row_bytes + (scale.last + 1) * cell_bytes),
+      bytes: rows.saturating_mul(row_bytes + budget.resident_bytes((scale.last + 1) * cell_bytes)),
       steps: passes.saturating_mul(scale.last + 1),
     })
     .plus(Cost { bytes: 0, steps: leads.saturating_mul(amounts).saturating_mul(4) })

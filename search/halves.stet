@@ -147,24 +147,31 @@ fn list_totals(bundles: [Bundle], reach: Int, most: Int) -> List<Entry> {
   claim is_rising(result, reach) and misses_nothing(result, bundles, reach)
   claim every entry in result { entry.is_from(bundles) }
 
-  var entries: List<Entry> = [Entry { total: 0, count: 0, taken: 0 }]
+  // Two lists take turns. They start with so much room that any they outgrow is given back.
+  room = min(most, budget.least_bytes_given_back.ceil_div(entry_bytes))
+  var entries = List<Entry>(), merged = List<Entry>()
+  entries.reserve_exact(room)
+  entries.push(Entry { total: 0, count: 0, taken: 0 })
   for at, bundle in bundles {
     proof entries_stay_true(entries, bundles[..at], bundle)
-    entries = add_bundle(entries, bundle, u64(1) << at, reach, most)
+    needed = min(2 * entries.size, most)
+    if needed > room { merged = [] } else { merged.clear() }
+    merged.reserve_exact(max(needed, room))
+    add_bundle(entries, bundle, u64(1) << at, reach, edit merged)
+    swap(edit entries, edit merged)
   }
 
   entries
 }
 
 // Merges the entries as they are with the same entries once they've taken the bundle.
-fn add_bundle(entries: [Entry], bundle: Bundle, bit: u64, reach: Int, most: Int) -> List<Entry> {
-  proved require is_rising(entries, reach)
-  claim is_rising(result, reach)
-  claim lists_all(result, entries) and lists_all_grown(result, entries, bundle, reach)
-  claim lists_no_others(result, entries, bundle, bit)
+fn add_bundle(entries: [Entry], bundle: Bundle, bit: u64, reach: Int, edit merged: List<Entry>) {
+  proved require is_rising(entries, reach) and merged.size == 0
+  claim is_rising(merged, reach)
+  claim lists_all(merged, entries) and lists_all_grown(merged, entries, bundle, reach)
+  claim lists_no_others(merged, entries, bundle, bit)
 
-  var merged = List<Entry>(), copied = 0
-  merged.reserve(min(2 * entries.size, most))
+  var copied = 0
   for at, entry in entries {
     invariant comes_before(merged, entries[copied..], 0)
       and comes_before(merged, entries[at..], bundle.total)
@@ -197,7 +204,6 @@ fn add_bundle(entries: [Entry], bundle: Bundle, bit: u64, reach: Int, most: Int)
   }
 
   merged.extend(entries[copied..])
-  merged
 }
 
 // The pair whose total is nearest to `target` on one side, with the fewest pieces.

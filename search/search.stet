@@ -60,7 +60,7 @@ pub fn Search.nearest(self, target: Int, side: Side) -> Choice? {
   match @built {
     :by_table(built) => {
       best = try built.nearest(target, side)
-      Choice { best, bundles: totals_table.choose(@bundles, best) }
+      Choice { best, bundles: built.choose(@bundles, best) }
     }
     :by_halves(built) => {
       found = built.nearest(target, side)

@@ -43,8 +43,9 @@ pub fn cost(pieces: [Piece], reach: Int, selections: Int) -> Cost {
   rows = if selections > 0 { 4 } else { 3 }
 
   // Each bundle that's chosen is worth at least a cell.
-  chosen = if selections > 0 { min(packed, last) } else { 0 }
-  bookkeeping = (packed + chosen) * bundle_bytes + selections * pieces.size * count_bytes
+  chosen = min(packed, last)
+  bookkeeping =
+    (packed + selections * chosen) * bundle_bytes + selections * pieces.size * count_bytes
 
   // The other half of the fixed allowance is left for the small things that aren't counted here.
   allowance = pieces.size * budget.allowance_per_entry + budget.fixed_allowance / 2
@@ -82,8 +83,8 @@ fn last_cell(pieces: [Piece], reach: Int) -> Int {
   highest / max(unit, 1)
 }
 
-// Covers the totals from 0 to `reach`.
-pub fn Table.build(bundles: [Bundle], reach: Int) -> Table {
+// Covers the totals from 0 to `reach`. Each row gets room for at least `room` cells.
+pub fn Table.build(bundles: [Bundle], reach: Int, room: Size = 0) -> Table {
   require reach >= 0
   proved require fits(bundles, reach)
   claim result.covers(bundles, reach) and result.is_made_by(bundles)
@@ -94,7 +95,7 @@ pub fn Table.build(bundles: [Bundle], reach: Int) -> Table {
   // The common unit is the largest there is, so a table that fits in any unit fits in this one.
   prove size <= unreachable
 
-  var cells = List.filled(size, unreachable), next = List.filled(size, unreachable)
+  var cells = new_row(size, room), next = new_row(size, room)
   cells[0] = 0
   for done, bundle in bundles {
     invariant bounds_counts(cells, unit, bundles[..done])
@@ -112,6 +113,15 @@ pub fn Table.build(bundles: [Bundle], reach: Int) -> Table {
 
   proof every_total_has_a_cell(Table { unit, cells }, bundles, reach)
   Table { unit, cells }
+}
+
+fn new_row(size: Size, room: Size) -> List<u32> {
+  claim result.size == size and every count in result { count == unreachable }
+
+  var row = List<u32>()
+  row.reserve_exact(max(size, room))
+  row.grow_by(size, unreachable)
+  row
 }
 
 // Nearly all of the method's time is spent here. It writes to a second row so that it vectorizes.
@@ -178,22 +188,23 @@ pub fn Table.nearest(self, target: Int, side: Side) -> Best? {
   Best { total: at * @unit, count: @cells[at] }
 }
 
-// Returns the bundles that make what a table found.
-pub fn choose(bundles: [Bundle], best: Best) -> List<Bundle> {
+// Returns the bundles that make what this table found.
+pub fn Table.choose(self, bundles: [Bundle], best: Best) -> List<Bundle> {
   proved require makes(bundles, best.total, best.count) and fits(bundles, best.total)
   claim are_among(result, bundles)
   claim add_up_to(result, best)
 
   var chosen = List<Bundle>()
   chosen.reserve_exact(min(bundles.size, best.count))
-  add_choice(bundles, best, edit chosen)
+  add_choice(bundles, best, @cells.size, edit chosen)
   chosen
 }
 
 // To trace an answer back through one table would take a row for each bundle. This finds how much
 // of the total each half of the bundles makes, and then looks into each half. That's twice the
-// work of one table, in the memory of three rows.
-fn add_choice(bundles: [Bundle], best: Best, edit chosen: List<Bundle>) {
+// work of one table, in the memory of three rows. Those all get the same `room`, so that each can
+// take the place of one that was freed.
+fn add_choice(bundles: [Bundle], best: Best, room: Size, edit chosen: List<Bundle>) {
   proved require makes(bundles, best.total, best.count) and fits(bundles, best.total)
   decreases bundles.size
   claim every bundle in chosen { (old chosen).has(bundle) or bundles.has(bundle) }
@@ -212,23 +223,23 @@ fn add_choice(bundles: [Bundle], best: Best, edit chosen: List<Bundle>) {
 
   middle = bundles.size / 2
   proof parts_fit(bundles, middle, best.total)
-  shares = best_shares(bundles, middle, best)
-  add_choice(bundles[..middle], shares.left, edit chosen)
-  add_choice(bundles[middle..], shares.right, edit chosen)
+  shares = best_shares(bundles, middle, best, room)
+  add_choice(bundles[..middle], shares.left, room, edit chosen)
+  add_choice(bundles[middle..], shares.right, room, edit chosen)
 }
 
 // What the bundles on each side of a cut make.
 data Shares { left: Best, right: Best }
 
 // Shares a total between the two sides, so that it takes the fewest pieces.
-fn best_shares(bundles: [Bundle], cut: Size, whole: Best) -> Shares {
+fn best_shares(bundles: [Bundle], cut: Size, whole: Best, room: Size) -> Shares {
   proved require cut <= bundles.size and makes(bundles, whole.total, whole.count)
   proved require fits(bundles, whole.total)
   claim result.make(bundles, cut, whole.total) and result.count() <= whole.count
 
   proof parts_fit(bundles, cut, whole.total)
-  left_table = Table.build(bundles[..cut], whole.total)
-  right_table = Table.build(bundles[cut..], whole.total)
+  left_table = Table.build(bundles[..cut], whole.total, room)
+  right_table = Table.build(bundles[cut..], whole.total, room)
   var best: Shares? = none, fewest = Int.max_value()
   for at, left_count in left_table.cells {
     invariant if best is some(shares) {

@@ -84,10 +84,10 @@ fn main() {
     false
   })
 
-  // The margin is for the program itself, and for memory that's freed but not yet given back.
+  // This is the margin that NOTES.md gives one call, and here it has to do for them all.
   :ok(_, _, peak) = Process.resource_usage() else panic("the peak memory couldn't be read")
   Console.print("peak memory: {peak.with_commas()} bytes")
-  if peak > totals.Limits {}.max_bytes + (64 << 20) {
+  if peak > totals.Limits {}.max_bytes + (16 << 20) {
     panic("a call went over the default limit on memory")
   }
 }

@@ -173,7 +173,10 @@ fn list_totals(pieces: [Piece], reach: Int) -> List<Int> {
     total >= 0 and every earlier in 0..at { result[earlier] <= total }
   }
 
-  var totals: List<Int> = [0]
+  // It starts with so much room that any list it outgrows is given back.
+  var totals = List<Int>()
+  totals.reserve_exact(min(selection_count(pieces), budget.least_bytes_given_back / 8))
+  totals.push(0)
   for done, piece in pieces {
     invariant totals == totals_of(pieces[..done], reach)
 
