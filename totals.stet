@@ -6,6 +6,7 @@ import big { Nat }
 import ./budget
 import ./easy/bulk { has_small_sizes }
 import ./easy/whole_stock
+import ./easy/within_target { usable_part }
 import ./missing
 import ./ranking/matches { Request }
 import ./ranking/ranking
@@ -132,6 +133,8 @@ pub fn fewest(pieces: [Piece], target: Int, limits: Limits = Limits {}) -> Selec
     never fails TooLarge(_)
   }
 
+  claim if is_easy(usable_part(pieces, target), target, limits) { never fails TooLarge(_) }
+
   claim before Table.build(_, _) { is_allowed(limits, :by_table) }
   claim before halves.list_totals(_, _, _) { is_allowed(limits, :by_halves) }
   claim never panics except ["deep recursion"]
@@ -192,6 +195,8 @@ pub fn nearest(pieces: [Piece], target: Int, limits: Limits = Limits {}) -> Near
   claim if limits == (Limits {}) and (has_few(pieces, 46) or is_small(pieces, target)) {
     never fails TooLarge(_)
   }
+
+  claim if is_easy(usable_part(pieces, target), target, limits) { never fails TooLarge(_) }
 
   claim before Table.build(_, _) { is_allowed(limits, :by_table) }
   claim before halves.list_totals(_, _, _) { is_allowed(limits, :by_halves) }
@@ -404,6 +409,13 @@ spec fn has_few(pieces: [Piece], most: Int) -> Bool { supply.stock_of(pieces) <=
 
 // They also allow this, whatever the stock.
 spec fn is_small(pieces: [Piece], target: Int) -> Bool { pieces.size <= 30 and target <= 1_000_000 }
+
+// All that `fewest` and `nearest` promise to answer.
+spec fn is_easy(pieces: [Piece], target: Int, limits: Limits) -> Bool {
+  target >= whole_total(pieces)
+    or (limits == (Limits {})
+      and (has_small_sizes(pieces) or has_few(pieces, 46) or is_small(pieces, target)))
+}
 
 // A search alone is within the default limits.
 spec fn is_quick_to_search(pieces: [Piece], target: Int) -> Bool {

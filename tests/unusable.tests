@@ -1,8 +1,10 @@
 // An entry with no stock, or that's larger than the target, never gets `fewest` or `nearest`
 // refused.
 
-import ../model { pieces_of }
-import ../totals { BadPiece, Nearest, Piece, Selection, fewest, nearest }
+import ../model { audit, pieces_of }
+import ../totals {
+  BadPiece, Limits, Method, Nearest, Piece, Selection, TooLarge, TotalOverflow, fewest, nearest,
+}
 
 fn endless(sizes: [Int]) -> List<Piece> {
   sizes.map(size => Piece { size, stock: Int.max_value() })
@@ -41,4 +43,69 @@ test "one piece that's larger than the target can be the nearest total above" {
   further = nearest(pieces_of([(trillion + 3, 1)]) + endless([6, 10, 14]), trillion + 1)
   expect further.below == tied.below
   expect further.above?.total == trillion + 2 and further.above?.piece_count == 71_428_571_429
+}
+
+// A stock of any length, from a few pieces to one without end.
+data Usable { size: Int, stock_bits: Int } where 1 <= size <= 12 and 0 <= stock_bits <= 62
+
+// A run of entries, which goes in at some place. They're sold out, or else this far past the
+// target.
+data Unusable { place: u8, entries: Int, is_sold_out: Bool, size: Int }
+  where 1 <= entries <= 70 and 1 <= size <= 10_000
+
+fn mixed(usable: [Piece], runs: [Unusable], target: Int) -> List<Piece> {
+  var pieces = copy usable
+  for run in runs {
+    piece = if run.is_sold_out {
+      Piece { size: run.size, stock: 0 }
+    } else {
+      Piece { size: target + run.size, stock: run.entries }
+    }
+
+    at = Int(run.place) % (pieces.size + 1)
+    pieces = pieces[..at] + List.filled(run.entries, piece) + pieces[at..]
+  }
+
+  pieces
+}
+
+// The lowest limits that get the call answered by one method, or no room if it needs none.
+fn least_limits<R>(
+  method: Method,
+  call: fn(Limits) -> R fails BadPiece | TooLarge | TotalOverflow,
+) -> Limits {
+  no_room = Limits { max_bytes: 0, max_steps: 0, only: method }
+  _ = call(no_room) catch TooLarge(refusal) {
+    cost = if method == :by_table { refusal.by_table } else { refusal.by_halves }
+    return Limits { max_bytes: cost.bytes, max_steps: cost.steps, only: method }
+  }
+
+  no_room
+}
+
+test "whatever is answered without the unusable entries is answered with them" (
+  kinds: [Usable; 3],
+  runs: [Unusable; 2],
+  offset: u8,
+) {
+  target = each(0, 1000, trillion) + Int(offset)
+  usable = kinds
+    .map(kind => Piece { size: kind.size, stock: Int.max_value() >> kind.stock_bits })
+    .filter(piece => piece.size <= target)
+  pieces = mixed(usable, runs, target)
+  method = each(Method.all)
+
+  for_fewest = least_limits(method, limits => fewest(usable, target, limits))
+  expect audit(pieces, fewest(pieces, target, for_fewest)) == audit(usable, fewest(usable, target))
+
+  without = nearest(usable, target)
+  found = nearest(pieces, target, least_limits(method, limits => nearest(usable, target, limits)))
+  expect audit(pieces, found.below) == audit(usable, without.below)
+
+  // The total above is the best of the usable entries' own, and of each larger piece alone.
+  var above = pieces
+    .filter(piece => piece.stock > 0 and piece.size > target)
+    .map(piece => model.Outcome { total: piece.size, piece_count: 1 })
+  if audit(usable, without.above) is some(outcome) { above.push(outcome) }
+  expect audit(pieces, found.above) == model.best_above(above, target)
 }
