@@ -21,6 +21,8 @@
     exactly one gap.
 13. The gaps rise, stay within my bound, and never touch.
 14. I get the gaps wherever I get the reachable totals with the same limits, and still within rule 6.
+15. An entry with no stock, or larger than my target, never gets `fewest` or `nearest` refused. If they're
+    answered without such entries, they're answered with them, under the same limits.
 
 ## Other rules
 - A target that can be made is its own nearest total on both sides.
@@ -30,7 +32,7 @@
   more for taking up to twice as long over a step.
 - `nearest` fails as a whole when the total above doesn't fit in an Int, so a missing side always means
   that there's no such total.
-- A bad piece is reported before anything else.
+- A bad piece is reported before anything else, at its place in my list, even if it has no stock.
 - Taking nothing is a selection, so 0 can always be made, in one way. A negative target isn't an
   error: it can't be made, and the nearest total above it is 0.
 - When several selections tie for the fewest pieces, `fewest` and `nearest` return any one. The same call

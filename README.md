@@ -93,6 +93,10 @@ If no piece is bad, it fails with `BadRequest` for the first of these that's so:
 `:nothing_wanted` if `wanted` is below 1, and `:negative_cap`.
 
 ## What's always answered
+`fewest` and `nearest` first leave out each entry that has no stock or is larger than the target, so you
+needn't. Such entries never get those two refused, and don't count in what's said of them below. A
+selection still has a count for every entry, and one larger piece can still be the nearest total above.
+
 **The whole stock, or more,** whatever the limits. If the target is the whole stock's total, `fewest`
 and both sides of `nearest` take everything, and `count_ways` is 1. If it's above that, `fewest` is
 none, `count_ways` is 0, and `nearest` has everything below and none above. `shortlist` answers any range
@@ -169,6 +173,8 @@ raises the peak resident size by no more than `max_bytes`, the allowance and tha
   is only tested.
 - `TooLarge` comes before any table is filled or totals are listed, and your limits allow neither of the
   costs that it states.
+- What `fewest` or `nearest` answers without the entries that have no stock or are larger than the target,
+  it doesn't refuse with them, under the same limits.
 - `gaps` is refused only if `reachable` is, given the same arguments, and never for a bound of 0 or less.
   Taking the next gap from its answer ends, doesn't panic and allocates nothing.
 - The problems under "What's always answered" are never refused as too large. With the default limits,

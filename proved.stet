@@ -1,10 +1,34 @@
 // Claims about several calls together. The package doesn't call anything here.
 
+import ./easy/within_target
 import ./missing { Gap, Gaps }
+import ./totals { Limits, Piece, TooLarge }
 
 // What `totals.gaps` claims of the gaps that remain is true of the list that a caller collects.
 pub fn collected(take gaps: Gaps) -> List<Gap> {
   claim result == (old gaps).remaining()
 
   (take gaps).list()
+}
+
+// What `fewest` answers without the unusable entries, it doesn't refuse with them.
+pub fn fewest_allows_unusable_entries(pieces: [Piece], target: Int, limits: Limits) -> Bool {
+  claim result
+
+  usable = within_target.entries(pieces, target)
+  prove within_target.usable_part(usable, target) == usable
+  _ = totals.fewest(usable, target, limits) catch _ { return true }
+  _ = totals.fewest(pieces, target, limits) catch failure { return failure is not TooLarge(_) }
+  true
+}
+
+// The same for `nearest`.
+pub fn nearest_allows_unusable_entries(pieces: [Piece], target: Int, limits: Limits) -> Bool {
+  claim result
+
+  usable = within_target.entries(pieces, target)
+  prove within_target.usable_part(usable, target) == usable
+  _ = totals.nearest(usable, target, limits) catch _ { return true }
+  _ = totals.nearest(pieces, target, limits) catch failure { return failure is not TooLarge(_) }
+  true
 }

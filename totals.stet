@@ -127,12 +127,7 @@ pub fn fewest(pieces: [Piece], target: Int, limits: Limits = Limits {}) -> Selec
     fails BadPiece | TooLarge {
   claim (fails BadPiece) == not are_valid(pieces)
   claim if fails TooLarge(refusal) { refusal.is_owed(limits) and not has_started_work() }
-  claim if target >= whole_total(pieces) { never fails TooLarge(_) }
-  claim if limits == (Limits {}) and has_small_sizes(pieces) { never fails TooLarge(_) }
-  claim if limits == (Limits {}) and (has_few(pieces, 46) or is_small(pieces, target)) {
-    never fails TooLarge(_)
-  }
-
+  claim if is_easy(pieces, target, limits) { never fails TooLarge(_) }
   claim if is_easy(usable_part(pieces, target), target, limits) { never fails TooLarge(_) }
 
   claim before Table.build(_, _) { is_allowed(limits, :by_table) }
@@ -148,12 +143,11 @@ pub fn fewest(pieces: [Piece], target: Int, limits: Limits = Limits {}) -> Selec
 
   supply.validate(pieces)
   if target < 0 { return none }
-  if whole_stock.selection_within(pieces, target) is some(everything) {
-    return if everything.total == target { everything } else { none }
-  }
 
-  aside = bulk.set_aside(pieces, target) else return search_fewest(pieces, target, limits)
-  aside.added_to(try search_fewest(aside.rest, target - aside.taken.total, limits), pieces)
+  proof within_target.is_no_harder(pieces, target)
+  proof within_target.loses_only_large_pieces(pieces, target)
+  found = try fewest_of_all(within_target.entries(pieces, target), target, limits)
+  within_target.spread(found, pieces, target)
 }
 
 // Returns how many selections make exactly `target`. Two are different if they take a different
@@ -190,12 +184,7 @@ pub fn nearest(pieces: [Piece], target: Int, limits: Limits = Limits {}) -> Near
     fails BadPiece | TooLarge | TotalOverflow {
   claim (fails BadPiece) == not are_valid(pieces)
   claim if fails TooLarge(refusal) { refusal.is_owed(limits) and not has_started_work() }
-  claim if target >= whole_total(pieces) { never fails TooLarge(_) }
-  claim if limits == (Limits {}) and has_small_sizes(pieces) { never fails TooLarge(_) }
-  claim if limits == (Limits {}) and (has_few(pieces, 46) or is_small(pieces, target)) {
-    never fails TooLarge(_)
-  }
-
+  claim if is_easy(pieces, target, limits) { never fails TooLarge(_) }
   claim if is_easy(usable_part(pieces, target), target, limits) { never fails TooLarge(_) }
 
   claim before Table.build(_, _) { is_allowed(limits, :by_table) }
@@ -235,20 +224,24 @@ pub fn nearest(pieces: [Piece], target: Int, limits: Limits = Limits {}) -> Near
 
   supply.validate(pieces)
   if target <= 0 { return search_nearest(pieces, target, limits) }
-  if whole_stock.selection_within(pieces, target) is some(everything) {
-    return Nearest {
-      below: everything,
-      above: if everything.total == target { everything } else { none },
-    }
+
+  proof within_target.is_no_harder(pieces, target)
+  proof within_target.loses_only_large_pieces(pieces, target)
+  found = nearest_of_all(within_target.entries(pieces, target), target, limits)
+  below = found.below.map(less => within_target.spread(less, pieces, target))
+
+  // A piece that was left out may be as near by itself, and then no selection has fewer pieces.
+  if overshoot.smallest_large_piece(pieces, target) is some(single)
+      and single.total <= (found.above?.total else Int.max_value()) {
+    return Nearest { below, above: single }
   }
 
-  aside = bulk.set_aside(pieces, target) else return search_nearest(pieces, target, limits)
-  proof overshoot.some_total_is_above(pieces, target)
-  rest = search_nearest(aside.rest, target - aside.taken.total, limits)
-  below = aside.added_to(rest.below else panic("0 wasn't found"), pieces)
-  above = rest.above else return Nearest { below, above: none }
-  if above.total > Int.max_value() - aside.taken.total { fail TotalOverflow {} }
-  Nearest { below, above: aside.added_to(above, pieces) }
+  if found.above is none and whole_stock.total_within(pieces, target) is none {
+    proof overshoot.some_total_is_above(pieces, target)
+    fail TotalOverflow {}
+  }
+
+  Nearest { below, above: found.above.map(more => within_target.spread(more, pieces, target)) }
 }
 
 // Returns the best `wanted` of the selections that have a total from `lowest` to `highest` and at
@@ -325,6 +318,50 @@ pub fn shortlist(
   ranking.shortlist(pieces, request, limits)
 }
 
+// Answers as `fewest` does, but leaves no entry out.
+fn fewest_of_all(pieces: [Piece], target: Int, limits: Limits) -> Selection? {
+  proved require are_valid(pieces) and target >= 0
+  claim if fails TooLarge(refusal) { refusal.is_owed(limits) and not has_started_work() }
+  claim if is_easy(pieces, target, limits) { never fails TooLarge(_) }
+  claim if succeeds and result is some(found) { found.is_honest(pieces) and found.total == target }
+  claim every counts: List<Int> {
+    if succeeds and is_in_stock(pieces, counts) and total_of(pieces, counts) == target {
+      result is some(found) and found.piece_count <= counts.sum()
+    }
+  }
+
+  if whole_stock.selection_within(pieces, target) is some(everything) {
+    return if everything.total == target { everything } else { none }
+  }
+
+  aside = bulk.set_aside(pieces, target) else return search_fewest(pieces, target, limits)
+  aside.added_to(try search_fewest(aside.rest, target - aside.taken.total, limits), pieces)
+}
+
+// Answers as `nearest` does, but leaves no entry out, and gives none above if that total doesn't
+// fit in an Int.
+fn nearest_of_all(pieces: [Piece], target: Int, limits: Limits) -> Nearest {
+  proved require are_valid(pieces) and target >= 1
+  claim if fails TooLarge(refusal) { refusal.is_owed(limits) and not has_started_work() }
+  claim if is_easy(pieces, target, limits) { never fails TooLarge(_) }
+  claim if succeeds { is_nearest(result.below, pieces, target, :below) }
+  claim if succeeds { is_nearest(result.above, pieces, target, :above) }
+
+  if whole_stock.selection_within(pieces, target) is some(everything) {
+    return Nearest {
+      below: everything,
+      above: if everything.total == target { everything } else { none },
+    }
+  }
+
+  aside = bulk.set_aside(pieces, target) else return search_nearest(pieces, target, limits)
+  rest = search_nearest(aside.rest, target - aside.taken.total, limits)
+  below = aside.added_to(rest.below else panic("0 wasn't found"), pieces)
+  above = rest.above else return Nearest { below, above: none }
+  if above.total > Int.max_value() - aside.taken.total { return Nearest { below, above: none } }
+  Nearest { below, above: aside.added_to(above, pieces) }
+}
+
 // Answers as `fewest` does, by a search alone.
 fn search_fewest(pieces: [Piece], target: Int, limits: Limits) -> Selection? {
   proved require are_valid(pieces) and target >= 0
@@ -344,7 +381,7 @@ fn search_fewest(pieces: [Piece], target: Int, limits: Limits) -> Selection? {
   unpack(pieces, try built.nearest(target, :above))
 }
 
-// Answers as `nearest` does, by a search alone.
+// Answers as `nearest_of_all` does, by a search alone.
 fn search_nearest(pieces: [Piece], target: Int, limits: Limits) -> Nearest {
   proved require are_valid(pieces)
   claim if fails TooLarge(refusal) { refusal.is_owed(limits) and not has_started_work() }
@@ -352,10 +389,6 @@ fn search_nearest(pieces: [Piece], target: Int, limits: Limits) -> Nearest {
   claim if succeeds { is_nearest(result.below, pieces, target, :below) }
   claim if succeeds { is_nearest(result.above, pieces, target, :above) }
   claim if succeeds and target >= 0 { result.below is not none }
-  claim if fails TotalOverflow(_) {
-    can_make_between(pieces, target, 2 * target)
-      and not can_make_between(pieces, target, Int.max_value())
-  }
 
   proof supply.can_take_any_selection(pieces)
   if target <= 0 {
@@ -373,7 +406,7 @@ fn search_nearest(pieces: [Piece], target: Int, limits: Limits) -> Nearest {
   }
 
   above = built.nearest(target, :above) else {
-    if reach == Int.max_value() { fail TotalOverflow {} }
+    if reach == Int.max_value() { return Nearest { below, above: none } }
     panic("no total was found within one piece of the target")
   }
 
@@ -422,12 +455,13 @@ spec fn is_quick_to_search(pieces: [Piece], target: Int) -> Bool {
   has_few(pieces, 46) or (pieces.size <= 30 and spans_at_most(pieces, target, 1_000_000))
 }
 
-// No selection on that side of the target is nearer than `found`, or as near with fewer pieces.
+// No selection on that side of the target is nearer than `found`, or as near with fewer pieces. It
+// leaves out the totals that don't fit in an Int.
 spec fn is_nearest(found: Selection?, pieces: [Piece], target: Int, side: Side) -> Bool {
   (if found is some(best) { best.is_honest(pieces) and side.has(best.total, target) })
     and every counts: List<Int> {
       total = total_of(pieces, counts)
-      if is_in_stock(pieces, counts) and side.has(total, target) {
+      if is_in_stock(pieces, counts) and side.has(total, target) and total <= Int.max_value() {
         found is some(best)
           and (Best { total: best.total, count: best.piece_count }).beats(total, counts.sum(), side)
       }

@@ -97,8 +97,10 @@ test "a few huge sizes are matched in halves" {
 
 test "one huge stock is shared between the halves" {
   pieces = pieces_of([(1_000_003, Int.max_value()), (1, 2)])
-  expect fewest(pieces, 1_000_003 * 10_000_000 + 2)?.counts == [10_000_000, 2]
-  expect fewest(with_giant(pieces), 1_000_003 * 10_000_000 + 2)?.counts == [10_000_000, 2, 0]
+  target = 1_000_003 * 10_000_000 + 2
+  expect fewest(pieces, target)?.counts == [10_000_000, 2]
+  expect fewest(with_giant(pieces), target)?.counts == [10_000_000, 2, 0]
+  expect fewest(with_odd_piece(pieces, target), target)?.counts == [10_000_000, 2, 0]
 }
 
 test "the nearest totals are on either side of a target that can't be made" {
@@ -530,9 +532,14 @@ fn stocked(stocks: [Int]) -> List<Piece> {
   List.filled_by(stocks.size, at => Piece { size: 1 << (9 * at), stock: stocks[at] })
 }
 
-// Adds a piece that's above the target. A search leaves it out, but it keeps the problem from being
-// an easy one.
+// Adds a piece that's above the target. `count_ways` leaves it out, but it keeps the target below
+// the whole stock.
 fn with_giant(pieces: [Piece]) -> List<Piece> { pieces + [Piece { size: 1 << 62, stock: 1 }] }
+
+// Adds a piece that's just below the target, so that no bulk is set aside before the search.
+fn with_odd_piece(pieces: [Piece], target: Int) -> List<Piece> {
+  pieces + [Piece { size: target - 3, stock: 1 }]
+}
 
 // What a refusal says that the method would cost.
 fn estimate<R>(

@@ -14,8 +14,9 @@ import ./bundles {
 // most this many cells every count is smaller, and adding one to this mark still fits a u32.
 pub const unreachable: u32 = 1 << 31
 
-// What a selection holds for each entry.
-const count_bytes = 8
+// What a selection takes for each entry, at most: the copy of the usable entries, and its counts
+// before and after the others are put back.
+const entry_bytes = 32
 
 // `cells[i]` is for the total `i * unit`. The totals in between can't be made.
 pub type Table { unit: Int, cells: List<u32> } where unit >= 1
@@ -45,7 +46,7 @@ pub fn cost(pieces: [Piece], reach: Int, selections: Int) -> Cost {
   // Each bundle that's chosen is worth at least a cell.
   chosen = min(packed, last)
   bookkeeping =
-    (packed + selections * chosen) * bundle_bytes + selections * pieces.size * count_bytes
+    (packed + selections * chosen) * bundle_bytes + selections * pieces.size * entry_bytes
 
   // The other half of the fixed allowance is left for the small things that aren't counted here.
   allowance = pieces.size * budget.allowance_per_entry + budget.fixed_allowance / 2

@@ -36,8 +36,8 @@ check() {
       }' || failed=1
 }
 
-check by_table 'fewest(with_giant(coins(4)), 200_000, limits)'
-check by_table 'nearest(with_giant(coins(4)), 200_000, limits)'
+check by_table 'fewest(with_odd_piece(coins(4), 200_000), 200_000, limits)'
+check by_table 'nearest(with_odd_piece(coins(4), 200_000), 200_000, limits)'
 check by_table 'nearest(coins(4) + [Piece { size: 99_999, stock: 1 }], 100_000, limits)'
 check by_table 'fewest(endless([197, 199, 200]), 1 << 60, limits)'
 check by_table 'nearest(endless([197, 199, 200]), 1 << 60, limits)'
@@ -54,8 +54,8 @@ check by_table 'shortlist_up_to(repeating(30, 30, 1), 200, 2100, limits)'
 
 check by_halves 'fewest(singles(32), 16 << 55, limits)'
 check by_halves 'fewest(singles(33), 33 << 55, limits)'
-check by_halves 'fewest(with_giant(stocked([1 << 30])), 1 << 60, limits)'
-check by_halves 'nearest(with_giant(stocked([256, 256, 256, 256])), 1 << 40, limits)'
+check by_halves 'fewest(with_odd_piece(stocked([1 << 30]), 1 << 60), 1 << 60, limits)'
+check by_halves 'nearest(with_odd_piece(stocked([256, 256, 256, 256]), 1 << 40), 1 << 40, limits)'
 check by_halves 'reachable(singles(16), Int.max_value(), limits)'
 check by_halves 'reachable(stocked([1 << 16]), Int.max_value(), limits)'
 check by_halves 'read_gaps(singles(16), Int.max_value(), limits)'

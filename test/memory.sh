@@ -53,6 +53,15 @@ large_targets() {
   done
 }
 
+# Entries that can't be used, beside a search and beside a whole stock that needs none.
+unusable_entries() {
+  for call in fewest nearest; do
+    for supply in 'repeating(16500, 3, 7)' 'repeating(16500, 1, 1)' 'repeating(1, 1, 1)'; do
+      echo "memory_at_estimate(with_giant($supply + repeating(16500, 3, 0)), :by_table, (p, limits) => $call(p, 40, limits))"
+    done
+  done
+}
+
 # Many entries, many that are unused, long lists and wide ranges. A list that's just past a power of
 # two has the most spare room.
 shortlists() {
@@ -75,4 +84,4 @@ shortlists() {
   done
 }
 
-{ a_million_entries; every_shape; large_targets; shortlists; } | check
+{ a_million_entries; every_shape; large_targets; unusable_entries; shortlists; } | check

@@ -45,6 +45,15 @@ test "one piece that's larger than the target can be the nearest total above" {
   expect further.above?.total == trillion + 2 and further.above?.piece_count == 71_428_571_429
 }
 
+test "such a piece is also the total above where the others pass what an Int holds" {
+  found = nearest(pieces_of([(1 << 62, 2), (Int.max_value(), 1)]), (1 << 62) + 1)
+  expect found.below?.counts == [1, 0] and found.above?.counts == [0, 1]
+  expect nearest(
+    pieces_of([(1 << 62, 2), (Int.max_value(), 0)]),
+    (1 << 62) + 1,
+  ) fails TotalOverflow {}
+}
+
 // A stock of any length, from a few pieces to one without end.
 data Usable { size: Int, stock_bits: Int } where 1 <= size <= 12 and 0 <= stock_bits <= 62
 
