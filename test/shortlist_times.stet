@@ -1,0 +1,63 @@
+// Checks that a shortlist that's left to choose its method isn't much slower than it need be.
+
+import totals { Limits, Method, Order, Piece, Shortlist }
+import unix
+
+data Ask {
+  sizes: List<Int>,
+  target: Int,
+  wanted: Int,
+  slack: Int = 10_000,
+  order: Order = :closest_first,
+}
+
+// This is the processor's time, which the other scripts disturb less than they do the clock's.
+fn time_used() -> Duration {
+  :ok(user, system, _) = Process.resource_usage() else panic("the time used couldn't be read")
+  Duration.from_ms((user + system) / 1000)
+}
+
+fn Ask.timed(self, limits: Limits) -> (Shortlist, Duration) {
+  pieces = @sizes.map(size => Piece { size, stock: Int.max_value() })
+  start = time_used()
+  found = totals.shortlist(
+    pieces,
+    @target,
+    @wanted,
+    @target - @slack,
+    @target + @slack,
+    @order,
+    limits: limits,
+  )
+  (found, time_used() - start)
+}
+
+// Returns the list, which has to be the same and take at most about three times as long as by
+// `quicker` alone.
+fn Ask.check(self, quicker: Method, limits: Limits = Limits {}) -> Shortlist {
+  (expected, least) = @timed(Limits { ..limits, only: quicker })
+  (found, taken) = @timed(limits)
+  Console.print("{self}: {taken}, and {least} {quicker}")
+  if found != expected { panic("the methods disagree") }
+  if taken > least * 3 + 50ms { panic("it chose a much slower method") }
+  found
+}
+
+fn check_ends(found: Shortlist, size: Int, first: [Int], last: [Int]) {
+  counts = found.selections.map(selection => selection.counts)
+  if not (counts.size == size
+      and counts[0] == first
+      and counts[size - 1] == last
+      and found.has_more) {
+    panic("the list is wrong")
+  }
+}
+
+fn main() {
+  long = Ask { sizes: [48, 49_999], target: 40_000_000, wanted: 2000 }
+  check_ends(long.check(:by_halves), 2000, [16_683, 784], [354_175, 460])
+
+  longer = Ask { sizes: [128, 99_999], target: 200_000_000, wanted: 5000 }
+  limits = Limits { max_bytes: 1 << 32, max_steps: 60_000_000_000 }
+  check_ends(longer.check(:by_halves, limits), 5000, [62_515, 1920], [637_508, 1184])
+}
