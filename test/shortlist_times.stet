@@ -3,6 +3,8 @@
 import totals { Limits, Method, Order, Piece, Shortlist }
 import unix
 
+const roomy = Limits { max_bytes: 1 << 32, max_steps: 60_000_000_000 }
+
 data Ask {
   sizes: List<Int>,
   target: Int,
@@ -53,11 +55,29 @@ fn check_ends(found: Shortlist, size: Int, first: [Int], last: [Int]) {
   }
 }
 
+// With a target of this many of the large size, the two methods state about the same steps.
+fn check_two_sizes(small: Int, large: Int) {
+  target = 500 * large + 17
+  for sizes in [[small, large], [large, small]] {
+    for order in Order.all {
+      _ = Ask { sizes, target, wanted: 1000, order }.check(:by_halves, roomy)
+    }
+  }
+}
+
 fn main() {
+  for small in [5, 16, 50, 160] {
+    for times in [20, 100, 300] { check_two_sizes(small, small * times - 1) }
+  }
+
+  // Always taking halves isn't the answer. A table is far quicker where few selections match, or
+  // the totals are small.
+  _ = Ask { sizes: [37, 2999], target: 6_000_000, wanted: 2000, slack: 0 }.check(:by_table)
+  _ = Ask { sizes: [7, 11, 13, 17], target: 4000, wanted: 2000, slack: 10 }.check(:by_table)
+
   long = Ask { sizes: [48, 49_999], target: 40_000_000, wanted: 2000 }
   check_ends(long.check(:by_halves), 2000, [16_683, 784], [354_175, 460])
 
   longer = Ask { sizes: [128, 99_999], target: 200_000_000, wanted: 5000 }
-  limits = Limits { max_bytes: 1 << 32, max_steps: 60_000_000_000 }
-  check_ends(longer.check(:by_halves, limits), 5000, [62_515, 1920], [637_508, 1184])
+  check_ends(longer.check(:by_halves, roomy), 5000, [62_515, 1920], [637_508, 1184])
 }
