@@ -28,8 +28,9 @@
 - A target that can be made is its own nearest total on both sides.
 - Ways ignore order, and two entries of one size are two kinds.
 - The caller sets the limits, and the defaults stand at 1 GiB and ten billion steps.
-- Steps are a rough measure of work, and no promise of seconds. `count_ways` by a table isn't charged
-  more for taking up to twice as long over a step.
+- Steps are a rough measure of work, and no promise of seconds. A method isn't charged more for taking
+  longer over a step. What a shortlist expects of its time decides between two methods that are both
+  within the limits, and never gets it refused.
 - `nearest` fails as a whole when the total above doesn't fit in an Int, so a missing side always means
   that there's no such total.
 - A bad piece is reported before anything else, at its place in my list, even if it has no stock.

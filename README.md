@@ -119,17 +119,23 @@ cap, and however many selections match:
 Beyond that it may be refused, even for a large target from small pieces.
 
 ## How large a problem can be
-Each call first works out what two methods would cost, and uses the quicker one that's within the limits.
+Each call first works out what two methods would cost at worst, and uses one that's within the limits.
 - **A table** has a cell for each total up to the target, after the sizes' common factor is divided
   out. It suits any number of small sizes. For `nearest` it goes on past the target, by as much as the
   largest size that's below the target. For `shortlist` it goes up to `highest`, with a row for each entry.
 - **Two halves** are listed and matched against each other. That suits a few sizes, however huge.
   `reachable` and `gaps` want every total, so they make one list in place of two.
 
+If both fit, it uses the one with fewer steps. A shortlist goes by the steps that are likely, and not the
+worst case. It guesses how many selections match, and counts a table's steps up to eight times over where
+they'd miss the processor's cache. That's only a guess at the quicker method, and `only` overrides it.
+
 If neither fits, `TooLarge` says what each would need. Every call takes limits as its last argument,
 as in `totals.Limits { max_bytes: 1 << 32, max_steps: 60_000_000_000 }`. The defaults are 1 GiB and ten
-billion steps. That's usually under ten seconds, but `count_ways` by a table can take about twenty. Add
-`only: :by_table` or `only: :by_halves` to rule out the other method. The defaults allow, for example:
+billion steps. A step usually takes under a nanosecond, so that's under ten seconds. But it can take
+about two for `count_ways` by a table, and six have been measured for a shortlist by a long table, which
+is a minute. Add `only: :by_table` or `only: :by_halves` to rule out the other method. The defaults allow,
+for example:
 
 | Call | By a table | By halves |
 |-|-|-|
@@ -138,7 +144,8 @@ billion steps. That's usually under ten seconds, but `count_ways` by a table can
 | `count_ways` | 2 sizes without end, and a target of 60 million | 52 single pieces |
 | `reachable`, `gaps` | 2,100 sizes, two of each, up to 2.3 million | 24 single pieces |
 
-A shortlist's cost includes the list itself, so it grows with `wanted`.
+A shortlist's cost includes the list itself, so it grows with `wanted`. The order of the entries can change
+its cost too, and so whether it's refused.
 
 Beyond `max_bytes`, a call may take 100 bytes for each entry in `pieces`, and 64 KiB. A refused call
 takes only that allowance. The sort that `count_ways` uses for halves can add a little, as NOTES.md says.
@@ -195,8 +202,9 @@ would panic, and not return a wrong number.
   limits of exactly its estimate, and counts its heap and its work. The heap has to be within the
   estimate and at least half of it, and the work within a fixed factor either way. A refusal has to use
   next to none of either. Those runs have at most 300 entries, and may pass the estimate by 32 KB. Other
-  sizes can pass it by a little more, as NOTES.md says. That a step takes up to about two nanoseconds
-  was only measured by hand.
+  sizes can pass it by a little more, as NOTES.md says. How long a step takes was only measured by hand.
+- That a shortlist from a small and a large size takes at most about three times as long as by halves
+  alone. test/shortlist_times.stet times fifty of those.
 - That a call keeps within `max_bytes` and the allowance, and a refusal within the allowance alone.
   test/memory.sh counts each call's heap on up to a million entries, and another test counts what
   refusals of generated supplies allocate. Those count the bytes that a call asks for.

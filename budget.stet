@@ -2,7 +2,8 @@
 
 pub type Method = by_table | by_halves
 
-// What one call may use. A step is roughly a nanosecond of work. `only` rules out the other method.
+// What one call may use. A step takes from under one to several nanoseconds. `only` rules out the
+// other method.
 pub data Limits { max_bytes: Int = 1 << 30, max_steps: Int = 10_000_000_000, only: Method? = none }
 
 // What a method would use at worst, worked out from the sizes and the stock alone. The estimates
@@ -76,8 +77,14 @@ pub TooLarge is Shown {
   }
 }
 
-// Returns the method that takes fewer steps, of those that the limits allow.
-pub fn Limits.cheaper(self, by_table: Cost, by_halves: Cost) -> Method fails TooLarge {
+// Returns a method that the limits allow. If they allow both, that's the one that's
+// `likely_quicker`, or else the one that takes fewer steps.
+pub fn Limits.cheaper(
+  self,
+  by_table: Cost,
+  by_halves: Cost,
+  likely_quicker: Method? = none,
+) -> Method fails TooLarge {
   claim fails == not (@covers(:by_table, by_table) or @covers(:by_halves, by_halves))
   claim if succeeds {
     @covers(result, if result == :by_table { by_table } else { by_halves })
@@ -86,11 +93,15 @@ pub fn Limits.cheaper(self, by_table: Cost, by_halves: Cost) -> Method fails Too
   claim if fails TooLarge(refusal) { refusal.is_owed(self) }
 
   match (@allows(:by_table, by_table), @allows(:by_halves, by_halves)) {
-    (true, true) => if by_table.steps <= by_halves.steps { :by_table } else { :by_halves }
+    (true, true) => likely_quicker else fewer_steps(by_table.steps, by_halves.steps)
     (true, false) => :by_table
     (false, true) => :by_halves
     (false, false) => fail TooLarge { by_table, by_halves, limits: self }
   }
+}
+
+pub fn fewer_steps(by_table: Int, by_halves: Int) -> Method {
+  if by_table <= by_halves { :by_table } else { :by_halves }
 }
 
 fn Limits.allows(self, method: Method, cost: Cost) -> Bool {

@@ -9,6 +9,12 @@ test "the quicker method is used, unless it's over a limit" {
   expect Limits { max_bytes: 899, max_steps: 899 }.cheaper(quick, small) fails TooLarge { .. }
 }
 
+test "a method that's likely to be quicker is used, unless it's over a limit" {
+  expect Limits {}.cheaper(quick, small, :by_halves) == :by_halves
+  expect Limits { max_steps: 899 }.cheaper(quick, small, :by_halves) == :by_table
+  expect Limits { only: :by_table }.cheaper(quick, small, :by_halves) == :by_table
+}
+
 test "a refusal says what's needed and names the limits" {
   limits = Limits { max_bytes: 5, max_steps: 1000, only: :by_halves }
   expect "{TooLarge { by_table: impossible, by_halves: small, limits }}"

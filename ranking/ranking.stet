@@ -50,8 +50,8 @@ pub fn shortlist(pieces: [Piece], request: Request, limits: Limits) -> Shortlist
   Shortlist { selections, has_more: found.size > request.wanted }
 }
 
-// Builds the cheaper guide, if the limits cover it and the rest of the call. That finds up to
-// `room` selections, with `width` counts in each.
+// Builds the guide that's likely to be quicker, if the limits cover it and the rest of the call.
+// That finds up to `room` selections, with `width` counts in each.
 fn Guide.build(pieces: [Piece], request: Request, room: Int, width: Size, limits: Limits) -> Guide {
   proved require are_valid(pieces) and request.is_valid() and request.highest >= 0 and room >= 1
   claim if succeeds { result.is_for(pieces, request) }
@@ -67,7 +67,16 @@ fn Guide.build(pieces: [Piece], request: Request, room: Int, width: Size, limits
   by_table = ranking_table.cost(pieces, request, scale, leads)
     .plus(cost_of_leads(pieces, leads, leads, width))
   by_halves = plan.cost.plus(cost_of_leads(pieces, 1, leads, width))
-  match limits.cheaper(by_table, by_halves) {
+
+  // The limits go by the worst case, but that's further from the usual one for halves than for a
+  // table.
+  matches = scale.likely_matches(pieces, request)
+  likely_quicker = budget.fewer_steps(
+    ranking_table.likely_steps(pieces, request, scale, min(leads, matches)),
+    plan.likely_steps(pieces, min(leads, matches), matches),
+  )
+
+  match limits.cheaper(by_table, by_halves, likely_quicker) {
     :by_table => :by_table(Table.build(pieces, scale))
     :by_halves => :by_halves(Halves.build(pieces, plan.listed, request.highest))
   }

@@ -51,6 +51,17 @@ pub fn Plan.new(pieces: [Piece], leads: Int) -> Plan {
   best
 }
 
+// The plan's steps if there are only this many leads and matches. A selection from before the cut
+// only becomes a lead if a match begins with it.
+pub fn Plan.likely_steps(self, pieces: [Piece], leads: Int, matches: Int) -> Int {
+  proved require are_valid(pieces) and @listed <= pieces.size and leads >= 1 and matches >= 1
+
+  if pieces.size > max_entries { return @cost.steps }
+  cut = pieces.size - @listed
+  unmatched = max(selection_count(pieces[..cut]) - matches, 0)
+  cost_with_cut(pieces, cut, leads).steps.saturating_sub(unmatched.saturating_mul(steps_per_lead))
+}
+
 fn cost_with_cut(pieces: [Piece], cut: Size, leads: Int) -> Cost {
   proved require are_valid(pieces) and leads >= 1 and cut <= pieces.size <= max_entries
   claim steps_bound_bytes(result, 0)

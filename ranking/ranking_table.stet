@@ -7,7 +7,7 @@ import ../budget { Cost }
 import ../search/bundles
 import ../search/totals_table { add_bundle, unreachable }
 import ../supply { Piece, are_valid, divides_sizes, whole_total }
-import ./matches { Request, Sums, are_single }
+import ./matches { Request, Sums, are_single, selection_count }
 import ./prefixes { Branch, Fork, Lead, Problem, can_finish, lead_bytes }
 
 const row_bytes = 24
@@ -16,6 +16,13 @@ const cell_bytes = 4
 // Each total in the range may have a lead, and sorting those takes a spare list.
 const bytes_per_total = 2 * lead_bytes
 const steps_per_total = 200
+
+// Each lead looks twice at a cell for each amount of each entry, and a look is two steps.
+const steps_per_amount = 4
+
+// A look that misses the processor's cache takes about this many times as long as one that doesn't.
+const miss_factor = 8
+const cells_in_cache = 1 << 18
 
 // The cells of a row stand for the totals 0, `unit`, twice `unit` and so on, up to cell `last`.
 pub type Scale { unit: Int, last: Int } where unit >= 1 and last >= 0
@@ -37,6 +44,22 @@ pub fn Scale.new(pieces: [Piece], reach: Int) -> Scale {
   Scale { unit: max(unit, 1), last: highest / max(unit, 1) }
 }
 
+// How many cells are within the request's range.
+fn Scale.cells_in_range(self, request: Request) -> Int {
+  claim 0 <= result <= @last + 1
+
+  max(@last.saturating_add(1) - max(request.lowest, 0) / @unit, 0)
+}
+
+// How many matches there would be if the selections were spread evenly over the cells, or 1 if
+// less.
+pub fn Scale.likely_matches(self, pieces: [Piece], request: Request) -> Int {
+  proved require are_valid(pieces)
+  claim result >= 1
+
+  max(selection_count(pieces).saturating_mul(@cells_in_range(request)) / @last.saturating_add(1), 1)
+}
+
 // `rows[n]` is for the last `n` entries.
 pub type Table { scale: Scale, rows: List<List<u32>> }
 
@@ -55,9 +78,8 @@ pub fn cost(pieces: [Piece], request: Request, scale: Scale, leads: Int) -> Cost
   // There's a pass for each bundle, and a few more to make each row.
   rows = pieces.size + 2
   passes = bundles.bundle_count(pieces, request.highest) + 4 * rows
-  totals = max(scale.last + 1 - max(request.lowest, 0) / scale.unit, 0)
+  totals = scale.cells_in_range(request)
 
-  // Each lead looks twice at a cell for each amount of each entry, and a look is two steps.
   var amounts = 0
   for at, piece in pieces {
     invariant amounts >= 0 and if scale.last <= 1_000_000 { amounts <= 1_000_001 * at }
@@ -71,7 +93,24 @@ pub fn cost(pieces: [Piece], request: Request, scale: Scale, leads: Int) -> Cost
       bytes: rows.saturating_mul(row_bytes + budget.resident_bytes((scale.last + 1) * cell_bytes)),
       steps: passes.saturating_mul(scale.last + 1),
     })
-    .plus(Cost { bytes: 0, steps: leads.saturating_mul(amounts).saturating_mul(4) })
+    .plus(Cost { bytes: 0, steps: leads.saturating_mul(amounts).saturating_mul(steps_per_amount) })
+}
+
+// The steps of `cost`, with each look weighed by how slow it's likely to be. The looks at one entry
+// are its size apart, so more of them miss the cache as the size and the row get longer.
+pub fn likely_steps(pieces: [Piece], request: Request, scale: Scale, leads: Int) -> Int {
+  proved require are_valid(pieces) and request.highest >= 0 and leads >= 1
+
+  var steps = cost(pieces, request, scale, leads).steps
+
+  // The last entry isn't weighed, since most leads have little left for it to make.
+  for piece in pieces[..max(pieces.size - 1, 0)] {
+    slowness = min(piece.size / scale.unit / 2, scale.last / cells_in_cache).clamp(1, miss_factor)
+    looks = piece.stock.saturating_mul(leads).saturating_mul(steps_per_amount)
+    steps = steps.saturating_add(looks.saturating_mul(slowness - 1))
+  }
+
+  steps
 }
 
 pub fn Table.build(pieces: [Piece], scale: Scale) -> Table {

@@ -35,14 +35,17 @@ fn Ask.timed(self, limits: Limits) -> (Shortlist, Duration) {
 }
 
 // Returns the list, which has to be the same and take at most about three times as long as by
-// `quicker` alone.
+// `quicker` alone. A busy machine can slow any one run, so it gets three tries.
 fn Ask.check(self, quicker: Method, limits: Limits = Limits {}) -> Shortlist {
-  (expected, least) = @timed(Limits { ..limits, only: quicker })
-  (found, taken) = @timed(limits)
-  Console.print("{self}: {taken}, and {least} {quicker}")
-  if found != expected { panic("the methods disagree") }
-  if taken > least * 3 + 50ms { panic("it chose a much slower method") }
-  found
+  for _ in 0..3 {
+    (expected, least) = @timed(Limits { ..limits, only: quicker })
+    (found, taken) = @timed(limits)
+    Console.print("{self}: {taken}, and {least} {quicker}")
+    if found != expected { panic("the methods disagree") }
+    if taken <= least * 3 + 50ms { return found }
+  }
+
+  panic("it chose a much slower method")
 }
 
 fn check_ends(found: Shortlist, size: Int, first: [Int], last: [Int]) {
