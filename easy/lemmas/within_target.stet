@@ -53,14 +53,6 @@ pub proof fn loses_only_large_pieces(pieces: [Piece], target: Int) {
   }
 }
 
-proof fn has_no_more_stock(pieces: [Piece], target: Int) {
-  require are_valid(pieces)
-  claim stock_of(usable_part(pieces, target)) <= stock_of(pieces)
-  claim whole_total(usable_part(pieces, target)) <= whole_total(pieces)
-
-  if pieces.size > 0 { has_no_more_stock(pieces[..pieces.size - 1], target) }
-}
-
 pub proof fn is_no_harder(pieces: [Piece], target: Int) {
   require are_valid(pieces)
 
@@ -68,6 +60,4 @@ pub proof fn is_no_harder(pieces: [Piece], target: Int) {
 
   claim stock_of(usable) <= stock_of(pieces) and whole_total(usable) <= whole_total(pieces)
   claim if has_small_sizes(pieces) { has_small_sizes(usable) }
-
-  has_no_more_stock(pieces, target)
 }
