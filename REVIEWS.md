@@ -1,4 +1,6 @@
 # Reviews
+The bugs below have since been fixed, and the owner's answers to the four questions are in README.md and
+NOTES.md.
 
 ## 2027-01-07, at f94a7d8
 One bug, on memory. No wrong answer, panic or needlessly slow call was found.

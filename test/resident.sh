@@ -9,7 +9,7 @@ trap 'rm -r "$folder"' EXIT
 stet build tests/resident/one_call.stet -o "$folder/one_call"
 
 failed=0
-for name in huge_stock large_stock uneven_tables long_list $(seq "${DRAWS:-120}"); do
+for name in huge_stock large_stock large_stock_with_room uneven_tables long_list $(seq "${DRAWS:-120}"); do
   "$folder/one_call" "$name" || { echo "FAILED: $name"; failed=1; }
 done
 

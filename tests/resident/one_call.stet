@@ -71,6 +71,7 @@ fn main() {
   match name.utf8_lossy()[..] {
     "huge_stock" => check_huge_stock(29_800_000, Limits {}.max_bytes)
     "large_stock" => check_huge_stock(2_700_000, 100_000_000)
+    "large_stock_with_room" => check_huge_stock(2_700_000, 140_000_000)
     "uneven_tables" => check_uneven_tables()
     "long_list" => check_long_list(100_000_000)
     else => check_drawn(name.to_int() else panic("there's no such case"))
