@@ -1,8 +1,8 @@
 import sim
 import ./model
 import ./model { SmallSupply, audit, best_at, every_outcome, every_target, pieces_of, scaled }
-
-fn each_method() -> Limits { Limits { only: each(Method.all) } }
+import ./test/support/refusals { least_limits, no_room, stated_cost }
+import ./tests/helpers { each_method, endless, estimate, euros, run_at_estimate, till }
 
 test "the fewest pieces aren't always the largest ones" {
   pieces = pieces_of([(1, 9), (3, 9), (4, 9)])
@@ -38,35 +38,26 @@ test "fewest agrees with trying every selection" (small: SmallSupply) {
 
 test "a problem is accepted at its cost, and refused just below it" {
   pieces = pieces_of([(1, 40), (7, 40), (12, 40)])
-  method = each(Method.all)
-  _ = fewest(pieces, 100, Limits { max_bytes: 0 }) catch TooLarge(refusal) {
-    cost = if method == :by_table { refusal.by_table } else { refusal.by_halves }
-    enough = Limits { max_bytes: cost.bytes, max_steps: cost.steps, only: method }
-    expect fewest(pieces, 100, enough)?.piece_count == 10
-    expect fewest(pieces, 100, Limits { ..enough, max_bytes: cost.bytes - 1 }) fails TooLarge { .. }
-    expect fewest(pieces, 100, Limits { ..enough, max_steps: cost.steps - 1 }) fails TooLarge { .. }
-    return
-  }
-
-  panic("it wasn't refused")
+  found = expect_refusal_below_estimate(limits => fewest(pieces, 100, limits))
+  expect found?.piece_count == 10
 }
 
+// Returns the answer that the call gives at its estimate.
 fn expect_refusal_below_estimate<R>(
   call: fn(Limits) -> R fails BadPiece | BadRequest | TooLarge | TotalOverflow,
-) {
-  method = each(Method.all)
-  cost = run_at_estimate(method, call)
-  enough = Limits { max_bytes: cost.bytes, max_steps: cost.steps, only: method }
-  expect call(Limits { ..enough, max_bytes: cost.bytes - 1 }) fails TooLarge { .. }
-  expect call(Limits { ..enough, max_steps: cost.steps - 1 }) fails TooLarge { .. }
+) -> R {
+  enough = least_limits(each(Method.all), call)
+  expect call(Limits { ..enough, max_bytes: enough.max_bytes - 1 }) fails TooLarge { .. }
+  expect call(Limits { ..enough, max_steps: enough.max_steps - 1 }) fails TooLarge { .. }
+  call(enough)
 }
 
 test "the other calls are also accepted at their cost, and refused just below it" {
   pieces = pieces_of([(1, 40), (7, 40), (12, 40)])
-  expect_refusal_below_estimate(limits => nearest(pieces, 100, limits))
-  expect_refusal_below_estimate(limits => reachable(pieces, 100, limits))
-  expect_refusal_below_estimate(limits => count_ways(pieces, 100, limits))
-  expect_refusal_below_estimate(limits => shortlist_up_to(pieces, 100, 5, limits))
+  _ = expect_refusal_below_estimate(limits => nearest(pieces, 100, limits))
+  _ = expect_refusal_below_estimate(limits => reachable(pieces, 100, limits))
+  _ = expect_refusal_below_estimate(limits => count_ways(pieces, 100, limits))
+  _ = expect_refusal_below_estimate(limits => shortlist_up_to(pieces, 100, 5, limits))
 }
 
 // Two hundred huge sizes that have no common factor.
@@ -308,8 +299,6 @@ fn sixty_invoices() -> List<Piece> {
   List.filled_by(60, at => Piece { size: 1_000_000_000_000 + (at + 1) * (at + 1), stock: 1 })
 }
 
-const no_room = Limits { max_bytes: 0, max_steps: 0 }
-
 fn expect_everything(pieces: [Piece], total: Int, target: Int, limits: Limits) {
   counts = pieces.map(piece => piece.stock)
   everything = Selection { total, piece_count: counts.sum(), counts }
@@ -348,12 +337,6 @@ test "a bad piece is reported even if the target is above the whole stock" {
   expect count_ways(pieces, 100) fails BadPiece.size(1)
 }
 
-fn endless(sizes: [Int]) -> List<Piece> {
-  sizes.map(size => Piece { size, stock: Int.max_value() })
-}
-
-const euros: List<Int> = [1, 2, 5, 10, 20, 50, 100, 200, 500, 1000, 2000, 5000, 10_000, 20_000]
-
 test "250,000.37 euros are 1,254 notes and coins" {
   counts: List<Int> = [0, 1, 1, 1, 1, 0, 0, 0, 0, 0, 0, 0, 0, 1250]
   expect fewest(endless(euros), 25_000_037)
@@ -383,8 +366,8 @@ test "small pieces reach the top of Int's range, and no further" {
 
 test "a large target from small pieces still keeps to the limits, and to the one method" {
   pieces = endless([23, 31, 53])
-  expect_refusal_below_estimate(limits => fewest(pieces, 1_000_000_000, limits))
-  expect_refusal_below_estimate(limits => nearest(pieces, 1_000_000_000, limits))
+  _ = expect_refusal_below_estimate(limits => fewest(pieces, 1_000_000_000, limits))
+  _ = expect_refusal_below_estimate(limits => nearest(pieces, 1_000_000_000, limits))
   expect fewest(endless(euros), 25_000_037, Limits { only: :by_halves }) fails TooLarge { .. }
 }
 
@@ -409,11 +392,8 @@ test "the default limits allow any target from twenty small sizes, or from euros
 fn expect_defaults_allow<R>(
   call: fn(Limits) -> R fails BadPiece | BadRequest | TooLarge | TotalOverflow,
 ) {
-  _ = call(no_room) catch TooLarge(refusal) {
-    expect refusal.by_table.bytes <= Limits {}.max_bytes
-    expect refusal.by_table.steps <= Limits {}.max_steps
-    return
-  }
+  cost = stated_cost(:by_table, call) else return
+  expect cost.bytes <= Limits {}.max_bytes and cost.steps <= Limits {}.max_steps
 }
 
 test "targets that set pieces aside agree with a plain table" (kinds: [Stocked; 4], skip: u8) {
@@ -472,7 +452,7 @@ fn bytes_to_refuse<R>(
 }
 
 test "a shortlist costs no more for wanting more selections than the stock could form" {
-  pieces = pieces_of([(50, 1), (20, 4), (5, 2)])
+  pieces = till()
   method = each(Method.all)
   all_thirty = estimate(method, limits => shortlist_up_to(pieces, 139, 30, limits))
   expect estimate(method, limits => shortlist_up_to(pieces, 139, Int.max_value(), limits))
@@ -539,27 +519,6 @@ fn with_giant(pieces: [Piece]) -> List<Piece> { pieces + [Piece { size: 1 << 62,
 // Adds a piece that's just below the target, so that no bulk is set aside before the search.
 fn with_odd_piece(pieces: [Piece], target: Int) -> List<Piece> {
   pieces + [Piece { size: target - 3, stock: 1 }]
-}
-
-// What a refusal says that the method would cost.
-fn estimate<R>(
-  method: Method,
-  call: fn(Limits) -> R fails BadPiece | BadRequest | TooLarge | TotalOverflow,
-) -> Cost {
-  _ = call(Limits { max_bytes: 0 }) catch TooLarge(refusal) {
-    return if method == :by_table { refusal.by_table } else { refusal.by_halves }
-  }
-
-  panic("it wasn't refused")
-}
-
-fn run_at_estimate<R>(
-  method: Method,
-  call: fn(Limits) -> R fails BadPiece | BadRequest | TooLarge | TotalOverflow,
-) -> Cost {
-  cost = estimate(method, call)
-  _ = call(Limits { max_bytes: cost.bytes, max_steps: cost.steps, only: method })
-  cost
 }
 
 // Sizes from 1 to `largest`, over and over.

@@ -1,12 +1,7 @@
 import ../model { SmallSupply, WildSupply, every_outcome, every_target, pieces_of, scaled }
+import ../test/support/refusals { least_limits, no_room, refusal_of }
 import ../totals { BadPiece, Limits, Method, Piece, TooLarge, gaps, reachable }
-
-const largest = Int.max_value()
-const no_room = Limits { max_bytes: 0, max_steps: 0 }
-
-fn each_method() -> Limits { Limits { only: each(Method.all) } }
-
-fn till() -> List<Piece> { pieces_of([(50, 1), (20, 4), (5, 2)]) }
+import ./helpers { each_method, largest, till }
 
 fn ends(pieces: [Piece], up_to: Int, limits: Limits = Limits {}) -> List<(Int, Int)> {
   gaps(pieces, up_to, limits).map(gap => (gap.first, gap.last))
@@ -94,23 +89,16 @@ test "gaps of any size hold all the missing totals, and no others" (wild: WildSu
   expect found.sum(gap => gap.last - gap.first + 1) == up_to - (made.size - 1)
 }
 
-fn refusal_of<R>(call: fn() -> R fails BadPiece | TooLarge) -> TooLarge? {
-  _ = call() catch TooLarge(refusal) { return refusal }
-  none
-}
-
 test "gaps are refused just where the reachable totals are" (small: SmallSupply, bound: u8) {
   pieces = scaled(small, each(1, 3))
   up_to = Int(bound) + 1
-  method = each(Method.all)
   refusal = refusal_of(() => reachable(pieces, up_to, no_room)) else panic("it wasn't refused")
-  cost = if method == :by_table { refusal.by_table } else { refusal.by_halves }
-  enough = Limits { max_bytes: cost.bytes, max_steps: cost.steps, only: method }
+  enough = least_limits(each(Method.all), limits => reachable(pieces, up_to, limits))
   expect refusal_of(() => gaps(pieces, up_to, enough)) is none
 
   short = each(
-    Limits { ..enough, max_bytes: cost.bytes - 1 },
-    Limits { ..enough, max_steps: cost.steps - 1 },
+    Limits { ..enough, max_bytes: enough.max_bytes - 1 },
+    Limits { ..enough, max_steps: enough.max_steps - 1 },
   )
 
   expect refusal_of(() => gaps(pieces, up_to, short)) == TooLarge { ..refusal, limits: short }

@@ -1,15 +1,10 @@
 import ../model { SmallSupply, WildSupply, pieces_of, scaled }
 import ../ranking/matches { Request }
+import ../test/support/refusals { no_room }
 import ../totals {
   BadPiece, BadRequest, Limits, Method, Order, Piece, Shortlist, TooLarge, shortlist,
 }
-
-const largest = Int.max_value()
-const no_room = Limits { max_bytes: 0, max_steps: 0 }
-
-fn each_method() -> Limits { Limits { only: each(Method.all) } }
-
-fn till() -> List<Piece> { pieces_of([(50, 1), (20, 4), (5, 2)]) }
+import ./helpers { each_method, largest, till, trillion }
 
 fn summary(found: Shortlist) -> Text {
   listed = found.selections.map(selection => "{selection.counts} ").join("")
@@ -217,8 +212,6 @@ test "the methods agree on supplies too large to sort in full" (kinds: [Stocked;
 
   expect found[0] == found[1]
 }
-
-const trillion = 1_000_000_000_000
 
 fn forty_invoices() -> List<Piece> {
   List.filled_by(40, at => Piece { size: trillion + at + 1, stock: 1 })

@@ -2,28 +2,22 @@
 // refused.
 
 import ../model { audit, pieces_of }
+import ../test/support/refusals { least_limits }
 import ../totals {
   BadPiece, Limits, Method, Nearest, Piece, Selection, TooLarge, TotalOverflow, fewest, nearest,
 }
-
-fn endless(sizes: [Int]) -> List<Piece> {
-  sizes.map(size => Piece { size, stock: Int.max_value() })
-}
-
-fn euros() -> List<Piece> {
-  endless([1, 2, 5, 10, 20, 50, 100, 200, 500, 1000, 2000, 5000, 10_000, 20_000])
-}
+import ./helpers { endless, euros, trillion }
 
 test "euros are counted beside sold-out entries, or a piece that's too large" {
   unusable = pieces_of(each([(9999, 0)][..], [(30_000_001, 1)][..], List.filled(60, (1, 0))[..]))
   counts = [0, 1, 1, 1, 1, 0, 0, 0, 0, 0, 0, 0, 0, 1250] + List.filled(unusable.size, 0)
   best = Selection { total: 25_000_037, piece_count: 1254, counts }
-  expect fewest(euros() + unusable, 25_000_037) == best
-  expect nearest(euros() + unusable, 25_000_037) == Nearest { below: best, above: best }
+  expect fewest(endless(euros) + unusable, 25_000_037) == best
+  expect nearest(endless(euros) + unusable, 25_000_037) == Nearest { below: best, above: best }
 }
 
 test "a bad piece is reported at its own place, even with no stock" {
-  expect fewest(euros() + pieces_of([(0, 0)]), 25_000_037) fails BadPiece.size(14)
+  expect fewest(endless(euros) + pieces_of([(0, 0)]), 25_000_037) fails BadPiece.size(14)
   expect nearest(pieces_of([(3, 0), (99, 1), (0, 0)]), 5) fails BadPiece.size(2)
 }
 
@@ -32,8 +26,6 @@ test "a hundred sold-out entries each get a count of 0" {
   expect fewest(sold_out + endless([23, 31, 53]), 1_000_000_000)?.counts
     == List.filled(100, 0) + [1, 7, 18_867_920]
 }
-
-const trillion = 1_000_000_000_000
 
 test "one piece that's larger than the target can be the nearest total above" {
   tied = nearest(pieces_of([(trillion + 2, 1)]) + endless([6, 10, 14]), trillion + 1)
@@ -76,20 +68,6 @@ fn mixed(usable: [Piece], runs: [Unusable], target: Int) -> List<Piece> {
   }
 
   pieces
-}
-
-// The lowest limits that get the call answered by one method, or no room if it needs none.
-fn least_limits<R>(
-  method: Method,
-  call: fn(Limits) -> R fails BadPiece | TooLarge | TotalOverflow,
-) -> Limits {
-  no_room = Limits { max_bytes: 0, max_steps: 0, only: method }
-  _ = call(no_room) catch TooLarge(refusal) {
-    cost = if method == :by_table { refusal.by_table } else { refusal.by_halves }
-    return Limits { max_bytes: cost.bytes, max_steps: cost.steps, only: method }
-  }
-
-  no_room
 }
 
 test "whatever is answered without the unusable entries is answered with them" (

@@ -1,7 +1,8 @@
 // Draws problems for every call and both methods, which need far more memory than the margin.
 
 import random { Rng }
-import totals { Limits, Method, Order, Piece, TooLarge }
+import totals { Limits, Method, Order, Piece }
+import ./refusals { stated_cost }
 
 // The gaps hold just what the reachable totals do.
 type Call = fewest | nearest | reachable | count_ways | short_list | long_list
@@ -22,11 +23,9 @@ pub fn problem(seed: Int) -> (Problem, Limits) {
   method = Method.all[seed / Call.all.size % 2]
   loop {
     found = draw(edit rng, call)
-    found.solve(Limits { max_bytes: -1 }) catch TooLarge(refusal) {
-      cost = if method == :by_table { refusal.by_table } else { refusal.by_halves }
-      if 80_000_000 <= cost.bytes <= 400_000_000 and cost.steps <= 1_500_000_000 {
-        return (found, Limits { max_bytes: cost.bytes, only: method })
-      }
+    cost = stated_cost(method, limits => found.solve(limits)) else continue
+    if 80_000_000 <= cost.bytes <= 400_000_000 and cost.steps <= 1_500_000_000 {
+      return (found, Limits { max_bytes: cost.bytes, only: method })
     }
   }
 }
