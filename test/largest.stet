@@ -1,25 +1,12 @@
 // Runs each call, by each method, on a problem near the default limits whose answer is known.
 
 import totals { Piece, TooLarge }
-import unix
-
-// Sizes of 2^55 plus a different power of two each. A total's low bits say which pieces make it.
-fn huge_sizes(count: Int) -> List<Piece> {
-  List.filled_by(count, at => Piece { size: (1 << 55) + (1 << at), stock: 1 })
-}
+import ./support/checks { check, check_peak_memory }
+import ./support/supplies { endless, singles }
 
 // Two of each size from 1 to `count`.
 fn small_sizes(count: Int) -> List<Piece> {
   List.filled_by(count, at => Piece { size: at + 1, stock: 2 })
-}
-
-fn check(
-  what: Str,
-  is_right: fn() -> Bool fails totals.BadPiece | TooLarge | totals.TotalOverflow,
-) {
-  start = Clock.monotonic()
-  if not is_right() { panic("wrong answer: {what}") }
-  Console.print("{what}: {Clock.monotonic() - start}")
 }
 
 fn main() {
@@ -41,34 +28,30 @@ fn main() {
 
   // The table is as long as the limits allow, and a list of these gaps would be past them.
   check("the most gaps by a table", () => {
-    totals.gaps([Piece { size: 2, stock: Int.max_value() }], 178_956_969).count() == 89_478_485
+    totals.gaps(endless([2]), 178_956_969).count() == 89_478_485
   })
 
   check("ways by a table", () => {
-    coins = [1, 2].map(size => Piece { size, stock: Int.max_value() })
-    totals.count_ways(coins, 60_000_000).to_u64() == 30_000_001
+    totals.count_ways(endless([1, 2]), 60_000_000).to_u64() == 30_000_001
   })
 
   every_other = (23 << 55) + 0x1555_5555_5555
-  check("fewest by halves", () => totals.fewest(huge_sizes(47), every_other)?.piece_count == 23)
+  check("fewest by halves", () => totals.fewest(singles(47), every_other)?.piece_count == 23)
   check("nearest by halves", () => {
-    found = totals.nearest(huge_sizes(47), 40 << 55)
+    found = totals.nearest(singles(47), 40 << 55)
     found.below?.total == (39 << 55) + (1 << 47) - (1 << 8)
       and found.above?.total == (40 << 55) + (1 << 40) - 1
   })
 
-  check(
-    "reachable by halves",
-    () => totals.reachable(huge_sizes(24), Int.max_value()).size == 1 << 24,
-  )
+  check("reachable by halves", () => totals.reachable(singles(24), Int.max_value()).size == 1 << 24)
 
   // With the sizes doubled, no two totals are next to each other.
   check("gaps by halves", () => {
-    pieces = huge_sizes(24).map(piece => Piece { ..piece, size: piece.size * 2 })
+    pieces = singles(24).map(piece => Piece { ..piece, size: piece.size * 2 })
     totals.gaps(pieces, Int.max_value()).count() == 1 << 24
   })
 
-  check("ways by halves", () => totals.count_ways(huge_sizes(52), every_other).to_u64() == 1)
+  check("ways by halves", () => totals.count_ways(singles(52), every_other).to_u64() == 1)
 
   // The largest Int is 7 past a multiple of 200, so it takes one piece more than that multiple.
   check("the largest target from twenty small sizes", () => {
@@ -80,14 +63,9 @@ fn main() {
   })
 
   check("one more piece is refused", () => {
-    _ = totals.fewest(huge_sizes(48), every_other) catch TooLarge(_) { return true }
+    _ = totals.fewest(singles(48), every_other) catch TooLarge(_) { return true }
     false
   })
 
-  // This is the margin that NOTES.md gives one call, and here it has to do for them all.
-  :ok(_, _, peak) = Process.resource_usage() else panic("the peak memory couldn't be read")
-  Console.print("peak memory: {peak.with_commas()} bytes")
-  if peak > totals.Limits {}.max_bytes + (16 << 20) {
-    panic("a call went over the default limit on memory")
-  }
+  check_peak_memory()
 }

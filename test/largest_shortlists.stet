@@ -1,18 +1,9 @@
 // Runs the largest shortlists that the default limits promise, on supplies whose answers are known.
 
 import totals { Piece }
-import unix
+import ./support/checks { check, check_peak_memory }
 
 const million = 1_000_000
-
-fn check(
-  what: Str,
-  is_right: fn() -> Bool fails totals.BadPiece | totals.BadRequest | totals.TooLarge,
-) {
-  start = Clock.monotonic()
-  if not is_right() { panic("wrong answer: {what}") }
-  Console.print("{what}: {Clock.monotonic() - start}")
-}
 
 // The first few powers of two, out of order. Each total is made by just one selection.
 fn powers(count: Int) -> List<Piece> {
@@ -54,10 +45,5 @@ fn main() {
     not found.has_more and counts_down(found, (1 << 20) - 1, 1 << 20)
   })
 
-  // This is the margin that NOTES.md gives one call, and here it has to do for them all.
-  :ok(_, _, peak) = Process.resource_usage() else panic("the peak memory couldn't be read")
-  Console.print("peak memory: {peak.with_commas()} bytes")
-  if peak > totals.Limits {}.max_bytes + (16 << 20) {
-    panic("a call went over the default limit on memory")
-  }
+  check_peak_memory()
 }

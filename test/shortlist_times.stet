@@ -1,7 +1,8 @@
 // Checks that a shortlist that's left to choose its method isn't much slower than it need be.
 
-import totals { Limits, Method, Order, Piece, Shortlist }
+import totals { Limits, Method, Order, Shortlist }
 import unix
+import ./support/supplies { endless }
 
 const roomy = Limits { max_bytes: 1 << 32, max_steps: 60_000_000_000 }
 
@@ -20,7 +21,7 @@ fn time_used() -> Duration {
 }
 
 fn Ask.timed(self, limits: Limits) -> (Shortlist, Duration) {
-  pieces = @sizes.map(size => Piece { size, stock: Int.max_value() })
+  pieces = endless(@sizes)
   start = time_used()
   found = totals.shortlist(
     pieces,

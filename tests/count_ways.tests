@@ -1,6 +1,7 @@
 import ../model { SmallSupply, every_outcome, every_target, pieces_of, scaled }
+import ../test/support/supplies { coins, hopeless }
 import ../totals { BadPiece, Limits, Piece, TooLarge, count_ways }
-import ./helpers { coins, each_method, estimate, hopeless, unlimited_halves, ways_text }
+import ./helpers { each_method, estimate, unlimited_halves, ways_text }
 
 test "there are 292 ways to change a dollar" {
   coins = [1, 5, 10, 25, 50].map(size => Piece { size, stock: Int.max_value() })

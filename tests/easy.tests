@@ -3,13 +3,12 @@
 
 import ../model { SmallSupply, audit, best_at, pieces_of, scaled }
 import ../test/support/refusals { no_room, stated_cost }
+import ../test/support/supplies { endless, euros }
 import ../totals {
   BadPiece, BadRequest, Limits, Method, Nearest, Piece, Selection, TooLarge, TotalOverflow,
   count_ways, fewest, nearest,
 }
-import ./helpers {
-  Stocked, endless, euros, expect_nearest, expect_refusal_below_estimate, ways_text,
-}
+import ./helpers { Stocked, expect_nearest, expect_refusal_below_estimate, ways_text }
 
 fn sixty_invoices() -> List<Piece> {
   List.filled_by(60, at => Piece { size: 1_000_000_000_000 + (at + 1) * (at + 1), stock: 1 })

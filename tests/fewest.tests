@@ -1,6 +1,7 @@
 import ../model { SmallSupply, audit, best_at, every_outcome, every_target, pieces_of, scaled }
+import ../test/support/supplies { with_giant, with_odd_piece }
 import ../totals { BadPiece, Piece, Selection, fewest }
-import ./helpers { each_method, with_giant, with_odd_piece }
+import ./helpers { each_method }
 
 test "the fewest pieces aren't always the largest ones" {
   pieces = pieces_of([(1, 9), (3, 9), (4, 9)])

@@ -1,7 +1,8 @@
 import ../model { SmallSupply, WildSupply, every_outcome, every_target, pieces_of, scaled }
 import ../test/support/refusals { least_limits, no_room, refusal_of }
+import ../test/support/supplies { largest, till }
 import ../totals { BadPiece, Limits, Method, Piece, TooLarge, gaps, reachable }
-import ./helpers { each_method, largest, till }
+import ./helpers { each_method }
 
 fn ends(pieces: [Piece], up_to: Int, limits: Limits = Limits {}) -> List<(Int, Int)> {
   gaps(pieces, up_to, limits).map(gap => (gap.first, gap.last))

@@ -1,11 +1,9 @@
 // Which problems the limits allow, and what a refusal says that they would cost.
 
 import ../model { pieces_of }
+import ../test/support/supplies { hopeless, repeating, singles, till }
 import ../totals { Limits, Method, Piece, TooLarge, count_ways, fewest, nearest, reachable }
-import ./helpers {
-  estimate, expect_refusal_below_estimate, hopeless, repeating, shortlist_up_to, singles, till,
-  unlimited_halves,
-}
+import ./helpers { estimate, expect_refusal_below_estimate, shortlist_up_to, unlimited_halves }
 
 test "a problem is accepted at its cost, and refused just below it" {
   pieces = pieces_of([(1, 40), (7, 40), (12, 40)])

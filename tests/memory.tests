@@ -2,13 +2,13 @@
 
 import sim
 import ../model { audit, best_at }
+import ../test/support/peak { allowance }
+import ../test/support/supplies { coins, repeating }
 import ../totals {
   BadPiece, BadRequest, Limits, Method, Piece, TooLarge, TotalOverflow, count_ways, fewest, gaps,
   nearest, reachable,
 }
-import ./helpers {
-  allowance, coins, estimate, repeating, shortlist_up_to, unlimited_halves, ways_text,
-}
+import ./helpers { estimate, shortlist_up_to, unlimited_halves, ways_text }
 
 test "a million entries are refused at a limit of 1 MiB, with what they would need" {
   limits = Limits { max_bytes: 1 << 20 }

@@ -1,6 +1,7 @@
 import ../model { SmallSupply, every_outcome, every_target, pieces_of, scaled }
+import ../test/support/supplies { hopeless }
 import ../totals { BadPiece, TooLarge, reachable }
-import ./helpers { each_method, hopeless }
+import ./helpers { each_method }
 
 test "the reachable totals are listed in order, once each" {
   expect reachable(pieces_of([(5, 2), (10, 1), (3, 1)]), 20, each_method())

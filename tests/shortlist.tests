@@ -1,10 +1,11 @@
 import ../model { SmallSupply, WildSupply, pieces_of, scaled }
 import ../ranking/matches { Request }
 import ../test/support/refusals { no_room }
+import ../test/support/supplies { largest, till, trillion }
 import ../totals {
   BadPiece, BadRequest, Limits, Method, Order, Piece, Shortlist, TooLarge, shortlist,
 }
-import ./helpers { each_method, largest, till, trillion }
+import ./helpers { each_method }
 
 fn summary(found: Shortlist) -> Text {
   listed = found.selections.map(selection => "{selection.counts} ").join("")

@@ -3,10 +3,10 @@
 
 import ../model { audit, pieces_of }
 import ../test/support/refusals { least_limits }
+import ../test/support/supplies { endless, euros, trillion }
 import ../totals {
   BadPiece, Limits, Method, Nearest, Piece, Selection, TooLarge, TotalOverflow, fewest, nearest,
 }
-import ./helpers { endless, euros, trillion }
 
 test "euros are counted beside sold-out entries, or a piece that's too large" {
   unusable = pieces_of(each([(9999, 0)][..], [(30_000_001, 1)][..], List.filled(60, (1, 0))[..]))

@@ -1,14 +1,13 @@
 // The helpers for the calls that test/costs.sh and test/memory.sh measure. Those scripts run their
 // lines against this file, so they can use whatever it defines or imports.
 
-import ../../tests/helpers {
-  allowance, coins, endless, estimate, repeating, run_at_estimate, shortlist_up_to, singles,
-  with_giant, with_odd_piece,
-}
+import ../../tests/helpers { estimate, run_at_estimate, shortlist_up_to }
 import ../../totals {
   BadPiece, BadRequest, Limits, Method, Piece, TooLarge, TotalOverflow, count_ways, fewest, gaps,
   nearest, reachable, shortlist,
 }
+import ./peak { allowance }
+import ./supplies { coins, endless, repeating, singles, with_giant, with_odd_piece }
 
 // Goes through all the gaps, so that reading them is measured too.
 pub fn read_gaps(pieces: [Piece], up_to: Int, limits: Limits) -> Int {

@@ -2,19 +2,13 @@
 // falls, so test/resident.sh runs this afresh for each call.
 
 import totals { Limits, Piece, TooLarge }
-import unix
 import ./drawn
+import ./peak { allowance, margin, peak_bytes }
+import ./supplies { largest }
 
-const endless = Int.max_value()
-
-// NOTES.md gives a margin of 16 MiB at any limit. An excess that grows with the limit could hide in
-// that at the sizes here, so this allows half of it.
-fn allowed_beyond_limit(pieces: [Piece]) -> Int { 100 * pieces.size + (64 << 10) + (8 << 20) }
-
-fn peak() -> Int {
-  :ok(_, _, bytes) = Process.resource_usage() else panic("the peak memory couldn't be read")
-  bytes
-}
+// The margin is the same at any limit. An excess that grows with the limit could hide in it at the
+// sizes here, so this allows only half.
+fn allowed_beyond_limit(pieces: [Piece]) -> Int { allowance(pieces) + margin / 2 }
 
 // The call may be refused. If it isn't, it has to give the right answer.
 fn check(
@@ -24,16 +18,16 @@ fn check(
     Limits,
   ) -> Bool fails totals.BadPiece | totals.BadRequest | TooLarge | totals.TotalOverflow,
 ) {
-  before = peak()
+  before = peak_bytes()
   is_wrong = not (is_right(limits) catch TooLarge(_) { true })
-  rise = peak() - before
+  rise = peak_bytes() - before
   if is_wrong { panic("the answer is wrong") }
   Console.print("{rise.with_commas()} bytes, with a limit of {limits.max_bytes.with_commas()}")
   if rise > limits.max_bytes + allowed_beyond_limit(pieces) { panic("it took too much memory") }
 }
 
 fn check_huge_stock(thousands: Int, max_bytes: Int) {
-  pieces = [Piece { size: 7, stock: 1 }, Piece { size: 1000, stock: endless }]
+  pieces = [Piece { size: 7, stock: 1 }, Piece { size: 1000, stock: largest }]
   check(pieces, Limits { max_bytes }, limits => {
     found = totals.shortlist(pieces, 1000 * thousands, wanted: 2, limits: limits)
     found.selections.map(selection => selection.counts) == [[0, thousands]] and not found.has_more
