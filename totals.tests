@@ -1,6 +1,6 @@
 // Checks several calls on the same supplies. Each call and each other subject has a file in tests/.
 
-import ./model { SmallSupply, audit, best_at, every_outcome, scaled }
+import ./model { SmallSupply, audit, best_at, every_outcome, pieces_of, scaled }
 import ./tests/helpers { Stocked, each_method, expect_nearest, ways_text }
 
 test "sizes and targets of any size agree with trying every selection" (
@@ -47,4 +47,25 @@ test "both methods agree with trying every selection at the top of Int's range" 
         == "{outcomes.count(outcome => outcome.total == target)}"
     }
   }
+}
+
+fn expect_every_call_to_report(pieces: [Piece], bad: BadPiece) {
+  expect failure_of(() => fewest(pieces, 5)) == bad
+  expect failure_of(() => nearest(pieces, 5)) == bad
+  expect failure_of(() => count_ways(pieces, 5)) == bad
+  expect failure_of(() => reachable(pieces, 5)) == bad
+  expect failure_of(() => gaps(pieces, 5)) == bad
+  expect failure_of(() => shortlist(pieces, 5, wanted: 1)) == bad
+}
+
+fn failure_of<R>(
+  call: fn() -> R fails BadPiece | BadRequest | TooLarge | TotalOverflow,
+) -> BadPiece? {
+  _ = call() catch BadPiece(bad) { return bad }
+  none
+}
+
+test "every call reports the first bad piece, and its size before its stock" {
+  expect_every_call_to_report(pieces_of([(5, 1), (3, -1), (0, 1)]), :stock(1))
+  expect_every_call_to_report(pieces_of([(0, -1)]), :size(0))
 }

@@ -1,7 +1,7 @@
 import ../model { SmallSupply, WildSupply, every_outcome, every_target, pieces_of, scaled }
 import ../test/support/refusals { least_limits, no_room, refusal_of }
 import ../test/support/supplies { largest, till }
-import ../totals { BadPiece, Limits, Method, Piece, TooLarge, gaps, reachable }
+import ../totals { BadPiece, Gap, Gaps, Limits, Method, Piece, TooLarge, gaps, reachable }
 import ./helpers { each_method }
 
 fn ends(pieces: [Piece], up_to: Int, limits: Limits = Limits {}) -> List<(Int, Int)> {
@@ -103,4 +103,19 @@ test "gaps are refused just where the reachable totals are" (small: SmallSupply,
   )
 
   expect refusal_of(() => gaps(pieces, up_to, short)) == TooLarge { ..refusal, limits: short }
+}
+
+test "a copy of the gaps that are left keeps its own place" {
+  var original = gaps(till(), 22)
+  expect original.next() == Gap { first: 1, last: 4 }
+
+  var copied = copy original
+  expect_the_last_three(edit original)
+  expect_the_last_three(edit copied)
+}
+
+fn expect_the_last_three(edit left: Gaps) {
+  for (first, last) in [(6, 9), (11, 19), (21, 22)] { expect left.next() == Gap { first, last } }
+  expect left.next() is none
+  expect left.next() is none
 }

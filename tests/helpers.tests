@@ -66,3 +66,8 @@ pub fn expect_refusal_below_estimate<R>(
 }
 
 pub data Stocked { size: Int, stock: Int } where 1 <= size <= 9 and 0 <= stock <= 60
+
+pub fn summary(found: Shortlist) -> Text {
+  listed = found.selections.map(selection => "{selection.counts} ").join("")
+  listed + if found.has_more { "and more" } else { "and no more" }
+}

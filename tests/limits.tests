@@ -1,8 +1,10 @@
 // Which problems the limits allow, and what a refusal says that they would cost.
 
 import ../model { pieces_of }
-import ../test/support/supplies { hopeless, repeating, singles, till }
-import ../totals { Limits, Method, Piece, TooLarge, count_ways, fewest, nearest, reachable }
+import ../test/support/supplies { endless, hopeless, repeating, singles, till }
+import ../totals {
+  Cost, Limits, Method, Piece, TooLarge, count_ways, fewest, nearest, reachable, shortlist,
+}
 import ./helpers { estimate, expect_refusal_below_estimate, shortlist_up_to, unlimited_halves }
 
 test "a problem is accepted at its cost, and refused just below it" {
@@ -62,3 +64,14 @@ test "the default limits allow a hundred selections from each supply that's prom
     expect cost.bytes <= Limits {}.max_bytes and cost.steps <= Limits {}.max_steps
   }
 }
+
+test "whatever the limits, a table's row has at most 2^31 cells" {
+  ones = endless([1])
+  last = 2_147_483_647
+  expect estimate(:by_table, limits => reachable(ones, last, limits)).bytes == 25_769_803_776
+  expect is_impossible(estimate(:by_table, limits => reachable(ones, last + 1, limits)))
+  expect not is_impossible(estimate(:by_table, limits => shortlist(ones, last, 1, limits: limits)))
+  expect is_impossible(estimate(:by_table, limits => shortlist(ones, last + 1, 1, limits: limits)))
+}
+
+fn is_impossible(cost: Cost) -> Bool { "{cost}" == "more than any limit allows" }

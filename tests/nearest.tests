@@ -1,5 +1,7 @@
 import ../model { SmallSupply, every_outcome, every_target, pieces_of, scaled }
-import ../totals { Limits, Selection, TotalOverflow, nearest }
+import ../test/support/refusals { no_room }
+import ../test/support/supplies { till }
+import ../totals { Limits, Nearest, Selection, TotalOverflow, nearest }
 import ./helpers { each_method, expect_nearest }
 
 test "the nearest totals are on either side of a target that can't be made" {
@@ -24,4 +26,10 @@ test "nearest agrees with trying every selection" (small: SmallSupply) {
   outcomes = every_outcome(pieces)
   limits = each_method()
   for target in every_target(pieces) { expect_nearest(pieces, outcomes, target, limits) }
+}
+
+test "the nearest total to 0 or less is to take nothing, whatever the limits" {
+  nothing = Selection { total: 0, piece_count: 0, counts: [0, 0, 0] }
+  expect nearest(till(), -5, no_room) == Nearest { below: none, above: nothing }
+  expect nearest(till(), 0, no_room) == Nearest { below: nothing, above: nothing }
 }

@@ -5,12 +5,7 @@ import ../test/support/supplies { largest, till, trillion }
 import ../totals {
   BadPiece, BadRequest, Limits, Method, Order, Piece, Shortlist, TooLarge, shortlist,
 }
-import ./helpers { each_method }
-
-fn summary(found: Shortlist) -> Text {
-  listed = found.selections.map(selection => "{selection.counts} ").join("")
-  listed + if found.has_more { "and more" } else { "and no more" }
-}
+import ./helpers { each_method, summary }
 
 test "a range from the whole stock up, or below 0, is answered whatever the limits" {
   expect summary(shortlist(till(), 150, wanted: 5, lowest: 140, highest: 200, limits: no_room))

@@ -1,12 +1,14 @@
-// An entry with no stock, or that's larger than the target, never gets `fewest` or `nearest`
-// refused.
+// What each call makes of an entry that has no stock or is larger than the target. It never gets
+// `fewest` or `nearest` refused.
 
 import ../model { audit, pieces_of }
-import ../test/support/refusals { least_limits }
-import ../test/support/supplies { endless, euros, trillion }
+import ../test/support/refusals { least_limits, no_room, refusal_of }
+import ../test/support/supplies { endless, euros, largest, till, trillion }
 import ../totals {
   BadPiece, Limits, Method, Nearest, Piece, Selection, TooLarge, TotalOverflow, fewest, nearest,
+  shortlist,
 }
+import ./helpers { each_method, summary, ways_text }
 
 test "euros are counted beside sold-out entries, or a piece that's too large" {
   unusable = pieces_of(each([(9999, 0)][..], [(30_000_001, 1)][..], List.filled(60, (1, 0))[..]))
@@ -95,4 +97,44 @@ test "whatever is answered without the unusable entries is answered with them" (
     .map(piece => model.Outcome { total: piece.size, piece_count: 1 })
   if audit(usable, without.above) is some(outcome) { above.push(outcome) }
   expect audit(pieces, found.above) == model.best_above(above, target)
+}
+
+test "the whole usable stock needs no room, beside a piece that's too large" {
+  pieces = till() + pieces_of([(500, 1)])
+  everything = Selection { total: 140, piece_count: 7, counts: [1, 4, 2, 0] }
+  expect fewest(pieces, 140, no_room) == everything
+  expect fewest(pieces, 141, no_room) is none
+  expect nearest(pieces, 141, no_room) == Nearest {
+    below: everything,
+    above: Selection { total: 500, piece_count: 1, counts: [0, 0, 0, 1] },
+  }
+}
+
+test "stock that's past the target is still there for a total above it" {
+  pieces = pieces_of([(9, 0), (4, 3), (13, 1)])
+  limits = each_method()
+  expect nearest(pieces, 9, limits) == Nearest {
+    below: Selection { total: 8, piece_count: 2, counts: [0, 2, 0] },
+    above: Selection { total: 12, piece_count: 3, counts: [0, 3, 0] },
+  }
+
+  expect ways_text(pieces, 9, limits) == "0"
+  expect summary(shortlist(pieces, 9, wanted: 5, lowest: 8, highest: 13, limits: limits))
+    == "[0, 2, 0] [0, 3, 0] [0, 0, 1] and no more"
+  expect summary(shortlist(pieces, 9, 5, lowest: 8, highest: 13, max_pieces: 2, limits: limits))
+    == "[0, 2, 0] [0, 0, 1] and no more"
+}
+
+test "a sold-out entry doesn't hide the common factor that rules out a target" {
+  expect ways_text(pieces_of([(6, largest), (3, 0), (10, largest)]), trillion + 1, no_room) == "0"
+}
+
+test "a refusal states the same costs with the unusable entries" {
+  usable = pieces_of([(1, 40), (7, 40), (12, 40)])
+  pieces = pieces_of([(3, 0)]) + usable + pieces_of([(101, 1)])
+  of_fewest = refusal_of(() => fewest(usable, 100, no_room)) else panic("it wasn't refused")
+  expect refusal_of(() => fewest(pieces, 100, no_room)) == of_fewest
+
+  of_nearest = refusal_of(() => nearest(usable, 100, no_room)) else panic("it wasn't refused")
+  expect refusal_of(() => nearest(pieces, 100, no_room)) == of_nearest
 }
