@@ -1,8 +1,8 @@
 // Claims about several calls together. The package doesn't call anything here.
 
-import ./easy/within_target
 import ./missing { Gap, Gaps }
 import ./totals { Limits, Piece, TooLarge }
+import ./usable
 
 // What `totals.gaps` claims of the gaps that remain is true of the list that a caller collects.
 pub fn collected(take gaps: Gaps) -> List<Gap> {
@@ -15,9 +15,9 @@ pub fn collected(take gaps: Gaps) -> List<Gap> {
 pub fn fewest_allows_unusable_entries(pieces: [Piece], target: Int, limits: Limits) -> Bool {
   claim result
 
-  usable = within_target.entries(pieces, target)
-  prove within_target.usable_part(usable, target) == usable
-  _ = totals.fewest(usable, target, limits) catch _ { return true }
+  entries = usable.entries(pieces, :whole(target))
+  prove usable.usable_part(entries, :whole(target)) == entries
+  _ = totals.fewest(entries, target, limits) catch _ { return true }
   _ = totals.fewest(pieces, target, limits) catch failure { return failure is not TooLarge(_) }
   true
 }
@@ -26,9 +26,9 @@ pub fn fewest_allows_unusable_entries(pieces: [Piece], target: Int, limits: Limi
 pub fn nearest_allows_unusable_entries(pieces: [Piece], target: Int, limits: Limits) -> Bool {
   claim result
 
-  usable = within_target.entries(pieces, target)
-  prove within_target.usable_part(usable, target) == usable
-  _ = totals.nearest(usable, target, limits) catch _ { return true }
+  entries = usable.entries(pieces, :whole(target))
+  prove usable.usable_part(entries, :whole(target)) == entries
+  _ = totals.nearest(entries, target, limits) catch _ { return true }
   _ = totals.nearest(pieces, target, limits) catch failure { return failure is not TooLarge(_) }
   true
 }

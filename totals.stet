@@ -6,7 +6,6 @@ import big { Nat }
 import ./budget
 import ./easy/bulk { has_small_sizes }
 import ./easy/whole_stock
-import ./easy/within_target { usable_part }
 import ./missing
 import ./ranking/matches { Request }
 import ./ranking/ranking
@@ -20,6 +19,7 @@ import ./search/totals_table { Table }
 import ./supply {
   are_valid, can_make, can_make_between, is_in_stock, spans_at_most, total_of, ways_to, whole_total,
 }
+import ./usable { usable_part }
 import ./ways/lemmas/ways_to as facts
 import ./ways/ways
 import ./ways/ways_halves
@@ -128,7 +128,7 @@ pub fn fewest(pieces: [Piece], target: Int, limits: Limits = Limits {}) -> Selec
   claim (fails BadPiece) == not are_valid(pieces)
   claim if fails TooLarge(refusal) { refusal.is_owed(limits) and not has_started_work() }
   claim if is_easy(pieces, target, limits) { never fails TooLarge(_) }
-  claim if is_easy(usable_part(pieces, target), target, limits) { never fails TooLarge(_) }
+  claim if is_easy(usable_part(pieces, :whole(target)), target, limits) { never fails TooLarge(_) }
 
   claim before Table.build(_, _) { is_allowed(limits, :by_table) }
   claim before halves.list_totals(_, _, _) { is_allowed(limits, :by_halves) }
@@ -144,10 +144,10 @@ pub fn fewest(pieces: [Piece], target: Int, limits: Limits = Limits {}) -> Selec
   supply.validate(pieces)
   if target < 0 { return none }
 
-  proof within_target.is_no_harder(pieces, target)
-  proof within_target.loses_only_large_pieces(pieces, target)
-  found = try fewest_of_all(within_target.entries(pieces, target), target, limits)
-  within_target.spread(found, pieces, target)
+  proof usable.is_no_harder(pieces, target)
+  proof usable.loses_only_large_pieces(pieces, target)
+  found = try fewest_of_all(usable.entries(pieces, :whole(target)), target, limits)
+  usable.spread_selection(found, pieces, :whole(target))
 }
 
 // Returns how many selections make exactly `target`. Two are different if they take a different
@@ -185,7 +185,7 @@ pub fn nearest(pieces: [Piece], target: Int, limits: Limits = Limits {}) -> Near
   claim (fails BadPiece) == not are_valid(pieces)
   claim if fails TooLarge(refusal) { refusal.is_owed(limits) and not has_started_work() }
   claim if is_easy(pieces, target, limits) { never fails TooLarge(_) }
-  claim if is_easy(usable_part(pieces, target), target, limits) { never fails TooLarge(_) }
+  claim if is_easy(usable_part(pieces, :whole(target)), target, limits) { never fails TooLarge(_) }
 
   claim before Table.build(_, _) { is_allowed(limits, :by_table) }
   claim before halves.list_totals(_, _, _) { is_allowed(limits, :by_halves) }
@@ -225,10 +225,10 @@ pub fn nearest(pieces: [Piece], target: Int, limits: Limits = Limits {}) -> Near
   supply.validate(pieces)
   if target <= 0 { return search_nearest(pieces, target, limits) }
 
-  proof within_target.is_no_harder(pieces, target)
-  proof within_target.loses_only_large_pieces(pieces, target)
-  found = nearest_of_all(within_target.entries(pieces, target), target, limits)
-  below = found.below.map(less => within_target.spread(less, pieces, target))
+  proof usable.is_no_harder(pieces, target)
+  proof usable.loses_only_large_pieces(pieces, target)
+  found = nearest_of_all(usable.entries(pieces, :whole(target)), target, limits)
+  below = found.below.map(less => usable.spread_selection(less, pieces, :whole(target)))
 
   // A piece that was left out may be as near by itself, and then no selection has fewer pieces.
   if overshoot.smallest_large_piece(pieces, target) is some(single)
@@ -241,7 +241,10 @@ pub fn nearest(pieces: [Piece], target: Int, limits: Limits = Limits {}) -> Near
     fail TotalOverflow {}
   }
 
-  Nearest { below, above: found.above.map(more => within_target.spread(more, pieces, target)) }
+  Nearest {
+    below,
+    above: found.above.map(more => usable.spread_selection(more, pieces, :whole(target))),
+  }
 }
 
 // Returns the best `wanted` of the selections that have a total from `lowest` to `highest` and at

@@ -6,19 +6,19 @@ part lemmas/lead_order, lemmas/merge, lemmas/selections
 
 import ../budget { Cost, Limits }
 import ../supply { Piece, Selection, are_valid, total_of }
+import ../usable { Rule }
 import ./matches { Request, Shortlist, Sums, selection_count, takes_more_first }
 import ./prefixes {
   Branch, Fork, Lead, Problem, add_up, counts_bytes, followed_by, is_start, lead_bytes,
 }
 import ./ranking_halves { Halves }
 import ./ranking_table { Table }
-import ./usable
 
 type Guide = by_table(Table) | by_halves(Halves)
 
 // Does the work, unless it's refused.
 pub fn shortlist(pieces: [Piece], request: Request, limits: Limits) -> Shortlist {
-  proved require usable.can_narrow(pieces, request)
+  proved require are_valid(pieces) and request.is_valid() and request.highest >= 0
   claim if limits == (Limits {}) and request.is_promised(pieces) { succeeds }
   claim if succeeds { request.starts_with(result.selections, pieces) }
   claim if succeeds {
@@ -32,7 +32,8 @@ pub fn shortlist(pieces: [Piece], request: Request, limits: Limits) -> Shortlist
 
   // One match beyond those that are wanted shows that there are more.
   room = request.wanted.saturating_add(1)
-  entries = usable.entries(pieces, request)
+  rule = Rule.trimmed(request.highest, request.max_pieces)
+  entries = usable.entries(pieces, rule)
   guide = Guide.build(entries, request, room, pieces.size, limits)
   found = first_matches(guide, entries, request, room)
 
@@ -41,7 +42,7 @@ pub fn shortlist(pieces: [Piece], request: Request, limits: Limits) -> Shortlist
   var selections = found.map(lead => Selection {
     total: lead.best.total,
     piece_count: lead.best.count,
-    counts: usable.spread(lead.counts, pieces, request),
+    counts: usable.spread(lead.counts, pieces, rule),
   })
 
   proof first_leads_are_first_matches(selections, found, pieces, problem, room)

@@ -6,6 +6,7 @@ part lemmas/ways
 import big { Nat }
 import ../budget { Limits }
 import ../supply { Piece, are_valid, stock_of, ways_to, ways_with, whole_total }
+import ../usable
 import ./ways_halves
 import ./ways_table
 
@@ -17,30 +18,27 @@ pub fn count(pieces: [Piece], target: Int, limits: Limits) -> Nat {
     ways_table.Plan.count never called and ways_halves.Plan.count never called
   }
 
-  usable = pieces
-    .map(piece => Piece { ..piece, stock: piece.usable_stock(target) })
-    .into_filtered(piece => piece.stock > 0)
+  entries = usable.entries(pieces, :trimmed(target, max_pieces: Int.max_value()))
   proof unusable_stock_is_ignored(pieces, target, target)
-  prove usable == usable_part(pieces, target)
-  if usable.is_empty() {
+  if entries.is_empty() {
     return Nat.from_u64(if target == 0 { 1 } else { 0 })
   }
 
   var unit = 0, missing = target
-  for at, piece in usable {
+  for at, piece in entries {
     invariant unit >= 0 and (at == 0) == (unit == 0)
-    invariant every earlier in usable[..at] { earlier.size % unit == 0 }
-    invariant missing == max(target - whole_total(usable[..at]), 0)
+    invariant every earlier in entries[..at] { earlier.size % unit == 0 }
+    invariant missing == max(target - whole_total(entries[..at]), 0)
 
     unit = unit.gcd(piece.size)
     missing -= min(piece.size * piece.stock, missing)
   }
 
-  proof has_no_ways(usable, unit, target)
+  proof has_no_ways(entries, unit, target)
   if missing > 0 or target % unit != 0 { return Nat.zero() }
 
-  by_table = ways_table.Plan.new(usable, target, unit)
-  by_halves = ways_halves.Plan.new(usable, target)
+  by_table = ways_table.Plan.new(entries, target, unit)
+  by_halves = ways_halves.Plan.new(entries, target)
   match limits.cheaper(by_table.cost(), by_halves.cost()) {
     :by_table => by_table.count()
     :by_halves => by_halves.count()

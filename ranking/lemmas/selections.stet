@@ -15,10 +15,12 @@ proof fn settled_leads_are_matches(problem: Problem) {
   }
 }
 
+spec fn rule_for(request: Request) -> Rule { :trimmed(request.highest, request.max_pieces) }
+
 spec fn stands_for(lead: Lead, selection: Selection, pieces: [Piece], request: Request) -> Bool {
   selection.total == lead.best.total
     and selection.piece_count == lead.best.count
-    and usable.is_spread(selection.counts, lead.counts, pieces, request)
+    and usable.is_spread(selection.counts, lead.counts, pieces, rule_for(request))
 }
 
 proof fn have_the_same_order(
@@ -32,7 +34,14 @@ proof fn have_the_same_order(
   require stands_for(a, of_a, pieces, request), stands_for(b, of_b, pieces, request)
   claim precedes(a, b, request) == request.comes_before(of_a, of_b) and (a == b) == (of_a == of_b)
 
-  usable.spreading_keeps_order(of_a.counts, a.counts, of_b.counts, b.counts, pieces, request)
+  usable.spreading_keeps_order(
+    of_a.counts,
+    a.counts,
+    of_b.counts,
+    b.counts,
+    pieces,
+    rule_for(request),
+  )
 }
 
 proof fn first_leads_are_first_matches(
@@ -44,7 +53,8 @@ proof fn first_leads_are_first_matches(
 ) {
   spec request = problem.request
 
-  require usable.can_narrow(pieces, request), problem.pieces == usable.usable_part(pieces, request)
+  require usable.can_narrow(pieces, rule_for(request)),
+    problem.pieces == usable.usable_part(pieces, rule_for(request))
   require are_first(leads, problem, problem.pieces.size, room), selections.size == leads.size
   require every at, lead in leads { stands_for(lead, selections[at], pieces, request) }
 
@@ -53,7 +63,7 @@ proof fn first_leads_are_first_matches(
 
   settled_leads_are_matches(problem)
   prove every at, selection in selections { request.is_match(selection, pieces) } by {
-    usable.spreading_keeps_sums(selection.counts, leads[at].counts, pieces, request)
+    usable.spreading_keeps_sums(selection.counts, leads[at].counts, pieces, rule_for(request))
   }
 
   prove every at in 0..leads.size {
@@ -75,9 +85,9 @@ proof fn first_leads_are_first_matches(
         and every selection in selections { request.comes_before(selection, other) }
     }
   } by {
-    counts = usable.narrowed(other.counts, pieces, request)
-    usable.match_takes_usable_stock(other.counts, pieces, request)
-    usable.spreading_keeps_sums(other.counts, counts, pieces, request)
+    counts = usable.narrowed(other.counts, pieces, rule_for(request))
+    usable.trimming_keeps_selection(other.counts, pieces, rule_for(request))
+    usable.spreading_keeps_sums(other.counts, counts, pieces, rule_for(request))
     lead = Lead { counts, best: Sums { total: other.total, count: other.piece_count } }
     prove every at in 0..leads.size {
       leads[at] != lead

@@ -2,24 +2,16 @@
 
 part of ways
 
-spec fn usable_part(pieces: [Piece], reach: Int) -> [Piece] {
-  require are_valid(pieces), reach >= 0
-  claim are_valid(result) and stock_of(result) <= stock_of(pieces)
-  claim result
-    == pieces
-      .map(piece => Piece { ..piece, stock: min(piece.stock, reach / piece.size) })
-      .filter(piece => piece.stock > 0)
+spec fn trimmed_to(pieces: [Piece], reach: Int) -> [Piece] {
+  require 0 <= reach <= Int.max_value()
 
-  last = pieces.last() else return []
-  rest = usable_part(pieces[..pieces.size - 1], reach)
-  stock = min(last.stock, reach / last.size)
-  if stock > 0 { rest + [Piece { ..last, stock }] } else { rest }
+  usable.usable_part(pieces, :trimmed(reach, Int.max_value()))
 }
 
 proof fn unusable_stock_is_ignored(pieces: [Piece], reach: Int, total: Int) {
-  require are_valid(pieces), reach >= 0, total <= reach
+  require are_valid(pieces), 0 <= reach <= Int.max_value(), total <= reach
   decreases (pieces.size, 0)
-  claim ways_to(usable_part(pieces, reach), total) == ways_to(pieces, total)
+  claim ways_to(trimmed_to(pieces, reach), total) == ways_to(pieces, total)
 
   last = pieces.last() else return
   unusable_stock_is_ignored_with(pieces[..pieces.size - 1], reach, last.size, last.stock, total)
@@ -32,9 +24,9 @@ proof fn unusable_stock_is_ignored_with(
   most: Int,
   total: Int,
 ) {
-  require are_valid(others), reach >= 0, total <= reach, size >= 1
+  require are_valid(others), 0 <= reach <= Int.max_value(), total <= reach, size >= 1
   decreases (others.size, max(most + 2, 1))
-  claim ways_with(usable_part(others, reach), size, min(most, reach / size), total)
+  claim ways_with(trimmed_to(others, reach), size, min(most, reach / size), total)
     == ways_with(others, size, most, total)
 
   if most < 0 { return }
