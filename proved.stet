@@ -1,6 +1,7 @@
 // Claims about several calls together. The package doesn't call anything here.
 
 import ./missing { Gap, Gaps }
+import ./supply
 import ./totals { Limits, Piece, TooLarge }
 import ./usable
 
@@ -9,6 +10,17 @@ pub fn collected(take gaps: Gaps) -> List<Gap> {
   claim result == (old gaps).remaining()
 
   (take gaps).list()
+}
+
+// `fewest` and `nearest` promise to answer if the usable entries are easy. So they also answer if
+// all the entries are.
+pub proof fn usable_entries_stay_easy(pieces: [Piece], target: Int, limits: Limits) {
+  require supply.are_valid(pieces), Int.min_value() <= target <= Int.max_value()
+  claim if totals.is_easy(pieces, target, limits) {
+    totals.is_easy(usable.usable_part(pieces, :whole(target)), target, limits)
+  }
+
+  usable.is_no_harder(pieces, target)
 }
 
 // What `fewest` answers without the unusable entries, it doesn't refuse with them.

@@ -6,6 +6,10 @@ pub data Piece { size: Int, stock: Int }
 // `counts[i]` is how many to take of `pieces[i]`, and `piece_count` is the sum of those.
 pub data Selection { total: Int, piece_count: Int, counts: List<Int> }
 
+// The nearest totals on either side of a target, each made with the fewest pieces. `below` is none
+// for a negative target, and `above` is none if the whole stock falls short.
+pub data Nearest { below: Selection?, above: Selection? }
+
 // Holds the position of a piece whose size is below 1, or whose stock is negative.
 pub type BadPiece = size(Int) | stock(Int)
 

@@ -5,21 +5,21 @@ pub module
 import big { Nat }
 import ./budget
 import ./easy/bulk { has_small_sizes }
+import ./easy/shortcuts
 import ./easy/whole_stock
 import ./missing
 import ./ranking/matches { Request }
 import ./ranking/ranking
 import ./ranking/ranking_halves
 import ./ranking/ranking_table
-import ./search/bundles { Best, Side, add_up_to, amount, come_from }
 import ./search/halves
 import ./search/overshoot
-import ./search/search { Choice, Search }
+import ./search/search
 import ./search/totals_table { Table }
 import ./supply {
-  are_valid, can_make, can_make_between, is_in_stock, spans_at_most, total_of, ways_to, whole_total,
+  are_valid, can_make, can_make_between, is_in_stock, total_of, ways_to, whole_total,
 }
-import ./usable { usable_part }
+import ./usable { Rule, usable_part }
 import ./ways/lemmas/ways_to as facts
 import ./ways/ways
 import ./ways/ways_halves
@@ -27,6 +27,7 @@ import ./ways/ways_table
 
 pub type Piece = supply.Piece
 pub type Selection = supply.Selection
+pub type Nearest = supply.Nearest
 pub type BadPiece = supply.BadPiece
 pub type Limits = budget.Limits
 pub type Method = budget.Method
@@ -37,10 +38,6 @@ pub type Shortlist = matches.Shortlist
 pub type BadRequest = matches.BadRequest
 pub type Gap = missing.Gap
 pub type Gaps = missing.Gaps
-
-// The nearest totals on either side of a target, each made with the fewest pieces. `below` is none
-// for a negative target, and `above` is none if the whole stock falls short.
-pub data Nearest { below: Selection?, above: Selection? }
 
 // The nearest total above a target exists, but is more than an Int holds.
 pub data TotalOverflow {}
@@ -127,7 +124,6 @@ pub fn fewest(pieces: [Piece], target: Int, limits: Limits = Limits {}) -> Selec
     fails BadPiece | TooLarge {
   claim (fails BadPiece) == not are_valid(pieces)
   claim if fails TooLarge(refusal) { refusal.is_owed(limits) and not has_started_work() }
-  claim if is_easy(pieces, target, limits) { never fails TooLarge(_) }
   claim if is_easy(usable_part(pieces, :whole(target)), target, limits) { never fails TooLarge(_) }
 
   claim before Table.build(_, _) { is_allowed(limits, :by_table) }
@@ -144,10 +140,10 @@ pub fn fewest(pieces: [Piece], target: Int, limits: Limits = Limits {}) -> Selec
   supply.validate(pieces)
   if target < 0 { return none }
 
-  proof usable.is_no_harder(pieces, target)
   proof usable.loses_only_large_pieces(pieces, target)
-  found = try fewest_of_all(usable.entries(pieces, :whole(target)), target, limits)
-  usable.spread_selection(found, pieces, :whole(target))
+  rule = Rule.whole(target)
+  found = try shortcuts.fewest(usable.entries(pieces, rule), target, limits)
+  usable.spread_selection(found, pieces, rule)
 }
 
 // Returns how many selections make exactly `target`. Two are different if they take a different
@@ -184,7 +180,6 @@ pub fn nearest(pieces: [Piece], target: Int, limits: Limits = Limits {}) -> Near
     fails BadPiece | TooLarge | TotalOverflow {
   claim (fails BadPiece) == not are_valid(pieces)
   claim if fails TooLarge(refusal) { refusal.is_owed(limits) and not has_started_work() }
-  claim if is_easy(pieces, target, limits) { never fails TooLarge(_) }
   claim if is_easy(usable_part(pieces, :whole(target)), target, limits) { never fails TooLarge(_) }
 
   claim before Table.build(_, _) { is_allowed(limits, :by_table) }
@@ -223,12 +218,16 @@ pub fn nearest(pieces: [Piece], target: Int, limits: Limits = Limits {}) -> Near
   }
 
   supply.validate(pieces)
-  if target <= 0 { return search_nearest(pieces, target, limits) }
+  if target <= 0 {
+    proof supply.can_take_any_selection(pieces)
+    nothing = Selection { total: 0, piece_count: 0, counts: List.filled(pieces.size, 0) }
+    return Nearest { below: if target == 0 { nothing } else { none }, above: nothing }
+  }
 
-  proof usable.is_no_harder(pieces, target)
   proof usable.loses_only_large_pieces(pieces, target)
-  found = nearest_of_all(usable.entries(pieces, :whole(target)), target, limits)
-  below = found.below.map(less => usable.spread_selection(less, pieces, :whole(target)))
+  rule = Rule.whole(target)
+  found = shortcuts.nearest(usable.entries(pieces, rule), target, limits)
+  below = found.below.map(less => usable.spread_selection(less, pieces, rule))
 
   // A piece that was left out may be as near by itself, and then no selection has fewer pieces.
   if overshoot.smallest_large_piece(pieces, target) is some(single)
@@ -236,15 +235,13 @@ pub fn nearest(pieces: [Piece], target: Int, limits: Limits = Limits {}) -> Near
     return Nearest { below, above: single }
   }
 
+  // Only totals that fit in an Int are found. If the stock passes the target, there's another.
   if found.above is none and whole_stock.total_within(pieces, target) is none {
     proof overshoot.some_total_is_above(pieces, target)
     fail TotalOverflow {}
   }
 
-  Nearest {
-    below,
-    above: found.above.map(more => usable.spread_selection(more, pieces, :whole(target))),
-  }
+  Nearest { below, above: found.above.map(more => usable.spread_selection(more, pieces, rule)) }
 }
 
 // Returns the best `wanted` of the selections that have a total from `lowest` to `highest` and at
@@ -321,124 +318,7 @@ pub fn shortlist(
   ranking.shortlist(pieces, request, limits)
 }
 
-// Answers as `fewest` does, but leaves no entry out.
-fn fewest_of_all(pieces: [Piece], target: Int, limits: Limits) -> Selection? {
-  proved require are_valid(pieces) and target >= 0
-  claim if fails TooLarge(refusal) { refusal.is_owed(limits) and not has_started_work() }
-  claim if is_easy(pieces, target, limits) { never fails TooLarge(_) }
-  claim if succeeds and result is some(found) { found.is_honest(pieces) and found.total == target }
-  claim every counts: List<Int> {
-    if succeeds and is_in_stock(pieces, counts) and total_of(pieces, counts) == target {
-      result is some(found) and found.piece_count <= counts.sum()
-    }
-  }
-
-  if whole_stock.selection_within(pieces, target) is some(everything) {
-    return if everything.total == target { everything } else { none }
-  }
-
-  aside = bulk.set_aside(pieces, target) else return search_fewest(pieces, target, limits)
-  aside.added_to(try search_fewest(aside.rest, target - aside.taken.total, limits), pieces)
-}
-
-// Answers as `nearest` does, but leaves no entry out, and gives none above if that total doesn't
-// fit in an Int.
-fn nearest_of_all(pieces: [Piece], target: Int, limits: Limits) -> Nearest {
-  proved require are_valid(pieces) and target >= 1
-  claim if fails TooLarge(refusal) { refusal.is_owed(limits) and not has_started_work() }
-  claim if is_easy(pieces, target, limits) { never fails TooLarge(_) }
-  claim if succeeds { is_nearest(result.below, pieces, target, :below) }
-  claim if succeeds { is_nearest(result.above, pieces, target, :above) }
-
-  if whole_stock.selection_within(pieces, target) is some(everything) {
-    return Nearest {
-      below: everything,
-      above: if everything.total == target { everything } else { none },
-    }
-  }
-
-  aside = bulk.set_aside(pieces, target) else return search_nearest(pieces, target, limits)
-  rest = search_nearest(aside.rest, target - aside.taken.total, limits)
-  below = aside.added_to(rest.below else panic("0 wasn't found"), pieces)
-  above = rest.above else return Nearest { below, above: none }
-  if above.total > Int.max_value() - aside.taken.total { return Nearest { below, above: none } }
-  Nearest { below, above: aside.added_to(above, pieces) }
-}
-
-// Answers as `fewest` does, by a search alone.
-fn search_fewest(pieces: [Piece], target: Int, limits: Limits) -> Selection? {
-  proved require are_valid(pieces) and target >= 0
-  claim if fails TooLarge(refusal) { refusal.is_owed(limits) and not has_started_work() }
-  claim if limits == (Limits {}) and is_quick_to_search(pieces, target) { never fails TooLarge(_) }
-  claim if succeeds and result is some(found) { found.is_honest(pieces) and found.total == target }
-  claim every counts: List<Int> {
-    if succeeds and is_in_stock(pieces, counts) and total_of(pieces, counts) == target {
-      result is some(found) and found.piece_count <= counts.sum()
-    }
-  }
-
-  proof supply.can_take_any_selection(pieces)
-
-  // The search reaches no further than the target, so that's the only total on this side.
-  built = Search.build(pieces, target, selections: 1, limits: limits)
-  unpack(pieces, try built.nearest(target, :above))
-}
-
-// Answers as `nearest_of_all` does, by a search alone.
-fn search_nearest(pieces: [Piece], target: Int, limits: Limits) -> Nearest {
-  proved require are_valid(pieces)
-  claim if fails TooLarge(refusal) { refusal.is_owed(limits) and not has_started_work() }
-  claim if limits == (Limits {}) and is_quick_to_search(pieces, target) { never fails TooLarge(_) }
-  claim if succeeds { is_nearest(result.below, pieces, target, :below) }
-  claim if succeeds { is_nearest(result.above, pieces, target, :above) }
-  claim if succeeds and target >= 0 { result.below is not none }
-
-  proof supply.can_take_any_selection(pieces)
-  if target <= 0 {
-    nothing = Selection { total: 0, piece_count: 0, counts: List.filled(pieces.size, 0) }
-    return Nearest { below: if target == 0 { nothing } else { none }, above: nothing }
-  }
-
-  margin = overshoot.worst(pieces, target)
-  reach = target.saturating_add(margin else 0)
-  built = Search.build(pieces, reach, selections: 2, limits: limits)
-  below = unpack(pieces, built.nearest(target, :below) else panic("0 wasn't found"))
-  if below.total == target { return Nearest { below, above: below } }
-  if margin is none {
-    return Nearest { below, above: overshoot.smallest_large_piece(pieces, target) }
-  }
-
-  above = built.nearest(target, :above) else {
-    if reach == Int.max_value() { return Nearest { below, above: none } }
-    panic("no total was found within one piece of the target")
-  }
-
-  Nearest { below, above: unpack(pieces, above) }
-}
-
-// Turns a search's choice into a count for each piece.
-fn unpack(pieces: [Piece], choice: Choice) -> Selection {
-  proved require are_valid(pieces) and come_from(choice.bundles, pieces)
-  proved require add_up_to(choice.bundles, choice.best)
-  claim result.is_honest(pieces)
-  claim result.total == choice.best.total and result.piece_count <= choice.best.count
-
-  var counts = List.filled(pieces.size, 0), piece_count = 0
-  proof supply.total_of_one(pieces, counts, -1)
-  for at, bundle in choice.bundles {
-    spec done = choice.bundles[..at]
-
-    invariant every kind in 0..pieces.size { counts[kind] == amount(done, kind) }
-    invariant total_of(pieces, counts) == done.sum(earlier => earlier.total)
-    invariant piece_count == counts.sum() and piece_count == done.sum(earlier => earlier.count)
-
-    proof supply.total_of_more(pieces, counts, bundle.kind, bundle.count)
-    counts[bundle.kind] += bundle.count
-    piece_count += bundle.count
-  }
-
-  Selection { total: choice.best.total, piece_count, counts }
-}
+// The promises above are written in these terms.
 
 // The default limits always allow this few pieces in all, whatever their sizes.
 spec fn has_few(pieces: [Piece], most: Int) -> Bool { supply.stock_of(pieces) <= most }
@@ -446,29 +326,12 @@ spec fn has_few(pieces: [Piece], most: Int) -> Bool { supply.stock_of(pieces) <=
 // They also allow this, whatever the stock.
 spec fn is_small(pieces: [Piece], target: Int) -> Bool { pieces.size <= 30 and target <= 1_000_000 }
 
-// All that `fewest` and `nearest` promise to answer.
-spec fn is_easy(pieces: [Piece], target: Int, limits: Limits) -> Bool {
+// All that `fewest` and `nearest` promise to answer, given the usable entries. proved.stet shows
+// that this covers a problem that's easy with every entry counted.
+internal spec fn is_easy(pieces: [Piece], target: Int, limits: Limits) -> Bool {
   target >= whole_total(pieces)
     or (limits == (Limits {})
       and (has_small_sizes(pieces) or has_few(pieces, 46) or is_small(pieces, target)))
-}
-
-// A search alone is within the default limits.
-spec fn is_quick_to_search(pieces: [Piece], target: Int) -> Bool {
-  has_few(pieces, 46) or (pieces.size <= 30 and spans_at_most(pieces, target, 1_000_000))
-}
-
-// No selection on that side of the target is nearer than `found`, or as near with fewer pieces. It
-// leaves out the totals that don't fit in an Int.
-spec fn is_nearest(found: Selection?, pieces: [Piece], target: Int, side: Side) -> Bool {
-  (if found is some(best) { best.is_honest(pieces) and side.has(best.total, target) })
-    and every counts: List<Int> {
-      total = total_of(pieces, counts)
-      if is_in_stock(pieces, counts) and side.has(total, target) and total <= Int.max_value() {
-        found is some(best)
-          and (Best { total: best.total, count: best.piece_count }).beats(total, counts.sum(), side)
-      }
-    }
 }
 
 // The work is filling a table or listing totals, and only these functions do either.

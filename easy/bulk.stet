@@ -61,12 +61,22 @@ pub fn set_aside(pieces: [Piece], target: Int) -> Bulk? {
   bulk
 }
 
-// Adds what was set aside from `pieces` to a selection from the rest.
-pub fn Bulk.added_to(self, found: Selection, pieces: [Piece]) -> Selection {
-  proved require are_valid(pieces) and @splits(pieces) and found.is_honest(@rest)
-  proved require @taken.total + found.total <= Int.max_value()
-  claim result.is_honest(pieces) and result.total == @taken.total + found.total
-  claim result.piece_count == @taken.piece_count + found.piece_count
+// Adds what was set aside from `pieces` to what a search found in the rest. Returns none if it
+// found nothing, or an Int can't hold the sum.
+pub fn Bulk.added_to(self, searched: Selection?, pieces: [Piece]) -> Selection? {
+  proved require are_valid(pieces) and @splits(pieces) and @taken.total >= 0
+  proved require if searched is some(found) { found.is_honest(@rest) }
+  claim if searched is some(found) and @taken.total + found.total <= Int.max_value() {
+    result is some(sum)
+      and sum.is_honest(pieces)
+      and sum.total == @taken.total + found.total
+      and sum.piece_count == @taken.piece_count + found.piece_count
+  } else {
+    result is none
+  }
+
+  found = try searched
+  if found.total > Int.max_value() - @taken.total { return none }
 
   counts = List.filled_by(pieces.size, kind => @taken.counts[kind] + found.counts[kind])
   proof totals_add(pieces, @rest, @taken.counts, found.counts, counts)

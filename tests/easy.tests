@@ -3,7 +3,7 @@
 
 import ../model { SmallSupply, audit, best_at, pieces_of, scaled }
 import ../test/support/refusals { no_room, stated_cost }
-import ../test/support/supplies { endless, euros }
+import ../test/support/supplies { endless, euros, trillion }
 import ../totals {
   BadPiece, BadRequest, Limits, Method, Nearest, Piece, Selection, TooLarge, TotalOverflow,
   count_ways, fewest, nearest,
@@ -62,6 +62,11 @@ test "a large target is made from small pieces, also where the largest runs shor
   expect fewest(endless([23, 31, 53]), 1_000_000_000)?.counts == [1, 7, 18_867_920]
   expect fewest(endless([23, 31]) + pieces_of([(53, 1_000_000)]), 1_000_000_000)?.counts
     == [3, 30_548_390, 999_997]
+}
+
+test "a target that the bulk makes by itself is its own nearest total, whatever the limits" {
+  exact = Selection { total: 6 * trillion, piece_count: trillion, counts: [trillion] }
+  expect nearest(endless([6]), 6 * trillion, no_room) == Nearest { below: exact, above: exact }
 }
 
 test "a large target that can't be made has a nearest total on each side" {
