@@ -34,10 +34,29 @@ pub fn validate(pieces: [Piece]) fails BadPiece {
 // How many of a piece could be part of a total of at most `reach`.
 pub fn Piece.usable_stock(self, reach: Int) -> Int { min(@stock, reach / @size) }
 
+// How many selections the stock could form, or the largest Int if that's less.
+pub fn selection_count(pieces: [Piece]) -> Int {
+  proved require are_valid(pieces)
+  claim 1 <= result <= 1 << stock_of(pieces)
+  claim if are_single(pieces) { result <= 1 << pieces.size }
+
+  var count = 1
+  for at, piece in pieces {
+    proof each_piece_at_most_doubles(count, stock_of(pieces[..at]), piece.stock)
+    count = count.saturating_mul(piece.stock.saturating_add(1))
+  }
+
+  count
+}
+
 // The package's claims are written in these terms.
 
 pub spec fn are_valid(pieces: [Piece]) -> Bool {
   every piece in pieces { piece.size >= 1 and piece.stock >= 0 }
+}
+
+pub spec fn are_single(pieces: [Piece]) -> Bool {
+  every piece in pieces { piece.stock <= 1 }
 }
 
 pub spec fn is_in_stock(pieces: [Piece], counts: [Int]) -> Bool {
@@ -170,4 +189,11 @@ pub proof fn can_take_any_selection(pieces: [Piece]) {
 pub proof fn selection_makes_its_total(pieces: [Piece], counts: [Int]) {
   require pieces.size <= Size.max_items(), is_in_stock(pieces, counts)
   claim can_make(pieces, total_of(pieces, counts))
+}
+
+proof fn each_piece_at_most_doubles(count: Int, earlier: Int, stock: Int) {
+  require earlier >= 0, stock >= 0, 0 <= count <= 1 << earlier
+  claim count * (stock + 1) <= 1 << (earlier + stock)
+
+  if stock > 0 { each_piece_at_most_doubles(count, earlier, stock - 1) }
 }

@@ -5,10 +5,12 @@
 part lemmas/usable
 
 import ./easy/bulk { has_small_sizes }
-import ./ranking/matches { are_single, takes_more_first }
+import ./ranking/matches { takes_more_first }
 import ./ranking/prefixes
 import ./search/overshoot { holds_a_large_piece }
-import ./supply { Piece, Selection, are_valid, is_in_stock, stock_of, total_of, whole_total }
+import ./supply {
+  Piece, Selection, are_single, are_valid, is_in_stock, stock_of, total_of, whole_total,
+}
 
 // How much of a usable entry's stock is kept.
 //

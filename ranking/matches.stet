@@ -1,6 +1,6 @@
 // What a caller asks of a shortlist: which selections match, and the order that they come in.
 
-import ../supply { Piece, Selection, are_valid }
+import ../supply { Piece, Selection, are_single }
 
 // Closest first goes by the distance from the target and then by the number of pieces, and fewest
 // first the other way round. After that the lower total comes first, and then the selection that
@@ -78,17 +78,6 @@ fn Request.distance(self, total: Int) -> i128 {
   i128(max(total, @target)) - i128(min(total, @target))
 }
 
-// How many selections the stock could form, or the largest Int if that's less.
-pub fn selection_count(pieces: [Piece]) -> Int {
-  proved require are_valid(pieces)
-  claim result >= 1 and if are_single(pieces) { result <= 1 << pieces.size }
-
-  var count = 1
-  for piece in pieces { count = count.saturating_mul(piece.stock.saturating_add(1)) }
-
-  count
-}
-
 // A shortlist's claims are written in these terms.
 
 pub spec fn Request.is_valid(self) -> Bool {
@@ -159,10 +148,6 @@ pub spec fn Request.starts_with(self, listed: [Selection], pieces: [Piece]) -> B
 
 pub spec fn Request.has_more_than(self, listed: [Selection], pieces: [Piece]) -> Bool {
   any other: Selection { @is_match(other, pieces) and not listed.has(other) }
-}
-
-pub spec fn are_single(pieces: [Piece]) -> Bool {
-  every piece in pieces { piece.stock <= 1 }
 }
 
 // The default limits always allow these shortlists.

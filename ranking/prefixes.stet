@@ -34,17 +34,6 @@ pub const lead_bytes = 40
 
 pub fn counts_bytes(entries: Size) -> Int { budget.resident_bytes(8 * entries) }
 
-// The same as `counts + [taken]`, with room for just `room` counts.
-pub fn followed_by(counts: [Int], taken: Int, room: Size) -> List<Int> {
-  claim result == counts + [taken]
-
-  var longer = List<Int>()
-  longer.reserve_exact(room)
-  longer.extend(counts)
-  longer.push(taken)
-  longer
-}
-
 // One way to go on from the counts of the earlier entries: take this many of the next entry. `best`
 // is what the best match that does so comes to.
 pub data Branch { taken: Int, best: Sums }

@@ -5,12 +5,11 @@
 part lemmas/lead_order, lemmas/merge, lemmas/selections
 
 import ../budget { Cost, Limits }
-import ../supply { Piece, Selection, are_valid, total_of }
+import ../lists { followed_by }
+import ../supply { Piece, Selection, are_valid, selection_count, total_of }
 import ../usable { Rule }
-import ./matches { Request, Shortlist, Sums, selection_count, takes_more_first }
-import ./prefixes {
-  Branch, Fork, Lead, Problem, add_up, counts_bytes, followed_by, is_start, lead_bytes,
-}
+import ./matches { Request, Shortlist, Sums, takes_more_first }
+import ./prefixes { Branch, Fork, Lead, Problem, add_up, counts_bytes, is_start, lead_bytes }
 import ./ranking_halves { Halves }
 import ./ranking_table { Table }
 
@@ -244,7 +243,7 @@ fn next_lead(
 
   // Every lead has room for all the entries, so that a new one can take the place of any other.
   next = found.map(branch => Lead {
-    counts: followed_by(counts, branch.taken, pieces.size),
+    counts: followed_by(counts, branch.taken, capacity: pieces.size),
     best: branch.best,
   })
 

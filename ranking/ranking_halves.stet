@@ -4,10 +4,11 @@
 part lemmas/ranking_halves
 
 import ../budget { Cost }
-import ../supply { Piece, are_valid, stock_of, total_of }
-import ./matches { Request, Sums, are_single, selection_count }
+import ../lists { followed_by }
+import ../supply { Piece, are_single, are_valid, selection_count, stock_of, total_of }
+import ./matches { Request, Sums }
 import ./prefixes {
-  Branch, Fork, Lead, Problem, add_up, can_finish, counts_bytes, followed_by, is_start, lead_bytes,
+  Branch, Fork, Lead, Problem, add_up, can_finish, counts_bytes, is_start, lead_bytes,
 }
 
 // With more entries than this, one half would have more selections than an Int can count.
@@ -243,7 +244,7 @@ fn with_next_entry(
 
     spec earlier = longer
     most = request.most_of(pieces[at], add_up(pieces, counts))
-    for taken in 0..=most { longer.push(followed_by(counts, taken, at + 1)) }
+    for taken in 0..=most { longer.push(followed_by(counts, taken, capacity: at + 1)) }
 
     proof extends_one_more(longer, earlier, starts[..done], counts, pieces, request, most)
   }

@@ -6,8 +6,8 @@ part lemmas/ranking_table
 import ../budget { Cost }
 import ../search/bundles
 import ../search/totals_table { add_bundle, unreachable }
-import ../supply { Piece, are_valid, divides_sizes, whole_total }
-import ./matches { Request, Sums, are_single, selection_count }
+import ../supply { Piece, are_single, are_valid, divides_sizes, selection_count, whole_total }
+import ./matches { Request, Sums }
 import ./prefixes { Branch, Fork, Lead, Problem, can_finish, lead_bytes }
 
 const row_bytes = 24

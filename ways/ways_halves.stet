@@ -6,7 +6,8 @@ part lemmas/ways_halves
 import big { Integer, Nat }
 import sorted/numbers { sort_ints }
 import ../budget { Cost, Limits }
-import ../supply { Piece, are_valid, stock_of, ways_to, ways_with }
+import ../lists { followed_by }
+import ../supply { Piece, are_valid, selection_count, stock_of, ways_to, ways_with }
 import ./lemmas/ways_to as facts
 
 const steps_per_total = 25
@@ -61,9 +62,11 @@ pub fn Plan.new(pieces: [Piece], target: Int) -> Plan {
   // Any block size gives the right count. This one makes the two halves about equally long.
   block = (F64(stock) * F64(right_count) / F64(left_count)).sqrt().round().to_int_clamped(1, stock)
   blocks = stock / block
+  loose = Piece { size, stock: block - 1 }
+  in_blocks = Piece { size: size * block, stock: blocks - 1 }
   short_of_every_block = Match {
-    left: with_piece(left, Piece { size, stock: block - 1 }),
-    right: with_piece(right, Piece { size: size * block, stock: blocks - 1 }),
+    left: followed_by(left, loose, capacity: left.size + 1),
+    right: followed_by(right, in_blocks, capacity: right.size + 1),
     target,
   }
 
@@ -82,17 +85,6 @@ pub fn Plan.new(pieces: [Piece], target: Int) -> Plan {
     with_every_block,
   )
   Plan { matches: [short_of_every_block, with_every_block] }
-}
-
-// Unlike `+`, this leaves no spare room in the copy.
-fn with_piece(pieces: [Piece], last: Piece) -> List<Piece> {
-  claim result == pieces + [last]
-
-  var joined = List<Piece>()
-  joined.reserve_exact(pieces.size + 1)
-  joined.extend(pieces)
-  joined.push(last)
-  joined
 }
 
 pub fn Plan.cost(self) -> Cost {
@@ -117,19 +109,6 @@ fn Match.held_count(self) -> Int {
 // The most totals that its two lists hold.
 fn Match.listed_count(self) -> Int {
   selection_count(@left).saturating_add(selection_count(@right))
-}
-
-fn selection_count(pieces: [Piece]) -> Int {
-  proved require are_valid(pieces)
-  claim 1 <= result <= 1 << stock_of(pieces)
-
-  var count = 1
-  for at, piece in pieces {
-    proof each_piece_at_most_doubles(count, stock_of(pieces[..at]), piece.stock)
-    count = count.saturating_mul(piece.stock.saturating_add(1))
-  }
-
-  count
 }
 
 pub fn Plan.count(self) -> Nat {

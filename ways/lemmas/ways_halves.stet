@@ -136,10 +136,3 @@ spec fn ends_with_piece(longer: [Piece], pieces: [Piece], size: Int, stock: Int)
     and last.size == size
     and last.stock == stock
 }
-
-proof fn each_piece_at_most_doubles(count: Int, earlier: Int, stock: Int) {
-  require earlier >= 0, stock >= 0, 0 <= count <= 1 << earlier
-  claim count * (stock + 1) <= 1 << (earlier + stock)
-
-  if stock > 0 { each_piece_at_most_doubles(count, earlier, stock - 1) }
-}
