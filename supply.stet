@@ -81,6 +81,26 @@ pub spec fn divides_sizes(unit: Int, pieces: [Piece]) -> Bool {
   unit >= 1 and every piece in pieces { piece.size % unit == 0 }
 }
 
+pub spec fn is_usable(piece: Piece, reach: Int) -> Bool { piece.stock > 0 and piece.size <= reach }
+
+// What all the stock that's within reach adds up to.
+pub spec fn usable_total(pieces: [Piece], reach: Int) -> Int {
+  require are_valid(pieces), reach >= 0
+  claim result >= 0
+
+  last = pieces.last() else return 0
+  usable_total(pieces[..pieces.size - 1], reach) + min(last.stock, reach / last.size) * last.size
+}
+
+pub spec fn divides_usable(unit: Int, pieces: [Piece], reach: Int) -> Bool {
+  unit >= 1 and every piece in pieces { not is_usable(piece, reach) or piece.size % unit == 0 }
+}
+
+// Every entry has some stock, and all of it is within reach.
+pub spec fn are_trimmed(pieces: [Piece], reach: Int) -> Bool {
+  every piece in pieces { piece.stock >= 1 and piece.size * piece.stock <= reach }
+}
+
 // The total is at most this many units, once a common factor of the sizes is divided out.
 pub spec fn spans_at_most(pieces: [Piece], total: Int, units: Int) -> Bool {
   claim if total <= units { result }

@@ -9,7 +9,8 @@ import ./ranking/matches { takes_more_first }
 import ./ranking/prefixes
 import ./search/overshoot { holds_a_large_piece }
 import ./supply {
-  Piece, Selection, are_single, are_valid, is_in_stock, stock_of, total_of, whole_total,
+  Piece, Selection, are_single, are_trimmed, are_valid, is_in_stock, stock_of, total_of,
+  whole_total,
 }
 
 // How much of a usable entry's stock is kept.
@@ -92,6 +93,7 @@ pub spec fn usable_part(pieces: [Piece], rule: Rule) -> [Piece] {
   claim if are_single(pieces) { are_single(result) }
   claim result.size <= pieces.size
   claim if are_valid(pieces) { are_valid(result) and stock_of(result) <= stock_of(pieces) }
+  claim if rule is :trimmed(highest, _) and are_valid(pieces) { are_trimmed(result, highest) }
   claim result == pieces
     .map(piece => Piece { ..piece, stock: most_usable(piece, rule) })
     .filter(piece => piece.stock > 0)

@@ -6,7 +6,7 @@ part lemmas/lead_order, lemmas/merge, lemmas/selections
 
 import ../budget { Cost, Limits }
 import ../lists { followed_by }
-import ../supply { Piece, Selection, are_valid, selection_count, total_of }
+import ../supply { Piece, Selection, are_trimmed, are_valid, selection_count, total_of }
 import ../usable { Rule }
 import ./matches { Request, Shortlist, Sums, takes_more_first }
 import ./prefixes { Branch, Fork, Lead, Problem, add_up, counts_bytes, is_start, lead_bytes }
@@ -54,6 +54,7 @@ pub fn shortlist(pieces: [Piece], request: Request, limits: Limits) -> Shortlist
 // That finds up to `room` selections, with `width` counts in each.
 fn Guide.build(pieces: [Piece], request: Request, room: Int, width: Size, limits: Limits) -> Guide {
   proved require are_valid(pieces) and request.is_valid() and request.highest >= 0 and room >= 1
+  proved require are_trimmed(pieces, request.highest)
   claim if succeeds { result.is_for(pieces, request) }
   claim if limits == (Limits {}) and request.is_promised(pieces) and room <= 101 and width <= 120 {
     succeeds

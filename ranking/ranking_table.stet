@@ -6,7 +6,10 @@ part lemmas/ranking_table
 import ../budget { Cost }
 import ../search/bundles
 import ../search/totals_table { add_bundle, unreachable }
-import ../supply { Piece, are_single, are_valid, divides_sizes, selection_count, whole_total }
+import ../span { Span }
+import ../supply {
+  Piece, are_single, are_trimmed, are_valid, divides_sizes, selection_count, whole_total,
+}
 import ./matches { Request, Sums }
 import ./prefixes { Branch, Fork, Lead, Problem, can_finish, lead_bytes }
 
@@ -28,20 +31,11 @@ const cells_in_cache = 1 << 18
 pub type Scale { unit: Int, last: Int } where unit >= 1 and last >= 0
 
 pub fn Scale.new(pieces: [Piece], reach: Int) -> Scale {
-  proved require are_valid(pieces) and reach >= 0
+  proved require are_valid(pieces) and reach >= 0 and are_trimmed(pieces, reach)
   claim result.spans(pieces, reach)
 
-  var unit = 0, highest = 0
-  for at, piece in pieces {
-    invariant unit >= 0 and (at == 0) == (unit == 0)
-    invariant every earlier in pieces[..at] { earlier.size % unit == 0 }
-    invariant highest == min(whole_total(pieces[..at]), reach)
-
-    unit = unit.gcd(piece.size)
-    highest += min(piece.stock.saturating_mul(piece.size), reach - highest)
-  }
-
-  Scale { unit: max(unit, 1), last: highest / max(unit, 1) }
+  span = Span(pieces, reach)
+  Scale { unit: span.unit, last: span.highest / span.unit }
 }
 
 // How many cells are within the request's range.

@@ -5,7 +5,8 @@
 part lemmas/bundles
 
 import ../supply {
-  Piece, are_valid, can_make, can_take, is_in_stock, rises_within, stock_of, total_of,
+  Piece, are_valid, can_make, can_take, is_in_stock, is_usable, rises_within, stock_of, total_of,
+  usable_total,
 }
 
 // `count` of the piece at position `kind`, which add up to `total`.
@@ -113,17 +114,6 @@ pub fn highest_total(bundles: [Bundle], reach: Int) -> Int {
   var highest = 0
   for bundle in bundles { highest += min(bundle.total, reach - highest) }
   highest
-}
-
-pub spec fn is_usable(piece: Piece, reach: Int) -> Bool { piece.stock > 0 and piece.size <= reach }
-
-// What all the stock that's within reach adds up to.
-pub spec fn usable_total(pieces: [Piece], reach: Int) -> Int {
-  require are_valid(pieces), reach >= 0
-  claim result >= 0
-
-  last = pieces.last() else return 0
-  usable_total(pieces[..pieces.size - 1], reach) + min(last.stock, reach / last.size) * last.size
 }
 
 // A usable stock of 1 is one doubling, 2 or 3 is two, and so on.

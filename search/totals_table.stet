@@ -4,10 +4,11 @@
 part lemmas/totals_table
 
 import ../budget { Cost, Limits }
-import ../supply { Piece, are_valid, divides_sizes, rises_within, spans_at_most }
+import ../span { Span }
+import ../supply { Piece, are_valid, divides_usable, rises_within, spans_at_most, usable_total }
 import ./bundles {
   Best, Bundle, Side, add_up_to, amount, are_among, bundle_bytes, bundle_count, common_unit,
-  divides_all, doublings, highest_total, is_usable, makes, splits_at_cut, usable_total,
+  divides_all, doublings, highest_total, makes, splits_at_cut,
 }
 
 // Marks a total that can't be made. A count is at most its cell's position, so in a table of at
@@ -63,25 +64,9 @@ fn last_cell(pieces: [Piece], reach: Int) -> Int {
   claim if spans_at_most(pieces, reach, 2_000_000) { result <= 2_000_000 }
   claim if result < unreachable { pieces_fit(pieces, reach) }
 
-  var unit = 0, highest = 0
-  for at, piece in pieces {
-    invariant unit >= 0 and highest == min(usable_total(pieces[..at], reach), reach)
-    invariant every other: Int {
-      if divides_sizes(other, pieces) { unit % other == 0 }
-    }
-
-    invariant every earlier in pieces[..at] {
-      if is_usable(earlier, reach) { unit >= 1 and earlier.size % unit == 0 }
-    }
-
-    stock = piece.usable_stock(reach)
-    if stock == 0 { continue }
-    unit = unit.gcd(piece.size)
-    highest += min(stock * piece.size, reach - highest)
-  }
-
-  proof fits_in_unit(pieces, reach, max(unit, 1))
-  highest / max(unit, 1)
+  span = Span(pieces, reach)
+  proof fits_in_unit(pieces, reach, span.unit)
+  span.highest / span.unit
 }
 
 // Covers the totals from 0 to `reach`. Each row gets room for at least `room` cells.
@@ -304,10 +289,6 @@ pub spec fn pieces_fit(pieces: [Piece], reach: Int) -> Bool {
     divides_usable(unit, pieces, reach)
       and min(usable_total(pieces, reach), reach) < unit * unreachable
   }
-}
-
-spec fn divides_usable(unit: Int, pieces: [Piece], reach: Int) -> Bool {
-  unit >= 1 and every piece in pieces { not is_usable(piece, reach) or piece.size % unit == 0 }
 }
 
 // No cell is above the count of any way to make its total.

@@ -5,6 +5,7 @@ part lemmas/ways
 
 import big { Nat }
 import ../budget { Limits }
+import ../span { Span }
 import ../supply { Piece, are_valid, stock_of, ways_to, ways_with, whole_total }
 import ../usable
 import ./ways_halves
@@ -24,20 +25,11 @@ pub fn count(pieces: [Piece], target: Int, limits: Limits) -> Nat {
     return Nat.from_u64(if target == 0 { 1 } else { 0 })
   }
 
-  var unit = 0, missing = target
-  for at, piece in entries {
-    invariant unit >= 0 and (at == 0) == (unit == 0)
-    invariant every earlier in entries[..at] { earlier.size % unit == 0 }
-    invariant missing == max(target - whole_total(entries[..at]), 0)
+  span = Span(entries, target)
+  proof has_no_ways(entries, span.unit, target)
+  if span.highest < target or target % span.unit != 0 { return Nat.zero() }
 
-    unit = unit.gcd(piece.size)
-    missing -= min(piece.size * piece.stock, missing)
-  }
-
-  proof has_no_ways(entries, unit, target)
-  if missing > 0 or target % unit != 0 { return Nat.zero() }
-
-  by_table = ways_table.Plan.new(entries, target, unit)
+  by_table = ways_table.Plan.new(entries, target, span.unit)
   by_halves = ways_halves.Plan.new(entries, target)
   match limits.cheaper(by_table.cost(), by_halves.cost()) {
     :by_table => by_table.count()

@@ -7,7 +7,7 @@ import big { Integer, Nat }
 import sorted/numbers { sort_ints }
 import ../budget { Cost, Limits }
 import ../lists { followed_by }
-import ../supply { Piece, are_valid, selection_count, stock_of, ways_to, ways_with }
+import ../supply { Piece, are_trimmed, are_valid, selection_count, stock_of, ways_to, ways_with }
 import ./lemmas/ways_to as facts
 
 const steps_per_total = 25
@@ -25,7 +25,7 @@ pub type Plan { matches: [Match; 2] }
 // matched apart.
 pub fn Plan.new(pieces: [Piece], target: Int) -> Plan {
   proved require pieces.size >= 1 and are_valid(pieces)
-  proved require every piece in pieces { piece.stock >= 1 and piece.size * piece.stock <= target }
+  proved require are_trimmed(pieces, target)
   claim result.ways() == ways_to(pieces, target)
   claim if stock_of(pieces) <= 24 {
     result.matches[0].is_short() and result.matches[1].is_short()

@@ -5,7 +5,7 @@ part lemmas/ways_table
 
 import big { Nat, limbs_value, place_value }
 import ../budget { Cost }
-import ../supply { Piece, are_valid, ways_to, ways_with }
+import ../supply { Piece, are_trimmed, are_valid, ways_to, ways_with }
 
 const steps_per_limb = 2
 
@@ -17,7 +17,7 @@ pub type Plan { pieces: List<Piece>, target: Int, width: Int }
 pub fn Plan.new(pieces: [Piece], target: Int, unit: Int) -> Plan {
   proved require are_valid(pieces) and target >= 0 and unit >= 1
   proved require target % unit == 0 and every piece in pieces { piece.size % unit == 0 }
-  proved require every piece in pieces { piece.stock >= 1 and piece.size * piece.stock <= target }
+  proved require are_trimmed(pieces, target)
   claim result.ways() == ways_to(pieces, target)
 
   reduced = pieces.map(piece => Piece { ..piece, size: piece.size / unit })
