@@ -79,7 +79,7 @@ pub TooLarge is Shown {
 
 // Returns a method that the limits allow. If they allow both, that's the one that's
 // `likely_quicker`, or else the one that takes fewer steps.
-pub fn Limits.cheaper(
+internal fn Limits.choose_method(
   self,
   by_table: Cost,
   by_halves: Cost,
@@ -98,6 +98,17 @@ pub fn Limits.cheaper(
     (false, true) => :by_halves
     (false, false) => fail TooLarge { by_table, by_halves, limits: self }
   }
+}
+
+// The earlier name of `choose_method`. It's only here because a caller can reach it through
+// `totals.Limits`.
+pub fn Limits.cheaper(
+  self,
+  by_table: Cost,
+  by_halves: Cost,
+  likely_quicker: Method? = none,
+) -> Method fails TooLarge {
+  @choose_method(by_table, by_halves, likely_quicker)
 }
 
 pub fn fewer_steps(by_table: Int, by_halves: Int) -> Method {

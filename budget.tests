@@ -2,17 +2,21 @@ const quick = Cost { bytes: 900, steps: 10 }
 const small = Cost { bytes: 10, steps: 900 }
 
 test "the quicker method is used, unless it's over a limit" {
-  expect Limits {}.cheaper(quick, small) == :by_table
-  expect Limits {}.cheaper(small, quick) == :by_halves
-  expect Limits { max_bytes: 899 }.cheaper(quick, small) == :by_halves
-  expect Limits { only: :by_table }.cheaper(small, quick) == :by_table
-  expect Limits { max_bytes: 899, max_steps: 899 }.cheaper(quick, small) fails TooLarge { .. }
+  expect Limits {}.choose_method(quick, small) == :by_table
+  expect Limits {}.choose_method(small, quick) == :by_halves
+  expect Limits { max_bytes: 899 }.choose_method(quick, small) == :by_halves
+  expect Limits { only: :by_table }.choose_method(small, quick) == :by_table
+  expect Limits { max_bytes: 899, max_steps: 899 }.choose_method(quick, small) fails TooLarge { .. }
 }
 
 test "a method that's likely to be quicker is used, unless it's over a limit" {
+  expect Limits {}.choose_method(quick, small, :by_halves) == :by_halves
+  expect Limits { max_steps: 899 }.choose_method(quick, small, :by_halves) == :by_table
+  expect Limits { only: :by_table }.choose_method(quick, small, :by_halves) == :by_table
+}
+
+test "the choice still has its earlier name" {
   expect Limits {}.cheaper(quick, small, :by_halves) == :by_halves
-  expect Limits { max_steps: 899 }.cheaper(quick, small, :by_halves) == :by_table
-  expect Limits { only: :by_table }.cheaper(quick, small, :by_halves) == :by_table
 }
 
 test "a refusal says what's needed and names the limits" {

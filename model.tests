@@ -93,7 +93,7 @@ pub fn gaps(outcomes: [Outcome], up_to: Int) -> List<Gap> {
   found
 }
 
-// Lists every match, sorts them as the ticket for shortlists words it, and takes the first few.
+// Lists every match, sorts them in the order that README.md gives, and takes the first few.
 pub fn shortlist(pieces: [Piece], request: Request) -> Shortlist {
   var every_counts: List<List<Int>> = [[]]
   for piece in pieces {

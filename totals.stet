@@ -346,5 +346,5 @@ spec fn has_started_work() -> Bool {
 
 // The costs have been set against the caller's limits, and this method was picked.
 spec fn is_allowed(limits: Limits, method: Method) -> Bool {
-  last Limits.cheaper(limits) returned method
+  last Limits.choose_method(limits) returned method
 }

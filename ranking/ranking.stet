@@ -30,11 +30,11 @@ pub fn shortlist(pieces: [Piece], request: Request, limits: Limits) -> Shortlist
   }
 
   // One match beyond those that are wanted shows that there are more.
-  room = request.wanted.saturating_add(1)
+  most_leads = request.wanted.saturating_add(1)
   rule = Rule.trimmed(request.highest, request.max_pieces)
   entries = usable.entries(pieces, rule)
-  guide = Guide.build(entries, request, room, pieces.size, limits)
-  found = first_matches(guide, entries, request, room)
+  guide = Guide.build(entries, request, most_leads, pieces.size, limits)
+  found = first_matches(guide, entries, request, most_leads)
 
   spec problem = guide.problem(entries, request)
   proof settled_leads_are_matches(problem)
@@ -44,25 +44,37 @@ pub fn shortlist(pieces: [Piece], request: Request, limits: Limits) -> Shortlist
     counts: usable.spread(lead.counts, pieces, rule),
   })
 
-  proof first_leads_are_first_matches(selections, found, pieces, problem, room)
+  proof first_leads_are_first_matches(selections, found, pieces, problem, most_leads)
   proof can_be_cut_short(selections, pieces, request)
   selections.truncate(request.wanted)
   Shortlist { selections, has_more: found.size > request.wanted }
 }
 
 // Builds the guide that's likely to be quicker, if the limits cover it and the rest of the call.
-// That finds up to `room` selections, with `width` counts in each.
-fn Guide.build(pieces: [Piece], request: Request, room: Int, width: Size, limits: Limits) -> Guide {
-  proved require are_valid(pieces) and request.is_valid() and request.highest >= 0 and room >= 1
+// That finds up to `most_leads` selections, with `width` counts in each.
+fn Guide.build(
+  pieces: [Piece],
+  request: Request,
+  most_leads: Int,
+  width: Size,
+  limits: Limits,
+) -> Guide {
+  proved require are_valid(pieces)
+    and request.is_valid()
+    and request.highest >= 0
+    and most_leads >= 1
   proved require are_trimmed(pieces, request.highest)
   claim if succeeds { result.is_for(pieces, request) }
-  claim if limits == (Limits {}) and request.is_promised(pieces) and room <= 101 and width <= 120 {
+  claim if limits == (Limits {})
+      and request.is_promised(pieces)
+      and most_leads <= 101
+      and width <= 120 {
     succeeds
   }
 
   claim if fails { Table.build never called and Halves.build never called }
 
-  leads = min(room, selection_count(pieces))
+  leads = min(most_leads, selection_count(pieces))
   scale = ranking_table.Scale(pieces, request.highest)
   plan = ranking_halves.Plan(pieces, leads)
   by_table = ranking_table.cost(pieces, request, scale, leads)
@@ -77,17 +89,17 @@ fn Guide.build(pieces: [Piece], request: Request, room: Int, width: Size, limits
     plan.likely_steps(pieces, min(leads, matches), matches),
   )
 
-  match limits.cheaper(by_table, by_halves, likely_quicker) {
+  match limits.choose_method(by_table, by_halves, likely_quicker) {
     :by_table => :by_table(Table.build(pieces, scale))
     :by_halves => :by_halves(Halves.build(pieces, plan.listed, request.highest))
   }
 }
 
 // What the leads and the answer cost, beside a guide that starts with this many leads.
-fn cost_of_leads(pieces: [Piece], at_first: Int, room: Int, width: Size) -> Cost {
-  proved require are_valid(pieces) and 1 <= at_first <= room
+fn cost_of_leads(pieces: [Piece], at_first: Int, most_leads: Int, width: Size) -> Cost {
+  proved require are_valid(pieces) and 1 <= at_first <= most_leads
   claim result.steps >= 0
-  claim if max(pieces.size, width) <= 120 and room <= 101 {
+  claim if max(pieces.size, width) <= 120 and most_leads <= 101 {
     result.bytes <= 1_000_000 and result.steps <= 50_000_000
   }
 
@@ -95,17 +107,17 @@ fn cost_of_leads(pieces: [Piece], at_first: Int, room: Int, width: Size) -> Cost
   to_hold = Cost { bytes: 2 * lead_bytes + counts_bytes(pieces.size), steps: 0 }
 
   // A lead is made, and then compared with others on its way through the heap.
-  to_settle = Cost { bytes: 0, steps: (room.bit_width() + 8) * (pieces.size + 20) }
+  to_settle = Cost { bytes: 0, steps: (most_leads.bit_width() + 8) * (pieces.size + 20) }
   to_answer = Cost { bytes: lead_bytes, steps: 4 * width }
-  var cost = to_hold.plus(to_answer).times(room), leads = at_first, parents = at_first
+  var cost = to_hold.plus(to_answer).times(most_leads), leads = at_first, parents = at_first
   for at, piece in pieces {
-    invariant 1 <= leads <= room and 1 <= parents <= room and cost.steps >= 0
-    invariant if max(pieces.size, width) <= 120 and room <= 101 {
+    invariant 1 <= leads <= most_leads and 1 <= parents <= most_leads and cost.steps >= 0
+    invariant if max(pieces.size, width) <= 120 and most_leads <= 101 {
       cost.bytes <= 500_000 and cost.steps <= 400_000 * (at + 1)
     }
 
     parents = leads
-    leads = min(leads.saturating_mul(piece.stock.saturating_add(1)), room)
+    leads = min(leads.saturating_mul(piece.stock.saturating_add(1)), most_leads)
     cost = cost.plus(to_settle.times(leads))
   }
 
@@ -113,16 +125,16 @@ fn cost_of_leads(pieces: [Piece], at_first: Int, room: Int, width: Size) -> Cost
   dropped = parents.saturating_mul(2)
 
   // The answer's counts take the places of those, if they're the same length.
-  fresh = if width == pieces.size { max(room - dropped, 0) } else { room }
+  fresh = if width == pieces.size { max(most_leads - dropped, 0) } else { most_leads }
   cost.plus(to_hold.times(dropped)).plus(Cost { bytes: counts_bytes(width), steps: 0 }.times(fresh))
 }
 
-// The first `room` matches, as leads that have settled every entry.
-fn first_matches(guide: Guide, pieces: [Piece], request: Request, room: Int) -> List<Lead> {
+// The first `most_leads` matches, as leads that have settled every entry.
+fn first_matches(guide: Guide, pieces: [Piece], request: Request, most_leads: Int) -> List<Lead> {
   spec problem = guide.problem(pieces, request)
 
-  proved require guide.is_for(pieces, request) and room >= 1
-  claim are_first(result, problem, pieces.size, room)
+  proved require guide.is_for(pieces, request) and most_leads >= 1
+  claim are_first(result, problem, pieces.size, most_leads)
 
   start = if guide is :by_halves(built) { pieces.size - built.listed() } else { 0 }
   var leads = match guide {
@@ -133,35 +145,35 @@ fn first_matches(guide: Guide, pieces: [Piece], request: Request, room: Int) -> 
   spec unsorted = leads
   proof can_be_sorted(leads, request, start)
   leads.sort_with((a, b) => is_ahead(a, b, request))
-  proof sorting_puts_the_first_first(leads, unsorted, problem, start, room)
-  leads.truncate(room)
+  proof sorting_puts_the_first_first(leads, unsorted, problem, start, most_leads)
+  leads.truncate(most_leads)
   for at in start..pieces.size {
     // Dropping the other leads never costs one of the first at the next entry.
-    invariant are_first(leads, problem, at, room)
+    invariant are_first(leads, problem, at, most_leads)
 
-    leads = settle_entry(leads, guide, pieces, request, at, room)
+    leads = settle_entry(leads, guide, pieces, request, at, most_leads)
   }
 
   leads
 }
 
-// Returns the first `room` of the leads that add entry `at` to these, in order. A lead's branches
-// are found one at a time, since a large stock has too many to queue them all.
+// Returns the first `most_leads` of the leads that add entry `at` to these, in order. A lead's
+// branches are found one at a time, since a large stock has too many to queue them all.
 fn settle_entry(
   leads: [Lead],
   guide: Guide,
   pieces: [Piece],
   request: Request,
   at: Size,
-  room: Int,
+  most_leads: Int,
 ) -> List<Lead> {
   spec problem = guide.problem(pieces, request)
 
-  proved require guide.covers(pieces, request, at) and are_first(leads, problem, at, room)
-  claim are_first(result, problem, at + 1, room)
+  proved require guide.covers(pieces, request, at) and are_first(leads, problem, at, most_leads)
+  claim are_first(result, problem, at + 1, most_leads)
 
   var settled = List<Lead>(), waiting = Heap<Lead>()
-  for place in 0..room {
+  for place in 0..most_leads {
     invariant settled.size == place and is_queue(waiting.items(), request, at + 1)
     invariant is_merging(problem, at, leads, place, waiting.items(), settled)
 
@@ -176,7 +188,7 @@ fn settle_entry(
     }
 
     spec offered = waiting.items()
-    proof may_have_opened_all(problem, at, leads, place, offered, settled, room)
+    proof may_have_opened_all(problem, at, leads, place, offered, settled, most_leads)
     ahead = dequeue(edit waiting, request, proof_only(at + 1)) else break
     next = next_sibling(ahead, guide, pieces, request, at)
     spec found = next
@@ -325,9 +337,9 @@ spec fn skips_none(leads: [Lead], problem: Problem, depth: Int) -> Bool {
     }
 }
 
-// These are the first `room` leads at their depth, or all of them if there are fewer.
-spec fn are_first(leads: [Lead], problem: Problem, depth: Int, room: Int) -> Bool {
-  skips_none(leads, problem, depth) and leads.size <= room and every other: Lead {
-    if problem.has(other, depth) and leads.size < room { leads.has(other) }
+// These are the first `most_leads` leads at their depth, or all of them if there are fewer.
+spec fn are_first(leads: [Lead], problem: Problem, depth: Int, most_leads: Int) -> Bool {
+  skips_none(leads, problem, depth) and leads.size <= most_leads and every other: Lead {
+    if problem.has(other, depth) and leads.size < most_leads { leads.has(other) }
   }
 }

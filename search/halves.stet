@@ -11,20 +11,20 @@ import ./bundles {
   makes, makes_each, pack, splits_at_cut,
 }
 
-// An entry has one bit for each bundle in its half.
+// A subtotal has one bit for each bundle in its half.
 const max_bundles = 64
-const entry_bytes = 24
-const steps_per_entry = 40
+const subtotal_bytes = 24
+const steps_per_subtotal = 40
 
-// A total, and the fewest pieces that make it. Bit `i` of `taken` says whether they include bundle
-// `i`.
-data Entry { total: Int, count: Int, taken: u64 } where 0 <= count <= total
+// A total that one half makes, and the fewest pieces that make it. Bit `i` of `taken` says whether
+// they include bundle `i`.
+data Subtotal { total: Int, count: Int, taken: u64 } where 0 <= count <= total
 
 // `left` is for the bundles before `cut`, and `right` is for the rest.
-pub type Halves { reach: Int, cut: Size, left: List<Entry>, right: List<Entry> }
+pub type Halves { reach: Int, cut: Size, left: List<Subtotal>, right: List<Subtotal> }
   claim is_rising(@left, @reach) and is_rising(@right, @reach)
 
-// An entry from each half.
+// A subtotal from each half.
 pub type Pair { pub best: Best, left_taken: u64, right_taken: u64 }
 
 // What it costs to build the halves and to match them.
@@ -38,10 +38,10 @@ pub fn cost(pieces: [Piece], reach: Int) -> Cost {
   cut = best_cut(pack(pieces, reach))
 
   // A list that's being built is held twice, before and after its next bundle.
-  entries = cut.left.saturating_add(cut.right)
+  subtotals = cut.left.saturating_add(cut.right)
   Cost {
-    bytes: entries.saturating_add(max(cut.left, cut.right)).saturating_mul(entry_bytes),
-    steps: entries.saturating_mul(steps_per_entry),
+    bytes: subtotals.saturating_add(max(cut.left, cut.right)).saturating_mul(subtotal_bytes),
+    steps: subtotals.saturating_mul(steps_per_subtotal),
   }
 }
 
@@ -107,10 +107,10 @@ pub fn totals_cost(pieces: [Piece], reach: Int) -> Cost {
 
   if bundle_count(pieces, reach) > max_bundles { return budget.impossible }
   bundles = pack(pieces, reach)
-  entries = most_totals(bundles)[bundles.size]
+  subtotals = most_totals(bundles)[bundles.size]
   Cost {
-    bytes: entries.saturating_mul(2 * entry_bytes),
-    steps: entries.saturating_mul(steps_per_entry),
+    bytes: subtotals.saturating_mul(2 * subtotal_bytes),
+    steps: subtotals.saturating_mul(steps_per_subtotal),
   }
 }
 
@@ -121,7 +121,7 @@ pub fn totals(bundles: [Bundle], reach: Int) -> List<Int> {
   proved require bundles.size <= max_bundles
   claim has_every_total(result, bundles, reach) and makes_each(bundles, result)
 
-  list_totals(bundles, reach, most_totals(bundles)[bundles.size]).map(entry => entry.total)
+  list_totals(bundles, reach, most_totals(bundles)[bundles.size]).map(subtotal => subtotal.total)
 }
 
 // Covers the totals from 0 to `reach`.
@@ -139,71 +139,77 @@ pub fn Halves.build(bundles: [Bundle], reach: Int) -> Halves {
   }
 }
 
-// Returns an entry for each total up to `reach` that the bundles make, in rising order. No list is
-// given room for more than `most` entries, which is what the estimate allowed for.
-fn list_totals(bundles: [Bundle], reach: Int, most: Int) -> List<Entry> {
+// Returns a subtotal for each total up to `reach` that the bundles make, in rising order. No list
+// is given room for more than `most` subtotals, which is what the estimate allowed for.
+fn list_totals(bundles: [Bundle], reach: Int, most: Int) -> List<Subtotal> {
   require reach >= 0
   proved require bundles.size <= max_bundles
   claim is_rising(result, reach) and misses_nothing(result, bundles, reach)
-  claim every entry in result { entry.is_from(bundles) }
+  claim every subtotal in result { subtotal.is_from(bundles) }
 
   // Two lists take turns. They start with so much room that any they outgrow is given back.
-  room = min(most, budget.least_bytes_given_back.ceil_div(entry_bytes))
-  var entries = List<Entry>(), merged = List<Entry>()
-  entries.reserve_exact(room)
-  entries.push(Entry { total: 0, count: 0, taken: 0 })
+  capacity = min(most, budget.least_bytes_given_back.ceil_div(subtotal_bytes))
+  var subtotals = List<Subtotal>(), merged = List<Subtotal>()
+  subtotals.reserve_exact(capacity)
+  subtotals.push(Subtotal { total: 0, count: 0, taken: 0 })
   for at, bundle in bundles {
-    proof entries_stay_true(entries, bundles[..at], bundle)
-    needed = min(2 * entries.size, most)
-    if needed > room { merged = [] } else { merged.clear() }
-    merged.reserve_exact(max(needed, room))
-    add_bundle(entries, bundle, u64(1) << at, reach, edit merged)
-    swap(edit entries, edit merged)
+    proof subtotals_stay_true(subtotals, bundles[..at], bundle)
+    needed = min(2 * subtotals.size, most)
+    if needed > capacity { merged = [] } else { merged.clear() }
+    merged.reserve_exact(max(needed, capacity))
+    add_bundle(subtotals, bundle, u64(1) << at, reach, edit merged)
+    swap(edit subtotals, edit merged)
   }
 
-  entries
+  subtotals
 }
 
-// Merges the entries as they are with the same entries once they've taken the bundle.
-fn add_bundle(entries: [Entry], bundle: Bundle, bit: u64, reach: Int, edit merged: List<Entry>) {
-  proved require is_rising(entries, reach) and merged.size == 0
+// Merges the subtotals as they are with the same subtotals once they've taken the bundle.
+fn add_bundle(
+  subtotals: [Subtotal],
+  bundle: Bundle,
+  bit: u64,
+  reach: Int,
+  edit merged: List<Subtotal>,
+) {
+  proved require is_rising(subtotals, reach) and merged.size == 0
   claim is_rising(merged, reach)
-  claim lists_all(merged, entries) and lists_all_grown(merged, entries, bundle, reach)
-  claim lists_no_others(merged, entries, bundle, bit)
+  claim lists_all(merged, subtotals) and lists_all_grown(merged, subtotals, bundle, reach)
+  claim lists_no_others(merged, subtotals, bundle, bit)
 
   var copied = 0
-  for at, entry in entries {
-    invariant comes_before(merged, entries[copied..], 0)
-      and comes_before(merged, entries[at..], bundle.total)
+  for at, subtotal in subtotals {
+    invariant comes_before(merged, subtotals[copied..], 0)
+      and comes_before(merged, subtotals[at..], bundle.total)
 
     // Nothing that's been passed on either side of the merge has been lost.
-    invariant lists_all(merged, entries[..copied])
-      and lists_all_grown(merged, entries[..at], bundle, reach)
+    invariant lists_all(merged, subtotals[..copied])
+      and lists_all_grown(merged, subtotals[..at], bundle, reach)
 
-    if entry.total > reach - bundle.total { break }
-    grown = Entry {
-      total: entry.total + bundle.total,
-      count: entry.count + bundle.count,
-      taken: entry.taken | bit,
+    if subtotal.total > reach - bundle.total { break }
+    grown = Subtotal {
+      total: subtotal.total + bundle.total,
+      count: subtotal.count + bundle.count,
+      taken: subtotal.taken | bit,
     }
 
-    while copied < entries.size and entries[copied].total < grown.total {
-      invariant comes_before(merged, entries[copied..], 0)
-        and comes_before(merged, entries[at..], bundle.total)
+    while copied < subtotals.size and subtotals[copied].total < grown.total {
+      invariant comes_before(merged, subtotals[copied..], 0)
+        and comes_before(merged, subtotals[at..], bundle.total)
 
-      merged.push(entries[copied])
+      merged.push(subtotals[copied])
       copied += 1
     }
 
-    if copied < entries.size and entries[copied].total == grown.total {
-      merged.push(if entries[copied].count <= grown.count { entries[copied] } else { grown })
+    if copied < subtotals.size and subtotals[copied].total == grown.total {
+      merged.push(if subtotals[copied].count <= grown.count { subtotals[copied] } else { grown })
       copied += 1
     } else {
       merged.push(grown)
     }
   }
 
-  merged.extend(entries[copied..])
+  merged.extend(subtotals[copied..])
 }
 
 // The pair whose total is nearest to `target` on one side, with the fewest pieces.
@@ -220,7 +226,8 @@ pub fn Halves.nearest(self, target: Int, side: Side) -> Pair? {
 
     invariant is_nearest_pair(nearest?.best, @left[..at], @right, @reach, target, side)
 
-    // The right entries from `edge` on take this one past the target, or up to it if we look above.
+    // The right subtotals from `edge` on take this one past the target, or up to it if we look
+    // above.
     wanted = target - left.total
     while edge > 0 and is_past(@right[edge - 1].total, wanted, side) { edge -= 1 }
 
@@ -268,42 +275,54 @@ fn taken_from(half: [Bundle], bits: u64) -> List<Bundle> {
   taken
 }
 
-spec fn is_rising(entries: [Entry], reach: Int) -> Bool {
-  every at in 0..entries.size {
-    entries[at].total <= reach
-      and every earlier in 0..at { entries[earlier].total < entries[at].total }
+spec fn is_rising(subtotals: [Subtotal], reach: Int) -> Bool {
+  every at in 0..subtotals.size {
+    subtotals[at].total <= reach
+      and every earlier in 0..at { subtotals[earlier].total < subtotals[at].total }
   }
 }
 
-spec fn comes_before(merged: [Entry], waiting: [Entry], offset: Int) -> Bool {
+spec fn comes_before(merged: [Subtotal], waiting: [Subtotal], offset: Int) -> Bool {
   merged.size == 0 or waiting.size == 0 or merged[merged.size - 1].total < waiting[0].total + offset
 }
 
-// There's an entry for the total, with no more pieces than this.
-spec fn lists(entries: [Entry], total: Int, count: Int) -> Bool {
-  any entry in entries { entry.total == total and entry.count <= count }
+// There's a subtotal for the total, with no more pieces than this.
+spec fn lists(subtotals: [Subtotal], total: Int, count: Int) -> Bool {
+  any subtotal in subtotals { subtotal.total == total and subtotal.count <= count }
 }
 
-spec fn lists_all(merged: [Entry], entries: [Entry]) -> Bool {
-  every entry in entries { lists(merged, entry.total, entry.count) }
+spec fn lists_all(merged: [Subtotal], subtotals: [Subtotal]) -> Bool {
+  every subtotal in subtotals { lists(merged, subtotal.total, subtotal.count) }
 }
 
-spec fn lists_all_grown(merged: [Entry], entries: [Entry], bundle: Bundle, reach: Int) -> Bool {
-  every entry in entries {
-    total = entry.total + bundle.total
-    total > reach or lists(merged, total, entry.count + bundle.count)
+spec fn lists_all_grown(
+  merged: [Subtotal],
+  subtotals: [Subtotal],
+  bundle: Bundle,
+  reach: Int,
+) -> Bool {
+  every subtotal in subtotals {
+    total = subtotal.total + bundle.total
+    total > reach or lists(merged, total, subtotal.count + bundle.count)
   }
 }
 
-spec fn Entry.is_grown_from(self, entry: Entry, bundle: Bundle, bit: u64) -> Bool {
-  @total == entry.total + bundle.total
-    and @count == entry.count + bundle.count
-    and @taken == entry.taken | bit
+spec fn Subtotal.is_grown_from(self, subtotal: Subtotal, bundle: Bundle, bit: u64) -> Bool {
+  @total == subtotal.total + bundle.total
+    and @count == subtotal.count + bundle.count
+    and @taken == subtotal.taken | bit
 }
 
-spec fn lists_no_others(merged: [Entry], entries: [Entry], bundle: Bundle, bit: u64) -> Bool {
+spec fn lists_no_others(
+  merged: [Subtotal],
+  subtotals: [Subtotal],
+  bundle: Bundle,
+  bit: u64,
+) -> Bool {
   every listed in merged {
-    any entry in entries { listed == entry or listed.is_grown_from(entry, bundle, bit) }
+    any subtotal in subtotals {
+      listed == subtotal or listed.is_grown_from(subtotal, bundle, bit)
+    }
   }
 }
 
@@ -322,8 +341,8 @@ spec fn bits_make(half: [Bundle], bits: u64, total: Int, count: Int) -> Bool {
   }
 }
 
-// The entry's bits say truly which of these bundles make it.
-spec fn Entry.is_from(self, half: [Bundle]) -> Bool {
+// The subtotal's bits say truly which of these bundles make it.
+spec fn Subtotal.is_from(self, half: [Bundle]) -> Bool {
   bits_make(half, @taken, @total, @count) and every at in half.size..64 { not has_bit(@taken, at) }
 }
 
@@ -340,8 +359,8 @@ spec fn are_what_bits_make(taken: [Bundle], half: [Bundle], bits: u64) -> Bool {
 pub spec fn Halves.is_made_by(self, bundles: [Bundle]) -> Bool {
   @cut <= min(bundles.size, max_bundles)
     and bundles.size - @cut <= max_bundles
-    and (every entry in @left { entry.is_from(bundles[..@cut]) })
-    and (every entry in @right { entry.is_from(bundles[@cut..]) })
+    and (every subtotal in @left { subtotal.is_from(bundles[..@cut]) })
+    and (every subtotal in @right { subtotal.is_from(bundles[@cut..]) })
 }
 
 pub spec fn Halves.holds(self, pair: Pair) -> Bool {
@@ -355,10 +374,10 @@ pub spec fn Halves.holds(self, pair: Pair) -> Bool {
   }
 }
 
-spec fn misses_nothing(entries: [Entry], bundles: [Bundle], reach: Int) -> Bool {
+spec fn misses_nothing(subtotals: [Subtotal], bundles: [Bundle], reach: Int) -> Bool {
   every total in 0..=reach {
     every count in 0..=total {
-      if makes(bundles, total, count) { lists(entries, total, count) }
+      if makes(bundles, total, count) { lists(subtotals, total, count) }
     }
   }
 }
@@ -372,8 +391,8 @@ pub spec fn Halves.covers(self, bundles: [Bundle], reach: Int) -> Bool {
 
 spec fn is_nearest_pair(
   found: Best?,
-  lefts: [Entry],
-  rights: [Entry],
+  lefts: [Subtotal],
+  rights: [Subtotal],
   reach: Int,
   target: Int,
   side: Side,

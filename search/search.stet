@@ -68,7 +68,7 @@ pub fn every_total(pieces: [Piece], reach: Int, limits: Limits) -> List<Int> {
   claim if fails { Table.build never called and halves.totals never called }
 
   by_table = totals_table.cost(pieces, reach, selections: 0)
-  method = limits.cheaper(by_table, halves.totals_cost(pieces, reach))
+  method = limits.choose_method(by_table, halves.totals_cost(pieces, reach))
   bundles = pack(pieces, reach)
   listed = match method {
     :by_table => Table.build(bundles, reach).totals()
@@ -103,7 +103,8 @@ fn Search.build(pieces: [Piece], reach: Int, selections: Int, limits: Limits) ->
 
   claim if fails { Table.build never called and Halves.build never called }
 
-  method = limits.cheaper(totals_table.cost(pieces, reach, selections), halves.cost(pieces, reach))
+  method =
+    limits.choose_method(totals_table.cost(pieces, reach, selections), halves.cost(pieces, reach))
   bundles = pack(pieces, reach)
   built: Built = match method {
     :by_table => :by_table(Table.build(bundles, reach))

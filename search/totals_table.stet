@@ -69,8 +69,8 @@ fn last_cell(pieces: [Piece], reach: Int) -> Int {
   span.highest / span.unit
 }
 
-// Covers the totals from 0 to `reach`. Each row gets room for at least `room` cells.
-pub fn Table.build(bundles: [Bundle], reach: Int, room: Size = 0) -> Table {
+// Covers the totals from 0 to `reach`. Each row gets room for at least `capacity` cells.
+pub fn Table.build(bundles: [Bundle], reach: Int, capacity: Size = 0) -> Table {
   require reach >= 0
   proved require fits(bundles, reach)
   claim result.covers(bundles, reach) and result.is_made_by(bundles)
@@ -81,7 +81,7 @@ pub fn Table.build(bundles: [Bundle], reach: Int, room: Size = 0) -> Table {
   // The common unit is the largest there is, so a table that fits in any unit fits in this one.
   prove size <= unreachable
 
-  var cells = new_row(size, room), next = new_row(size, room)
+  var cells = new_row(size, capacity), next = new_row(size, capacity)
   cells[0] = 0
   for done, bundle in bundles {
     invariant bounds_counts(cells, unit, bundles[..done])
@@ -101,11 +101,11 @@ pub fn Table.build(bundles: [Bundle], reach: Int, room: Size = 0) -> Table {
   Table { unit, cells }
 }
 
-fn new_row(size: Size, room: Size) -> List<u32> {
+fn new_row(size: Size, capacity: Size) -> List<u32> {
   claim result.size == size and every count in result { count == unreachable }
 
   var row = List<u32>()
-  row.reserve_exact(max(size, room))
+  row.reserve_exact(max(size, capacity))
   row.grow_by(size, unreachable)
   row
 }
@@ -188,9 +188,9 @@ pub fn Table.choose(self, bundles: [Bundle], best: Best) -> List<Bundle> {
 
 // To trace an answer back through one table would take a row for each bundle. This finds how much
 // of the total each half of the bundles makes, and then looks into each half. That's twice the
-// work of one table, in the memory of three rows. Those all get the same `room`, so that each can
-// take the place of one that was freed.
-fn add_choice(bundles: [Bundle], best: Best, room: Size, edit chosen: List<Bundle>) {
+// work of one table, in the memory of three rows. Those all get the same `capacity`, so that each
+// can take the place of one that was freed.
+fn add_choice(bundles: [Bundle], best: Best, capacity: Size, edit chosen: List<Bundle>) {
   proved require makes(bundles, best.total, best.count) and fits(bundles, best.total)
   decreases bundles.size
   claim every bundle in chosen { (old chosen).has(bundle) or bundles.has(bundle) }
@@ -209,23 +209,23 @@ fn add_choice(bundles: [Bundle], best: Best, room: Size, edit chosen: List<Bundl
 
   middle = bundles.size / 2
   proof parts_fit(bundles, middle, best.total)
-  shares = best_shares(bundles, middle, best, room)
-  add_choice(bundles[..middle], shares.left, room, edit chosen)
-  add_choice(bundles[middle..], shares.right, room, edit chosen)
+  shares = best_shares(bundles, middle, best, capacity)
+  add_choice(bundles[..middle], shares.left, capacity, edit chosen)
+  add_choice(bundles[middle..], shares.right, capacity, edit chosen)
 }
 
 // What the bundles on each side of a cut make.
 data Shares { left: Best, right: Best }
 
 // Shares a total between the two sides, so that it takes the fewest pieces.
-fn best_shares(bundles: [Bundle], cut: Size, whole: Best, room: Size) -> Shares {
+fn best_shares(bundles: [Bundle], cut: Size, whole: Best, capacity: Size) -> Shares {
   proved require cut <= bundles.size and makes(bundles, whole.total, whole.count)
   proved require fits(bundles, whole.total)
   claim result.make(bundles, cut, whole.total) and result.count() <= whole.count
 
   proof parts_fit(bundles, cut, whole.total)
-  left_table = Table.build(bundles[..cut], whole.total, room)
-  right_table = Table.build(bundles[cut..], whole.total, room)
+  left_table = Table.build(bundles[..cut], whole.total, capacity)
+  right_table = Table.build(bundles[cut..], whole.total, capacity)
   var best: Shares? = none, fewest = Int.max_value()
   for at, left_count in left_table.cells {
     invariant if best is some(shares) {

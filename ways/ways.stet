@@ -31,7 +31,7 @@ pub fn count(pieces: [Piece], target: Int, limits: Limits) -> Nat {
 
   by_table = ways_table.Plan.new(entries, target, span.unit)
   by_halves = ways_halves.Plan.new(entries, target)
-  match limits.cheaper(by_table.cost(), by_halves.cost()) {
+  match limits.choose_method(by_table.cost(), by_halves.cost()) {
     :by_table => by_table.count()
     :by_halves => by_halves.count()
   }

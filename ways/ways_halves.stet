@@ -192,9 +192,10 @@ fn grown_count(totals: [Int], piece: Piece, reach: Int) -> Int {
   var count = 0
   for total in totals {
     // Most totals have room for the whole stock, and a division for each would be slow.
-    room = reach - total
-    count =
-      count.saturating_add(if room > whole_stock { piece.stock } else { piece.usable_stock(room) })
+    distance = reach - total
+    count = count.saturating_add(
+      if distance > whole_stock { piece.stock } else { piece.usable_stock(distance) }
+    )
   }
 
   count

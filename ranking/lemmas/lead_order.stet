@@ -25,11 +25,11 @@ proof fn sorting_puts_the_first_first(
   unsorted: [Lead],
   problem: Problem,
   depth: Int,
-  room: Int,
+  most_leads: Int,
 ) {
-  require problem.has_just(unsorted, depth), is_permutation(leads, unsorted), room >= 0
+  require problem.has_just(unsorted, depth), is_permutation(leads, unsorted), most_leads >= 0
   require leads.sorted((a, b) => is_ahead(a, b, problem.request))
-  claim are_first(leads[..min(room, leads.size)], problem, depth, room)
+  claim are_first(leads[..min(most_leads, leads.size)], problem, depth, most_leads)
 }
 
 // The lead adds one entry to these counts, and has this total if that matters.

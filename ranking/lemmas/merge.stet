@@ -104,9 +104,9 @@ proof fn may_have_opened_all(
   place: Int,
   waiting: [Lead],
   settled: [Lead],
-  room: Int,
+  most_leads: Int,
 ) {
-  require are_valid(problem.pieces), are_first(leads, problem, at, room), place < room
+  require are_valid(problem.pieces), are_first(leads, problem, at, most_leads), place < most_leads
   claim if place >= leads.size and is_merging(problem, at, leads, place, waiting, settled) {
     is_merging(problem, at, leads, place + 1, waiting, settled)
       and next_is_waiting(problem, at, waiting, settled)

@@ -49,17 +49,17 @@ proof fn first_leads_are_first_matches(
   leads: [Lead],
   pieces: List<Piece>,
   problem: Problem,
-  room: Int,
+  most_leads: Int,
 ) {
   spec request = problem.request
 
   require usable.can_narrow(pieces, rule_for(request)),
     problem.pieces == usable.usable_part(pieces, rule_for(request))
-  require are_first(leads, problem, problem.pieces.size, room), selections.size == leads.size
+  require are_first(leads, problem, problem.pieces.size, most_leads), selections.size == leads.size
   require every at, lead in leads { stands_for(lead, selections[at], pieces, request) }
 
   claim request.starts_with(selections, pieces)
-  claim if selections.size < room { not request.has_more_than(selections, pieces) }
+  claim if selections.size < most_leads { not request.has_more_than(selections, pieces) }
 
   settled_leads_are_matches(problem)
   prove every at, selection in selections { request.is_match(selection, pieces) } by {
@@ -81,7 +81,7 @@ proof fn first_leads_are_first_matches(
 
   prove every other: Selection {
     if request.is_match(other, pieces) and not selections.has(other) {
-      selections.size == room
+      selections.size == most_leads
         and every selection in selections { request.comes_before(selection, other) }
     }
   } by {

@@ -34,17 +34,17 @@ proof fn later_bits_are_ignored(half: [Bundle], a: u64, b: u64, total: Int, coun
   later_bits_are_ignored(half[..half.size - 1], a, b, total - last.total, count - last.count)
 }
 
-// An entry is still true once there's another bundle, whether it takes that or not.
-proof fn entries_stay_true(entries: [Entry], half: [Bundle], bundle: Bundle) {
-  require every entry in entries { entry.is_from(half) }
-  claim every entry in entries { entry.is_from(half + [bundle]) }
-  claim every entry in entries {
-    every grown: Entry {
-      if half.size < 64 and grown.is_grown_from(entry, bundle, u64(1) << half.size) {
+// A subtotal is still true once there's another bundle, whether it takes that or not.
+proof fn subtotals_stay_true(subtotals: [Subtotal], half: [Bundle], bundle: Bundle) {
+  require every subtotal in subtotals { subtotal.is_from(half) }
+  claim every subtotal in subtotals { subtotal.is_from(half + [bundle]) }
+  claim every subtotal in subtotals {
+    every grown: Subtotal {
+      if half.size < 64 and grown.is_grown_from(subtotal, bundle, u64(1) << half.size) {
         grown.is_from(half + [bundle])
       }
     }
   } by {
-    later_bits_are_ignored(half, entry.taken, grown.taken, entry.total, entry.count)
+    later_bits_are_ignored(half, subtotal.taken, grown.taken, subtotal.total, subtotal.count)
   }
 }
