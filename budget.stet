@@ -1,4 +1,11 @@
 // Decides whether a problem may be started, from what it would cost.
+//
+// The numbers in the estimates, here and beside each method, are of four kinds:
+// - A derived one follows from how values are laid out, or from what a loop does.
+// - A measured one was read off real runs, so another runtime or machine could change it.
+// - A weight is a rough count of the steps in some work. Nothing fixes its exact value, but
+//   test/costs.sh checks that the estimates stay within a factor of the work that's really done.
+// - One for a proof only appears in claims and invariants, and changes no estimate.
 
 pub type Method = by_table | by_halves
 
@@ -38,14 +45,27 @@ pub fn resident_bytes(bytes: Int) -> Int {
   rounded + min(rounded.ceil_div(30), 8192)
 }
 
-// The same for this many lists of unknown lengths, which hold `words` Ints between them.
+// Measured: rounding adds at most half of a list's bytes, and never more than this. The worst is a
+// list of 171 Ints, which takes about 2,048 bytes.
+const most_rounding_bytes = 720
+
+// Measured: a list of one Int is the exception, as it's rounded from 8 bytes to 16. This covers
+// those 8, and one more for what's kept beside so short a list.
+const extra_bytes_per_list = 9
+
+// Measured: what the runtime keeps beside the lists is about a byte for each 32 that they hold.
+const words_per_byte_beside = 4
+
+const word_bytes = 8
+
+// The same as `resident_bytes` for this many lists of unknown lengths, which hold `words` Ints
+// between them.
 pub fn resident_bytes_of_many(lists: Int, words: Int) -> Int {
   proved require lists >= 0 and words >= 0
 
-  // Rounding adds at most half of a list's bytes, and never more than 720.
-  rounding = min(words.saturating_mul(4), lists.saturating_mul(720))
-  beside = lists.saturating_mul(9).saturating_add(words / 4)
-  words.saturating_mul(8).saturating_add(rounding).saturating_add(beside)
+  rounding = min(words.saturating_mul(word_bytes / 2), lists.saturating_mul(most_rounding_bytes))
+  extra = lists.saturating_mul(extra_bytes_per_list).saturating_add(words / words_per_byte_beside)
+  words.saturating_mul(word_bytes).saturating_add(rounding).saturating_add(extra)
 }
 
 pub fn Cost.plus(self, other: Cost) -> Cost {

@@ -29,7 +29,7 @@ pub fn add_up(pieces: [Piece], counts: [Int]) -> Sums {
 // to. A table looks up one total at a time, so there each total has leads of its own.
 pub data Lead { counts: List<Int>, best: Sums }
 
-// A selection takes as much as a lead, and each holds a count for each of its entries.
+// Derived: a lead is a List and two Ints, and so is a selection. The counts come on top of that.
 pub const lead_bytes = 40
 
 pub fn counts_bytes(entries: Size) -> Int { budget.resident_bytes(8 * entries) }

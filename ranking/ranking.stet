@@ -13,6 +13,16 @@ import ./prefixes { Branch, Fork, Lead, Problem, add_up, counts_bytes, is_start,
 import ./ranking_halves { Halves }
 import ./ranking_table { Table }
 
+// Weights, as budget.stet explains. Settling a lead makes one comparison for each level of the
+// heap, and making the lead counts as this many more.
+const comparisons_to_make_lead = 8
+
+// A comparison may read every count, and takes this many steps besides.
+const steps_per_comparison = 20
+
+// Each count in the answer is spread back to its entry's place.
+const steps_per_answer_count = 4
+
 type Guide = by_table(Table) | by_halves(Halves)
 
 // Does the work, unless it's refused.
@@ -99,6 +109,9 @@ fn Guide.build(
 fn cost_of_leads(pieces: [Piece], at_first: Int, most_leads: Int, width: Size) -> Cost {
   proved require are_valid(pieces) and 1 <= at_first <= most_leads
   claim result.steps >= 0
+
+  // The bounds here and in the loop are for the proof that the promised shortlists are allowed.
+  // They are loose, and only have to fit in what either guide leaves of the default limits.
   claim if max(pieces.size, width) <= 120 and most_leads <= 101 {
     result.bytes <= 1_000_000 and result.steps <= 50_000_000
   }
@@ -106,9 +119,9 @@ fn cost_of_leads(pieces: [Piece], at_first: Int, most_leads: Int, width: Size) -
   // A list that has grown may be half empty.
   to_hold = Cost { bytes: 2 * lead_bytes + counts_bytes(pieces.size), steps: 0 }
 
-  // A lead is made, and then compared with others on its way through the heap.
-  to_settle = Cost { bytes: 0, steps: (most_leads.bit_width() + 8) * (pieces.size + 20) }
-  to_answer = Cost { bytes: lead_bytes, steps: 4 * width }
+  comparisons = most_leads.bit_width() + comparisons_to_make_lead
+  to_settle = Cost { bytes: 0, steps: comparisons * (pieces.size + steps_per_comparison) }
+  to_answer = Cost { bytes: lead_bytes, steps: steps_per_answer_count * width }
   var cost = to_hold.plus(to_answer).times(most_leads), leads = at_first, parents = at_first
   for at, piece in pieces {
     invariant 1 <= leads <= most_leads and 1 <= parents <= most_leads and cost.steps >= 0

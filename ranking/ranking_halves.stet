@@ -11,13 +11,46 @@ import ./prefixes {
   Branch, Fork, Lead, Problem, add_up, can_finish, counts_bytes, is_start, lead_bytes,
 }
 
-// With more entries than this, one half would have more selections than an Int can count.
+// budget.stet explains the four kinds of number in an estimate.
+
+// Derived: with more entries than this, one half would have more selections than an Int can count.
 const max_entries = 126
+
+// Derived: a List takes three words besides its items, and a total is one Int.
 const list_bytes = 24
 const total_bytes = 8
+
+// A weight, for listing and sorting one total, or for starting one group.
 const steps_per_total = 40
+
+// Weights, for making and sorting a lead at the cut, and for each of its counts.
 const steps_per_lead = 240
 const steps_per_count = 30
+
+// Weights, for each halving in a binary search, and for comparing what it finds in one group.
+const steps_per_halving = 4
+const steps_per_group = 10
+
+// The rest are for the proof that the default limits allow what `is_few` describes. It works out
+// the cost of one plan, which lists this many entries, and the plan that's chosen takes no more
+// steps.
+const few_listed = 23
+
+// A search of that plan's longest row has 24 groups, and up to 24 halvings in each. That's 2,544
+// steps.
+const few_search_steps = 2600
+
+// At each listed entry, 101 leads come and 101 go, and each searches for two amounts. That's just
+// over a million steps.
+const few_entry_steps = 2_000_000
+
+// The whole plan, rounded up. Listing 2^24 totals is 671 million steps, and the 23 entries add 46
+// million. Then the 2^17 leads at the cut take 3,350 steps each, which is 439 million. It can't be
+// rounded much further, since `steps_bound_bytes` has to get from it to `few_bytes`.
+const few_steps = 1_160_000_000
+
+// This leaves enough of the default 1 GiB for the leads.
+const few_bytes = 1_000_000_000
 
 // Item `count` holds the totals that exactly that many pieces make, in rising order. Keeping them
 // apart lets one binary search find the closest total that's within a cap.
@@ -34,15 +67,15 @@ pub fn Plan.new(pieces: [Piece], leads: Int) -> Plan {
   proved require are_valid(pieces) and leads >= 1
   claim can_list(pieces, result.listed)
   claim if is_few(pieces, leads) {
-    result.cost.bytes <= 1_000_000_000 and result.cost.steps <= 1_160_000_000
+    result.cost.bytes <= few_bytes and result.cost.steps <= few_steps
   }
 
   var best = Plan { listed: 0, cost: budget.impossible }
   if pieces.size > max_entries { return best }
   for listed in 0..pieces.size + 1 {
     invariant can_list(pieces, best.listed) and steps_bound_bytes(best.cost, 0)
-    invariant if is_few(pieces, leads) and listed > min(pieces.size, 23) {
-      best.cost.steps <= 1_160_000_000
+    invariant if is_few(pieces, leads) and listed > min(pieces.size, few_listed) {
+      best.cost.steps <= few_steps
     }
 
     plan = Plan { listed, cost: cost_with_cut(pieces, pieces.size - listed, leads) }
@@ -66,21 +99,23 @@ pub fn Plan.likely_steps(self, pieces: [Piece], leads: Int, matches: Int) -> Int
 fn cost_with_cut(pieces: [Piece], cut: Size, leads: Int) -> Cost {
   proved require are_valid(pieces) and leads >= 1 and cut <= pieces.size <= max_entries
   claim steps_bound_bytes(result, 0)
-  claim if is_few(pieces, leads) and cut == max(pieces.size - 23, 0) {
-    result.steps <= 1_160_000_000
+  claim if is_few(pieces, leads) and cut == max(pieces.size - few_listed, 0) {
+    result.steps <= few_steps
   }
 
   claim result.steps == Int.max_value() or can_list(pieces, pieces.size - cut)
 
+  // This is the list of rows, and the row for no entries, which has one group of one total.
   var cost = Cost { bytes: (pieces.size + 2) * list_bytes + total_bytes, steps: 0 }
   var totals = 1, groups = 1
   for at in reverse cut..pieces.size {
     invariant totals >= 1 and groups == min(1 + stock_of(pieces[at..]), Int.max_value())
     invariant cost.steps >= 0 and steps_bound_bytes(cost, totals)
-    invariant if is_few(pieces, leads) and pieces.size - at <= 23 {
+    invariant if is_few(pieces, leads) and pieces.size - at <= few_listed {
       totals <= 1 << (pieces.size - at)
         and groups <= pieces.size - at + 1
-        and cost.steps <= 80 * (1 << (pieces.size - at)) + 2_000_000 * (pieces.size - at)
+        and cost.steps
+          <= 2 * steps_per_total * (1 << (pieces.size - at)) + few_entry_steps * (pieces.size - at)
     }
 
     // Each lead that reaches this entry or leaves it searches the later row for every amount.
@@ -99,12 +134,14 @@ fn cost_with_cut(pieces: [Piece], cut: Size, leads: Int) -> Cost {
       .plus(Cost { bytes: list_bytes, steps: steps_per_total }.times(groups))
   }
 
-  // Each sort takes a spare list. No group has more than half of its row's totals.
+  // Each selection before the cut is a list of counts, and then a lead. Both are counted twice, for
+  // the shorter lists that they're made from and for the sort's spare list.
   first_lead = Cost {
     bytes: 2 * (lead_bytes + list_bytes + counts_bytes(cut)),
     steps: steps_per_lead + cut * steps_per_count,
   }
 
+  // A group's sort takes a spare list too. No group has more than half of its row's totals.
   cost
     .plus(Cost { bytes: total_bytes, steps: 0 }.times(totals / 2))
     .plus(first_lead.plus(cost_to_search(totals, groups)).times(selection_count(pieces[..cut])))
@@ -114,9 +151,12 @@ fn cost_with_cut(pieces: [Piece], cut: Size, leads: Int) -> Cost {
 fn cost_to_search(totals: Int, groups: Int) -> Cost {
   proved require totals >= 1 and groups >= 1
   claim result.bytes == 0 and result.steps >= 0
-  claim if totals <= 1 << 23 and groups <= 24 { result.steps <= 2600 }
+  claim if totals <= 1 << few_listed and groups <= few_listed + 1 {
+    result.steps <= few_search_steps
+  }
 
-  Cost { bytes: 0, steps: 4 * (totals / groups).bit_width() + 10 }.times(groups)
+  halvings = (totals / groups).bit_width()
+  Cost { bytes: 0, steps: steps_per_halving * halvings + steps_per_group }.times(groups)
 }
 
 // Lists what the last `listed` entries make, as far as the request's highest total.
@@ -337,14 +377,20 @@ fn better(best: Sums?, other: Sums, request: Request) -> Sums {
   if best is some(sums) and request.prefers(sums, other) { sums } else { other }
 }
 
-// The default limits allow these, by a cut before the last 23 entries.
+// The default limits allow these, which are up to 100 selections, and one to show that there are
+// more, from 40 single pieces.
 spec fn is_few(pieces: [Piece], leads: Int) -> Bool {
   are_single(pieces) and pieces.size <= 40 and leads <= 101
 }
 
-// The quickest plan can't take much memory either, even with a spare list for half of these totals.
+// Only for the proof. A plan is chosen by its steps, so this shows that few steps mean few bytes.
+//
+// No part of a cost has more than 5 bytes for 6 steps. The nearest are a group, with 33 bytes for
+// 40 steps, and a count of a lead, with nearly 25 for 30. Only the list of rows has bytes and no
+// steps. That's about 3,100 at most, and 20,000 covers six times as many.
 spec fn steps_bound_bytes(cost: Cost, totals: Int) -> Bool {
-  cost.steps == Int.max_value() or 6 * (cost.bytes + 4 * totals) <= 5 * cost.steps + 20_000
+  spare_list = totals * total_bytes / 2
+  cost.steps == Int.max_value() or 6 * (cost.bytes + spare_list) <= 5 * cost.steps + 20_000
 }
 
 // An Int can count the groups in a row for the last `listed` entries.

@@ -13,19 +13,40 @@ import ../supply {
 import ./matches { Request, Sums }
 import ./prefixes { Branch, Fork, Lead, Problem, can_finish, lead_bytes }
 
+// budget.stet explains the four kinds of number in an estimate.
+
+// Derived: a List takes three words besides its items, and a cell is a u32.
 const row_bytes = 24
 const cell_bytes = 4
 
-// Each total in the range may have a lead, and sorting those takes a spare list.
+// Derived: each total in the range may have a lead, and sorting those takes a spare list.
 const bytes_per_total = 2 * lead_bytes
+
+// A weight, for making and sorting that lead.
 const steps_per_total = 200
 
-// Each lead looks twice at a cell for each amount of each entry, and a look is two steps.
+// A weight, for the passes that copy and fill a row before any bundle is added to it.
+const passes_per_row = 4
+
+// A weight: each lead looks twice at a cell for each amount of each entry, and a look is two steps.
 const steps_per_amount = 4
 
-// A look that misses the processor's cache takes about this many times as long as one that doesn't.
+// Measured, and only used to guess the quicker method, which test/shortlist_times.stet checks. A
+// look that misses the processor's cache takes about this many times as long as one that doesn't,
+// and the cache holds about 1 MiB of a row.
 const miss_factor = 8
 const cells_in_cache = 1 << 18
+
+// Derived: a cache line is 64 bytes, so looks that are this far apart never share one.
+const cells_per_line = 64 / cell_bytes
+
+// These two are for the proof that the default limits allow the shortlists that are promised, and
+// are rounded up. The most bytes are for 120 entries: 122 rows of 4 MB, and 80 MB of leads.
+const promised_bytes = 600_000_000
+
+// The most steps are for 20 entries without end: 8.1 billion for the looks of 101 leads, 1.4
+// billion for the passes, and 0.2 billion for the totals.
+const promised_steps = 9_700_000_000
 
 // The cells of a row stand for the totals 0, `unit`, twice `unit` and so on, up to cell `last`.
 pub type Scale { unit: Int, last: Int } where unit >= 1 and last >= 0
@@ -64,14 +85,14 @@ pub fn cost(pieces: [Piece], request: Request, scale: Scale, leads: Int) -> Cost
   claim if scale.last <= 1_000_000
       and leads <= 101
       and (pieces.size <= 20 or (are_single(pieces) and pieces.size <= 120)) {
-    result.bytes <= 600_000_000 and result.steps <= 9_700_000_000
+    result.bytes <= promised_bytes and result.steps <= promised_steps
   }
 
   if scale.last >= unreachable { return budget.impossible }
 
-  // There's a pass for each bundle, and a few more to make each row.
+  // There's a row for each entry, one for no entries, and a spare. Each bundle takes a pass.
   rows = pieces.size + 2
-  passes = bundles.bundle_count(pieces, request.highest) + 4 * rows
+  passes = bundles.bundle_count(pieces, request.highest) + passes_per_row * rows
   totals = scale.cells_in_range(request)
 
   var amounts = 0
@@ -99,7 +120,8 @@ pub fn likely_steps(pieces: [Piece], request: Request, scale: Scale, leads: Int)
 
   // The last entry isn't weighed, since most leads have little left for it to make.
   for piece in pieces[..max(pieces.size - 1, 0)] {
-    slowness = min(piece.size / scale.unit / 2, scale.last / cells_in_cache).clamp(1, miss_factor)
+    for_size = piece.size / scale.unit / (cells_per_line / miss_factor)
+    slowness = min(for_size, scale.last / cells_in_cache).clamp(1, miss_factor)
     looks = piece.stock.saturating_mul(leads).saturating_mul(steps_per_amount)
     steps = steps.saturating_add(looks.saturating_mul(slowness - 1))
   }

@@ -30,6 +30,9 @@ pub fn cost(pieces: [Piece], reach: Int, selections: Int) -> Cost {
   proved require are_valid(pieces)
   claim never allocates
   claim result == budget.impossible or pieces_fit(pieces, reach)
+
+  // For the proof of what's always answered: 998 passes, five times over, just fit the default
+  // steps.
   claim if spans_at_most(pieces, reach, 2_000_000) and doublings(pieces, reach) <= 990 {
     (Limits {}).covers(:by_table, result)
   }
