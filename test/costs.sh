@@ -22,7 +22,7 @@ check() {
         print name ": " heap[2] " bytes of " bytes ", and " work[2] " units for " steps " steps"
         expect(estimates == 2 && runs == 2, "the call or its report was not as expected")
 
-        # This is for what max_bytes leaves out, which NOTES.md lists.
+        # This is for what max_bytes leaves out, which README.md lists.
         bookkeeping = 32 * 1024
         expect(bytes >= 30 * bookkeeping, "the problem is too small to show anything")
         expect(heap[1] <= bookkeeping && work[1] <= steps / 20, "the refusal came after some work")

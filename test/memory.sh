@@ -1,5 +1,5 @@
 #!/bin/sh
-# Checks that a call keeps within max_bytes and the allowance that NOTES.md states, and a refusal
+# Checks that a call keeps within max_bytes and the allowance that README.md states, and a refusal
 # within the allowance alone. `stet eval --cost` counts the most heap that a run held.
 
 set -eu

@@ -1,6 +1,6 @@
 #!/bin/sh
 # Checks that a call raises a program's resident size by no more than max_bytes, the allowance and
-# the margin that NOTES.md states. A number is the seed of a drawn problem, and DRAWS says how many.
+# the margin that README.md states. A number is the seed of a drawn problem, and DRAWS says how many.
 
 set -eu
 

@@ -3,7 +3,7 @@
 import totals { Piece }
 import unix
 
-// What NOTES.md lets a call take beyond `max_bytes`.
+// What README.md lets a call take beyond `max_bytes`.
 pub fn allowance(pieces: [Piece]) -> Int { 100 * pieces.size + (64 << 10) }
 
 // How much further than that a program's resident size may rise.
