@@ -24,7 +24,6 @@ pub fn Span.new(pieces: [Piece], reach: Int) -> Span {
   var unit = 0, highest = 0
   for at, piece in pieces {
     invariant unit >= 0 and highest == min(usable_total(pieces[..at], reach), reach)
-    invariant if unit == 0 { highest == 0 }
     invariant if are_trimmed(pieces, reach) { highest == min(whole_total(pieces[..at]), reach) }
     invariant every other: Int {
       if divides_sizes(other, pieces) { unit % other == 0 }

@@ -61,7 +61,6 @@ pub proof fn trimming_keeps_selection(full: [Int], pieces: [Piece], rule: Rule) 
   at = pieces.size - 1
   prefixes.has_no_more_pieces_than_its_total(pieces, full[..at])
   prove 0 <= full[at] * last.size <= total_of(pieces, full)
-  prove full[at] <= most_usable(last, rule)
   trimming_keeps_selection(full[..at], pieces[..at], rule)
 }
 

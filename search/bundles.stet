@@ -5,8 +5,7 @@
 part lemmas/bundles
 
 import ../supply {
-  Piece, are_valid, can_make, can_take, is_in_stock, is_usable, rises_within, stock_of, total_of,
-  usable_total,
+  Piece, are_valid, can_make, can_take, is_usable, rises_within, stock_of, total_of, usable_total,
 }
 
 // `count` of the piece at position `kind`, which add up to `total`.

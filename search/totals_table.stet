@@ -68,7 +68,6 @@ fn last_cell(pieces: [Piece], reach: Int) -> Int {
   claim if result < unreachable { pieces_fit(pieces, reach) }
 
   span = Span(pieces, reach)
-  proof fits_in_unit(pieces, reach, span.unit)
   span.highest / span.unit
 }
 

@@ -5,8 +5,7 @@ import ../model { audit, pieces_of }
 import ../test/support/refusals { least_limits, no_room, refusal_of }
 import ../test/support/supplies { endless, euros, largest, till, trillion }
 import ../totals {
-  BadPiece, Limits, Method, Nearest, Piece, Selection, TooLarge, TotalOverflow, fewest, nearest,
-  shortlist,
+  BadPiece, Method, Nearest, Piece, Selection, TotalOverflow, fewest, nearest, shortlist,
 }
 import ./helpers { each_method, summary, ways_text }
 

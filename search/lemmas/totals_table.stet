@@ -58,14 +58,6 @@ proof fn some_share_is_found(
   splits_at_cut(bundles, cut, whole.total, whole.count)
 }
 
-proof fn fits_in_unit(pieces: [Piece], reach: Int, unit: Int) {
-  require are_valid(pieces), reach >= 0
-  require unit <= Int.max_value(), divides_usable(unit, pieces, reach)
-  claim if min(usable_total(pieces, reach), reach) / unit < unreachable {
-    pieces_fit(pieces, reach)
-  }
-}
-
 proof fn parts_fit(bundles: [Bundle], cut: Int, reach: Int) {
   require 0 <= cut <= bundles.size, fits(bundles, reach)
   claim every less in 0..=reach { fits(bundles[..cut], less) and fits(bundles[cut..], less) }
