@@ -6,11 +6,11 @@ set -eu
 
 failed=0
 
-# Takes a method and a call, whose pieces come from the helpers in test/support/measured.tests. The call is made
-# twice: once to be refused, and once with limits that are exactly the refusal's estimate.
+# Takes a method and a call, whose pieces come from the helpers in test_support/measured.tests. The
+# call is made twice: once to be refused, and once with limits that are exactly the refusal's estimate.
 check() {
   printf '%s\n' "estimate(:$1, limits => $2)" "run_at_estimate(:$1, limits => $2)" |
-    stet eval test/support/measured.tests --cost |
+    stet eval test_support/measured.tests --cost |
     awk -v name="$1 $2" '
       function expect(is_true, problem) { if (!is_true) { print "  FAILED: " problem; failed = 1 } }
 

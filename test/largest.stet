@@ -1,8 +1,8 @@
 // Runs each call, by each method, on a problem near the default limits whose answer is known.
 
 import totals { Piece, TooLarge }
-import ./support/checks { check, check_peak_memory }
-import ./support/supplies { endless, singles }
+import ../test_support/checks { check, check_peak_memory }
+import ../test_support/supplies { endless, singles }
 
 // Two of each size from 1 to `count`.
 fn small_sizes(count: Int) -> List<Piece> {

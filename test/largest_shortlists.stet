@@ -1,7 +1,7 @@
 // Runs the largest shortlists that the default limits promise, on supplies whose answers are known.
 
 import totals { Piece }
-import ./support/checks { check, check_peak_memory }
+import ../test_support/checks { check, check_peak_memory }
 
 const million = 1_000_000
 

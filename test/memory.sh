@@ -4,11 +4,11 @@
 
 set -eu
 
-# Reads a call of a helper in test/support/measured.tests from each line, and compares its heap with the most that
-# the helper says is allowed.
+# Reads a call of a helper in test_support/measured.tests from each line, and compares its heap with
+# the most that the helper says is allowed.
 check() {
   calls=$(cat)
-  echo "$calls" | stet eval test/support/measured.tests --cost |
+  echo "$calls" | stet eval test_support/measured.tests --cost |
     awk -v expected="$(echo "$calls" | wc -l)" '
       / => [0-9]+$/ { call = $0; allowed = $NF; answers++; next }
       /^ +cost: [0-9]+ units of work, and [0-9]+ bytes/ {

@@ -6,7 +6,7 @@ set -eu
 
 folder=$(mktemp -d)
 trap 'rm -r "$folder"' EXIT
-stet build test/support/one_call.stet -o "$folder/one_call"
+stet build test_support/one_call.stet -o "$folder/one_call"
 
 failed=0
 for name in huge_stock large_stock large_stock_with_room uneven_tables long_list $(seq "${DRAWS:-120}"); do

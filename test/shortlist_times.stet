@@ -2,7 +2,7 @@
 
 import totals { Limits, Method, Order, Shortlist }
 import unix
-import ./support/supplies { endless }
+import ../test_support/supplies { endless }
 
 const roomy = Limits { max_bytes: 1 << 32, max_steps: 60_000_000_000 }
 

@@ -1,5 +1,5 @@
 import ../model { SmallSupply, every_outcome, every_target, pieces_of, scaled }
-import ../test/support/supplies { coins, hopeless }
+import ../test_support/supplies { coins, hopeless }
 import ../totals { BadPiece, Limits, Piece, TooLarge, count_ways }
 import ./helpers { each_method, estimate, unlimited_halves, ways_text }
 

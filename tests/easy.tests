@@ -2,8 +2,8 @@
 // pieces.
 
 import ../model { SmallSupply, audit, best_at, pieces_of, scaled }
-import ../test/support/refusals { no_room, stated_cost }
-import ../test/support/supplies { endless, euros, trillion }
+import ../test_support/refusals { no_room, stated_cost }
+import ../test_support/supplies { endless, euros, trillion }
 import ../totals {
   BadPiece, BadRequest, Limits, Method, Nearest, Piece, Selection, TooLarge, TotalOverflow,
   count_ways, fewest, nearest,

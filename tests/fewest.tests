@@ -1,5 +1,5 @@
 import ../model { SmallSupply, audit, best_at, every_outcome, every_target, pieces_of, scaled }
-import ../test/support/supplies { with_giant, with_odd_piece }
+import ../test_support/supplies { with_giant, with_odd_piece }
 import ../totals { BadPiece, Piece, Selection, fewest }
 import ./helpers { each_method }
 

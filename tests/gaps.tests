@@ -1,6 +1,6 @@
 import ../model { SmallSupply, WildSupply, every_outcome, every_target, pieces_of, scaled }
-import ../test/support/refusals { least_limits, no_room, refusal_of }
-import ../test/support/supplies { largest, till }
+import ../test_support/refusals { least_limits, no_room, refusal_of }
+import ../test_support/supplies { largest, till }
 import ../totals { BadPiece, Gap, Gaps, Limits, Method, Piece, TooLarge, gaps, reachable }
 import ./helpers { each_method }
 

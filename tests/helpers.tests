@@ -1,8 +1,8 @@
 // The limits and checks that several files of tests share. What a script's program needs too is in
-// test/support/.
+// test_support/.
 
 import ../model { audit }
-import ../test/support/refusals { least_limits, stated_cost }
+import ../test_support/refusals { least_limits, stated_cost }
 import ../totals {
   BadPiece, BadRequest, Cost, Limits, Method, Piece, Shortlist, TooLarge, TotalOverflow, count_ways,
   nearest, shortlist,

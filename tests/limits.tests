@@ -1,7 +1,7 @@
 // Which problems the limits allow, and what a refusal says that they would cost.
 
 import ../model { pieces_of }
-import ../test/support/supplies { endless, hopeless, repeating, singles, till }
+import ../test_support/supplies { endless, hopeless, repeating, singles, till }
 import ../totals {
   Cost, Limits, Method, Piece, TooLarge, count_ways, fewest, nearest, reachable, shortlist,
 }

@@ -2,8 +2,8 @@
 
 import sim
 import ../model { audit, best_at }
-import ../test/support/peak { allowance }
-import ../test/support/supplies { coins, repeating }
+import ../test_support/peak { allowance }
+import ../test_support/supplies { coins, repeating }
 import ../totals {
   BadPiece, BadRequest, Limits, Method, Piece, TooLarge, TotalOverflow, count_ways, fewest, gaps,
   nearest, reachable,

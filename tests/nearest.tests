@@ -1,6 +1,6 @@
 import ../model { SmallSupply, every_outcome, every_target, pieces_of, scaled }
-import ../test/support/refusals { no_room }
-import ../test/support/supplies { till }
+import ../test_support/refusals { no_room }
+import ../test_support/supplies { till }
 import ../totals { Limits, Nearest, Selection, TotalOverflow, nearest }
 import ./helpers { each_method, expect_nearest }
 

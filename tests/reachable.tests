@@ -1,5 +1,5 @@
 import ../model { SmallSupply, every_outcome, every_target, pieces_of, scaled }
-import ../test/support/supplies { hopeless }
+import ../test_support/supplies { hopeless }
 import ../totals { BadPiece, TooLarge, reachable }
 import ./helpers { each_method }
 

@@ -1,7 +1,7 @@
 import ../model { SmallSupply, WildSupply, pieces_of, scaled }
 import ../ranking/matches { Request }
-import ../test/support/refusals { no_room }
-import ../test/support/supplies { largest, till, trillion }
+import ../test_support/refusals { no_room }
+import ../test_support/supplies { largest, till, trillion }
 import ../totals {
   BadPiece, BadRequest, Limits, Method, Order, Piece, Shortlist, TooLarge, shortlist,
 }

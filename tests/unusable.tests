@@ -2,8 +2,8 @@
 // `fewest` or `nearest` refused.
 
 import ../model { audit, pieces_of }
-import ../test/support/refusals { least_limits, no_room, refusal_of }
-import ../test/support/supplies { endless, euros, largest, till, trillion }
+import ../test_support/refusals { least_limits, no_room, refusal_of }
+import ../test_support/supplies { endless, euros, largest, till, trillion }
 import ../totals {
   BadPiece, Method, Nearest, Piece, Selection, TotalOverflow, fewest, nearest, shortlist,
 }

@@ -1,8 +1,8 @@
 // The helpers for the calls that test/costs.sh and test/memory.sh measure. Those scripts run their
 // lines against this file, so they can use whatever it defines or imports.
 
-import ../../tests/helpers { estimate, run_at_estimate, shortlist_up_to }
-import ../../totals {
+import ../tests/helpers { estimate, run_at_estimate, shortlist_up_to }
+import ../totals {
   BadPiece, BadRequest, Limits, Method, Piece, TooLarge, TotalOverflow, count_ways, fewest, gaps,
   nearest, reachable, shortlist,
 }
